@@ -1,0 +1,52 @@
+// Numbered slots under reference counts. A slot is reused once its last owner has released it.
+
+// The counts are kept apart from the items, so that counting never pulls a page into the cache.
+pub type Pool<T: Plain> { items: List<T>, counts: List<Size>, free: List<u32> }
+
+pub fn Pool.new() -> Pool<T> { Pool { items: [], counts: [], free: [] } }
+
+// The number of slots that have an owner.
+pub fn Pool.in_use(self) -> Int { @items.size - @free.size }
+
+pub fn Pool.owners(self, slot: u32) -> Size { @counts[slot] }
+
+pub fn Pool.at(self, slot: u32) -> edit T { @items[slot] }
+
+// Stores an item in a slot whose only owner is the caller.
+pub fn Pool.add(edit self, item: T) -> u32 {
+  slot = @free.pop() else return @grow(item)
+  @items[slot] = item
+  @counts[slot] = 1
+  slot
+}
+
+fn Pool.grow(edit self, item: T) -> u32 {
+  slot = u32(@items.size)
+  @items.push(item)
+  @counts.push(1)
+  slot
+}
+
+// Trades the caller's share of a slot for a copy that it alone owns.
+pub fn Pool.unshare(edit self, original: u32) -> u32 {
+  require @owners(original) > 1
+
+  @counts[original] -= 1
+  slot = @free.pop() else return @grow(@items[original])
+  @items.copy_items(original, slot, 1)
+  @counts[slot] = 1
+  slot
+}
+
+pub fn Pool.retain(edit self, slot: u32) {
+  require @owners(slot) > 0
+
+  @counts[slot] += 1
+}
+
+pub fn Pool.release(edit self, slot: u32) {
+  require @owners(slot) > 0
+
+  @counts[slot] -= 1
+  if @counts[slot] == 0 { @free.push(slot) }
+}
