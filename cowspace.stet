@@ -1,4 +1,96 @@
 // Simulated address spaces that fork cheaply, by sharing pages and page tables until somebody
 // writes through them.
+//
+// A Memory holds the frames, and any number of spaces. A call that fails changes nothing.
 
 pub module
+
+import ./frames/frames { Entry, Frames }
+import ./frames/layout { Span, span_at }
+import ./spaces { Spaces }
+
+// The size of a page, and of the frame that holds a page or a table.
+pub const page_size = layout.page_size
+
+// Addresses run from 0 up to, but not including, this one, which is 2^48.
+pub const address_limit = layout.address_limit
+
+// Names a space. It's a small value that can be copied, and belongs to the Memory that made it.
+pub type Space = spaces.Space
+
+pub type Fault =
+  | no_such_space
+  | unmapped(Int)        // This is the first address of the access that isn't mapped.
+  | already_mapped(Int)  // This is the first address of the region that's taken.
+  | unaligned
+  | out_of_range
+
+Fault is Shown {
+  fn text(self) -> Text {
+    match self {
+      :no_such_space => "the space doesn't exist"
+      :unmapped(address) => "address {address_text(address)} isn't mapped"
+      :already_mapped(address) => "address {address_text(address)} is already mapped"
+      :unaligned => "a region's start and size must be multiples of {page_size}"
+      :out_of_range => "a region must lie between 0 and {address_text(address_limit)}"
+    }
+  }
+}
+
+// A negative address is shown by its 64 bits, as the guest's register would hold it.
+fn address_text(address: Int) -> Text { "0x{u64.wrap(address).hex(1)}" }
+
+pub unique type Memory { frames: Frames, spaces: Spaces<Entry> }
+
+pub fn Memory.new() -> Memory { Memory { frames: Frames.new(), spaces: Spaces.new() } }
+
+// The number of frames that hold a page or a table, in all the spaces together.
+pub fn Memory.frames_in_use(self) -> Int { @frames.in_use() }
+
+// Makes a space with nothing mapped.
+pub fn Memory.create(edit self) -> Space { @spaces.add(:unmapped) }
+
+// Ends a space, and returns each frame that no other space uses.
+pub fn Memory.destroy(edit self, space: Space) fails Fault {
+  root = @spaces.remove(space) else fail :no_such_space
+  @frames.release(root)
+}
+
+// Maps a region of whole pages, which read as zeros. A page takes no frame until it's written.
+pub fn Memory.map(edit self, space: Space, start: Int, size: Int) fails Fault {
+  edit root = @spaces.get(space) else fail :no_such_space
+  span = region(start, size)
+  if size == 0 { return }
+  if @frames.find(root, span, is_mapped: true) is some(taken) { fail :already_mapped(taken) }
+  root = @frames.map(root, span)
+}
+
+// Fills `out` with the bytes that start at an address.
+pub fn Memory.read(self, space: Space, address: Int, edit out: [u8]) fails Fault {
+  root = @spaces.get(space) else fail :no_such_space
+  if out.is_empty() { return }
+  @frames.read(root, mapped_span(@frames, root, address, out.size), edit out)
+}
+
+// Writes all of the bytes, or else none of them. They may cross pages and regions.
+pub fn Memory.write(edit self, space: Space, address: Int, bytes: [u8]) fails Fault {
+  edit root = @spaces.get(space) else fail :no_such_space
+  if bytes.is_empty() { return }
+  span = mapped_span(@frames, root, address, bytes.size)
+  @frames.write(edit root, span, bytes)
+}
+
+fn region(start: Int, size: Int) -> Span fails Fault {
+  span = span_at(start, size) else fail :out_of_range
+  if start % page_size != 0 or size % page_size != 0 { fail :unaligned }
+  span
+}
+
+// The addresses of an access, if every one of them is mapped.
+fn mapped_span(frames: Frames, root: Entry, address: Int, size: Size) -> Span fails Fault {
+  if not 0 <= address < address_limit { fail :unmapped(address) }
+  inside = Span { start: address, end: min(address + size, address_limit) }
+  if frames.find(root, inside, is_mapped: false) is some(hole) { fail :unmapped(hole) }
+  if inside.size() < size { fail :unmapped(address_limit) }
+  inside
+}

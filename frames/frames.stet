@@ -1,0 +1,136 @@
+// Physical memory: the pages, and the trees of tables that lead to them. A space is one Entry, the
+// root of its tree.
+//
+// Each stored entry owns one count on what it refers to. A function that returns a new entry in
+// place of the one that it was given has taken over the old one's count.
+
+import ./layout {
+  Level, Span, coverage, entry_index, page_offset, page_size, root_level, table_size,
+}
+import ./pool { Pool }
+
+// Regions are recorded in the tree itself, so a space has no list of them for a fork to copy.
+// `unmapped` and `zeros` can stand at any level, so even a huge region needs only a few tables.
+pub type Entry = unmapped | zeros | page(u32) | table(u32)
+
+type Page = [u8; page_size]
+type Table = [Entry; table_size]
+
+pub type Frames { pub readonly pages: Pool<Page>, pub readonly tables: Pool<Table> }
+
+pub fn Frames.new() -> Frames { Frames { pages: Pool.new(), tables: Pool.new() } }
+
+pub fn Frames.in_use(self) -> Int { @pages.in_use() + @tables.in_use() }
+
+// Gives up an entry's count, and frees whatever nothing else refers to.
+pub fn Frames.release(edit self, entry: Entry) {
+  match entry {
+    :unmapped | :zeros => {}
+    :page(page) => @pages.release(page)
+    :table(table) => {
+      if @tables.owners(table) == 1 {
+        for index in 0..table_size { @release(@tables.at(table)[index]) }
+      }
+
+      @tables.release(table)
+    }
+  }
+}
+
+// Returns the first address in the span that's mapped, or the first that isn't.
+pub fn Frames.find(
+  self,
+  entry: Entry,
+  span: Span,
+  is_mapped: Bool,
+  level: Level = root_level,
+) -> Int? {
+  :table(table) = entry else {
+    return if (entry is not :unmapped) == is_mapped { span.start } else { none }
+  }
+
+  for part in span.parts(level - 1) {
+    child = @tables.at(table)[entry_index(part.start, level - 1)]
+    if @find(child, part, is_mapped, level - 1) is some(address) { return address }
+  }
+
+  none
+}
+
+// Maps a span of whole pages, none of which is mapped yet.
+pub fn Frames.map(edit self, entry: Entry, span: Span, level: Level = root_level) -> Entry {
+  if span.size() == coverage(level) { return :zeros }
+
+  table = @own_table(entry)
+  for part in span.parts(level - 1) {
+    index = entry_index(part.start, level - 1)
+    child = @map(@tables.at(table)[index], part, level - 1)
+    @tables.at(table)[index] = child
+  }
+
+  :table(table)
+}
+
+// Returns the entry that a walk to this address ends at, which is never a table.
+pub fn Frames.walk(self, root: Entry, address: Int) -> Entry {
+  var entry = root
+  for level in reverse 0..root_level {
+    :table(table) = entry else break
+    entry = @tables.at(table)[entry_index(address, level)]
+  }
+
+  entry
+}
+
+// Reads a span that's all mapped.
+pub fn Frames.read(self, root: Entry, span: Span, edit out: [u8]) {
+  for part in span.parts(0) {
+    edit piece = out[part.start - span.start..part.end - span.start]
+    match @walk(root, part.start) {
+      :page(page) => piece.copy_from(@pages.at(page)[page_offset(part.start)..][..piece.size])
+      :zeros => piece.fill(0)
+      else => panic("a span is checked before it's read")
+    }
+  }
+}
+
+// Writes to a span that's all mapped.
+pub fn Frames.write(edit self, edit root: Entry, span: Span, bytes: [u8]) {
+  for part in span.parts(0) {
+    piece = bytes[part.start - span.start..part.end - span.start]
+    root = @write_page(root, root_level, part.start, piece)
+  }
+}
+
+// Writes within one page, after taking ownership of each frame on the way to it.
+fn Frames.write_page(edit self, entry: Entry, level: Level, address: Int, bytes: [u8]) -> Entry {
+  if level == 0 {
+    page = @own_page(entry)
+    @pages.at(page)[page_offset(address)..][..bytes.size].copy_from(bytes)
+    return :page(page)
+  }
+
+  table = @own_table(entry)
+  index = entry_index(address, level - 1)
+  child = @write_page(@tables.at(table)[index], level - 1, address, bytes)
+  @tables.at(table)[index] = child
+  :table(table)
+}
+
+// Trades an entry for a page that has the same bytes, and no other owner.
+fn Frames.own_page(edit self, entry: Entry) -> u32 {
+  match entry {
+    :zeros => @pages.add([0; page_size])
+    :page(page) => page
+    else => panic("a span is checked before it's written")
+  }
+}
+
+// Trades an entry for a table that means the same, and has no other owner.
+fn Frames.own_table(edit self, entry: Entry) -> u32 {
+  match entry {
+    :unmapped | :zeros => @tables.add([entry; table_size])
+    :table(table) => table
+    :page(_) => panic("a page is only found at level 0")
+  }
+}
