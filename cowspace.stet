@@ -18,6 +18,9 @@ pub const address_limit = layout.address_limit
 // Names a space. It's a small value that can be copied, and belongs to the Memory that made it.
 pub type Space = spaces.Space
 
+// How many `pages` and `tables` a space has copied. `bytes()` gives their total size.
+pub type Copied = frames.Copied
+
 pub type Fault =
   | no_such_space
   | unmapped(Int)        // This is the first address of the access that isn't mapped.
@@ -40,7 +43,9 @@ Fault is Shown {
 // A negative address is shown by its 64 bits, as the guest's register would hold it.
 fn address_text(address: Int) -> Text { "0x{u64.wrap(address).hex(1)}" }
 
-pub unique type Memory { frames: Frames, spaces: Spaces<Entry> }
+type SpaceState { root: Entry, copied: Copied = Copied {} }
+
+pub unique type Memory { frames: Frames, spaces: Spaces<SpaceState> }
 
 pub fn Memory.new() -> Memory { Memory { frames: Frames.new(), spaces: Spaces.new() } }
 
@@ -48,36 +53,49 @@ pub fn Memory.new() -> Memory { Memory { frames: Frames.new(), spaces: Spaces.ne
 pub fn Memory.frames_in_use(self) -> Int { @frames.in_use() }
 
 // Makes a space with nothing mapped.
-pub fn Memory.create(edit self) -> Space { @spaces.add(:unmapped) }
+pub fn Memory.create(edit self) -> Space { @spaces.add(SpaceState { root: :unmapped }) }
+
+// Makes a space with the same regions and bytes as its parent. It takes no frame and copies
+// nothing, whatever the parent's size. Either space may outlive the other.
+pub fn Memory.fork(edit self, parent: Space) -> Space fails Fault {
+  root = @spaces.get(parent)?.root else fail :no_such_space
+  @frames.retain(root)
+  @spaces.add(SpaceState { root })
+}
+
+// What a space has copied since it was created or forked. A page's first frame isn't a copy.
+pub fn Memory.copied(self, space: Space) -> Copied fails Fault {
+  @spaces.get(space)?.copied else fail :no_such_space
+}
 
 // Ends a space, and returns each frame that no other space uses.
 pub fn Memory.destroy(edit self, space: Space) fails Fault {
-  root = @spaces.remove(space) else fail :no_such_space
-  @frames.release(root)
+  state = @spaces.remove(space) else fail :no_such_space
+  @frames.release(state.root)
 }
 
 // Maps a region of whole pages, which read as zeros. A page takes no frame until it's written.
 pub fn Memory.map(edit self, space: Space, start: Int, size: Int) fails Fault {
-  edit root = @spaces.get(space) else fail :no_such_space
+  edit state = @spaces.get(space) else fail :no_such_space
   span = region(start, size)
   if size == 0 { return }
-  if @frames.find(root, span, is_mapped: true) is some(taken) { fail :already_mapped(taken) }
-  root = @frames.map(root, span)
+  if @frames.find(state.root, span, is_mapped: true) is some(taken) { fail :already_mapped(taken) }
+  state.root = @frames.map(state.root, span, edit state.copied)
 }
 
 // Fills `out` with the bytes that start at an address.
 pub fn Memory.read(self, space: Space, address: Int, edit out: [u8]) fails Fault {
-  root = @spaces.get(space) else fail :no_such_space
+  root = @spaces.get(space)?.root else fail :no_such_space
   if out.is_empty() { return }
   @frames.read(root, mapped_span(@frames, root, address, out.size), edit out)
 }
 
 // Writes all of the bytes, or else none of them. They may cross pages and regions.
 pub fn Memory.write(edit self, space: Space, address: Int, bytes: [u8]) fails Fault {
-  edit root = @spaces.get(space) else fail :no_such_space
+  edit state = @spaces.get(space) else fail :no_such_space
   if bytes.is_empty() { return }
-  span = mapped_span(@frames, root, address, bytes.size)
-  @frames.write(edit root, span, bytes)
+  span = mapped_span(@frames, state.root, address, bytes.size)
+  @frames.write(edit state.root, span, bytes, edit state.copied)
 }
 
 fn region(start: Int, size: Int) -> Span fails Fault {

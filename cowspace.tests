@@ -75,3 +75,66 @@ test "a destroyed space isn't mistaken for the one that takes its slot" {
 
 expect "{Fault.unmapped(0x2000)}" == "address 0x2000 isn't mapped"
 expect "{Fault.unmapped(-8)}" == "address 0xfffffffffffffff8 isn't mapped"
+
+// Makes a space whose heap has this many pages, each of which starts with "old".
+fn Memory.filled_space(edit self, pages: Size) -> Space {
+  space = @create()
+  @map(space, heap, pages * page_size)
+  for page in 0..pages { @write(space, heap + page * page_size, "old") }
+  space
+}
+
+test "a private write is seen only by the writer, whichever relative that is" {
+  var memory = Memory.new()
+  parent = memory.filled_space(1)
+  child = memory.fork(parent)
+  family = [parent, child, memory.fork(parent), memory.fork(child)]
+  writer = family[each(0..4)]
+  memory.write(writer, heap + 1, "d")
+  for space in family {
+    expect memory.text_at(space, heap, 3) == if space == writer { "odd" } else { "old" }
+    memory.destroy(space)
+  }
+
+  expect memory.frames_in_use() == 0
+}
+
+test "a fork takes no frame, and its first write copies just one path" {
+  var memory = Memory.new()
+  parent = memory.filled_space(each(2, 2000))
+  before = memory.frames_in_use()
+  child = memory.fork(parent)
+  expect memory.text_at(child, heap, 3) == "old"
+  expect memory.frames_in_use() == before and memory.copied(child) == Copied {}
+
+  memory.write(child, heap, "new")
+  expect memory.copied(child) == Copied { pages: 1, tables: 4 }
+  expect memory.copied(child).bytes() == 20_480 and memory.frames_in_use() == before + 5
+
+  memory.write(child, heap, "again")
+  memory.write(child, heap + page_size, "next door")
+  expect memory.copied(child) == Copied { pages: 2, tables: 4 }
+  expect memory.copied(parent) == Copied {}
+  grandchild = memory.fork(child)
+  expect memory.copied(grandchild) == Copied {}
+}
+
+test "a page is written in place once the other owner has copied it or ended" {
+  var memory = Memory.new()
+  parent = memory.filled_space(2)
+  child = memory.fork(parent)
+  if each(true, false) { memory.write(parent, heap, "mine") } else { memory.destroy(parent) }
+
+  before = memory.frames_in_use()
+  memory.write(child, heap, "new")
+  expect memory.copied(child) == Copied {} and memory.frames_in_use() == before
+}
+
+test "a region that's mapped after a fork belongs to that space alone" {
+  var memory = Memory.new()
+  parent = memory.filled_space(1)
+  child = memory.fork(parent)
+  memory.map(parent, 0, page_size)
+  expect memory.text_at(child, 0, 1) fails :unmapped(0)
+  expect memory.copied(parent) == Copied { tables: 4 }
+}

@@ -13,6 +13,11 @@ import ./pool { Pool }
 // `unmapped` and `zeros` can stand at any level, so even a huge region needs only a few tables.
 pub type Entry = unmapped | zeros | page(u32) | table(u32)
 
+// The frames that a space has copied because another space was using them too.
+pub data Copied { pages: Size = 0, tables: Size = 0 }
+
+pub fn Copied.bytes(self) -> Int { (@pages + @tables) * page_size }
+
 type Page = [u8; page_size]
 type Table = [Entry; table_size]
 
@@ -21,6 +26,16 @@ pub type Frames { pub readonly pages: Pool<Page>, pub readonly tables: Pool<Tabl
 pub fn Frames.new() -> Frames { Frames { pages: Pool.new(), tables: Pool.new() } }
 
 pub fn Frames.in_use(self) -> Int { @pages.in_use() + @tables.in_use() }
+
+// Counts one more owner. What's below a table is counted once, however many owners the table has,
+// which is why a fork touches only the root.
+pub fn Frames.retain(edit self, entry: Entry) {
+  match entry {
+    :unmapped | :zeros => {}
+    :page(page) => @pages.retain(page)
+    :table(table) => @tables.retain(table)
+  }
+}
 
 // Gives up an entry's count, and frees whatever nothing else refers to.
 pub fn Frames.release(edit self, entry: Entry) {
@@ -58,13 +73,19 @@ pub fn Frames.find(
 }
 
 // Maps a span of whole pages, none of which is mapped yet.
-pub fn Frames.map(edit self, entry: Entry, span: Span, level: Level = root_level) -> Entry {
+pub fn Frames.map(
+  edit self,
+  entry: Entry,
+  span: Span,
+  edit copied: Copied,
+  level: Level = root_level,
+) -> Entry {
   if span.size() == coverage(level) { return :zeros }
 
-  table = @own_table(entry)
+  table = @own_table(entry, edit copied)
   for part in span.parts(level - 1) {
     index = entry_index(part.start, level - 1)
-    child = @map(@tables.at(table)[index], part, level - 1)
+    child = @map(@tables.at(table)[index], part, edit copied, level - 1)
     @tables.at(table)[index] = child
   }
 
@@ -95,42 +116,58 @@ pub fn Frames.read(self, root: Entry, span: Span, edit out: [u8]) {
 }
 
 // Writes to a span that's all mapped.
-pub fn Frames.write(edit self, edit root: Entry, span: Span, bytes: [u8]) {
+pub fn Frames.write(edit self, edit root: Entry, span: Span, bytes: [u8], edit copied: Copied) {
   for part in span.parts(0) {
     piece = bytes[part.start - span.start..part.end - span.start]
-    root = @write_page(root, root_level, part.start, piece)
+    root = @write_page(root, root_level, part.start, piece, edit copied)
   }
 }
 
 // Writes within one page, after taking ownership of each frame on the way to it.
-fn Frames.write_page(edit self, entry: Entry, level: Level, address: Int, bytes: [u8]) -> Entry {
+fn Frames.write_page(
+  edit self,
+  entry: Entry,
+  level: Level,
+  address: Int,
+  bytes: [u8],
+  edit copied: Copied,
+) -> Entry {
   if level == 0 {
-    page = @own_page(entry)
+    page = @own_page(entry, edit copied)
     @pages.at(page)[page_offset(address)..][..bytes.size].copy_from(bytes)
     return :page(page)
   }
 
-  table = @own_table(entry)
+  table = @own_table(entry, edit copied)
   index = entry_index(address, level - 1)
-  child = @write_page(@tables.at(table)[index], level - 1, address, bytes)
+  child = @write_page(@tables.at(table)[index], level - 1, address, bytes, edit copied)
   @tables.at(table)[index] = child
   :table(table)
 }
 
 // Trades an entry for a page that has the same bytes, and no other owner.
-fn Frames.own_page(edit self, entry: Entry) -> u32 {
+fn Frames.own_page(edit self, entry: Entry, edit copied: Copied) -> u32 {
   match entry {
     :zeros => @pages.add([0; page_size])
-    :page(page) => page
+    :page(page) if @pages.owners(page) == 1 => page
+    :page(page) => {
+      copied.pages += 1
+      @pages.unshare(page)
+    }
     else => panic("a span is checked before it's written")
   }
 }
 
 // Trades an entry for a table that means the same, and has no other owner.
-fn Frames.own_table(edit self, entry: Entry) -> u32 {
+fn Frames.own_table(edit self, entry: Entry, edit copied: Copied) -> u32 {
   match entry {
     :unmapped | :zeros => @tables.add([entry; table_size])
-    :table(table) => table
+    :table(table) if @tables.owners(table) == 1 => table
+    :table(table) => {
+      copied.tables += 1
+      for index in 0..table_size { @retain(@tables.at(table)[index]) }
+      @tables.unshare(table)
+    }
     :page(_) => panic("a page is only found at level 0")
   }
 }
