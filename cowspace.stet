@@ -18,6 +18,10 @@ pub const address_limit = layout.address_limit
 // Names a space. It's a small value that can be copied, and belongs to the Memory that made it.
 pub type Space = spaces.Space
 
+// After a fork, each space has its own version of a `:private` region, and a `:shared` region is
+// common to both.
+pub type Sharing = frames.Sharing
+
 // How many `pages` and `tables` a space has copied. `bytes()` gives their total size.
 pub type Copied = frames.Copied
 
@@ -75,12 +79,13 @@ pub fn Memory.destroy(edit self, space: Space) fails Fault {
 }
 
 // Maps a region of whole pages, which read as zeros. A page takes no frame until it's written.
-pub fn Memory.map(edit self, space: Space, start: Int, size: Int) fails Fault {
+pub fn Memory.map(edit self, space: Space, start: Int, size: Int, sharing: Sharing = :private)
+    fails Fault {
   edit state = @spaces.get(space) else fail :no_such_space
   span = region(start, size)
   if size == 0 { return }
   if @frames.find(state.root, span, is_mapped: true) is some(taken) { fail :already_mapped(taken) }
-  state.root = @frames.map(state.root, span, edit state.copied)
+  state.root = @frames.map(state.root, span, sharing, edit state.copied)
 }
 
 // Fills `out` with the bytes that start at an address.

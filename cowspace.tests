@@ -138,3 +138,43 @@ test "a region that's mapped after a fork belongs to that space alone" {
   expect memory.text_at(child, 0, 1) fails :unmapped(0)
   expect memory.copied(parent) == Copied { tables: 4 }
 }
+
+test "a shared region is common to the whole family, even where it was untouched at the fork" {
+  var memory = Memory.new()
+  parent = memory.create()
+  size = each(page_size, 1 << 21, 1 << 40, address_limit)
+  memory.map(parent, 0, size, :shared)
+  if each(true, false) { memory.write(parent, size - 3, "old") }
+  child = memory.fork(parent)
+  family = [parent, child, memory.fork(parent), memory.fork(child)]
+
+  memory.write(family[each(0..4)], size - 3, "new")
+  for space in family {
+    expect memory.text_at(space, size - 3, 3) == "new" and memory.copied(space) == Copied {}
+    memory.destroy(space)
+  }
+
+  expect memory.frames_in_use() == 0
+}
+
+test "one write can be half shared and half private" {
+  var memory = Memory.new()
+  parent = memory.filled_space(1)
+  memory.map(parent, heap - page_size, page_size, :shared)
+  child = memory.fork(parent)
+  memory.write(child, heap - 3, "ourown")
+  expect memory.text_at(parent, heap - 3, 6) == "ourold"
+
+  // The two have no table in common now, but they still share the page.
+  memory.write(parent, heap - 3, "her")
+  expect memory.text_at(child, heap - 3, 6) == "herown"
+}
+
+test "shared regions that were mapped separately have nothing in common" {
+  var memory = Memory.new()
+  parent = memory.create()
+  child = memory.fork(parent)
+  for space in [parent, child] { memory.map(space, heap, page_size, :shared) }
+  memory.write(parent, heap, "x")
+  expect memory.text_at(child, heap, 1) == "\0"
+}

@@ -11,7 +11,13 @@ import ./pool { Pool }
 
 // Regions are recorded in the tree itself, so a space has no list of them for a fork to copy.
 // `unmapped` and `zeros` can stand at any level, so even a huge region needs only a few tables.
-pub type Entry = unmapped | zeros | page(u32) | table(u32)
+//
+// A shared region is reached through cells. A cell holds one entry of its own level, which is
+// zeros, a page or a table. It's changed in place however many owners it has, so they all see a
+// write, even to a page that had no frame when they were forked.
+pub type Entry = unmapped | zeros | page(u32) | table(u32) | cell(u32)
+
+pub type Sharing = private | shared
 
 // The frames that a space has copied because another space was using them too.
 pub data Copied { pages: Size = 0, tables: Size = 0 }
@@ -21,9 +27,15 @@ pub fn Copied.bytes(self) -> Int { (@pages + @tables) * page_size }
 type Page = [u8; page_size]
 type Table = [Entry; table_size]
 
-pub type Frames { pub readonly pages: Pool<Page>, pub readonly tables: Pool<Table> }
+pub type Frames {
+  pub readonly pages: Pool<Page>,
+  pub readonly tables: Pool<Table>,
+  pub readonly cells: Pool<Entry>,
+}
 
-pub fn Frames.new() -> Frames { Frames { pages: Pool.new(), tables: Pool.new() } }
+pub fn Frames.new() -> Frames {
+  Frames { pages: Pool.new(), tables: Pool.new(), cells: Pool.new() }
+}
 
 pub fn Frames.in_use(self) -> Int { @pages.in_use() + @tables.in_use() }
 
@@ -34,6 +46,7 @@ pub fn Frames.retain(edit self, entry: Entry) {
     :unmapped | :zeros => {}
     :page(page) => @pages.retain(page)
     :table(table) => @tables.retain(table)
+    :cell(cell) => @cells.retain(cell)
   }
 }
 
@@ -48,6 +61,10 @@ pub fn Frames.release(edit self, entry: Entry) {
       }
 
       @tables.release(table)
+    }
+    :cell(cell) => {
+      if @cells.owners(cell) == 1 { @release(@cells.at(cell)) }
+      @cells.release(cell)
     }
   }
 }
@@ -77,37 +94,51 @@ pub fn Frames.map(
   edit self,
   entry: Entry,
   span: Span,
+  sharing: Sharing,
   edit copied: Copied,
   level: Level = root_level,
 ) -> Entry {
-  if span.size() == coverage(level) { return :zeros }
+  if span.size() == coverage(level) {
+    return match sharing {
+      :private => :zeros
+      :shared => :cell(@cells.add(:zeros))
+    }
+  }
 
   table = @own_table(entry, edit copied)
   for part in span.parts(level - 1) {
     index = entry_index(part.start, level - 1)
-    child = @map(@tables.at(table)[index], part, edit copied, level - 1)
+    child = @map(@tables.at(table)[index], part, sharing, edit copied, level - 1)
     @tables.at(table)[index] = child
   }
 
   :table(table)
 }
 
-// Returns the entry that a walk to this address ends at, which is never a table.
-pub fn Frames.walk(self, root: Entry, address: Int) -> Entry {
-  var entry = root
-  for level in reverse 0..root_level {
+// Where the way to an address ends, which is never a table or a cell. If the address is shared, it
+// also has the lowest cell on the way, with that cell's level.
+data Walk { end: Entry, last_cell: (u32, Level)? }
+
+fn Frames.walk(self, root: Entry, address: Int) -> Walk {
+  var entry = root, last_cell: (u32, Level)? = none
+  for level in reverse 0..=root_level {
+    if entry is :cell(cell) {
+      last_cell = (cell, level)
+      entry = @cells.at(cell)
+    }
+
     :table(table) = entry else break
-    entry = @tables.at(table)[entry_index(address, level)]
+    entry = @tables.at(table)[entry_index(address, level - 1)]
   }
 
-  entry
+  Walk { end: entry, last_cell }
 }
 
 // Reads a span that's all mapped.
 pub fn Frames.read(self, root: Entry, span: Span, edit out: [u8]) {
   for part in span.parts(0) {
     edit piece = out[part.start - span.start..part.end - span.start]
-    match @walk(root, part.start) {
+    match @walk(root, part.start).end {
       :page(page) => piece.copy_from(@pages.at(page)[page_offset(part.start)..][..piece.size])
       :zeros => piece.fill(0)
       else => panic("a span is checked before it's read")
@@ -119,7 +150,13 @@ pub fn Frames.read(self, root: Entry, span: Span, edit out: [u8]) {
 pub fn Frames.write(edit self, edit root: Entry, span: Span, bytes: [u8], edit copied: Copied) {
   for part in span.parts(0) {
     piece = bytes[part.start - span.start..part.end - span.start]
-    root = @write_page(root, root_level, part.start, piece, edit copied)
+    if @walk(root, part.start).last_cell is some((cell, level)) {
+      // The tables above the cell don't change, so they aren't copied.
+      contents = @write_page(@cells.at(cell), level, part.start, piece, edit copied)
+      @cells.at(cell) = contents
+    } else {
+      root = @write_page(root, root_level, part.start, piece, edit copied)
+    }
   }
 }
 
@@ -168,6 +205,6 @@ fn Frames.own_table(edit self, entry: Entry, edit copied: Copied) -> u32 {
       for index in 0..table_size { @retain(@tables.at(table)[index]) }
       @tables.unshare(table)
     }
-    :page(_) => panic("a page is only found at level 0")
+    :page(_) | :cell(_) => panic("a page is at level 0, and a caller looks inside a cell first")
   }
 }
