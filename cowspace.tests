@@ -1,3 +1,7 @@
+import random
+import ./tests/audit
+import ./tests/model { Model }
+
 const heap = 0x10_0000
 
 fn Memory.text_at(self, space: Space, address: Int, size: Size) -> Text {
@@ -178,3 +182,155 @@ test "shared regions that were mapped separately have nothing in common" {
   memory.write(parent, heap, "x")
   expect memory.text_at(child, heap, 1) == "\0"
 }
+
+// Generated steps use only these pages, so that they often meet. They're on both sides of a
+// boundary of each level, and at both ends of the space.
+const landmarks = [
+  0,
+  1,
+  2,
+  511,
+  512,
+  513,
+  1024,
+  (1 << 18) - 1,
+  1 << 18,
+  2 << 18,
+  (1 << 27) - 1,
+  1 << 27,
+  (1 << 27) + 1,
+  2 << 27,
+  (1 << 36) - 1,
+  1 << 36,
+]
+
+type Landmark = Int where 0 <= it < 16
+
+fn address_of(landmark: Landmark) -> Int { landmarks[landmark] * 4096 }
+
+fn bounds(a: Landmark, b: Landmark) -> (Int, Int) { (address_of(min(a, b)), address_of(max(a, b))) }
+
+// An access starts this many bytes before a landmark, so some cross it.
+type Lead = Int where 0 <= it <= 8
+
+type Action =
+  | create
+  | fork
+  | destroy
+  | map(Landmark, Landmark, Sharing)
+  | write(Landmark, Lead, u64)
+
+data Step { pick: u8, action: Action }
+
+// The package and the model side by side. `live` has the spaces in the model's order.
+type Trial { memory: Memory, model: Model = Model.new(), live: List<Space> = [] }
+
+fn fault_of(call: fn() fails Fault) -> Fault? {
+  call() catch fault { return fault }
+  none
+}
+
+fn Trial.act(edit self, step: Step) {
+  if @live.is_empty() { return @create() }
+  who = Int(step.pick) % @live.size
+  space = @live[who]
+  match step.action {
+    :create => @create()
+    :fork => {
+      @live.push(@memory.fork(space))
+      @model.fork(who)
+    }
+    :destroy => {
+      @memory.destroy(@live.remove(who))
+      @model.destroy(who)
+    }
+    :map(a, b, sharing) => {
+      (start, end) = bounds(a, b)
+      @compare(
+        (edit memory) => memory.map(space, start, end - start, sharing),
+        (edit model) => model.map(who, start, end, sharing == :shared),
+      )
+    }
+    :write(landmark, lead, value) => {
+      address = address_of(landmark) - lead
+      @compare(
+        (edit memory) => memory.write(space, address, value.le_bytes()),
+        (edit model) => model.write(who, address, value.le_bytes()),
+      )
+    }
+  }
+}
+
+fn Trial.create(edit self) {
+  @live.push(@memory.create())
+  @model.create()
+}
+
+fn Trial.compare(edit self, real: fn(edit Memory) fails Fault, plain: fn(edit Model) fails Fault) {
+  fault = fault_of(() => real(edit @memory))
+  expect fault == fault_of(() => plain(edit @model))
+}
+
+fn Trial.check_counts(self) {
+  expect @memory.frames.pages.in_use() == @model.pages_in_use()
+  for who, space in @live {
+    expect @memory.copied(space).pages == @model.pages_copied(who)
+  }
+}
+
+fn Trial.check_contents(self) {
+  for who, space in @live {
+    for landmark in 0..landmarks.size {
+      for lead in [0, 3, 8] {
+        address = address_of(landmark) - lead
+        var real = List.filled(8, u8(0xff)), plain = List.filled(8, u8(0xff))
+        fault = fault_of(() => @memory.read(space, address, edit real))
+        expect fault == fault_of(() => { plain = @model.read(who, address, 8) })
+        expect real == plain
+      }
+    }
+  }
+
+  roots = @live.filter_map(space => @memory.spaces.get(space)?.root)
+  expect audit.counts_are_exact(@memory.frames, roots)
+}
+
+fn run_trial(take memory: Memory, steps: [Step]) {
+  var trial = Trial { memory }
+  for batch in steps.chunks(10) {
+    for step in batch {
+      trial.act(step)
+      trial.check_counts()
+    }
+
+    trial.check_contents()
+  }
+
+  for space in trial.live { trial.memory.destroy(space) }
+  expect trial.memory.frames_in_use() == 0 and trial.memory.frames.cells.in_use() == 0
+}
+
+test "it agrees with a model that copies everything" (steps: List<Step>) {
+  run_trial(Memory.new(), steps)
+}
+
+// Generated lists are short, and seldom write to a page that a relative has. These stay among five
+// landmarks, and are mostly writes.
+fn busy_steps(seed: u64) -> List<Step> {
+  var rng = random.new(seed)
+  places = List.filled_by(5, _ => rng.below(landmarks.size))
+  List.filled_by(80, _ => {
+    (a, b) = (places[rng.below(5)], places[rng.below(5)])
+    action: Action = match rng.below(16) {
+      0 | 1 => :fork
+      2 => :destroy
+      3 | 4 => :map(a, b, :private)
+      5 | 6 => :map(a, b, :shared)
+      else => :write(a, rng.below(9), u64(rng.below(1 << 62)))
+    }
+
+    Step { pick: u8(rng.below(256)), action }
+  })
+}
+
+test "a busy family agrees with the model" (seed: u64) { run_trial(Memory.new(), busy_steps(seed)) }
