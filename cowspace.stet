@@ -88,6 +88,15 @@ pub fn Memory.map(edit self, space: Space, start: Int, size: Int, sharing: Shari
   state.root = @frames.map(state.root, span, sharing, edit state.copied)
 }
 
+// Unmaps a range of whole pages from this space alone, and returns each frame that no other space
+// uses. The range may have gaps, several regions or part of one.
+pub fn Memory.unmap(edit self, space: Space, start: Int, size: Int) fails Fault {
+  edit state = @spaces.get(space) else fail :no_such_space
+  span = region(start, size)
+  if size == 0 { return }
+  state.root = @frames.unmap(state.root, span, edit state.copied)
+}
+
 // Fills `out` with the bytes that start at an address.
 pub fn Memory.read(self, space: Space, address: Int, edit out: [u8]) fails Fault {
   root = @spaces.get(space)?.root else fail :no_such_space

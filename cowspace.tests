@@ -62,6 +62,7 @@ test "a size of zero does nothing" {
   var memory = Memory.new()
   space = memory.create()
   memory.map(space, heap, 0)
+  memory.unmap(space, heap, 0)
   memory.write(space, heap, "")
   expect memory.text_at(space, -1, 0) == "" and memory.frames_in_use() == 0
 }
@@ -183,6 +184,57 @@ test "shared regions that were mapped separately have nothing in common" {
   expect memory.text_at(child, heap, 1) == "\0"
 }
 
+test "unmapping the middle of a region leaves its ends, and leaves relatives alone" {
+  var memory = Memory.new()
+  parent = memory.filled_space(3)
+  child = memory.fork(parent)
+  middle = heap + page_size
+  memory.unmap(child, middle, page_size)
+  expect memory.text_at(child, middle, 1) fails :unmapped(0x10_1000)
+  expect memory.text_at(child, each(heap, middle + page_size), 3) == "old"
+  expect memory.text_at(parent, middle, 3) == "old"
+
+  memory.map(child, middle, page_size)
+  expect memory.text_at(child, middle, 3) == "\0\0\0"
+  for space in [parent, child] { memory.unmap(space, 0, address_limit) }
+  expect memory.frames_in_use() == 0
+}
+
+test "unmapping a gap copies nothing" {
+  var memory = Memory.new()
+  parent = memory.filled_space(1)
+  child = memory.fork(parent)
+  memory.unmap(child, 0, heap)
+  expect memory.copied(child) == Copied {}
+}
+
+test "a shared page is returned when its last space unmaps it, and the rest stays common" {
+  var memory = Memory.new()
+  parent = memory.create()
+  memory.map(parent, 0, each(1 << 21, 1 << 30, address_limit), :shared)
+  memory.write(parent, heap, "old")
+  child = memory.fork(parent)
+
+  memory.unmap(child, heap, page_size)
+  expect memory.text_at(parent, heap, 3) == "old"
+  memory.write(child, 0, "ours")
+  expect memory.text_at(parent, 0, 4) == "ours" and memory.frames.pages.in_use() == 2
+
+  memory.unmap(parent, heap, page_size)
+  expect memory.frames.pages.in_use() == 1
+  memory.write(parent, page_size, "still")
+  expect memory.text_at(child, page_size, 5) == "still"
+}
+
+test "a reused frame shows nothing of its last owner's" {
+  var memory = Memory.new()
+  first = memory.filled_space(1)
+  memory.write(first, heap, "s".repeat(page_size))
+  memory.destroy(first)
+  second = memory.filled_space(1)
+  expect memory.text_at(second, heap, page_size) == "old" + "\0".repeat(page_size - 3)
+}
+
 // Generated steps use only these pages, so that they often meet. They're on both sides of a
 // boundary of each level, and at both ends of the space.
 const landmarks = [
@@ -218,6 +270,7 @@ type Action =
   | fork
   | destroy
   | map(Landmark, Landmark, Sharing)
+  | unmap(Landmark, Landmark)
   | write(Landmark, Lead, u64)
 
 data Step { pick: u8, action: Action }
@@ -249,6 +302,13 @@ fn Trial.act(edit self, step: Step) {
       @compare(
         (edit memory) => memory.map(space, start, end - start, sharing),
         (edit model) => model.map(who, start, end, sharing == :shared),
+      )
+    }
+    :unmap(a, b) => {
+      (start, end) = bounds(a, b)
+      @compare(
+        (edit memory) => memory.unmap(space, start, end - start),
+        (edit model) => model.unmap(who, start, end),
       )
     }
     :write(landmark, lead, value) => {
@@ -326,6 +386,8 @@ fn busy_steps(seed: u64) -> List<Step> {
       2 => :destroy
       3 | 4 => :map(a, b, :private)
       5 | 6 => :map(a, b, :shared)
+      7 => :unmap(a, b)
+      8 => :unmap(a, (a + 1) % landmarks.size)
       else => :write(a, rng.below(9), u64(rng.below(1 << 62)))
     }
 

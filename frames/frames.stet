@@ -115,6 +115,32 @@ pub fn Frames.map(
   :table(table)
 }
 
+// Unmaps whatever is mapped in a span of whole pages, and frees each table that this empties.
+pub fn Frames.unmap(
+  edit self,
+  entry: Entry,
+  span: Span,
+  edit copied: Copied,
+  level: Level = root_level,
+) -> Entry {
+  if @find(entry, span, is_mapped: true, level: level) is none { return entry }
+  if span.size() == coverage(level) {
+    @release(entry)
+    return :unmapped
+  }
+
+  table = @own_table(entry, edit copied)
+  for part in span.parts(level - 1) {
+    index = entry_index(part.start, level - 1)
+    child = @unmap(@tables.at(table)[index], part, edit copied, level - 1)
+    @tables.at(table)[index] = child
+  }
+
+  if @tables.at(table).any(child => child is not :unmapped) { return :table(table) }
+  @tables.release(table)
+  :unmapped
+}
+
 // Where the way to an address ends, which is never a table or a cell. If the address is shared, it
 // also has the lowest cell on the way, with that cell's level.
 data Walk { end: Entry, last_cell: (u32, Level)? }
@@ -205,6 +231,30 @@ fn Frames.own_table(edit self, entry: Entry, edit copied: Copied) -> u32 {
       for index in 0..table_size { @retain(@tables.at(table)[index]) }
       @tables.unshare(table)
     }
-    :page(_) | :cell(_) => panic("a page is at level 0, and a caller looks inside a cell first")
+    :cell(cell) => {
+      table = @split_cell(cell)
+      @own_table(:table(table), edit copied)
+    }
+    :page(_) => panic("a page is only found at level 0")
   }
+}
+
+// Trades a cell for a table of smaller cells, so that one space can unmap part of a shared region.
+// The cell's other owners reach the same smaller cells through it, so the rest stays common, and
+// each part is freed as soon as no space maps it.
+fn Frames.split_cell(edit self, cell: u32) -> u32 {
+  table = match @cells.at(cell) {
+    :zeros => @tables.add([:zeros; table_size])
+    :table(existing) => existing
+    else => panic("a cell above level 0 holds zeros or a table")
+  }
+
+  @cells.at(cell) = :table(table)
+  for edit child in @tables.at(table) {
+    if child is not :cell(_) { child = :cell(@cells.add(child)) }
+  }
+
+  @tables.retain(table)
+  @release(:cell(cell))
+  table
 }

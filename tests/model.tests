@@ -50,6 +50,18 @@ pub fn Model.map(edit self, who: Int, start: Int, end: Int, is_shared: Bool) {
   @spaces[who].regions.push(Region { start, end, shared_number })
 }
 
+pub fn Model.unmap(edit self, who: Int, start: Int, end: Int) {
+  edit space = @spaces[who]
+  space.regions = space.regions.flat_map(region => [
+    Region { ..region, end: min(region.end, start) },
+    Region { ..region, start: max(region.start, end) },
+  ])
+
+  space.regions.retain(region => region.start < region.end)
+  space.bytes.retain((address, _) => not start <= address < end)
+  space.page_numbers.retain((position, _) => not start <= position * page < end)
+}
+
 pub fn Model.read(self, who: Int, start: Int, size: Size) -> List<u8> {
   List.filled_by(size, offset => {
     address = start + offset
