@@ -7,6 +7,7 @@ pub module
 
 import ./frames/frames { Entry, Frames }
 import ./frames/layout { Span, span_at }
+import ./frames/needs
 import ./spaces { Spaces }
 
 // The size of a page, and of the frame that holds a page or a table.
@@ -14,6 +15,9 @@ pub const page_size = layout.page_size
 
 // Addresses run from 0 up to, but not including, this one, which is 2^48.
 pub const address_limit = layout.address_limit
+
+// Frames have 32-bit numbers, so a Memory holds at most 16 TiB.
+pub type FrameCount = Int where 0 <= it <= 1 << 32
 
 // Names a space. It's a small value that can be copied, and belongs to the Memory that made it.
 pub type Space = spaces.Space
@@ -31,6 +35,7 @@ pub type Fault =
   | already_mapped(Int)  // This is the first address of the region that's taken.
   | unaligned
   | out_of_range
+  | out_of_frames
 
 Fault is Shown {
   fn text(self) -> Text {
@@ -40,6 +45,7 @@ Fault is Shown {
       :already_mapped(address) => "address {address_text(address)} is already mapped"
       :unaligned => "a region's start and size must be multiples of {page_size}"
       :out_of_range => "a region must lie between 0 and {address_text(address_limit)}"
+      :out_of_frames => "that would take more frames than the memory's max_frames"
     }
   }
 }
@@ -49,9 +55,13 @@ fn address_text(address: Int) -> Text { "0x{u64.wrap(address).hex(1)}" }
 
 type SpaceState { root: Entry, copied: Copied = Copied {} }
 
-pub unique type Memory { frames: Frames, spaces: Spaces<SpaceState> }
+pub unique type Memory { frames: Frames, spaces: Spaces<SpaceState>, max_frames: FrameCount }
 
-pub fn Memory.new() -> Memory { Memory { frames: Frames.new(), spaces: Spaces.new() } }
+// Frames are taken from the host as they're needed. A call that would put more than max_frames in
+// use fails with :out_of_frames.
+pub fn Memory.new(max_frames: FrameCount = 1 << 32) -> Memory {
+  Memory { frames: Frames.new(), spaces: Spaces.new(), max_frames }
+}
 
 // The number of frames that hold a page or a table, in all the spaces together.
 pub fn Memory.frames_in_use(self) -> Int { @frames.in_use() }
@@ -85,15 +95,18 @@ pub fn Memory.map(edit self, space: Space, start: Int, size: Int, sharing: Shari
   span = region(start, size)
   if size == 0 { return }
   if @frames.find(state.root, span, is_mapped: true) is some(taken) { fail :already_mapped(taken) }
+  check_room(@frames, @max_frames, needs.to_map(@frames, state.root, span))
   state.root = @frames.map(state.root, span, sharing, edit state.copied)
 }
 
 // Unmaps a range of whole pages from this space alone, and returns each frame that no other space
-// uses. The range may have gaps, several regions or part of one.
+// uses. The range may have gaps, several regions or part of one. Cutting a region or a table that a
+// relative has takes a few frames first, so this too can fail with :out_of_frames.
 pub fn Memory.unmap(edit self, space: Space, start: Int, size: Int) fails Fault {
   edit state = @spaces.get(space) else fail :no_such_space
   span = region(start, size)
   if size == 0 { return }
+  check_room(@frames, @max_frames, needs.to_unmap(@frames, state.root, span))
   state.root = @frames.unmap(state.root, span, edit state.copied)
 }
 
@@ -109,7 +122,12 @@ pub fn Memory.write(edit self, space: Space, address: Int, bytes: [u8]) fails Fa
   edit state = @spaces.get(space) else fail :no_such_space
   if bytes.is_empty() { return }
   span = mapped_span(@frames, state.root, address, bytes.size)
+  check_room(@frames, @max_frames, needs.to_write(@frames, state.root, span))
   @frames.write(edit state.root, span, bytes, edit state.copied)
+}
+
+fn check_room(frames: Frames, max_frames: FrameCount, needed: Int) fails Fault {
+  if frames.in_use() + needed > max_frames { fail :out_of_frames }
 }
 
 fn region(start: Int, size: Int) -> Span fails Fault {

@@ -235,6 +235,32 @@ test "a reused frame shows nothing of its last owner's" {
   expect memory.text_at(second, heap, page_size) == "old" + "\0".repeat(page_size - 3)
 }
 
+test "a write that doesn't fit writes nothing, and fits once frames are returned" {
+  var memory = Memory.new(max_frames: 11)
+  parent = memory.filled_space(2)
+  child = memory.fork(parent)
+  across = heap + page_size - 1
+  expect memory.write(child, across, "xy") fails :out_of_frames
+  expect memory.text_at(child, across, 2) == "\0o" and memory.copied(child) == Copied {}
+
+  memory.destroy(parent)
+  memory.write(child, across, "xy")
+  expect memory.text_at(child, across, 2) == "xy"
+}
+
+test "a full memory can still fork, write in place and unmap a region of its own" {
+  var memory = Memory.new(max_frames: 5)
+  parent = memory.filled_space(1)
+  child = memory.fork(parent)
+  expect memory.map(child, 0, page_size) fails :out_of_frames
+  expect memory.unmap(child, heap, page_size) fails :out_of_frames
+  memory.destroy(child)
+
+  memory.write(parent, heap, "new")
+  memory.unmap(parent, heap, page_size)
+  expect memory.frames_in_use() == 0
+}
+
 // Generated steps use only these pages, so that they often meet. They're on both sides of a
 // boundary of each level, and at both ends of the space.
 const landmarks = [
@@ -275,8 +301,16 @@ type Action =
 
 data Step { pick: u8, action: Action }
 
+// The two edges of a range pass through seven tables at most, and each may be made and then copied.
+const enough_frames = 14
+
 // The package and the model side by side. `live` has the spaces in the model's order.
-type Trial { memory: Memory, model: Model = Model.new(), live: List<Space> = [] }
+type Trial {
+  max_spare: Size,
+  memory: Memory = Memory.new(),
+  model: Model = Model.new(),
+  live: List<Space> = [],
+}
 
 fn fault_of(call: fn() fails Fault) -> Fault? {
   call() catch fault { return fault }
@@ -309,6 +343,7 @@ fn Trial.act(edit self, step: Step) {
       @compare(
         (edit memory) => memory.unmap(space, start, end - start),
         (edit model) => model.unmap(who, start, end),
+        may_free: true,
       )
     }
     :write(landmark, lead, value) => {
@@ -326,9 +361,28 @@ fn Trial.create(edit self) {
   @model.create()
 }
 
-fn Trial.compare(edit self, real: fn(edit Memory) fails Fault, plain: fn(edit Model) fails Fault) {
-  fault = fault_of(() => real(edit @memory))
-  expect fault == fault_of(() => plain(edit @model))
+// Makes a call with no frame to spare, and then with one more each time that it's refused. That
+// shows whether it asks for just the frames that it takes. After max_spare, the step is given up.
+fn Trial.compare(
+  edit self,
+  real: fn(edit Memory) fails Fault,
+  plain: fn(edit Model) fails Fault,
+  may_free: Bool = false,
+) {
+  before = @memory.frames_in_use()
+  for limit in before..=before + @max_spare {
+    @memory.max_frames = limit
+    fault = fault_of(() => real(edit @memory))
+    if fault is not none { expect @memory.frames_in_use() == before }
+    if fault == :out_of_frames { continue }
+
+    expect fault == fault_of(() => plain(edit @model))
+    after = @memory.frames_in_use()
+    expect if may_free { after <= limit } else { after == limit }
+    return
+  }
+
+  expect @max_spare < enough_frames
 }
 
 fn Trial.check_counts(self) {
@@ -355,8 +409,8 @@ fn Trial.check_contents(self) {
   expect audit.counts_are_exact(@memory.frames, roots)
 }
 
-fn run_trial(take memory: Memory, steps: [Step]) {
-  var trial = Trial { memory }
+fn run_trial(steps: [Step], max_spare: Size = enough_frames) {
+  var trial = Trial { max_spare }
   for batch in steps.chunks(10) {
     for step in batch {
       trial.act(step)
@@ -370,9 +424,7 @@ fn run_trial(take memory: Memory, steps: [Step]) {
   expect trial.memory.frames_in_use() == 0 and trial.memory.frames.cells.in_use() == 0
 }
 
-test "it agrees with a model that copies everything" (steps: List<Step>) {
-  run_trial(Memory.new(), steps)
-}
+test "it agrees with a model that copies everything" (steps: List<Step>) { run_trial(steps) }
 
 // Generated lists are short, and seldom write to a page that a relative has. These stay among five
 // landmarks, and are mostly writes.
@@ -395,4 +447,10 @@ fn busy_steps(seed: u64) -> List<Step> {
   })
 }
 
-test "a busy family agrees with the model" (seed: u64) { run_trial(Memory.new(), busy_steps(seed)) }
+test "a busy family agrees with the model" (seed: u64) { run_trial(busy_steps(seed)) }
+
+test "a family that's short of frames agrees with a model that skips the refused calls" (
+  seed: u64,
+) {
+  run_trial(busy_steps(seed), max_spare: 4)
+}
