@@ -111,19 +111,69 @@ pub fn Memory.unmap(edit self, space: Space, start: Int, size: Int) fails Fault 
 }
 
 // Fills `out` with the bytes that start at an address.
-pub fn Memory.read(self, space: Space, address: Int, edit out: [u8]) fails Fault {
+pub inline fn Memory.read(self, space: Space, address: Int, edit out: [u8]) fails Fault {
   root = @spaces.get(space)?.root else fail :no_such_space
+  if not @frames.read_in_page(root, address, edit out) { @read_pages(root, address, edit out) }
+}
+
+fn Memory.read_pages(self, root: Entry, address: Int, edit out: [u8]) fails Fault {
   if out.is_empty() { return }
   @frames.read(root, mapped_span(@frames, root, address, out.size), edit out)
 }
 
 // Writes all of the bytes, or else none of them. They may cross pages and regions.
-pub fn Memory.write(edit self, space: Space, address: Int, bytes: [u8]) fails Fault {
+pub inline fn Memory.write(edit self, space: Space, address: Int, bytes: [u8]) fails Fault {
+  root = @spaces.get(space)?.root else fail :no_such_space
+  if not @frames.write_in_place(root, address, bytes) { @write_pages(space, address, bytes) }
+}
+
+fn Memory.write_pages(edit self, space: Space, address: Int, bytes: [u8]) fails Fault {
   edit state = @spaces.get(space) else fail :no_such_space
   if bytes.is_empty() { return }
   span = mapped_span(@frames, state.root, address, bytes.size)
   check_room(@frames, @max_frames, needs.to_write(@frames, state.root, span))
   @frames.write(edit state.root, span, bytes, edit state.copied)
+}
+
+// The loads and stores are little-endian, and an address needn't be aligned.
+pub fn Memory.load8(self, space: Space, address: Int) -> u8 fails Fault {
+  var bytes = [u8(0)]
+  @read(space, address, edit bytes)
+  bytes[0]
+}
+
+pub fn Memory.load16(self, space: Space, address: Int) -> u16 fails Fault {
+  var bytes = [u8(0); 2]
+  @read(space, address, edit bytes)
+  bytes.load_le16(0)
+}
+
+pub fn Memory.load32(self, space: Space, address: Int) -> u32 fails Fault {
+  var bytes = [u8(0); 4]
+  @read(space, address, edit bytes)
+  bytes.load_le32(0)
+}
+
+pub fn Memory.load64(self, space: Space, address: Int) -> u64 fails Fault {
+  var bytes = [u8(0); 8]
+  @read(space, address, edit bytes)
+  bytes.load_le64(0)
+}
+
+pub fn Memory.store8(edit self, space: Space, address: Int, value: u8) fails Fault {
+  @write(space, address, [value])
+}
+
+pub fn Memory.store16(edit self, space: Space, address: Int, value: u16) fails Fault {
+  @write(space, address, value.le_bytes())
+}
+
+pub fn Memory.store32(edit self, space: Space, address: Int, value: u32) fails Fault {
+  @write(space, address, value.le_bytes())
+}
+
+pub fn Memory.store64(edit self, space: Space, address: Int, value: u64) fails Fault {
+  @write(space, address, value.le_bytes())
 }
 
 fn check_room(frames: Frames, max_frames: FrameCount, needed: Int) fails Fault {

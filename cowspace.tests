@@ -75,6 +75,11 @@ test "a destroyed space isn't mistaken for the one that takes its slot" {
   memory.map(next, heap, page_size)
   expect next != gone
   expect memory.write(gone, heap, "x") fails :no_such_space
+  expect memory.load8(gone, heap) fails :no_such_space
+  expect memory.map(gone, 0, page_size) fails :no_such_space
+  expect memory.unmap(gone, heap, page_size) fails :no_such_space
+  expect memory.fork(gone) fails :no_such_space
+  expect memory.copied(gone) fails :no_such_space
   expect memory.destroy(gone) fails :no_such_space
 }
 
@@ -259,6 +264,22 @@ test "a full memory can still fork, write in place and unmap a region of its own
   memory.write(parent, heap, "new")
   memory.unmap(parent, heap, page_size)
   expect memory.frames_in_use() == 0
+}
+
+test "loads and stores are little-endian, within a page or across two" {
+  var memory = Memory.new()
+  space = memory.filled_space(2)
+  address = heap + page_size - each(1..=9)
+  memory.store64(space, address, 0x6867_6665_6463_6261)
+  expect memory.text_at(space, address, 8) == "abcdefgh"
+  memory.store32(space, address, 0x4443_4241)
+  memory.store16(space, address, 0x3231)
+  memory.store8(space, address, '!')
+  expect memory.text_at(space, address, 8) == "!2CDefgh"
+
+  expect memory.load8(space, address) == 0x21 and memory.load16(space, address) == 0x3221
+  expect memory.load32(space, address) == 0x4443_3221
+  expect memory.load64(space, address) == 0x6867_6665_4443_3221
 }
 
 // Generated steps use only these pages, so that they often meet. They're on both sides of a

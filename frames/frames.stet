@@ -5,7 +5,8 @@
 // place of the one that it was given has taken over the old one's count.
 
 import ./layout {
-  Level, Span, coverage, entry_index, page_offset, page_size, root_level, table_size,
+  Level, Span, coverage, entry_index, is_in_one_page, page_offset, page_size, root_level,
+  table_size,
 }
 import ./pool { Pool }
 
@@ -160,6 +161,25 @@ fn Frames.walk(self, root: Entry, address: Int) -> Walk {
   Walk { end: entry, last_cell }
 }
 
+// Returns the page at an address if it can be written in place, because no other space can reach it
+// except through a cell.
+fn Frames.writable_page(self, root: Entry, address: Int) -> u32? {
+  var entry = root, is_common = false
+  for level in reverse 0..=root_level {
+    if entry is :cell(cell) {
+      entry = @cells.at(cell)
+      is_common = false
+    }
+
+    :table(table) = entry else break
+    is_common |= @tables.owners(table) > 1
+    entry = @tables.at(table)[entry_index(address, level - 1)]
+  }
+
+  :page(page) = entry else return none
+  if is_common or @pages.owners(page) > 1 { none } else { page }
+}
+
 // Reads a span that's all mapped.
 pub fn Frames.read(self, root: Entry, span: Span, edit out: [u8]) {
   for part in span.parts(0) {
@@ -170,6 +190,24 @@ pub fn Frames.read(self, root: Entry, span: Span, edit out: [u8]) {
       else => panic("a span is checked before it's read")
     }
   }
+}
+
+// The quick way to read, for an access that's all in one page with a frame. For any other it does
+// nothing, and returns false.
+pub inline fn Frames.read_in_page(self, root: Entry, address: Int, edit out: [u8]) -> Bool {
+  if not is_in_one_page(address, out.size) { return false }
+  :page(page) = @walk(root, address).end else return false
+  out.copy_from(@pages.at(page)[page_offset(address)..][..out.size])
+  true
+}
+
+// The quick way to write, for an access that's all in one page and needs no new frame. For any
+// other it does nothing, and returns false.
+pub inline fn Frames.write_in_place(edit self, root: Entry, address: Int, bytes: [u8]) -> Bool {
+  if not is_in_one_page(address, bytes.size) { return false }
+  page = @writable_page(root, address) else return false
+  @pages.at(page)[page_offset(address)..][..bytes.size].copy_from(bytes)
+  true
 }
 
 // Writes to a span that's all mapped.

@@ -22,6 +22,10 @@ pub fn entry_index(address: Int, level: Level) -> Int {
 
 pub fn page_offset(address: Int) -> Int { address & (page_size - 1) }
 
+pub fn is_in_one_page(address: Int, size: Size) -> Bool {
+  0 <= address < address_limit and page_offset(address) + size <= page_size
+}
+
 // The addresses from start up to, but not including, end.
 pub data Span { start: Int, end: Int } where 0 <= start <= end <= address_limit
 
