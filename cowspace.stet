@@ -6,9 +6,11 @@
 pub module
 
 import ./frames/frames { Entry, Frames }
-import ./frames/layout { Span, span_at }
+import ./frames/layout { Span, is_in_one_page, span_at }
 import ./frames/needs
+import ./frames/tlb { Tag, Tlb }
 import ./spaces { Spaces }
+import ./words { WordSize }
 
 // The size of a page, and of the frame that holds a page or a table.
 pub const page_size = layout.page_size
@@ -53,28 +55,39 @@ Fault is Shown {
 // A negative address is shown by its 64 bits, as the guest's register would hold it.
 fn address_text(address: Int) -> Text { "0x{u64.wrap(address).hex(1)}" }
 
-type SpaceState { root: Entry, copied: Copied = Copied {} }
+type SpaceState { root: Entry, tag: Tag, copied: Copied = Copied {} }
 
-pub unique type Memory { frames: Frames, spaces: Spaces<SpaceState>, max_frames: FrameCount }
+// Only a space's own calls can make its lines in the TLBs wrong: a write that copies, a fork or an
+// unmap. Whatever its relatives do, its pages stay where they are, and those it owns alone stay so.
+pub unique type Memory {
+  frames: Frames = Frames.new(),
+  spaces: Spaces<SpaceState> = Spaces.new(),
+  max_frames: FrameCount,
+  readable: Tlb = Tlb.new(),
+  writable: Tlb = Tlb.new(),
+  last_tag: Tag = 0,
+}
 
 // Frames are taken from the host as they're needed. A call that would put more than max_frames in
 // use fails with :out_of_frames.
-pub fn Memory.new(max_frames: FrameCount = 1 << 32) -> Memory {
-  Memory { frames: Frames.new(), spaces: Spaces.new(), max_frames }
-}
+pub fn Memory.new(max_frames: FrameCount = 1 << 32) -> Memory { Memory { max_frames } }
 
 // The number of frames that hold a page or a table, in all the spaces together.
 pub fn Memory.frames_in_use(self) -> Int { @frames.in_use() }
 
 // Makes a space with nothing mapped.
-pub fn Memory.create(edit self) -> Space { @spaces.add(SpaceState { root: :unmapped }) }
+pub fn Memory.create(edit self) -> Space {
+  @spaces.add(SpaceState { root: :unmapped, tag: @last_tag.advance() })
+}
 
 // Makes a space with the same regions and bytes as its parent. It takes no frame and copies
 // nothing, whatever the parent's size. Either space may outlive the other.
 pub fn Memory.fork(edit self, parent: Space) -> Space fails Fault {
-  root = @spaces.get(parent)?.root else fail :no_such_space
+  edit state = @spaces.get(parent) else fail :no_such_space
+  state.tag = @last_tag.advance()  // The parent may no longer write its pages in place.
+  root = state.root
   @frames.retain(root)
-  @spaces.add(SpaceState { root })
+  @spaces.add(SpaceState { root, tag: @last_tag.advance() })
 }
 
 // What a space has copied since it was created or forked. A page's first frame isn't a copy.
@@ -108,72 +121,107 @@ pub fn Memory.unmap(edit self, space: Space, start: Int, size: Int) fails Fault 
   if size == 0 { return }
   check_room(@frames, @max_frames, needs.to_unmap(@frames, state.root, span))
   state.root = @frames.unmap(state.root, span, edit state.copied)
+  state.tag = @last_tag.advance()
 }
 
 // Fills `out` with the bytes that start at an address.
-pub inline fn Memory.read(self, space: Space, address: Int, edit out: [u8]) fails Fault {
+pub fn Memory.read(self, space: Space, address: Int, edit out: [u8]) fails Fault {
   root = @spaces.get(space)?.root else fail :no_such_space
-  if not @frames.read_in_page(root, address, edit out) { @read_pages(root, address, edit out) }
-}
-
-fn Memory.read_pages(self, root: Entry, address: Int, edit out: [u8]) fails Fault {
-  if out.is_empty() { return }
-  @frames.read(root, mapped_span(@frames, root, address, out.size), edit out)
+  if is_in_one_page(address, out.size) and @frames.leaf(root, address) is :page(page) {
+    out.copy_from(@frames.bytes(page, address, out.size))
+  } else if not out.is_empty() {
+    @frames.read(root, mapped_span(@frames, root, address, out.size), edit out)
+  }
 }
 
 // Writes all of the bytes, or else none of them. They may cross pages and regions.
-pub inline fn Memory.write(edit self, space: Space, address: Int, bytes: [u8]) fails Fault {
-  root = @spaces.get(space)?.root else fail :no_such_space
-  if not @frames.write_in_place(root, address, bytes) { @write_pages(space, address, bytes) }
-}
+pub fn Memory.write(edit self, space: Space, address: Int, bytes: [u8]) fails Fault {
+  if @page_to_overwrite(space, address, bytes.size) is some(page) {
+    return @frames.bytes(page, address, bytes.size).copy_from(bytes)
+  }
 
-fn Memory.write_pages(edit self, space: Space, address: Int, bytes: [u8]) fails Fault {
   edit state = @spaces.get(space) else fail :no_such_space
   if bytes.is_empty() { return }
   span = mapped_span(@frames, state.root, address, bytes.size)
   check_room(@frames, @max_frames, needs.to_write(@frames, state.root, span))
   @frames.write(edit state.root, span, bytes, edit state.copied)
+
+  // Any of these pages may have been replaced by a copy.
+  for part in span.parts(0) { @readable.forget(state.tag, part.start) }
 }
 
-// The loads and stores are little-endian, and an address needn't be aligned.
-pub fn Memory.load8(self, space: Space, address: Int) -> u8 fails Fault {
-  var bytes = [u8(0)]
-  @read(space, address, edit bytes)
-  bytes[0]
+// Returns the page of an access that's all in one page, if that can be written in place.
+inline fn Memory.page_to_overwrite(edit self, space: Space, address: Int, size: Size) -> u32?
+    fails Fault {
+  state = @spaces.get(space) else fail :no_such_space
+  if not is_in_one_page(address, size) { return none }
+  if @writable.get(state.tag, address) is some(known) { return known }
+
+  page = try @frames.writable_page(state.root, address)
+  @writable.put(state.tag, address, page)
+  page
 }
 
-pub fn Memory.load16(self, space: Space, address: Int) -> u16 fails Fault {
-  var bytes = [u8(0); 2]
-  @read(space, address, edit bytes)
-  bytes.load_le16(0)
+// The loads and stores are little-endian, and an address needn't be aligned. A load edits the
+// Memory only to remember where its page is.
+pub fn Memory.load8(edit self, space: Space, address: Int) -> u8 fails Fault {
+  u8(@load(space, address, 1))
 }
 
-pub fn Memory.load32(self, space: Space, address: Int) -> u32 fails Fault {
-  var bytes = [u8(0); 4]
-  @read(space, address, edit bytes)
-  bytes.load_le32(0)
+pub fn Memory.load16(edit self, space: Space, address: Int) -> u16 fails Fault {
+  u16(@load(space, address, 2))
 }
 
-pub fn Memory.load64(self, space: Space, address: Int) -> u64 fails Fault {
-  var bytes = [u8(0); 8]
-  @read(space, address, edit bytes)
-  bytes.load_le64(0)
+pub fn Memory.load32(edit self, space: Space, address: Int) -> u32 fails Fault {
+  u32(@load(space, address, 4))
+}
+
+pub fn Memory.load64(edit self, space: Space, address: Int) -> u64 fails Fault {
+  @load(space, address, 8)
 }
 
 pub fn Memory.store8(edit self, space: Space, address: Int, value: u8) fails Fault {
-  @write(space, address, [value])
+  @store(space, address, 1, value)
 }
 
 pub fn Memory.store16(edit self, space: Space, address: Int, value: u16) fails Fault {
-  @write(space, address, value.le_bytes())
+  @store(space, address, 2, value)
 }
 
 pub fn Memory.store32(edit self, space: Space, address: Int, value: u32) fails Fault {
-  @write(space, address, value.le_bytes())
+  @store(space, address, 4, value)
 }
 
 pub fn Memory.store64(edit self, space: Space, address: Int, value: u64) fails Fault {
-  @write(space, address, value.le_bytes())
+  @store(space, address, 8, value)
+}
+
+inline fn Memory.load(edit self, space: Space, address: Int, size: WordSize) -> u64 fails Fault {
+  state = @spaces.get(space) else fail :no_such_space
+  if is_in_one_page(address, size) {
+    if @readable.get(state.tag, address) is some(page) {
+      return words.load(@frames.bytes(page, address, size))
+    }
+
+    leaf = @frames.leaf(state.root, address)
+    if leaf is :zeros { return 0 }  // This isn't remembered, since a relative may write there.
+    if leaf is :page(page) {
+      @readable.put(state.tag, address, page)
+      return words.load(@frames.bytes(page, address, size))
+    }
+  }
+
+  var bytes = [u8(0); 8]
+  @read(space, address, edit bytes[..size])
+  bytes.load_le64(0)
+}
+
+inline fn Memory.store(edit self, space: Space, address: Int, size: WordSize, value: u64)
+    fails Fault {
+  match @page_to_overwrite(space, address, size) {
+    some(page) => words.store(edit @frames.bytes(page, address, size), value)
+    none => @write(space, address, value.le_bytes()[..size])
+  }
 }
 
 fn check_room(frames: Frames, max_frames: FrameCount, needed: Int) fails Fault {

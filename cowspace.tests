@@ -282,6 +282,31 @@ test "loads and stores are little-endian, within a page or across two" {
   expect memory.load64(space, address) == 0x6867_6665_4443_3221
 }
 
+test "a remembered page isn't used after a fork, a copy or an unmap" {
+  var memory = Memory.new()
+  parent = memory.filled_space(1)
+  memory.store8(parent, heap, 1)
+  child = memory.fork(parent)
+  expect memory.load8(parent, heap) == 1
+
+  memory.store8(parent, heap, memory.load8(parent, heap) + 1)
+  expect memory.load8(parent, heap) == 2 and memory.load8(child, heap) == 1
+
+  memory.store8(child, heap, 3)
+  memory.unmap(child, heap, page_size)
+  expect memory.load8(child, heap) fails :unmapped(_)
+  expect memory.store8(child, heap, 4) fails :unmapped(_)
+}
+
+test "an address out of range isn't taken for the one with the same low bits" {
+  var memory = Memory.new()
+  space = memory.filled_space(1)
+  memory.store8(space, heap, memory.load8(space, heap))
+  alias = heap + each(address_limit, -address_limit, Int.min_value())
+  expect memory.load8(space, alias) fails :unmapped(_)
+  expect memory.store8(space, alias, 1) fails :unmapped(_)
+}
+
 // Generated steps use only these pages, so that they often meet. They're on both sides of a
 // boundary of each level, and at both ends of the space.
 const landmarks = [
@@ -370,7 +395,11 @@ fn Trial.act(edit self, step: Step) {
     :write(landmark, lead, value) => {
       address = address_of(landmark) - lead
       @compare(
-        (edit memory) => memory.write(space, address, value.le_bytes()),
+        (edit memory) => if value % 2 == 0 {
+          memory.write(space, address, value.le_bytes())
+        } else {
+          memory.store64(space, address, value)
+        },
         (edit model) => model.write(who, address, value.le_bytes()),
       )
     }
@@ -413,7 +442,7 @@ fn Trial.check_counts(self) {
   }
 }
 
-fn Trial.check_contents(self) {
+fn Trial.check_contents(edit self) {
   for who, space in @live {
     for landmark in 0..landmarks.size {
       for lead in [0, 3, 8] {
@@ -421,6 +450,8 @@ fn Trial.check_contents(self) {
         var real = List.filled(8, u8(0xff)), plain = List.filled(8, u8(0xff))
         fault = fault_of(() => @memory.read(space, address, edit real))
         expect fault == fault_of(() => { plain = @model.read(who, address, 8) })
+        expect real == plain
+        expect fault == fault_of(() => real.store_le64(0, @memory.load64(space, address)))
         expect real == plain
       }
     }

@@ -5,8 +5,8 @@
 // place of the one that it was given has taken over the old one's count.
 
 import ./layout {
-  Level, Span, coverage, entry_index, is_in_one_page, page_offset, page_size, root_level,
-  table_size,
+  Level, Span, address_limit, coverage, entry_index, is_in_one_page, page_offset, page_size,
+  root_level, table_size,
 }
 import ./pool { Pool }
 
@@ -161,9 +161,20 @@ fn Frames.walk(self, root: Entry, address: Int) -> Walk {
   Walk { end: entry, last_cell }
 }
 
+// What any address leads to, which is a page, zeros or unmapped.
+pub fn Frames.leaf(self, root: Entry, address: Int) -> Entry {
+  if 0 <= address < address_limit { @walk(root, address).end } else { :unmapped }
+}
+
+// The bytes of an access that's all in this page.
+pub fn Frames.bytes(self, page: u32, address: Int, size: Size) -> edit [u8] {
+  @pages.at(page)[page_offset(address)..page_offset(address) + size]
+}
+
 // Returns the page at an address if it can be written in place, because no other space can reach it
 // except through a cell.
-fn Frames.writable_page(self, root: Entry, address: Int) -> u32? {
+pub fn Frames.writable_page(self, root: Entry, address: Int) -> u32? {
+  if not 0 <= address < address_limit { return none }
   var entry = root, is_common = false
   for level in reverse 0..=root_level {
     if entry is :cell(cell) {
@@ -185,29 +196,11 @@ pub fn Frames.read(self, root: Entry, span: Span, edit out: [u8]) {
   for part in span.parts(0) {
     edit piece = out[part.start - span.start..part.end - span.start]
     match @walk(root, part.start).end {
-      :page(page) => piece.copy_from(@pages.at(page)[page_offset(part.start)..][..piece.size])
+      :page(page) => piece.copy_from(@bytes(page, part.start, piece.size))
       :zeros => piece.fill(0)
       else => panic("a span is checked before it's read")
     }
   }
-}
-
-// The quick way to read, for an access that's all in one page with a frame. For any other it does
-// nothing, and returns false.
-pub inline fn Frames.read_in_page(self, root: Entry, address: Int, edit out: [u8]) -> Bool {
-  if not is_in_one_page(address, out.size) { return false }
-  :page(page) = @walk(root, address).end else return false
-  out.copy_from(@pages.at(page)[page_offset(address)..][..out.size])
-  true
-}
-
-// The quick way to write, for an access that's all in one page and needs no new frame. For any
-// other it does nothing, and returns false.
-pub inline fn Frames.write_in_place(edit self, root: Entry, address: Int, bytes: [u8]) -> Bool {
-  if not is_in_one_page(address, bytes.size) { return false }
-  page = @writable_page(root, address) else return false
-  @pages.at(page)[page_offset(address)..][..bytes.size].copy_from(bytes)
-  true
 }
 
 // Writes to a span that's all mapped.
@@ -235,7 +228,7 @@ fn Frames.write_page(
 ) -> Entry {
   if level == 0 {
     page = @own_page(entry, edit copied)
-    @pages.at(page)[page_offset(address)..][..bytes.size].copy_from(bytes)
+    @bytes(page, address, bytes.size).copy_from(bytes)
     return :page(page)
   }
 

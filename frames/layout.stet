@@ -20,11 +20,11 @@ pub fn entry_index(address: Int, level: Level) -> Int {
   (address >> (page_bits + table_bits * level)) & (table_size - 1)
 }
 
+pub fn page_number(address: Int) -> Int { address >> page_bits }
+
 pub fn page_offset(address: Int) -> Int { address & (page_size - 1) }
 
-pub fn is_in_one_page(address: Int, size: Size) -> Bool {
-  0 <= address < address_limit and page_offset(address) + size <= page_size
-}
+pub fn is_in_one_page(address: Int, size: Size) -> Bool { page_offset(address) + size <= page_size }
 
 // The addresses from start up to, but not including, end.
 pub data Span { start: Int, end: Int } where 0 <= start <= end <= address_limit
