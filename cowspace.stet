@@ -5,9 +5,10 @@
 
 pub module
 
-import ./frames/frames { Entry, Frames }
+import ./frames/frames { Frames }
 import ./frames/layout { Span, is_in_one_page, span_at }
 import ./frames/needs
+import ./frames/tables { Entry }
 import ./frames/tlb { Tag, Tlb }
 import ./spaces { Spaces }
 import ./words { WordSize }

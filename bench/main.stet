@@ -13,8 +13,12 @@ fn scattered(number: Int, size: Int) -> Int { (number *% 0x9e37_79b1 *% 8) & (si
 
 fn time_accesses(edit memory: Memory, space: Space, kind: Str, start: Int, size: Int) {
   var sum: u64 = 0
-  time("store64, {kind}", 10_000_000, n => memory.store64(space, start + scattered(n, size), 1))
-  time("load64, {kind}", 10_000_000, n => {
+  time(
+    "store64, scattered, {kind}",
+    10_000_000,
+    n => memory.store64(space, start + scattered(n, size), 1),
+  )
+  time("load64, scattered, {kind}", 10_000_000, n => {
     sum += memory.load64(space, start + scattered(n, size))
   })
 
@@ -33,6 +37,7 @@ fn time_size(size: Int) {
     memory.destroy(child)
   })
 
+  time("store64, in order", 10_000_000, n => memory.store64(space, (n * 8) & (size - 1), 1))
   time_accesses(edit memory, space, "private", 0, size)
 
   memory.map(space, size, size, :shared)

@@ -5,18 +5,10 @@
 // place of the one that it was given has taken over the old one's count.
 
 import ./layout {
-  Level, Span, address_limit, coverage, entry_index, is_in_one_page, page_offset, page_size,
-  root_level, table_size,
+  Level, Span, address_limit, coverage, entry_index, page_offset, page_size, root_level, table_size,
 }
 import ./pool { Pool }
-
-// Regions are recorded in the tree itself, so a space has no list of them for a fork to copy.
-// `unmapped` and `zeros` can stand at any level, so even a huge region needs only a few tables.
-//
-// A shared region is reached through cells. A cell holds one entry of its own level, which is
-// zeros, a page or a table. It's changed in place however many owners it has, so they all see a
-// write, even to a page that had no frame when they were forked.
-pub type Entry = unmapped | zeros | page(u32) | table(u32) | cell(u32)
+import ./tables { Entry, Table }
 
 pub type Sharing = private | shared
 
@@ -26,7 +18,6 @@ pub data Copied { pages: Size = 0, tables: Size = 0 }
 pub fn Copied.bytes(self) -> Int { (@pages + @tables) * page_size }
 
 type Page = [u8; page_size]
-type Table = [Entry; table_size]
 
 pub type Frames {
   pub readonly pages: Pool<Page>,
@@ -58,7 +49,11 @@ pub fn Frames.release(edit self, entry: Entry) {
     :page(page) => @pages.release(page)
     :table(table) => {
       if @tables.owners(table) == 1 {
-        for index in 0..table_size { @release(@tables.at(table)[index]) }
+        for index in @tables.at(table).reference_indexes() {
+          // Nearly every child is a page, which isn't worth a recursive call.
+          child = @tables.at(table).entries[index]
+          if child is :page(page) { @pages.release(page) } else { @release(child) }
+        }
       }
 
       @tables.release(table)
@@ -83,7 +78,7 @@ pub fn Frames.find(
   }
 
   for part in span.parts(level - 1) {
-    child = @tables.at(table)[entry_index(part.start, level - 1)]
+    child = @tables.at(table).entries[entry_index(part.start, level - 1)]
     if @find(child, part, is_mapped, level - 1) is some(address) { return address }
   }
 
@@ -109,8 +104,8 @@ pub fn Frames.map(
   table = @own_table(entry, edit copied)
   for part in span.parts(level - 1) {
     index = entry_index(part.start, level - 1)
-    child = @map(@tables.at(table)[index], part, sharing, edit copied, level - 1)
-    @tables.at(table)[index] = child
+    child = @map(@tables.at(table).entries[index], part, sharing, edit copied, level - 1)
+    @tables.at(table).set(index, child)
   }
 
   :table(table)
@@ -133,11 +128,11 @@ pub fn Frames.unmap(
   table = @own_table(entry, edit copied)
   for part in span.parts(level - 1) {
     index = entry_index(part.start, level - 1)
-    child = @unmap(@tables.at(table)[index], part, edit copied, level - 1)
-    @tables.at(table)[index] = child
+    child = @unmap(@tables.at(table).entries[index], part, edit copied, level - 1)
+    @tables.at(table).set(index, child)
   }
 
-  if @tables.at(table).any(child => child is not :unmapped) { return :table(table) }
+  if @tables.at(table).entries.any(child => child is not :unmapped) { return :table(table) }
   @tables.release(table)
   :unmapped
 }
@@ -155,7 +150,7 @@ fn Frames.walk(self, root: Entry, address: Int) -> Walk {
     }
 
     :table(table) = entry else break
-    entry = @tables.at(table)[entry_index(address, level - 1)]
+    entry = @tables.at(table).entries[entry_index(address, level - 1)]
   }
 
   Walk { end: entry, last_cell }
@@ -184,7 +179,7 @@ pub fn Frames.writable_page(self, root: Entry, address: Int) -> u32? {
 
     :table(table) = entry else break
     is_common |= @tables.owners(table) > 1
-    entry = @tables.at(table)[entry_index(address, level - 1)]
+    entry = @tables.at(table).entries[entry_index(address, level - 1)]
   }
 
   :page(page) = entry else return none
@@ -234,8 +229,8 @@ fn Frames.write_page(
 
   table = @own_table(entry, edit copied)
   index = entry_index(address, level - 1)
-  child = @write_page(@tables.at(table)[index], level - 1, address, bytes, edit copied)
-  @tables.at(table)[index] = child
+  child = @write_page(@tables.at(table).entries[index], level - 1, address, bytes, edit copied)
+  @tables.at(table).set(index, child)
   :table(table)
 }
 
@@ -255,11 +250,14 @@ fn Frames.own_page(edit self, entry: Entry, edit copied: Copied) -> u32 {
 // Trades an entry for a table that means the same, and has no other owner.
 fn Frames.own_table(edit self, entry: Entry, edit copied: Copied) -> u32 {
   match entry {
-    :unmapped | :zeros => @tables.add([entry; table_size])
+    :unmapped | :zeros => @tables.add(Table.filled(entry))
     :table(table) if @tables.owners(table) == 1 => table
     :table(table) => {
       copied.tables += 1
-      for index in 0..table_size { @retain(@tables.at(table)[index]) }
+      for index in @tables.at(table).reference_indexes() {
+        @retain(@tables.at(table).entries[index])
+      }
+
       @tables.unshare(table)
     }
     :cell(cell) => {
@@ -275,14 +273,15 @@ fn Frames.own_table(edit self, entry: Entry, edit copied: Copied) -> u32 {
 // each part is freed as soon as no space maps it.
 fn Frames.split_cell(edit self, cell: u32) -> u32 {
   table = match @cells.at(cell) {
-    :zeros => @tables.add([:zeros; table_size])
+    :zeros => @tables.add(Table.filled(:zeros))
     :table(existing) => existing
     else => panic("a cell above level 0 holds zeros or a table")
   }
 
   @cells.at(cell) = :table(table)
-  for edit child in @tables.at(table) {
-    if child is not :cell(_) { child = :cell(@cells.add(child)) }
+  for index in 0..table_size {
+    child = @tables.at(table).entries[index]
+    if child is not :cell(_) { @tables.at(table).set(index, :cell(@cells.add(child))) }
   }
 
   @tables.retain(table)

@@ -4,8 +4,9 @@
 // A frame with a count of one still belongs to several spaces if a table above it does. So each
 // walk passes that fact down, as `is_common`.
 
-import ./frames { Entry, Frames }
+import ./frames { Frames }
 import ./layout { Level, Span, coverage, entry_index, root_level }
+import ./tables { Entry }
 
 // For writing to a span that's all mapped.
 pub fn to_write(frames: Frames, root: Entry, span: Span) -> Int {
@@ -82,7 +83,7 @@ fn edge_tables(frames: Frames, entry: Entry, span: Span, level: Level, above: De
 // The entry below this one for a part of it. Zeros and gaps split into more of the same.
 fn child(frames: Frames, entry: Entry, part: Span, level: Level) -> Entry {
   :table(table) = entry else return entry
-  frames.tables.at(table)[entry_index(part.start, level - 1)]
+  frames.tables.at(table).entries[entry_index(part.start, level - 1)]
 }
 
 fn has_other_owner(frames: Frames, entry: Entry) -> Bool {

@@ -1,7 +1,8 @@
 // Works out every reference count afresh, by following the entries from the roots.
 
-import ../frames/frames { Entry, Frames }
+import ../frames/frames { Frames }
 import ../frames/pool { Pool }
+import ../frames/tables { Entry }
 
 // Whether each count equals the number of references, and nothing is in use that no root reaches.
 pub fn counts_are_exact(frames: Frames, take roots: List<Entry>) -> Bool {
@@ -12,7 +13,7 @@ pub fn counts_are_exact(frames: Frames, take roots: List<Entry>) -> Bool {
       :unmapped | :zeros => {}
       :page(page) => pages.increment(page)
       :table(table) => {
-        if not tables.has(table) { waiting.extend(frames.tables.at(table)) }
+        if not tables.has(table) { waiting.extend(frames.tables.at(table).entries) }
         tables.increment(table)
       }
       :cell(cell) => {
