@@ -5,6 +5,7 @@
 
 pub module
 
+import cost
 import ./frames/frames { Frames }
 import ./frames/layout { Span, is_in_one_page, span_at }
 import ./frames/needs
@@ -84,6 +85,12 @@ pub fn Memory.create(edit self) -> Space {
 // Makes a space with the same regions and bytes as its parent. It takes no frame and copies
 // nothing, whatever the parent's size. Either space may outlive the other.
 pub fn Memory.fork(edit self, parent: Space) -> Space fails Fault {
+  claim if fails { identical(self, old self) }
+  claim fails == ((old @spaces).get(parent) is none)
+  claim @frames_in_use() == (old self).frames_in_use()
+  claim if succeeds { @spaces.get(result)?.root == (old @spaces).get(parent)?.root }
+  claim cost.steps() <= 100
+
   edit state = @spaces.get(parent) else fail :no_such_space
   state.tag = @last_tag.advance()  // The parent may no longer write its pages in place.
   root = state.root
@@ -98,6 +105,8 @@ pub fn Memory.copied(self, space: Space) -> Copied fails Fault {
 
 // Ends a space, and returns each frame that no other space uses.
 pub fn Memory.destroy(edit self, space: Space) fails Fault {
+  claim if fails { identical(self, old self) }
+
   state = @spaces.remove(space) else fail :no_such_space
   @frames.release(state.root)
 }
@@ -105,6 +114,8 @@ pub fn Memory.destroy(edit self, space: Space) fails Fault {
 // Maps a region of whole pages, which read as zeros. A page takes no frame until it's written.
 pub fn Memory.map(edit self, space: Space, start: Int, size: Int, sharing: Sharing = :private)
     fails Fault {
+  claim if fails { identical(self, old self) }
+
   edit state = @spaces.get(space) else fail :no_such_space
   span = region(start, size)
   if size == 0 { return }
@@ -117,6 +128,8 @@ pub fn Memory.map(edit self, space: Space, start: Int, size: Int, sharing: Shari
 // uses. The range may have gaps, several regions or part of one. Cutting a region or a table that a
 // relative has takes a few frames first, so this too can fail with :out_of_frames.
 pub fn Memory.unmap(edit self, space: Space, start: Int, size: Int) fails Fault {
+  claim if fails { identical(self, old self) }
+
   edit state = @spaces.get(space) else fail :no_such_space
   span = region(start, size)
   if size == 0 { return }
@@ -137,6 +150,8 @@ pub fn Memory.read(self, space: Space, address: Int, edit out: [u8]) fails Fault
 
 // Writes all of the bytes, or else none of them. They may cross pages and regions.
 pub fn Memory.write(edit self, space: Space, address: Int, bytes: [u8]) fails Fault {
+  claim if fails { identical(self, old self) }
+
   if @page_to_overwrite(space, address, bytes.size) is some(page) {
     return @frames.bytes(page, address, bytes.size).copy_from(bytes)
   }
@@ -182,18 +197,26 @@ pub fn Memory.load64(edit self, space: Space, address: Int) -> u64 fails Fault {
 }
 
 pub fn Memory.store8(edit self, space: Space, address: Int, value: u8) fails Fault {
+  claim if fails { identical(self, old self) }
+
   @store(space, address, 1, value)
 }
 
 pub fn Memory.store16(edit self, space: Space, address: Int, value: u16) fails Fault {
+  claim if fails { identical(self, old self) }
+
   @store(space, address, 2, value)
 }
 
 pub fn Memory.store32(edit self, space: Space, address: Int, value: u32) fails Fault {
+  claim if fails { identical(self, old self) }
+
   @store(space, address, 4, value)
 }
 
 pub fn Memory.store64(edit self, space: Space, address: Int, value: u64) fails Fault {
+  claim if fails { identical(self, old self) }
+
   @store(space, address, 8, value)
 }
 

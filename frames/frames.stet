@@ -236,6 +236,17 @@ fn Frames.write_page(
 
 // Trades an entry for a page that has the same bytes, and no other owner.
 fn Frames.own_page(edit self, entry: Entry, edit copied: Copied) -> u32 {
+  claim @pages.owners(result) == 1
+  claim if entry is :page(page) {
+    if (old @pages).owners(page) == 1 {
+      result == page and identical(self, old self) and copied == old copied
+    } else {
+      result != page
+        and identical(@pages.at(result), (old @pages).at(page))
+        and copied.pages == old copied.pages + 1
+    }
+  }
+
   match entry {
     :zeros => @pages.add([0; page_size])
     :page(page) if @pages.owners(page) == 1 => page

@@ -2,11 +2,34 @@
 
 // The counts are kept apart from the items, so that counting never pulls a page into the cache.
 pub type Pool<T: Plain> { items: List<T>, counts: List<Size>, free: List<u32> }
+  claim @counts.size == @items.size
+  // The free list has only slots with no owner, and has none of them twice.
+  claim every slot in @free { slot < @counts.size and @counts[slot] == 0 }
+  claim every i in 0..@free.size {
+    every j in 0..i { @free[i] != @free[j] }
+  }
+  // No slot is lost.
+  claim @free.size == @counts.count(count => count == 0)
+
+spec fn Pool.is_owned(self, slot: u32) -> Bool { slot < @counts.size and @counts[slot] > 0 }
+
+// Whether each slot that had an owner still has one, and holds what it did.
+spec fn Pool.keeps_items_of(self, before: Pool<T>) -> Bool {
+  every slot: u32 {
+    if before.is_owned(slot) {
+      @is_owned(slot) and identical(@items[slot], before.items[slot])
+    }
+  }
+}
 
 pub fn Pool.new() -> Pool<T> { Pool { items: [], counts: [], free: [] } }
 
 // The number of slots that have an owner.
-pub fn Pool.in_use(self) -> Int { @items.size - @free.size }
+pub fn Pool.in_use(self) -> Int {
+  claim result == @counts.size - @counts.count(count => count == 0)
+
+  @items.size - @free.size
+}
 
 pub fn Pool.owners(self, slot: u32) -> Size { @counts[slot] }
 
@@ -14,6 +37,9 @@ pub fn Pool.at(self, slot: u32) -> edit T { @items[slot] }
 
 // Stores an item in a slot whose only owner is the caller.
 pub fn Pool.add(edit self, item: T) -> u32 {
+  claim not (old self).is_owned(result) and @keeps_items_of(old self)
+  claim @owners(result) == 1 and identical(@at(result), item)
+
   slot = @free.pop() else return @grow(item)
   @items[slot] = item
   @counts[slot] = 1
@@ -30,6 +56,8 @@ fn Pool.grow(edit self, item: T) -> u32 {
 // Trades the caller's share of a slot for a copy that it alone owns.
 pub fn Pool.unshare(edit self, original: u32) -> u32 {
   require @owners(original) > 1
+  claim not (old self).is_owned(result) and @keeps_items_of(old self)
+  claim @owners(result) == 1 and identical(@at(result), @at(original))
 
   @counts[original] -= 1
   slot = @free.pop() else return @grow(@items[original])
