@@ -8,7 +8,8 @@ pub inline fn load(bytes: [u8]) -> u64 {
     1 => bytes[0]
     2 => bytes.load_le16(0)
     4 => bytes.load_le32(0)
-    else => bytes.load_le64(0)
+    8 => bytes.load_le64(0)
+    else => panic("a word has a WordSize")
   }
 }
 
@@ -17,6 +18,7 @@ pub inline fn store(edit bytes: [u8], value: u64) {
     1 => bytes[0] = u8(value)
     2 => bytes.store_le16(0, u16(value))
     4 => bytes.store_le32(0, u32(value))
-    else => bytes.store_le64(0, value)
+    8 => bytes.store_le64(0, value)
+    else => panic("a word has a WordSize")
   }
 }

@@ -43,6 +43,7 @@ pub fn Frames.retain(edit self, entry: Entry) {
 }
 
 // Gives up an entry's count, and frees whatever nothing else refers to.
+// allow(may-not-terminate): a path has at most four tables and five cells, and no cycle.
 pub fn Frames.release(edit self, entry: Entry) {
   match entry {
     :unmapped | :zeros => {}
@@ -73,6 +74,8 @@ pub fn Frames.find(
   is_mapped: Bool,
   level: Level = root_level,
 ) -> Int? {
+  decreases level
+
   :table(table) = entry else {
     return if (entry is not :unmapped) == is_mapped { span.start } else { none }
   }
@@ -94,6 +97,8 @@ pub fn Frames.map(
   edit copied: Copied,
   level: Level = root_level,
 ) -> Entry {
+  decreases level
+
   if span.size() == coverage(level) {
     return match sharing {
       :private => :zeros
@@ -119,6 +124,8 @@ pub fn Frames.unmap(
   edit copied: Copied,
   level: Level = root_level,
 ) -> Entry {
+  decreases level
+
   if @find(entry, span, is_mapped: true, level: level) is none { return entry }
   if span.size() == coverage(level) {
     @release(entry)
@@ -221,6 +228,8 @@ fn Frames.write_page(
   bytes: [u8],
   edit copied: Copied,
 ) -> Entry {
+  decreases level
+
   if level == 0 {
     page = @own_page(entry, edit copied)
     @bytes(page, address, bytes.size).copy_from(bytes)
@@ -273,6 +282,8 @@ fn Frames.own_table(edit self, entry: Entry, edit copied: Copied) -> u32 {
     }
     :cell(cell) => {
       table = @split_cell(cell)
+
+      // allow(may-not-terminate): this passes a table, and only a cell recurses.
       @own_table(:table(table), edit copied)
     }
     :page(_) => panic("a page is only found at level 0")

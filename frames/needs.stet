@@ -25,6 +25,7 @@ pub fn to_unmap(frames: Frames, root: Entry, span: Span) -> Int {
 // A write that only passes through cells leaves the tables above them alone.
 data WriteNeed { frames: Int, has_private_part: Bool }
 
+// allow(may-not-terminate): each call goes down a level or into a cell, which never holds a cell.
 fn write_need(
   frames: Frames,
   entry: Entry,
@@ -54,6 +55,7 @@ fn write_need(
 data Descent { skips_gaps: Bool, is_common: Bool = false, is_in_cell: Bool = false }
 
 // Mapping or unmapping has to own a table for each entry that the span covers only in part.
+// allow(may-not-terminate): each call goes down a level or into a cell, which never holds a cell.
 fn edge_tables(frames: Frames, entry: Entry, span: Span, level: Level, above: Descent) -> Int {
   if span.size() == coverage(level) { return 0 }
   if above.skips_gaps and frames.find(entry, span, is_mapped: true, level: level) is none {
