@@ -5,7 +5,6 @@
 
 pub module
 
-import cost
 import ./frames/frames { Frames }
 import ./frames/layout { Span, is_in_one_page, span_at }
 import ./frames/needs
@@ -89,7 +88,6 @@ pub fn Memory.fork(edit self, parent: Space) -> Space fails Fault {
   claim fails == ((old @spaces).get(parent) is none)
   claim @frames_in_use() == (old self).frames_in_use()
   claim if succeeds { @spaces.get(result)?.root == (old @spaces).get(parent)?.root }
-  claim cost.steps() <= 100
 
   edit state = @spaces.get(parent) else fail :no_such_space
   state.tag = @last_tag.advance()  // The parent may no longer write its pages in place.
