@@ -1,0 +1,43 @@
+// The package at its real size: ten thousand live clones of a program that has written a gibibyte,
+// and a line of a hundred thousand generations.
+import cowspace { Copied, Memory, page_size }
+
+const pages = 1 << 18
+
+fn insist(holds: Bool, rule: Str) {
+  if not holds { panic("broken: {rule}") }
+}
+
+fn main() {
+  var memory = Memory.new()
+  program = memory.create()
+  for page in 0..pages {
+    // A region for each page shows that forks don't slow down with the number of regions.
+    memory.map(program, page * page_size, page_size)
+    memory.store64(program, page * page_size, u64(page))
+  }
+
+  before = memory.frames_in_use()
+  clones = List.filled_by(10_000, _ => memory.fork(program))
+  insist(memory.frames_in_use() == before, "a fork takes no frame")
+
+  for page, clone in clones { memory.store64(clone, page * page_size, 1 << 40) }
+  insist(memory.frames_in_use() == before + 5 * clones.size, "a write takes one path of frames")
+  for page, clone in clones {
+    insist(memory.load64(clone, page * page_size) == 1 << 40, "a clone sees its own write")
+    insist(memory.load64(clone, (page + 1) * page_size) == u64(page + 1), "a sibling's is hidden")
+    insist(memory.load64(program, page * page_size) == u64(page), "the parent sees none")
+    insist(memory.copied(clone) == Copied { pages: 1, tables: 4 }, "a clone reports its copies")
+    memory.destroy(clone)
+  }
+
+  var heir = copy program
+  for generation in 0..100_000 {
+    memory.destroy(replace(edit heir, memory.fork(heir)))
+    memory.store64(heir, generation * page_size, 0)
+    insist(memory.copied(heir) == Copied {}, "a last owner writes in place")
+  }
+
+  memory.destroy(heir)
+  insist(memory.frames_in_use() == 0, "every frame is returned")
+}
