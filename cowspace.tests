@@ -307,6 +307,37 @@ test "an address out of range isn't taken for the one with the same low bits" {
   expect memory.store8(space, alias, 1) fails :unmapped(_)
 }
 
+test "more clones than the TLB has lines keep their own values at one address" {
+  var memory = Memory.new()
+  parent = memory.filled_space(1)
+  clones = List.filled_by(1100, _ => memory.fork(parent))
+  for number, clone in clones { memory.store32(clone, heap, u32(number)) }
+  for clone in clones { memory.store32(clone, heap, memory.load32(clone, heap) + 1) }
+  for number, clone in clones { expect memory.load32(clone, heap) == number + 1 }
+}
+
+test "a write of megabytes crosses written, untouched and shared pages, and takes just its frames" {
+  var memory = Memory.new()
+  parent = memory.filled_space(300)
+  memory.map(parent, heap + 300 * page_size, 200 * page_size)
+  memory.map(parent, heap + 500 * page_size, 800 * page_size, :shared)
+  child = memory.fork(parent)
+  private_part = memory.text_at(parent, heap, 500 * page_size)
+  size = 1300 * page_size
+  text = "thirteen long".repeat(size / 13)
+
+  // It copies two leaf tables and the three above them. The shared region needs one of its own.
+  needed = memory.frames_in_use() + 1300 + 5 + 1
+  memory.max_frames = needed - 1
+  expect memory.write(child, heap, text) fails :out_of_frames
+  memory.max_frames = needed
+  memory.write(child, heap, text)
+  expect memory.frames_in_use() == needed
+  expect memory.copied(child) == Copied { pages: 300, tables: 5 }
+  expect memory.text_at(child, heap, size) == text
+  expect memory.text_at(parent, heap, size) == private_part + text[private_part.size..]
+}
+
 // Generated steps use only these pages, so that they often meet. They're on both sides of a
 // boundary of each level, and at both ends of the space.
 const landmarks = [
