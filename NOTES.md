@@ -13,3 +13,21 @@
 5. A page with only one remaining owner is written in place, without a copy.
 6. Destroying every space returns every frame of memory.
 7. A call that's refused changes nothing.
+
+## Other rules
+- A fork's count of copies starts at zero. Giving an untouched page its first frame isn't a copy,
+  and a write to a shared region never copies.
+- Regions are recorded in the page tables, so `map` and `unmap` after a fork copy the tables that
+  they change, and those count as copies.
+- A write copies a common page even if it stores the bytes that were already there.
+- `map` refuses to overlap a region. `unmap` passes over gaps.
+- `unmap` takes up to 14 frames for tables before it returns any, so it can fail in a full memory.
+  `fork` and `destroy` never need a frame.
+- A shared page is returned as soon as no space maps it, even if the rest of its region lives on.
+- An access of no bytes succeeds at any address. A region of no bytes does nothing, but must still be
+  aligned and in range.
+- An access below 0, or at 2^48 or above, fails as `:unmapped`. There are no page permissions.
+- Returned frames are kept for reuse, and go back to the host when the `Memory` is dropped.
+- `max_frames` counts pages and tables. It leaves out the few dozen bytes that each space takes, and
+  about 16 for each table entry that leads into a shared region.
+- A `Memory` can't be copied, and is used by one task at a time.
