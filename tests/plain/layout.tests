@@ -1,0 +1,49 @@
+// How addresses are divided among pages and tables. It's the layout of x86-64: pages of 4 KiB,
+// under four levels of tables with 512 entries each.
+
+const page_bits = 12
+const table_bits = 9
+
+pub const page_size = 1 << page_bits
+pub const table_size = 1 << table_bits
+pub const root_level = 4
+pub const address_limit = 1 << (page_bits + table_bits * root_level)
+
+// An entry at level 0 covers one page, and one at root_level covers a whole space.
+pub type Level = Int where 0 <= it <= root_level
+
+// The number of bytes that an entry covers.
+pub fn coverage(level: Level) -> Int { 1 << (page_bits + table_bits * level) }
+
+// The position of an address's entry at this level, in the table that holds the entry.
+pub fn entry_index(address: Int, level: Level) -> Int {
+  (address >> (page_bits + table_bits * level)) & (table_size - 1)
+}
+
+pub fn page_offset(address: Int) -> Int { address & (page_size - 1) }
+
+// The addresses from start up to, but not including, end.
+pub data Span { start: Int, end: Int } where 0 <= start <= end <= address_limit
+
+// Returns none if the span would reach outside the address space.
+pub fn span_at(start: Int, size: Int) -> Span? {
+  if start < 0 or size < 0 or size > address_limit - start { return none }
+  Span { start, end: start + size }
+}
+
+pub fn Span.size(self) -> Int { @end - @start }
+
+// Cuts a span wherever it passes from one entry of this level to the next.
+pub fn Span.parts(self, level: Level) -> Parts { Parts { rest: self, level } }
+
+pub type Parts { rest: Span, level: Level }
+
+pub Parts is Iterator {
+  fn next(edit self) -> Span? {
+    Span { start, end } = @rest
+    if start == end { return none }
+    cut = min((start | (coverage(@level) - 1)) + 1, end)
+    @rest = Span { start: cut, end }
+    Span { start, end: cut }
+  }
+}

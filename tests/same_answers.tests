@@ -1,0 +1,195 @@
+// Makes the same calls of the package and of its plain version, and compares every answer.
+
+import cowspace { Fault, Memory, Sharing, Space, address_limit, page_size }
+import random
+import ./plain/memory { PlainMemory }
+
+// `spaces` has every space that was ever made, in the plain version's order.
+type Pair { fast: Memory, plain: PlainMemory, spaces: List<Space> = [], live: List<Int> = [] }
+
+fn Pair.new(max_frames: Int) -> Pair {
+  Pair { fast: Memory.new(max_frames), plain: PlainMemory.new(max_frames) }
+}
+
+fn fault_of(call: fn() fails Fault) -> Fault? {
+  call() catch fault { return fault }
+  none
+}
+
+fn Pair.compare(
+  edit self,
+  who: Int,
+  fast: fn(edit Memory, Space) fails Fault,
+  plain: fn(edit PlainMemory) fails Fault,
+) {
+  fault = fault_of(() => fast(edit @fast, @spaces[who]))
+  expect fault == fault_of(() => plain(edit @plain))
+  expect @fast.frames_in_use() == @plain.frames_in_use()
+  if @live.has(who) { expect @fast.copied(@spaces[who]) == @plain.copied(who) }
+}
+
+fn Pair.add(edit self, space: Space) -> Int {
+  @live.push(@spaces.size)
+  @spaces.push(space)
+  @spaces.size - 1
+}
+
+fn Pair.create(edit self) -> Int {
+  @plain.create()
+  @add(@fast.create())
+}
+
+fn Pair.fork(edit self, who: Int) -> Int {
+  @plain.fork(who)
+  @add(@fast.fork(@spaces[who]))
+}
+
+fn Pair.destroy(edit self, who: Int) {
+  @live.retain(other => other != who)
+  @compare(who, (edit fast, space) => fast.destroy(space), (edit plain) => plain.destroy(who))
+}
+
+fn Pair.map(edit self, who: Int, start: Int, size: Int, sharing: Sharing = :private) {
+  @compare(
+    who,
+    (edit fast, space) => fast.map(space, start, size, sharing),
+    (edit plain) => plain.map(who, start, size, sharing),
+  )
+}
+
+fn Pair.unmap(edit self, who: Int, start: Int, size: Int) {
+  @compare(
+    who,
+    (edit fast, space) => fast.unmap(space, start, size),
+    (edit plain) => plain.unmap(who, start, size),
+  )
+}
+
+// An access of a word's size is made by a store or a load.
+fn Pair.write(edit self, who: Int, address: Int, bytes: [u8]) {
+  @compare(
+    who,
+    (edit fast, space) => match bytes.size {
+      1 => fast.store8(space, address, bytes[0])
+      2 => fast.store16(space, address, bytes.load_le16(0))
+      4 => fast.store32(space, address, bytes.load_le32(0))
+      8 => fast.store64(space, address, bytes.load_le64(0))
+      else => fast.write(space, address, bytes)
+    },
+    (edit plain) => plain.write(who, address, bytes),
+  )
+}
+
+fn Pair.read(edit self, who: Int, address: Int, size: Size) {
+  var seen = List.filled(size, u8(0xff)), wanted = List.filled(size, u8(0xff))
+  @compare(
+    who,
+    (edit fast, space) => match size {
+      1 => seen[0] = fast.load8(space, address)
+      2 => seen.store_le16(0, fast.load16(space, address))
+      4 => seen.store_le32(0, fast.load32(space, address))
+      8 => seen.store_le64(0, fast.load64(space, address))
+      else => fast.read(space, address, edit seen)
+    },
+    (edit plain) => plain.read(who, address, edit wanted),
+  )
+
+  expect seen == wanted
+}
+
+fn Pair.finish(edit self) {
+  while @live.last() is some(who) { @destroy(who) }
+  expect @fast.frames_in_use() == 0
+}
+
+fn noise(edit rng: random.Rng, size: Size) -> List<u8> {
+  pattern = List.filled_by(13, _ => u8(rng.below(256)))
+  var bytes = pattern.repeat(size / 13 + 1)
+  bytes.truncate(size)
+  bytes
+}
+
+// The start of a page that's at or beside a multiple of some power of two, not far from `base`.
+fn place_near(edit rng: random.Rng, base: Int, max_bits: Int) -> Int {
+  page = (base ^ (rng.below(8) << rng.below(max_bits))) + [0, 0, 1, -1][rng.below(4)]
+  page * page_size
+}
+
+const access_sizes = [1, 2, 4, 8, 8, 8, 8, 0, 3, page_size, 3 * page_size + 5]
+
+// The calls stay among six places, so that they often meet. A few go to spaces that have ended.
+fn run_history(seed: u64, max_frames: Int) {
+  var rng = random.new(seed), pair = Pair.new(max_frames)
+  base = [0, 0, (address_limit / page_size) - 1, rng.below(1 << 20) << 16][rng.below(4)]
+  max_bits = 4 + rng.below(32)
+  places = List.filled_by(6, _ => place_near(edit rng, base, max_bits))
+  for _ in 0..200 {
+    living = if pair.live.is_empty() { pair.create() } else { pair.live[rng.below(pair.live.size)] }
+    who = if rng.below(16) == 0 { rng.below(pair.spaces.size) } else { living }
+    (a, b) = (places[rng.below(6)], places[rng.below(6)])
+    address = a - [0, 0, 0, -8, 1, 3, 7, 8][rng.below(8)]
+    size = access_sizes[rng.below(access_sizes.size)]
+    match rng.below(32) {
+      0 | 1 => _ = pair.fork(living)
+      2 | 3 if pair.live.size > 2 => pair.destroy(who)
+      2..=5 => pair.map(who, min(a, b), (a - b).abs())
+      6..=8 => pair.map(who, min(a, b), (a - b).abs(), :shared)
+      9 => pair.unmap(who, min(a, b), (a - b).abs())
+      10 => pair.unmap(who, a, page_size << rng.below(10))
+      11..=20 => pair.write(who, address, noise(edit rng, size))
+      else => pair.read(who, address, size)
+    }
+  }
+
+  for who in 0..pair.spaces.size {
+    for place in places { pair.read(who, place, 8) }
+  }
+
+  pair.finish()
+}
+
+test "a generated history has the plain version's answers" (seed: u64) {
+  run_history(seed, max_frames: 1 << 32)
+}
+
+test "a history that's short of frames has the plain version's answers" (seed: u64, limit: u8) {
+  run_history(seed, max_frames: Int(limit) % 48)
+}
+
+test "a small sandbox has the plain version's answers" {
+  (heap, stack, counter, scratch) = (0x1000_0000, 0x7fff_ff00_0000, 0x7000_0000_0000, 1 << 45)
+  heap_pages = 1100
+  var rng = random.new(1), pair = Pair.new(1 << 32)
+  program = pair.create()
+  pair.map(program, heap, heap_pages * page_size)
+  pair.map(program, stack, 8 << 20)
+  pair.map(program, counter, 1 << 20, :shared)
+  pair.write(program, heap, noise(edit rng, heap_pages * page_size))
+  pair.write(program, stack, noise(edit rng, 64 << 10))
+
+  for _ in 0..20 {
+    if pair.live.size > 5 { pair.destroy(pair.live[1]) }
+    job = pair.fork(program)
+    pair.map(job, scratch, 1 << 20)
+    pair.write(job, scratch, noise(edit rng, 16 << 10))
+    pages = List.filled_by(8, _ => heap + rng.below(heap_pages) * page_size)
+    for _ in 0..150 {
+      address = match rng.below(16) {
+        0..=6 => stack + rng.below(16 << 10)
+        7..=13 => pages[rng.below(8)] + rng.below(page_size)
+        14 => heap + rng.below(heap_pages * page_size)
+        else => scratch + rng.below(16 << 10)
+      }
+
+      if rng.below(3) == 0 { pair.write(job, address, noise(edit rng, 8)) }
+      pair.read(job, address, 8)
+    }
+
+    pair.read(job, counter, 8)
+    pair.write(job, counter, noise(edit rng, 8))
+    pair.read(job, scratch, page_size)
+    pair.unmap(job, scratch, 1 << 20)
+  }
+
+  pair.finish()
+}
