@@ -5,10 +5,10 @@
 
 pub module
 
+import ./frames/entries { Entry }
 import ./frames/frames { Frames }
 import ./frames/layout { Span, is_in_one_page, span_at }
 import ./frames/needs
-import ./frames/tables { Entry }
 import ./frames/tlb { Tag, Tlb }
 import ./spaces { Spaces }
 import ./words { WordSize }
@@ -19,7 +19,7 @@ pub const page_size = layout.page_size
 // Addresses run from 0 up to, but not including, this one, which is 2^48.
 pub const address_limit = layout.address_limit
 
-// Frames have 32-bit numbers, so a Memory holds at most 16 TiB.
+// A Memory holds at most 16 TiB.
 pub type FrameCount = Int where 0 <= it <= 1 << 32
 
 // Names a space. It's a small value that can be copied, and belongs to the Memory that made it.
@@ -78,16 +78,16 @@ pub fn Memory.frames_in_use(self) -> Int { @frames.in_use() }
 
 // Makes a space with nothing mapped.
 pub fn Memory.create(edit self) -> Space {
-  @spaces.add(SpaceState { root: :unmapped, tag: @last_tag.advance() })
+  @spaces.add(SpaceState { root: entries.unmapped, tag: @last_tag.advance() })
 }
 
 // Makes a space with the same regions and bytes as its parent. It takes no frame and copies
 // nothing, whatever the parent's size. Either space may outlive the other.
 pub fn Memory.fork(edit self, parent: Space) -> Space fails Fault {
-  claim if fails { identical(self, old self) }
-  claim fails == ((old @spaces).get(parent) is none)
-  claim @frames_in_use() == (old self).frames_in_use()
-  claim if succeeds { @spaces.get(result)?.root == (old @spaces).get(parent)?.root }
+  tested claim if fails { identical(self, old self) }
+  tested claim fails == ((old @spaces).get(parent) is none)
+  tested claim @frames_in_use() == (old self).frames_in_use()
+  tested claim if succeeds { @spaces.get(result)?.root == (old @spaces).get(parent)?.root }
 
   edit state = @spaces.get(parent) else fail :no_such_space
   state.tag = @last_tag.advance()  // The parent may no longer write its pages in place.
@@ -103,7 +103,7 @@ pub fn Memory.copied(self, space: Space) -> Copied fails Fault {
 
 // Ends a space, and returns each frame that no other space uses.
 pub fn Memory.destroy(edit self, space: Space) fails Fault {
-  claim if fails { identical(self, old self) }
+  tested claim if fails { identical(self, old self) }
 
   state = @spaces.remove(space) else fail :no_such_space
   @frames.release(state.root)
@@ -112,7 +112,7 @@ pub fn Memory.destroy(edit self, space: Space) fails Fault {
 // Maps a region of whole pages, which read as zeros. A page takes no frame until it's written.
 pub fn Memory.map(edit self, space: Space, start: Int, size: Int, sharing: Sharing = :private)
     fails Fault {
-  claim if fails { identical(self, old self) }
+  tested claim if fails { identical(self, old self) }
 
   edit state = @spaces.get(space) else fail :no_such_space
   span = region(start, size)
@@ -126,7 +126,7 @@ pub fn Memory.map(edit self, space: Space, start: Int, size: Int, sharing: Shari
 // uses. The range may have gaps, several regions or part of one. Cutting a region or a table that a
 // relative has takes a few frames first, so this too can fail with :out_of_frames.
 pub fn Memory.unmap(edit self, space: Space, start: Int, size: Int) fails Fault {
-  claim if fails { identical(self, old self) }
+  tested claim if fails { identical(self, old self) }
 
   edit state = @spaces.get(space) else fail :no_such_space
   span = region(start, size)
@@ -139,7 +139,7 @@ pub fn Memory.unmap(edit self, space: Space, start: Int, size: Int) fails Fault 
 // Fills `out` with the bytes that start at an address.
 pub fn Memory.read(self, space: Space, address: Int, edit out: [u8]) fails Fault {
   root = @spaces.get(space)?.root else fail :no_such_space
-  if is_in_one_page(address, out.size) and @frames.leaf(root, address) is :page(page) {
+  if is_in_one_page(address, out.size) and @frames.leaf(root, address).meaning() is :child(page) {
     out.copy_from(@frames.bytes(page, address, out.size))
   } else if not out.is_empty() {
     @frames.read(root, mapped_span(@frames, root, address, out.size), edit out)
@@ -148,7 +148,7 @@ pub fn Memory.read(self, space: Space, address: Int, edit out: [u8]) fails Fault
 
 // Writes all of the bytes, or else none of them. They may cross pages and regions.
 pub fn Memory.write(edit self, space: Space, address: Int, bytes: [u8]) fails Fault {
-  claim if fails { identical(self, old self) }
+  tested claim if fails { identical(self, old self) }
 
   if @page_to_overwrite(space, address, bytes.size) is some(page) {
     return @frames.bytes(page, address, bytes.size).copy_from(bytes)
@@ -165,7 +165,7 @@ pub fn Memory.write(edit self, space: Space, address: Int, bytes: [u8]) fails Fa
 }
 
 // Returns the page of an access that's all in one page, if that can be written in place.
-inline fn Memory.page_to_overwrite(edit self, space: Space, address: Int, size: Size) -> u32?
+inline fn Memory.page_to_overwrite(edit self, space: Space, address: Int, size: Size) -> Int?
     fails Fault {
   state = @spaces.get(space) else fail :no_such_space
   if not is_in_one_page(address, size) { return none }
@@ -195,25 +195,25 @@ pub fn Memory.load64(edit self, space: Space, address: Int) -> u64 fails Fault {
 }
 
 pub fn Memory.store8(edit self, space: Space, address: Int, value: u8) fails Fault {
-  claim if fails { identical(self, old self) }
+  tested claim if fails { identical(self, old self) }
 
   @store(space, address, 1, value)
 }
 
 pub fn Memory.store16(edit self, space: Space, address: Int, value: u16) fails Fault {
-  claim if fails { identical(self, old self) }
+  tested claim if fails { identical(self, old self) }
 
   @store(space, address, 2, value)
 }
 
 pub fn Memory.store32(edit self, space: Space, address: Int, value: u32) fails Fault {
-  claim if fails { identical(self, old self) }
+  tested claim if fails { identical(self, old self) }
 
   @store(space, address, 4, value)
 }
 
 pub fn Memory.store64(edit self, space: Space, address: Int, value: u64) fails Fault {
-  claim if fails { identical(self, old self) }
+  tested claim if fails { identical(self, old self) }
 
   @store(space, address, 8, value)
 }
@@ -225,9 +225,9 @@ inline fn Memory.load(edit self, space: Space, address: Int, size: WordSize) -> 
       return words.load(@frames.bytes(page, address, size))
     }
 
-    leaf = @frames.leaf(state.root, address)
+    leaf = @frames.leaf(state.root, address).meaning()
     if leaf is :zeros { return 0 }  // This isn't remembered, since a relative may write there.
-    if leaf is :page(page) {
+    if leaf is :child(page) {
       @readable.put(state.tag, address, page)
       return words.load(@frames.bytes(page, address, size))
     }

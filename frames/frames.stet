@@ -1,14 +1,15 @@
-// Physical memory: the pages, and the trees of tables that lead to them. A space is one Entry, the
+// Physical memory: the pages, and the trees of nodes that lead to them. A space is one Entry, the
 // root of its tree.
 //
 // Each stored entry owns one count on what it refers to. A function that returns a new entry in
 // place of the one that it was given has taken over the old one's count.
 
+import ./entries { Entry, Node, cell_entry, child_entry, unmapped, zeros }
 import ./layout {
-  Level, Span, address_limit, coverage, entry_index, page_offset, page_size, root_level, table_size,
+  Level, Span, address_limit, coverage, entry_index, is_table_top, node_size, page_offset,
+  page_size, root_level,
 }
 import ./pool { Pool }
-import ./tables { Entry, Table }
 
 pub type Sharing = private | shared
 
@@ -21,46 +22,44 @@ type Page = [u8; page_size]
 
 pub type Frames {
   pub readonly pages: Pool<Page>,
-  pub readonly tables: Pool<Table>,
+  pub readonly nodes: Pool<Node>,
   pub readonly cells: Pool<Entry>,
+  tables: Int,  // The number of nodes in use that are the top of a table.
 }
 
 pub fn Frames.new() -> Frames {
-  Frames { pages: Pool.new(), tables: Pool.new(), cells: Pool.new() }
+  Frames { pages: Pool.new(), nodes: Pool.new(), cells: Pool.new(), tables: 0 }
 }
 
-pub fn Frames.in_use(self) -> Int { @pages.in_use() + @tables.in_use() }
+pub fn Frames.in_use(self) -> Int { @pages.in_use() + @tables }
 
-// Counts one more owner. What's below a table is counted once, however many owners the table has,
+// Counts one more owner. What's below a node is counted once, however many owners the node has,
 // which is why a fork touches only the root.
-pub fn Frames.retain(edit self, entry: Entry) {
-  match entry {
+pub fn Frames.retain(edit self, entry: Entry, level: Level = root_level) {
+  match entry.meaning() {
     :unmapped | :zeros => {}
-    :page(page) => @pages.retain(page)
-    :table(table) => @tables.retain(table)
+    :child(page) if level == 0 => @pages.retain(page)
+    :child(node) => @nodes.retain(node)
     :cell(cell) => @cells.retain(cell)
   }
 }
 
 // Gives up an entry's count, and frees whatever nothing else refers to.
-// allow(may-not-terminate): a path has at most four tables and five cells, and no cycle.
-pub fn Frames.release(edit self, entry: Entry) {
-  match entry {
+// allow(may-not-terminate): each call goes down a level or into a cell, which never holds a cell.
+pub fn Frames.release(edit self, entry: Entry, level: Level = root_level) {
+  match entry.meaning() {
     :unmapped | :zeros => {}
-    :page(page) => @pages.release(page)
-    :table(table) => {
-      if @tables.owners(table) == 1 {
-        for index in @tables.at(table).reference_indexes() {
-          // Nearly every child is a page, which isn't worth a recursive call.
-          child = @tables.at(table).entries[index]
-          if child is :page(page) { @pages.release(page) } else { @release(child) }
-        }
+    :child(page) if level == 0 => @pages.release(page)
+    :child(node) => {
+      if @nodes.owners(node) == 1 {
+        for index in 0..node_size { @release(@nodes.at(node)[index], level - 1) }
+        @tables -= Int(is_table_top(level))
       }
 
-      @tables.release(table)
+      @nodes.release(node)
     }
     :cell(cell) => {
-      if @cells.owners(cell) == 1 { @release(@cells.at(cell)) }
+      if @cells.owners(cell) == 1 { @release(@cells.at(cell), level) }
       @cells.release(cell)
     }
   }
@@ -76,16 +75,16 @@ pub fn Frames.find(
 ) -> Int? {
   decreases level
 
-  :table(table) = entry else {
-    return if (entry is not :unmapped) == is_mapped { span.start } else { none }
+  if level > 0 and entry.meaning() is :child(node) {
+    for part in span.parts(level - 1) {
+      child = @nodes.at(node)[entry_index(part.start, level - 1)]
+      if @find(child, part, is_mapped, level - 1) is some(address) { return address }
+    }
+
+    return none
   }
 
-  for part in span.parts(level - 1) {
-    child = @tables.at(table).entries[entry_index(part.start, level - 1)]
-    if @find(child, part, is_mapped, level - 1) is some(address) { return address }
-  }
-
-  none
+  if (entry != unmapped) == is_mapped { span.start } else { none }
 }
 
 // Maps a span of whole pages, none of which is mapped yet.
@@ -101,22 +100,22 @@ pub fn Frames.map(
 
   if span.size() == coverage(level) {
     return match sharing {
-      :private => :zeros
-      :shared => :cell(@cells.add(:zeros))
+      :private => zeros
+      :shared => cell_entry(@cells.add(zeros))
     }
   }
 
-  table = @own_table(entry, edit copied)
+  node = @own_node(entry, level, edit copied)
   for part in span.parts(level - 1) {
     index = entry_index(part.start, level - 1)
-    child = @map(@tables.at(table).entries[index], part, sharing, edit copied, level - 1)
-    @tables.at(table).set(index, child)
+    child = @map(@nodes.at(node)[index], part, sharing, edit copied, level - 1)
+    @nodes.at(node)[index] = child
   }
 
-  :table(table)
+  child_entry(node)
 }
 
-// Unmaps whatever is mapped in a span of whole pages, and frees each table that this empties.
+// Unmaps whatever is mapped in a span of whole pages, and frees each node that this empties.
 pub fn Frames.unmap(
   edit self,
   entry: Entry,
@@ -126,38 +125,43 @@ pub fn Frames.unmap(
 ) -> Entry {
   decreases level
 
-  if @find(entry, span, is_mapped: true, level: level) is none { return entry }
   if span.size() == coverage(level) {
-    @release(entry)
-    return :unmapped
+    @release(entry, level)
+    return unmapped
   }
 
-  table = @own_table(entry, edit copied)
+  // Unmapping a gap mustn't copy or make a node. In a node that's already ours, it does no harm.
+  is_owned = entry.meaning() is :child(slot) and @nodes.owners(slot) == 1
+  if not is_owned and @find(entry, span, is_mapped: true, level: level) is none { return entry }
+
+  node = @own_node(entry, level, edit copied)
   for part in span.parts(level - 1) {
     index = entry_index(part.start, level - 1)
-    child = @unmap(@tables.at(table).entries[index], part, edit copied, level - 1)
-    @tables.at(table).set(index, child)
+    child = @unmap(@nodes.at(node)[index], part, edit copied, level - 1)
+    @nodes.at(node)[index] = child
   }
 
-  if @tables.at(table).entries.any(child => child is not :unmapped) { return :table(table) }
-  @tables.release(table)
-  :unmapped
+  if @nodes.at(node).any(child => child != unmapped) { return child_entry(node) }
+  @nodes.release(node)
+  @tables -= Int(is_table_top(level))
+  unmapped
 }
 
-// Where the way to an address ends, which is never a table or a cell. If the address is shared, it
-// also has the lowest cell on the way, with that cell's level.
-data Walk { end: Entry, last_cell: (u32, Level)? }
+// Where the way to an address ends, which is a page, zeros or unmapped. If the address is shared,
+// it also has the lowest cell on the way, with that cell's level.
+data Walk { end: Entry, last_cell: (Int, Level)? }
 
 fn Frames.walk(self, root: Entry, address: Int) -> Walk {
-  var entry = root, last_cell: (u32, Level)? = none
+  var entry = root, last_cell: (Int, Level)? = none
   for level in reverse 0..=root_level {
-    if entry is :cell(cell) {
+    if entry.meaning() is :cell(cell) {
       last_cell = (cell, level)
       entry = @cells.at(cell)
     }
 
-    :table(table) = entry else break
-    entry = @tables.at(table).entries[entry_index(address, level - 1)]
+    if level == 0 { break }
+    :child(node) = entry.meaning() else break
+    entry = @nodes.at(node)[entry_index(address, level - 1)]
   }
 
   Walk { end: entry, last_cell }
@@ -165,31 +169,32 @@ fn Frames.walk(self, root: Entry, address: Int) -> Walk {
 
 // What any address leads to, which is a page, zeros or unmapped.
 pub fn Frames.leaf(self, root: Entry, address: Int) -> Entry {
-  if 0 <= address < address_limit { @walk(root, address).end } else { :unmapped }
+  if 0 <= address < address_limit { @walk(root, address).end } else { unmapped }
 }
 
 // The bytes of an access that's all in this page.
-pub fn Frames.bytes(self, page: u32, address: Int, size: Size) -> edit [u8] {
+pub fn Frames.bytes(self, page: Int, address: Int, size: Size) -> edit [u8] {
   @pages.at(page)[page_offset(address)..page_offset(address) + size]
 }
 
 // Returns the page at an address if it can be written in place, because no other space can reach it
 // except through a cell.
-pub fn Frames.writable_page(self, root: Entry, address: Int) -> u32? {
+pub fn Frames.writable_page(self, root: Entry, address: Int) -> Int? {
   if not 0 <= address < address_limit { return none }
   var entry = root, is_common = false
   for level in reverse 0..=root_level {
-    if entry is :cell(cell) {
+    if entry.meaning() is :cell(cell) {
       entry = @cells.at(cell)
       is_common = false
     }
 
-    :table(table) = entry else break
-    is_common |= @tables.owners(table) > 1
-    entry = @tables.at(table).entries[entry_index(address, level - 1)]
+    if level == 0 { break }
+    :child(node) = entry.meaning() else break
+    is_common |= @nodes.owners(node) > 1
+    entry = @nodes.at(node)[entry_index(address, level - 1)]
   }
 
-  :page(page) = entry else return none
+  :child(page) = entry.meaning() else return none
   if is_common or @pages.owners(page) > 1 { none } else { page }
 }
 
@@ -197,8 +202,8 @@ pub fn Frames.writable_page(self, root: Entry, address: Int) -> u32? {
 pub fn Frames.read(self, root: Entry, span: Span, edit out: [u8]) {
   for part in span.parts(0) {
     edit piece = out[part.start - span.start..part.end - span.start]
-    match @walk(root, part.start).end {
-      :page(page) => piece.copy_from(@bytes(page, part.start, piece.size))
+    match @walk(root, part.start).end.meaning() {
+      :child(page) => piece.copy_from(@bytes(page, part.start, piece.size))
       :zeros => piece.fill(0)
       else => panic("a span is checked before it's read")
     }
@@ -210,7 +215,7 @@ pub fn Frames.write(edit self, edit root: Entry, span: Span, bytes: [u8], edit c
   for part in span.parts(0) {
     piece = bytes[part.start - span.start..part.end - span.start]
     if @walk(root, part.start).last_cell is some((cell, level)) {
-      // The tables above the cell don't change, so they aren't copied.
+      // The nodes above the cell don't change, so they aren't copied.
       contents = @write_page(@cells.at(cell), level, part.start, piece, edit copied)
       @cells.at(cell) = contents
     } else {
@@ -219,7 +224,7 @@ pub fn Frames.write(edit self, edit root: Entry, span: Span, bytes: [u8], edit c
   }
 }
 
-// Writes within one page, after taking ownership of each frame on the way to it.
+// Writes within one page, after taking ownership of each node on the way to it.
 fn Frames.write_page(
   edit self,
   entry: Entry,
@@ -233,20 +238,20 @@ fn Frames.write_page(
   if level == 0 {
     page = @own_page(entry, edit copied)
     @bytes(page, address, bytes.size).copy_from(bytes)
-    return :page(page)
+    return child_entry(page)
   }
 
-  table = @own_table(entry, edit copied)
+  node = @own_node(entry, level, edit copied)
   index = entry_index(address, level - 1)
-  child = @write_page(@tables.at(table).entries[index], level - 1, address, bytes, edit copied)
-  @tables.at(table).set(index, child)
-  :table(table)
+  child = @write_page(@nodes.at(node)[index], level - 1, address, bytes, edit copied)
+  @nodes.at(node)[index] = child
+  child_entry(node)
 }
 
 // Trades an entry for a page that has the same bytes, and no other owner.
-fn Frames.own_page(edit self, entry: Entry, edit copied: Copied) -> u32 {
-  claim @pages.owners(result) == 1
-  claim if entry is :page(page) {
+fn Frames.own_page(edit self, entry: Entry, edit copied: Copied) -> Int {
+  tested claim @pages.owners(result) == 1
+  tested claim if entry.meaning() is :child(page) {
     if (old @pages).owners(page) == 1 {
       result == page and identical(self, old self) and copied == old copied
     } else {
@@ -256,10 +261,10 @@ fn Frames.own_page(edit self, entry: Entry, edit copied: Copied) -> u32 {
     }
   }
 
-  match entry {
+  match entry.meaning() {
     :zeros => @pages.add([0; page_size])
-    :page(page) if @pages.owners(page) == 1 => page
-    :page(page) => {
+    :child(page) if @pages.owners(page) == 1 => page
+    :child(page) => {
       copied.pages += 1
       @pages.unshare(page)
     }
@@ -267,46 +272,43 @@ fn Frames.own_page(edit self, entry: Entry, edit copied: Copied) -> u32 {
   }
 }
 
-// Trades an entry for a table that means the same, and has no other owner.
-fn Frames.own_table(edit self, entry: Entry, edit copied: Copied) -> u32 {
-  match entry {
-    :unmapped | :zeros => @tables.add(Table.filled(entry))
-    :table(table) if @tables.owners(table) == 1 => table
-    :table(table) => {
-      copied.tables += 1
-      for index in @tables.at(table).reference_indexes() {
-        @retain(@tables.at(table).entries[index])
-      }
-
-      @tables.unshare(table)
-    }
-    :cell(cell) => {
-      table = @split_cell(cell)
-
-      // allow(may-not-terminate): this passes a table, and only a cell recurses.
-      @own_table(:table(table), edit copied)
-    }
-    :page(_) => panic("a page is only found at level 0")
+// Trades an entry above level 0 for a node that means the same, and has no other owner.
+fn Frames.own_node(edit self, entry: Entry, level: Level, edit copied: Copied) -> Int {
+  node = match entry.meaning() {
+    :unmapped | :zeros => return @add_node(entry, level)
+    :child(node) => node
+    :cell(cell) => @split_cell(cell, level)
   }
+
+  if @nodes.owners(node) == 1 { return node }
+  for index in 0..node_size { @retain(@nodes.at(node)[index], level - 1) }
+  copied.tables += Int(is_table_top(level))
+  @tables += Int(is_table_top(level))
+  @nodes.unshare(node)
 }
 
-// Trades a cell for a table of smaller cells, so that one space can unmap part of a shared region.
+// Makes a node that's all zeros, or all unmapped.
+fn Frames.add_node(edit self, filler: Entry, level: Level) -> Int {
+  @tables += Int(is_table_top(level))
+  @nodes.add([filler; node_size])
+}
+
+// Trades a cell for a node of smaller cells, so that one space can unmap part of a shared region.
 // The cell's other owners reach the same smaller cells through it, so the rest stays common, and
 // each part is freed as soon as no space maps it.
-fn Frames.split_cell(edit self, cell: u32) -> u32 {
-  table = match @cells.at(cell) {
-    :zeros => @tables.add(Table.filled(:zeros))
-    :table(existing) => existing
-    else => panic("a cell above level 0 holds zeros or a table")
+fn Frames.split_cell(edit self, cell: Int, level: Level) -> Int {
+  node = match @cells.at(cell).meaning() {
+    :zeros => @add_node(zeros, level)
+    :child(existing) => existing
+    else => panic("a cell holds zeros or a child")
   }
 
-  @cells.at(cell) = :table(table)
-  for index in 0..table_size {
-    child = @tables.at(table).entries[index]
-    if child is not :cell(_) { @tables.at(table).set(index, :cell(@cells.add(child))) }
+  @cells.at(cell) = child_entry(node)
+  for edit child in @nodes.at(node) {
+    if child.meaning() is not :cell(_) { child = cell_entry(@cells.add(child)) }
   }
 
-  @tables.retain(table)
-  @release(:cell(cell))
-  table
+  @nodes.retain(node)
+  @release(cell_entry(cell), level)
+  node
 }

@@ -1,23 +1,30 @@
 // How addresses are divided among pages and tables. It's the layout of x86-64: pages of 4 KiB,
 // under four levels of tables with 512 entries each.
+//
+// A table is stored as a tree of nodes with 8 entries each, three levels deep, and is known by its
+// top node. So a copy of a table takes three nodes, and shares the rest with the original.
 
 const page_bits = 12
-const table_bits = 9
+const node_bits = 3
+const levels_per_table = 3
 
 pub const page_size = 1 << page_bits
-pub const table_size = 1 << table_bits
-pub const root_level = 4
-pub const address_limit = 1 << (page_bits + table_bits * root_level)
+pub const node_size = 1 << node_bits
+pub const root_level = 4 * levels_per_table
+pub const address_limit = 1 << (page_bits + node_bits * root_level)
 
 // An entry at level 0 covers one page, and one at root_level covers a whole space.
 pub type Level = Int where 0 <= it <= root_level
 
-// The number of bytes that an entry covers.
-pub fn coverage(level: Level) -> Int { 1 << (page_bits + table_bits * level) }
+// Whether a node at this level is the top of a table, and so counts as a frame.
+pub fn is_table_top(level: Level) -> Bool { level % levels_per_table == 0 }
 
-// The position of an address's entry at this level, in the table that holds the entry.
+// The number of bytes that an entry covers.
+pub fn coverage(level: Level) -> Int { 1 << (page_bits + node_bits * level) }
+
+// The position of an address's entry at this level, in the node that holds the entry.
 pub fn entry_index(address: Int, level: Level) -> Int {
-  (address >> (page_bits + table_bits * level)) & (table_size - 1)
+  (address >> (page_bits + node_bits * level)) & (node_size - 1)
 }
 
 pub fn page_number(address: Int) -> Int { address >> page_bits }

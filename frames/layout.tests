@@ -1,11 +1,11 @@
 expect address_limit == 1 << 48 and coverage(root_level) == address_limit
 
 test entry_index {
-  0x0fff, 0           => 0
-  0x1000, 0           => 1
-  0x20_0000, 0        => 0
-  0x20_0000, 1        => 1
-  0xffff_ffff_ffff, 3 => 511
+  0x0fff, 0            => 0
+  0x1000, 0            => 1
+  0x20_0000, 2         => 0
+  0x20_0000, 3         => 1
+  0xffff_ffff_ffff, 11 => 7
 }
 
 test "a span stays inside the address space" {

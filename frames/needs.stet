@@ -1,12 +1,12 @@
 // Counts the frames that a change will take, so that one that doesn't fit can be refused before it
 // has done anything.
 //
-// A frame with a count of one still belongs to several spaces if a table above it does. So each
+// A frame with a count of one still belongs to several spaces if a node above it does. So each
 // walk passes that fact down, as `is_common`.
 
+import ./entries { Entry, zeros }
 import ./frames { Frames }
-import ./layout { Level, Span, coverage, entry_index, root_level }
-import ./tables { Entry }
+import ./layout { Level, Span, coverage, entry_index, is_table_top, root_level }
 
 // For writing to a span that's all mapped.
 pub fn to_write(frames: Frames, root: Entry, span: Span) -> Int {
@@ -33,12 +33,12 @@ fn write_need(
   level: Level,
   is_common: Bool,
 ) -> WriteNeed {
-  if entry is :cell(cell) {
+  if entry.meaning() is :cell(cell) {
     inside = write_need(frames, frames.cells.at(cell), span, level, is_common: false)
     return WriteNeed { ..inside, has_private_part: false }
   }
 
-  must_copy = is_common or has_other_owner(frames, entry)
+  must_copy = is_common or has_other_owner(frames, entry, level)
   var need = WriteNeed { frames: 0, has_private_part: level == 0 }
   if level > 0 {
     for part in span.parts(level - 1) {
@@ -48,13 +48,14 @@ fn write_need(
     }
   }
 
-  if need.has_private_part and (must_copy or entry is :zeros) { need.frames += 1 }
+  is_frame = level == 0 or is_table_top(level)
+  if is_frame and need.has_private_part and (must_copy or entry == zeros) { need.frames += 1 }
   need
 }
 
 data Descent { skips_gaps: Bool, is_common: Bool = false, is_in_cell: Bool = false }
 
-// Mapping or unmapping has to own a table for each entry that the span covers only in part.
+// Mapping or unmapping has to own a node for each entry that the span covers only in part.
 // allow(may-not-terminate): each call goes down a level or into a cell, which never holds a cell.
 fn edge_tables(frames: Frames, entry: Entry, span: Span, level: Level, above: Descent) -> Int {
   if span.size() == coverage(level) { return 0 }
@@ -62,14 +63,16 @@ fn edge_tables(frames: Frames, entry: Entry, span: Span, level: Level, above: De
     return 0
   }
 
-  here = Descent { ..above, is_common: above.is_common or has_other_owner(frames, entry) }
-  if entry is :cell(cell) {
+  here = Descent { ..above, is_common: above.is_common or has_other_owner(frames, entry, level) }
+  if entry.meaning() is :cell(cell) {
     inside = Descent { ..here, is_in_cell: true }
     return edge_tables(frames, frames.cells.at(cell), span, level, inside)
   }
 
   // Splitting a cell of zeros makes a table, which is then copied if the cell has other owners.
-  var total = if entry is :table(_) {
+  var total = if not is_table_top(level) {
+    0
+  } else if entry.meaning() is :child(_) {
     Int(here.is_common)
   } else {
     1 + Int(here.is_in_cell and here.is_common)
@@ -84,15 +87,15 @@ fn edge_tables(frames: Frames, entry: Entry, span: Span, level: Level, above: De
 
 // The entry below this one for a part of it. Zeros and gaps split into more of the same.
 fn child(frames: Frames, entry: Entry, part: Span, level: Level) -> Entry {
-  :table(table) = entry else return entry
-  frames.tables.at(table).entries[entry_index(part.start, level - 1)]
+  :child(node) = entry.meaning() else return entry
+  frames.nodes.at(node)[entry_index(part.start, level - 1)]
 }
 
-fn has_other_owner(frames: Frames, entry: Entry) -> Bool {
-  match entry {
+fn has_other_owner(frames: Frames, entry: Entry, level: Level) -> Bool {
+  match entry.meaning() {
     :unmapped | :zeros => false
-    :page(page) => frames.pages.owners(page) > 1
-    :table(table) => frames.tables.owners(table) > 1
+    :child(page) if level == 0 => frames.pages.owners(page) > 1
+    :child(node) => frames.nodes.owners(node) > 1
     :cell(cell) => frames.cells.owners(cell) > 1
   }
 }

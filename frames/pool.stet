@@ -1,21 +1,21 @@
 // Numbered slots under reference counts. A slot is reused once its last owner has released it.
 
 // The counts are kept apart from the items, so that counting never pulls a page into the cache.
-pub type Pool<T: Plain> { items: List<T>, counts: List<Size>, free: List<u32> }
-  claim @counts.size == @items.size
+pub type Pool<T: Plain> { items: List<T>, counts: List<Size>, free: List<Int> }
+  tested claim @counts.size == @items.size
   // The free list has only slots with no owner, and has none of them twice.
-  claim every slot in @free { slot < @counts.size and @counts[slot] == 0 }
-  claim every i in 0..@free.size {
+  tested claim every slot in @free { 0 <= slot < @counts.size and @counts[slot] == 0 }
+  tested claim every i in 0..@free.size {
     every j in 0..i { @free[i] != @free[j] }
   }
   // No slot is lost.
-  claim @free.size == @counts.count(count => count == 0)
+  tested claim @free.size == @counts.count(count => count == 0)
 
-spec fn Pool.is_owned(self, slot: u32) -> Bool { slot < @counts.size and @counts[slot] > 0 }
+spec fn Pool.is_owned(self, slot: Int) -> Bool { 0 <= slot < @counts.size and @counts[slot] > 0 }
 
 // Whether each slot that had an owner still has one, and holds what it did.
 spec fn Pool.keeps_items_of(self, before: Pool<T>) -> Bool {
-  every slot: u32 {
+  every slot: Int {
     if before.is_owned(slot) {
       @is_owned(slot) and identical(@items[slot], before.items[slot])
     }
@@ -26,19 +26,19 @@ pub fn Pool.new() -> Pool<T> { Pool { items: [], counts: [], free: [] } }
 
 // The number of slots that have an owner.
 pub fn Pool.in_use(self) -> Int {
-  claim result == @counts.size - @counts.count(count => count == 0)
+  tested claim result == @counts.size - @counts.count(count => count == 0)
 
   @items.size - @free.size
 }
 
-pub fn Pool.owners(self, slot: u32) -> Size { @counts[slot] }
+pub fn Pool.owners(self, slot: Int) -> Size { @counts[slot] }
 
-pub fn Pool.at(self, slot: u32) -> edit T { @items[slot] }
+pub fn Pool.at(self, slot: Int) -> edit T { @items[slot] }
 
 // Stores an item in a slot whose only owner is the caller.
-pub fn Pool.add(edit self, item: T) -> u32 {
-  claim not (old self).is_owned(result) and @keeps_items_of(old self)
-  claim @owners(result) == 1 and identical(@at(result), item)
+pub fn Pool.add(edit self, item: T) -> Int {
+  tested claim not (old self).is_owned(result) and @keeps_items_of(old self)
+  tested claim @owners(result) == 1 and identical(@at(result), item)
 
   slot = @free.pop() else return @grow(item)
   @items[slot] = item
@@ -46,18 +46,18 @@ pub fn Pool.add(edit self, item: T) -> u32 {
   slot
 }
 
-fn Pool.grow(edit self, item: T) -> u32 {
-  slot = u32(@items.size)
+fn Pool.grow(edit self, item: T) -> Int {
+  slot = @items.size
   @items.push(item)
   @counts.push(1)
   slot
 }
 
 // Trades the caller's share of a slot for a copy that it alone owns.
-pub fn Pool.unshare(edit self, original: u32) -> u32 {
+pub fn Pool.unshare(edit self, original: Int) -> Int {
   require @owners(original) > 1
-  claim not (old self).is_owned(result) and @keeps_items_of(old self)
-  claim @owners(result) == 1 and identical(@at(result), @at(original))
+  tested claim not (old self).is_owned(result) and @keeps_items_of(old self)
+  tested claim @owners(result) == 1 and identical(@at(result), @at(original))
 
   @counts[original] -= 1
   slot = @free.pop() else return @grow(@items[original])
@@ -66,13 +66,13 @@ pub fn Pool.unshare(edit self, original: u32) -> u32 {
   slot
 }
 
-pub fn Pool.retain(edit self, slot: u32) {
+pub fn Pool.retain(edit self, slot: Int) {
   require @owners(slot) > 0
 
   @counts[slot] += 1
 }
 
-pub fn Pool.release(edit self, slot: u32) {
+pub fn Pool.release(edit self, slot: Int) {
   require @owners(slot) > 0
 
   @counts[slot] -= 1

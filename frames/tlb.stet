@@ -14,7 +14,7 @@ pub fn Tag.advance(edit self) -> Tag {
 
 const line_count = 1024
 
-data Line { tag: Tag, page_number: Int, page: u32 }
+data Line { tag: Tag, page_number: Int, page: Int }
 
 // No address has this page number.
 const empty_line = Line { tag: 0, page_number: Int.max_value(), page: 0 }
@@ -28,12 +28,12 @@ fn line_index(tag: Tag, address: Int) -> Int {
   (page_number(address) +% Int(tag) *% 633) & (line_count - 1)
 }
 
-pub fn Tlb.get(self, tag: Tag, address: Int) -> u32? {
+pub fn Tlb.get(self, tag: Tag, address: Int) -> Int? {
   line = @lines[line_index(tag, address)]
   if line.tag == tag and line.page_number == page_number(address) { line.page } else { none }
 }
 
-pub fn Tlb.put(edit self, tag: Tag, address: Int, page: u32) {
+pub fn Tlb.put(edit self, tag: Tag, address: Int, page: Int) {
   @lines[line_index(tag, address)] = Line { tag, page_number: page_number(address), page }
 }
 
