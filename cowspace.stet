@@ -5,11 +5,12 @@
 
 pub module
 
+import hint
 import ./frames/entries { Entry }
 import ./frames/frames { Frames }
-import ./frames/layout { Span, is_in_one_page, span_at }
+import ./frames/layout { Span, is_in_one_page, span_at, spot }
 import ./frames/needs
-import ./frames/tlb { Tag, Tlb }
+import ./frames/tlb { Epoch, Tlb }
 import ./spaces { Spaces }
 import ./words { WordSize }
 
@@ -56,17 +57,17 @@ Fault is Shown {
 // A negative address is shown by its 64 bits, as the guest's register would hold it.
 fn address_text(address: Int) -> Text { "0x{u64.wrap(address).hex(1)}" }
 
-type SpaceState { root: Entry, tag: Tag, copied: Copied = Copied {} }
+// `tlb_epoch` is when the space last put a line in the TLB.
+type SpaceState { root: Entry, tlb_epoch: Epoch? = none, copied: Copied = Copied {} }
 
-// Only a space's own calls can make its lines in the TLBs wrong: a write that copies, a fork or an
-// unmap. Whatever its relatives do, its pages stay where they are, and those it owns alone stay so.
+// Only a space's own calls can make its lines in the TLB wrong: a write that copies, a fork, an
+// unmap or its end. Whatever its relatives do, its pages stay where they are, and those it owns
+// alone stay so.
 pub unique type Memory {
   frames: Frames = Frames.new(),
   spaces: Spaces<SpaceState> = Spaces.new(),
   max_frames: FrameCount,
-  readable: Tlb = Tlb.new(),
-  writable: Tlb = Tlb.new(),
-  last_tag: Tag = 0,
+  tlb: Tlb = Tlb.new(),
 }
 
 // Frames are taken from the host as they're needed. A call that would put more than max_frames in
@@ -77,9 +78,7 @@ pub fn Memory.new(max_frames: FrameCount = 1 << 32) -> Memory { Memory { max_fra
 pub fn Memory.frames_in_use(self) -> Int { @frames.in_use() }
 
 // Makes a space with nothing mapped.
-pub fn Memory.create(edit self) -> Space {
-  @spaces.add(SpaceState { root: entries.unmapped, tag: @last_tag.advance() })
-}
+pub fn Memory.create(edit self) -> Space { @spaces.add(SpaceState { root: entries.unmapped }) }
 
 // Makes a space with the same regions and bytes as its parent. It takes no frame and copies
 // nothing, whatever the parent's size. Either space may outlive the other.
@@ -89,11 +88,11 @@ pub fn Memory.fork(edit self, parent: Space) -> Space fails Fault {
   tested claim @frames_in_use() == (old self).frames_in_use()
   tested claim if succeeds { @spaces.get(result)?.root == (old @spaces).get(parent)?.root }
 
-  edit state = @spaces.get(parent) else fail :no_such_space
-  state.tag = @last_tag.advance()  // The parent may no longer write its pages in place.
+  state = @spaces.get(parent) else fail :no_such_space
+  @tlb.forget_since(state.tlb_epoch)  // The parent may no longer write its pages in place.
   root = state.root
   @frames.retain(root)
-  @spaces.add(SpaceState { root, tag: @last_tag.advance() })
+  @spaces.add(SpaceState { root })
 }
 
 // What a space has copied since it was created or forked. A page's first frame isn't a copy.
@@ -106,6 +105,7 @@ pub fn Memory.destroy(edit self, space: Space) fails Fault {
   tested claim if fails { identical(self, old self) }
 
   state = @spaces.remove(space) else fail :no_such_space
+  @tlb.forget_since(state.tlb_epoch)
   @frames.release(state.root)
 }
 
@@ -133,14 +133,18 @@ pub fn Memory.unmap(edit self, space: Space, start: Int, size: Int) fails Fault 
   if size == 0 { return }
   check_room(@frames, @max_frames, needs.to_unmap(@frames, state.root, span))
   state.root = @frames.unmap(state.root, span, edit state.copied)
-  state.tag = @last_tag.advance()
+  @tlb.forget_since(state.tlb_epoch)
 }
 
 // Fills `out` with the bytes that start at an address.
 pub fn Memory.read(self, space: Space, address: Int, edit out: [u8]) fails Fault {
+  if @tlb.readable(space, address, out.size) is some(hit) {
+    return out.copy_from(@frames.bytes(hit, out.size))
+  }
+
   root = @spaces.get(space)?.root else fail :no_such_space
   if is_in_one_page(address, out.size) and @frames.leaf(root, address).meaning() is :child(page) {
-    out.copy_from(@frames.bytes(page, address, out.size))
+    out.copy_from(@frames.bytes(spot(page, address), out.size))
   } else if not out.is_empty() {
     @frames.read(root, mapped_span(@frames, root, address, out.size), edit out)
   }
@@ -150,30 +154,26 @@ pub fn Memory.read(self, space: Space, address: Int, edit out: [u8]) fails Fault
 pub fn Memory.write(edit self, space: Space, address: Int, bytes: [u8]) fails Fault {
   tested claim if fails { identical(self, old self) }
 
-  if @page_to_overwrite(space, address, bytes.size) is some(page) {
-    return @frames.bytes(page, address, bytes.size).copy_from(bytes)
+  if @tlb.writable(space, address, bytes.size) is some(hit) {
+    return @frames.bytes(hit, bytes.size).copy_from(bytes)
   }
 
   edit state = @spaces.get(space) else fail :no_such_space
   if bytes.is_empty() { return }
+  if is_in_one_page(address, bytes.size)
+      and @frames.writable_page(state.root, address) is some(page) {
+    state.tlb_epoch = @tlb.put(space, address, page, is_writable: true)
+    return @frames.bytes(spot(page, address), bytes.size).copy_from(bytes)
+  }
+
   span = mapped_span(@frames, state.root, address, bytes.size)
   check_room(@frames, @max_frames, needs.to_write(@frames, state.root, span))
-  @frames.write(edit state.root, span, bytes, edit state.copied)
-
-  // Any of these pages may have been replaced by a copy.
-  for part in span.parts(0) { @readable.forget(state.tag, part.start) }
-}
-
-// Returns the page of an access that's all in one page, if that can be written in place.
-inline fn Memory.page_to_overwrite(edit self, space: Space, address: Int, size: Size) -> Int?
-    fails Fault {
-  state = @spaces.get(space) else fail :no_such_space
-  if not is_in_one_page(address, size) { return none }
-  if @writable.get(state.tag, address) is some(known) { return known }
-
-  page = try @frames.writable_page(state.root, address)
-  @writable.put(state.tag, address, page)
-  page
+  for part in span.parts(0) {
+    page = @frames.own(edit state.root, part.start, edit state.copied)
+    state.tlb_epoch = @tlb.put(space, part.start, page, is_writable: true)
+    piece = bytes[part.start - address..part.end - address]
+    @frames.bytes(spot(page, part.start), piece.size).copy_from(piece)
+  }
 }
 
 // The loads and stores are little-endian, and an address needn't be aligned. A load edits the
@@ -219,18 +219,22 @@ pub fn Memory.store64(edit self, space: Space, address: Int, value: u64) fails F
 }
 
 inline fn Memory.load(edit self, space: Space, address: Int, size: WordSize) -> u64 fails Fault {
-  state = @spaces.get(space) else fail :no_such_space
+  hit = @tlb.readable(space, address, size) else return @load_after_miss(space, address, size)
+  words.load(@frames.bytes(hit, size))
+}
+
+fn Memory.load_after_miss(edit self, space: Space, address: Int, size: WordSize) -> u64
+    fails Fault {
+  hint.no_inline()
+  edit state = @spaces.get(space) else fail :no_such_space
   if is_in_one_page(address, size) {
-    if @readable.get(state.tag, address) is some(page) {
-      return words.load(@frames.bytes(page, address, size))
+    leaf = @frames.leaf(state.root, address).meaning()
+    if leaf is :child(page) {
+      state.tlb_epoch = @tlb.put(space, address, page, is_writable: false)
+      return words.load(@frames.bytes(spot(page, address), size))
     }
 
-    leaf = @frames.leaf(state.root, address).meaning()
     if leaf is :zeros { return 0 }  // This isn't remembered, since a relative may write there.
-    if leaf is :child(page) {
-      @readable.put(state.tag, address, page)
-      return words.load(@frames.bytes(page, address, size))
-    }
   }
 
   var bytes = [u8(0); 8]
@@ -240,10 +244,16 @@ inline fn Memory.load(edit self, space: Space, address: Int, size: WordSize) -> 
 
 inline fn Memory.store(edit self, space: Space, address: Int, size: WordSize, value: u64)
     fails Fault {
-  match @page_to_overwrite(space, address, size) {
-    some(page) => words.store(edit @frames.bytes(page, address, size), value)
-    none => @write(space, address, value.le_bytes()[..size])
+  match @tlb.writable(space, address, size) {
+    some(hit) => words.store(edit @frames.bytes(hit, size), value)
+    none => @store_after_miss(space, address, size, value)
   }
+}
+
+fn Memory.store_after_miss(edit self, space: Space, address: Int, size: WordSize, value: u64)
+    fails Fault {
+  hint.no_inline()
+  @write(space, address, value.le_bytes()[..size])
 }
 
 fn check_room(frames: Frames, max_frames: FrameCount, needed: Int) fails Fault {

@@ -1,7 +1,7 @@
 // The live spaces, under handles that find nothing once their space has been destroyed.
 
 // A slot is reused, but a serial number never is.
-pub type Space { slot: Size, serial: Size }
+pub type Space { internal slot: Size, internal serial: Size }
 
 pub Space is Equal
 

@@ -4,10 +4,11 @@
 // Each stored entry owns one count on what it refers to. A function that returns a new entry in
 // place of the one that it was given has taken over the old one's count.
 
+import hint
 import ./entries { Entry, Node, cell_entry, child_entry, unmapped, zeros }
 import ./layout {
-  Level, Span, address_limit, coverage, entry_index, is_table_top, node_size, page_offset,
-  page_size, root_level,
+  Level, Span, Spot, address_limit, coverage, entry_index, is_table_top, node_size, page_size,
+  root_level,
 }
 import ./pool { Pool }
 
@@ -168,13 +169,31 @@ fn Frames.walk(self, root: Entry, address: Int) -> Walk {
 }
 
 // What any address leads to, which is a page, zeros or unmapped.
-pub fn Frames.leaf(self, root: Entry, address: Int) -> Entry {
-  if 0 <= address < address_limit { @walk(root, address).end } else { unmapped }
+pub inline fn Frames.leaf(self, root: Entry, address: Int) -> Entry {
+  if not 0 <= address < address_limit { return unmapped }
+  var entry = root
+  for level in reverse 0..root_level {
+    node = @nodes.get(Int(entry)) else @node_in_cell(entry) else break
+    entry = node[entry_index(address, level)]
+  }
+
+  @contents(entry)
 }
 
-// The bytes of an access that's all in this page.
-pub fn Frames.bytes(self, page: Int, address: Int, size: Size) -> edit [u8] {
-  @pages.at(page)[page_offset(address)..page_offset(address) + size]
+// What a cell holds. Any other entry stands for itself.
+inline fn Frames.contents(self, entry: Entry) -> Entry {
+  if entry.meaning() is :cell(cell) { @cells.at(cell) } else { entry }
+}
+
+inline fn Frames.node_in_cell(self, entry: Entry) -> read Node? {
+  hint.cold_path()
+  :child(node) = @contents(entry).meaning() else return none
+  @nodes.at(node)
+}
+
+// The bytes of an access that's all in one page.
+pub inline fn Frames.bytes(self, start: Spot, size: Size) -> edit [u8] {
+  @pages.at(start.page)[start.offset..start.offset + size]
 }
 
 // Returns the page at an address if it can be written in place, because no other space can reach it
@@ -202,50 +221,54 @@ pub fn Frames.writable_page(self, root: Entry, address: Int) -> Int? {
 pub fn Frames.read(self, root: Entry, span: Span, edit out: [u8]) {
   for part in span.parts(0) {
     edit piece = out[part.start - span.start..part.end - span.start]
-    match @walk(root, part.start).end.meaning() {
-      :child(page) => piece.copy_from(@bytes(page, part.start, piece.size))
+    match @leaf(root, part.start).meaning() {
+      :child(page) => piece.copy_from(@bytes(layout.spot(page, part.start), piece.size))
       :zeros => piece.fill(0)
       else => panic("a span is checked before it's read")
     }
   }
 }
 
-// Writes to a span that's all mapped.
-pub fn Frames.write(edit self, edit root: Entry, span: Span, bytes: [u8], edit copied: Copied) {
-  for part in span.parts(0) {
-    piece = bytes[part.start - span.start..part.end - span.start]
-    if @walk(root, part.start).last_cell is some((cell, level)) {
-      // The nodes above the cell don't change, so they aren't copied.
-      contents = @write_page(@cells.at(cell), level, part.start, piece, edit copied)
-      @cells.at(cell) = contents
-    } else {
-      root = @write_page(root, root_level, part.start, piece, edit copied)
-    }
+// Takes ownership of the page at a mapped address, and of each node on the way to it.
+pub fn Frames.own(edit self, edit root: Entry, address: Int, edit copied: Copied) -> Int {
+  if @walk(root, address).last_cell is some((cell, level)) {
+    // The nodes above the cell don't change, so they aren't copied.
+    var contents = @cells.at(cell)
+    page = @own_path(edit contents, level, address, edit copied)
+    @cells.at(cell) = contents
+    page
+  } else {
+    @own_path(edit root, root_level, address, edit copied)
   }
 }
 
-// Writes within one page, after taking ownership of each node on the way to it.
-fn Frames.write_page(
+fn Frames.own_path(
   edit self,
-  entry: Entry,
-  level: Level,
+  edit top: Entry,
+  top_level: Level,
   address: Int,
-  bytes: [u8],
   edit copied: Copied,
-) -> Entry {
-  decreases level
-
-  if level == 0 {
-    page = @own_page(entry, edit copied)
-    @bytes(page, address, bytes.size).copy_from(bytes)
-    return child_entry(page)
+) -> Int {
+  var slot = if top_level == 0 {
+    @own_page(top, edit copied)
+  } else {
+    @own_node(top, top_level, edit copied)
   }
 
-  node = @own_node(entry, level, edit copied)
-  index = entry_index(address, level - 1)
-  child = @write_page(@nodes.at(node)[index], level - 1, address, bytes, edit copied)
-  @nodes.at(node)[index] = child
-  child_entry(node)
+  top = child_entry(slot)
+  for level in reverse 0..top_level {
+    (node, index) = (slot, entry_index(address, level))
+    entry = @nodes.at(node)[index]
+    slot = if level == 0 {
+      @own_page(entry, edit copied)
+    } else {
+      @own_node(entry, level, edit copied)
+    }
+
+    @nodes.at(node)[index] = child_entry(slot)
+  }
+
+  slot
 }
 
 // Trades an entry for a page that has the same bytes, and no other owner.

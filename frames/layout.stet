@@ -33,6 +33,11 @@ pub fn page_offset(address: Int) -> Int { address & (page_size - 1) }
 
 pub fn is_in_one_page(address: Int, size: Size) -> Bool { page_offset(address) + size <= page_size }
 
+// Where a byte is kept, by the slot of its page.
+pub data Spot { page: Int, offset: Int }
+
+pub fn spot(page: Int, address: Int) -> Spot { Spot { page, offset: page_offset(address) } }
+
 // The addresses from start up to, but not including, end.
 pub data Span { start: Int, end: Int } where 0 <= start <= end <= address_limit
 

@@ -35,6 +35,8 @@ pub fn Pool.owners(self, slot: Int) -> Size { @counts[slot] }
 
 pub fn Pool.at(self, slot: Int) -> edit T { @items[slot] }
 
+pub fn Pool.get(self, slot: Int) -> edit T? { @items.get(slot) }
+
 // Stores an item in a slot whose only owner is the caller.
 pub fn Pool.add(edit self, item: T) -> Int {
   tested claim not (old self).is_owned(result) and @keeps_items_of(old self)
