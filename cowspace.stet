@@ -6,9 +6,9 @@
 pub module
 
 import hint
-import ./frames/entries { Entry }
-import ./frames/frames { Frames }
-import ./frames/layout { Span, is_in_one_page, span_at, spot }
+import ./frames/entries { Entry, child_entry }
+import ./frames/frames { Frames, Walk }
+import ./frames/layout { Span, Spot, directory_level, is_in_one_page, span_at, spot }
 import ./frames/needs
 import ./frames/tlb { Epoch, Tlb }
 import ./spaces { Spaces }
@@ -57,11 +57,11 @@ Fault is Shown {
 // A negative address is shown by its 64 bits, as the guest's register would hold it.
 fn address_text(address: Int) -> Text { "0x{u64.wrap(address).hex(1)}" }
 
-// `tlb_epoch` is when the space last put a line in the TLB.
+// `tlb_epoch` is when the space was last admitted to the TLB.
 type SpaceState { root: Entry, tlb_epoch: Epoch? = none, copied: Copied = Copied {} }
 
-// Only a space's own calls can make its lines in the TLB wrong: a write that copies, a fork, an
-// unmap or its end. Whatever its relatives do, its pages stay where they are, and those it owns
+// Only a space's own calls can make its lines in the TLB wrong: a write that copies, a fork, a map,
+// an unmap or its end. Whatever its relatives do, its pages stay where they are, and those it owns
 // alone stay so.
 pub unique type Memory {
   frames: Frames = Frames.new(),
@@ -120,6 +120,10 @@ pub fn Memory.map(edit self, space: Space, start: Int, size: Int, sharing: Shari
   if @frames.find(state.root, span, is_mapped: true) is some(taken) { fail :already_mapped(taken) }
   check_room(@frames, @max_frames, needs.to_map(@frames, state.root, span))
   state.root = @frames.map(state.root, span, sharing, edit state.copied)
+
+  // The directory at either end may have been replaced by a copy. Those between are new.
+  @tlb.forget_directory(space, span.start)
+  @tlb.forget_directory(space, span.end - 1)
 }
 
 // Unmaps a range of whole pages from this space alone, and returns each frame that no other space
@@ -138,122 +142,181 @@ pub fn Memory.unmap(edit self, space: Space, start: Int, size: Int) fails Fault 
 
 // Fills `out` with the bytes that start at an address.
 pub fn Memory.read(self, space: Space, address: Int, edit out: [u8]) fails Fault {
-  if @tlb.readable(space, address, out.size) is some(hit) {
-    return out.copy_from(@frames.bytes(hit, out.size))
+  if @tlb.spot(space, address, out.size, :reading) is some(known) {
+    return out.copy_from(@frames.bytes(known, out.size))
   }
 
   root = @spaces.get(space)?.root else fail :no_such_space
-  if is_in_one_page(address, out.size) and @frames.leaf(root, address).meaning() is :child(page) {
-    out.copy_from(@frames.bytes(spot(page, address), out.size))
-  } else if not out.is_empty() {
-    @frames.read(root, mapped_span(@frames, root, address, out.size), edit out)
+  if out.is_empty() { return }
+  if not is_in_one_page(address, out.size) {
+    return @frames.read(root, mapped_span(@frames, root, address, out.size), edit out)
   }
+
+  match @walk(space, root, address).end.meaning() {
+    :child(page) => out.copy_from(@frames.bytes(spot(page, address), out.size))
+    else => out.fill(0)
+  }
+}
+
+// Follows an address to a page or to zeros, from its directory if that's remembered.
+fn Memory.walk(self, space: Space, root: Entry, address: Int) -> Walk fails Fault {
+  if not 0 <= address < address_limit { fail :unmapped(address) }
+  (top, level) = match @tlb.directory(space, address, :reading) {
+    some(directory) => (child_entry(directory), directory_level)
+    none => (root, layout.root_level)
+  }
+
+  walk = @frames.walk(top, address, level)
+  if walk.end == entries.unmapped { fail :unmapped(address) }
+  walk
 }
 
 // Writes all of the bytes, or else none of them. They may cross pages and regions.
 pub fn Memory.write(edit self, space: Space, address: Int, bytes: [u8]) fails Fault {
   tested claim if fails { identical(self, old self) }
 
-  if @tlb.writable(space, address, bytes.size) is some(hit) {
-    return @frames.bytes(hit, bytes.size).copy_from(bytes)
+  if @tlb.spot(space, address, bytes.size, :writing) is some(known) {
+    return @frames.bytes(known, bytes.size).copy_from(bytes)
   }
 
-  edit state = @spaces.get(space) else fail :no_such_space
+  root = @spaces.get(space)?.root else fail :no_such_space
   if bytes.is_empty() { return }
-  if is_in_one_page(address, bytes.size)
-      and @frames.writable_page(state.root, address) is some(page) {
-    state.tlb_epoch = @tlb.put(space, address, page, is_writable: true)
+  if is_in_one_page(address, bytes.size) {
+    page = @own_page(space, address)
     return @frames.bytes(spot(page, address), bytes.size).copy_from(bytes)
   }
 
-  span = mapped_span(@frames, state.root, address, bytes.size)
-  check_room(@frames, @max_frames, needs.to_write(@frames, state.root, span))
+  span = mapped_span(@frames, root, address, bytes.size)
+  check_room(@frames, @max_frames, needs.to_write(@frames, root, span))
   for part in span.parts(0) {
-    page = @frames.own(edit state.root, part.start, edit state.copied)
-    state.tlb_epoch = @tlb.put(space, part.start, page, is_writable: true)
+    page = @own_page(space, part.start) catch _ { panic("a span is checked before it's written") }
     piece = bytes[part.start - address..part.end - address]
     @frames.bytes(spot(page, part.start), piece.size).copy_from(piece)
   }
 }
 
+// Returns the page at an address, once it can be written in place.
+fn Memory.own_page(edit self, space: Space, address: Int) -> Int fails Fault {
+  tested claim if fails { identical(self, old self) }
+
+  state = @spaces.get(space) else fail :no_such_space
+  walk = @walk(space, state.root, address)
+  if @frames.in_use() + needs.most_for_a_page > @max_frames {
+    span = Span { start: address, end: address + 1 }
+    check_room(@frames, @max_frames, needs.to_write(@frames, state.root, span))
+  }
+
+  edit writer = @spaces.get(space) else fail :no_such_space
+  writer.tlb_epoch = @tlb.admit(space)
+  page = if walk.last_cell is some((cell, level)) {
+    @frames.own_shared_page(cell, level, address, edit writer.copied)
+  } else {
+    directory = @tlb.directory(space, address, :writing) else {
+      owned = @frames.own_directory(edit writer.root, address, edit writer.copied)
+      @tlb.put_directory(space, address, owned, :writing)
+      owned
+    }
+
+    @frames.own_page_below(directory, directory_level, address, edit writer.copied)
+  }
+
+  @tlb.put_page(space, address, page, :writing)
+  page
+}
+
 // The loads and stores are little-endian, and an address needn't be aligned. A load edits the
 // Memory only to remember where its page is.
-pub fn Memory.load8(edit self, space: Space, address: Int) -> u8 fails Fault {
+pub inline fn Memory.load8(edit self, space: Space, address: Int) -> u8 fails Fault {
   u8(@load(space, address, 1))
 }
 
-pub fn Memory.load16(edit self, space: Space, address: Int) -> u16 fails Fault {
+pub inline fn Memory.load16(edit self, space: Space, address: Int) -> u16 fails Fault {
   u16(@load(space, address, 2))
 }
 
-pub fn Memory.load32(edit self, space: Space, address: Int) -> u32 fails Fault {
+pub inline fn Memory.load32(edit self, space: Space, address: Int) -> u32 fails Fault {
   u32(@load(space, address, 4))
 }
 
-pub fn Memory.load64(edit self, space: Space, address: Int) -> u64 fails Fault {
+pub inline fn Memory.load64(edit self, space: Space, address: Int) -> u64 fails Fault {
   @load(space, address, 8)
 }
 
-pub fn Memory.store8(edit self, space: Space, address: Int, value: u8) fails Fault {
+pub inline fn Memory.store8(edit self, space: Space, address: Int, value: u8) fails Fault {
   tested claim if fails { identical(self, old self) }
 
   @store(space, address, 1, value)
 }
 
-pub fn Memory.store16(edit self, space: Space, address: Int, value: u16) fails Fault {
+pub inline fn Memory.store16(edit self, space: Space, address: Int, value: u16) fails Fault {
   tested claim if fails { identical(self, old self) }
 
   @store(space, address, 2, value)
 }
 
-pub fn Memory.store32(edit self, space: Space, address: Int, value: u32) fails Fault {
+pub inline fn Memory.store32(edit self, space: Space, address: Int, value: u32) fails Fault {
   tested claim if fails { identical(self, old self) }
 
   @store(space, address, 4, value)
 }
 
-pub fn Memory.store64(edit self, space: Space, address: Int, value: u64) fails Fault {
+pub inline fn Memory.store64(edit self, space: Space, address: Int, value: u64) fails Fault {
   tested claim if fails { identical(self, old self) }
 
   @store(space, address, 8, value)
 }
 
 inline fn Memory.load(edit self, space: Space, address: Int, size: WordSize) -> u64 fails Fault {
-  hit = @tlb.readable(space, address, size) else return @load_after_miss(space, address, size)
-  words.load(@frames.bytes(hit, size))
+  known = @tlb.spot(space, address, size, :reading)
+    else @spot_by_directory(space, address, size)
+    else return @load_slowly(space, address, size)
+  words.load(@frames.bytes(known, size))
 }
 
-fn Memory.load_after_miss(edit self, space: Space, address: Int, size: WordSize) -> u64
-    fails Fault {
-  hint.no_inline()
-  edit state = @spaces.get(space) else fail :no_such_space
-  if is_in_one_page(address, size) {
-    leaf = @frames.leaf(state.root, address).meaning()
-    if leaf is :child(page) {
-      state.tlb_epoch = @tlb.put(space, address, page, is_writable: false)
-      return words.load(@frames.bytes(spot(page, address), size))
-    }
+inline fn Memory.spot_by_directory(edit self, space: Space, address: Int, size: WordSize) -> Spot? {
+  if not is_in_one_page(address, size) { return none }
+  page = try @frames.private_page(try @tlb.directory(space, address, :reading), address)
+  @tlb.put_page(space, address, page, :reading)
+  spot(page, address)
+}
 
-    if leaf is :zeros { return 0 }  // This isn't remembered, since a relative may write there.
+fn Memory.load_slowly(edit self, space: Space, address: Int, size: WordSize) -> u64 fails Fault {
+  hint.no_inline()
+  if not is_in_one_page(address, size) {
+    var bytes = [u8(0); 8]
+    @read(space, address, edit bytes[..size])
+    return bytes.load_le64(0)
   }
 
-  var bytes = [u8(0); 8]
-  @read(space, address, edit bytes[..size])
-  bytes.load_le64(0)
+  root = @spaces.get(space)?.root else fail :no_such_space
+
+  // Zeros aren't remembered, since a relative may write there.
+  :child(page) = @walk(space, root, address).end.meaning() else return 0
+  edit state = @spaces.get(space) else fail :no_such_space
+  state.tlb_epoch = @tlb.admit(space)
+  if @tlb.directory(space, address, :reading) is none
+      and @frames.directory(root, address) is some(directory) {
+    @tlb.put_directory(space, address, directory, :reading)
+  }
+
+  @tlb.put_page(space, address, page, :reading)
+  words.load(@frames.bytes(spot(page, address), size))
 }
 
 inline fn Memory.store(edit self, space: Space, address: Int, size: WordSize, value: u64)
     fails Fault {
-  match @tlb.writable(space, address, size) {
-    some(hit) => words.store(edit @frames.bytes(hit, size), value)
-    none => @store_after_miss(space, address, size, value)
+  match @tlb.spot(space, address, size, :writing) {
+    some(known) => words.store(edit @frames.bytes(known, size), value)
+    none => @store_slowly(space, address, size, value)
   }
 }
 
-fn Memory.store_after_miss(edit self, space: Space, address: Int, size: WordSize, value: u64)
+fn Memory.store_slowly(edit self, space: Space, address: Int, size: WordSize, value: u64)
     fails Fault {
   hint.no_inline()
-  @write(space, address, value.le_bytes()[..size])
+  if not is_in_one_page(address, size) { return @write(space, address, value.le_bytes()[..size]) }
+  page = @own_page(space, address)
+  words.store(edit @frames.bytes(spot(page, address), size), value)
 }
 
 fn check_room(frames: Frames, max_frames: FrameCount, needed: Int) fails Fault {

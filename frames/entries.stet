@@ -1,6 +1,6 @@
 // The entries of a page table.
 
-import ./layout { node_size }
+import ./layout { Level, coverage, node_size, page_size }
 
 // Regions are recorded in the tree itself, so a space has no list of them for a fork to copy.
 // `unmapped` and `zeros` can stand at any level, so even a huge region needs only a few tables.
@@ -12,8 +12,8 @@ import ./layout { node_size }
 // page that had no frame when they were forked.
 pub type Meaning = unmapped | zeros | child(Int) | cell(Int)
 
-// A Meaning in one word. A child is its own slot number and all else is negative, so that a walk's
-// one test of an index also tells it whether to go on.
+// A Meaning in one word. A child that isn't a run is its own slot number, and nothing else is a
+// slot number, so that a walk's one test of an index also tells it whether to go on.
 pub type Entry = distinct Int
 
 pub const unmapped = Entry(-1)
@@ -24,7 +24,44 @@ pub fn child_entry(slot: Int) -> Entry { Entry(slot) }
 
 pub fn cell_entry(slot: Int) -> Entry { Entry(first_cell - slot) }
 
+// A node is a *run* if the pages below it are all written, and are in consecutive slots, as they
+// usually are in a region that was filled in order. Its entry may then name the first of those
+// slots too, which spares a walk the lowest nodes. They're the ones that don't fit in the cache.
+const run_flag = 1 << 62
+const run_node_bits = 30
+const run_page_bits = 32
+
+pub const max_run_level = 3
+
+// Returns an entry for a node, which says that it's a run if its children show that.
+pub inline fn node_entry(slot: Int, node: Node, level: Level) -> Entry {
+  first = run_start(node, level) else return child_entry(slot)
+  if slot >= 1 << run_node_bits or first >= 1 << run_page_bits { return child_entry(slot) }
+  Entry(run_flag | (first << run_node_bits) | slot)
+}
+
+inline fn run_start(node: Node, level: Level) -> Int? {
+  first = try node[0].first_page(level - 1)
+  for index in reverse 1..node_size {
+    if node[index].first_page(level - 1) != first + index * (coverage(level - 1) / page_size) {
+      return none
+    }
+  }
+
+  first
+}
+
+// The slot of an entry's first page, if it's a page or a run.
+pub inline fn Entry.first_page(self, level: Level) -> Int? {
+  if level == 0 {
+    return if Int(self) >= 0 { Int(self) } else { none }
+  }
+
+  if Int(self) >= run_flag { (Int(self) - run_flag) >> run_node_bits } else { none }
+}
+
 pub inline fn Entry.meaning(self) -> Meaning {
+  if Int(self) >= run_flag { return :child(Int(self) & ((1 << run_node_bits) - 1)) }
   if Int(self) >= 0 { return :child(Int(self)) }
   if Int(self) <= first_cell { return :cell(first_cell - Int(self)) }
   if self == zeros { :zeros } else { :unmapped }

@@ -4,11 +4,12 @@
 // Each stored entry owns one count on what it refers to. A function that returns a new entry in
 // place of the one that it was given has taken over the old one's count.
 
-import hint
-import ./entries { Entry, Node, cell_entry, child_entry, unmapped, zeros }
+import ./entries {
+  Entry, Node, cell_entry, child_entry, max_run_level, node_entry, unmapped, zeros,
+}
 import ./layout {
-  Level, Span, Spot, address_limit, coverage, entry_index, is_table_top, node_size, page_size,
-  root_level,
+  Level, Span, Spot, address_limit, coverage, directory_level, page_within, entry_index,
+  is_table_top, node_size, page_size, root_level,
 }
 import ./pool { Pool }
 
@@ -148,19 +149,54 @@ pub fn Frames.unmap(
   unmapped
 }
 
+// The directory of an address, unless it has none or reaches it through a cell. Only the space's
+// own calls can change that.
+pub fn Frames.directory(self, root: Entry, address: Int) -> Int? {
+  var entry = root
+  for level in reverse directory_level..root_level { entry = try @step(entry, address, level) }
+  :child(node) = entry.meaning() else return none
+  node
+}
+
+// The entry at this level for an address, if the one above it is a node that isn't a run.
+inline fn Frames.step(self, above: Entry, address: Int, level: Level) -> Entry? {
+  (try @nodes.get(Int(above)))[entry_index(address, level)]
+}
+
+// The page of an address, if it has one that's private. This is most of the cost of a scattered
+// load, so it's written without a loop.
+pub inline fn Frames.private_page(self, directory: Int, address: Int) -> Int? {
+  at_5 = @nodes.at(directory)[entry_index(address, 5)]
+  at_3 = try @step(try @step(at_5, address, 4), address, 3)
+  if at_3.first_page(3) is some(first) { return first + page_within(address, 3) }
+  at_2 = try @step(at_3, address, 2)
+  if at_2.first_page(2) is some(first) { return first + page_within(address, 2) }
+  at_1 = try @step(at_2, address, 1)
+  if at_1.first_page(1) is some(first) { return first + page_within(address, 1) }
+  (try @step(at_1, address, 0)).first_page(0)
+}
+
 // Where the way to an address ends, which is a page, zeros or unmapped. If the address is shared,
 // it also has the lowest cell on the way, with that cell's level.
-data Walk { end: Entry, last_cell: (Int, Level)? }
+pub data Walk { end: Entry, last_cell: (Int, Level)? }
 
-fn Frames.walk(self, root: Entry, address: Int) -> Walk {
-  var entry = root, last_cell: (Int, Level)? = none
-  for level in reverse 0..=root_level {
+pub inline fn Frames.walk(self, top: Entry, address: Int, top_level: Level = root_level) -> Walk {
+  var entry = top, last_cell: (Int, Level)? = none
+  for level in reverse 0..=top_level {
+    if level > 0 and @step(entry, address, level - 1) is some(below) {
+      entry = below
+      continue
+    }
+
     if entry.meaning() is :cell(cell) {
       last_cell = (cell, level)
       entry = @cells.at(cell)
     }
 
-    if level == 0 { break }
+    if entry.first_page(level) is some(first) {
+      return Walk { end: child_entry(first + page_within(address, level)), last_cell }
+    }
+
     :child(node) = entry.meaning() else break
     entry = @nodes.at(node)[entry_index(address, level - 1)]
   }
@@ -168,60 +204,16 @@ fn Frames.walk(self, root: Entry, address: Int) -> Walk {
   Walk { end: entry, last_cell }
 }
 
-// What any address leads to, which is a page, zeros or unmapped.
-pub inline fn Frames.leaf(self, root: Entry, address: Int) -> Entry {
-  if not 0 <= address < address_limit { return unmapped }
-  var entry = root
-  for level in reverse 0..root_level {
-    node = @nodes.get(Int(entry)) else @node_in_cell(entry) else break
-    entry = node[entry_index(address, level)]
-  }
-
-  @contents(entry)
-}
-
-// What a cell holds. Any other entry stands for itself.
-inline fn Frames.contents(self, entry: Entry) -> Entry {
-  if entry.meaning() is :cell(cell) { @cells.at(cell) } else { entry }
-}
-
-inline fn Frames.node_in_cell(self, entry: Entry) -> read Node? {
-  hint.cold_path()
-  :child(node) = @contents(entry).meaning() else return none
-  @nodes.at(node)
-}
-
 // The bytes of an access that's all in one page.
 pub inline fn Frames.bytes(self, start: Spot, size: Size) -> edit [u8] {
   @pages.at(start.page)[start.offset..start.offset + size]
-}
-
-// Returns the page at an address if it can be written in place, because no other space can reach it
-// except through a cell.
-pub fn Frames.writable_page(self, root: Entry, address: Int) -> Int? {
-  if not 0 <= address < address_limit { return none }
-  var entry = root, is_common = false
-  for level in reverse 0..=root_level {
-    if entry.meaning() is :cell(cell) {
-      entry = @cells.at(cell)
-      is_common = false
-    }
-
-    if level == 0 { break }
-    :child(node) = entry.meaning() else break
-    is_common |= @nodes.owners(node) > 1
-    entry = @nodes.at(node)[entry_index(address, level - 1)]
-  }
-
-  :child(page) = entry.meaning() else return none
-  if is_common or @pages.owners(page) > 1 { none } else { page }
 }
 
 // Reads a span that's all mapped.
 pub fn Frames.read(self, root: Entry, span: Span, edit out: [u8]) {
   for part in span.parts(0) {
     edit piece = out[part.start - span.start..part.end - span.start]
-    match @leaf(root, part.start).meaning() {
+    match @walk(root, part.start).end.meaning() {
       :child(page) => piece.copy_from(@bytes(layout.spot(page, part.start), piece.size))
       :zeros => piece.fill(0)
       else => panic("a span is checked before it's read")
@@ -229,46 +221,76 @@ pub fn Frames.read(self, root: Entry, span: Span, edit out: [u8]) {
   }
 }
 
-// Takes ownership of the page at a mapped address, and of each node on the way to it.
-pub fn Frames.own(edit self, edit root: Entry, address: Int, edit copied: Copied) -> Int {
-  if @walk(root, address).last_cell is some((cell, level)) {
-    // The nodes above the cell don't change, so they aren't copied.
-    var contents = @cells.at(cell)
-    page = @own_path(edit contents, level, address, edit copied)
-    @cells.at(cell) = contents
-    page
-  } else {
-    @own_path(edit root, root_level, address, edit copied)
+// Takes ownership of the directory of a private address, and of each node on the way to it.
+pub fn Frames.own_directory(edit self, edit root: Entry, address: Int, edit copied: Copied) -> Int {
+  var node = @own_node(root, root_level, edit copied)
+  root = child_entry(node)
+  for level in reverse directory_level..root_level {
+    node = @own_child(node, address, level, edit copied)
   }
+
+  node
 }
 
-fn Frames.own_path(
+// Takes ownership of a shared page, by the lowest cell on the way to it. The nodes above the cell
+// don't change, so they aren't copied.
+pub fn Frames.own_shared_page(
   edit self,
-  edit top: Entry,
+  cell: Int,
+  level: Level,
+  address: Int,
+  edit copied: Copied,
+) -> Int {
+  slot = if level == 0 {
+    @own_page(@cells.at(cell), edit copied)
+  } else {
+    @own_node(@cells.at(cell), level, edit copied)
+  }
+
+  @cells.at(cell) = child_entry(slot)
+  if level == 0 { slot } else { @own_page_below(slot, level, address, edit copied) }
+}
+
+// Takes ownership of the page at a mapped address, given a node above it that's already ours.
+pub fn Frames.own_page_below(
+  edit self,
+  top: Int,
   top_level: Level,
   address: Int,
   edit copied: Copied,
 ) -> Int {
-  var slot = if top_level == 0 {
-    @own_page(top, edit copied)
-  } else {
-    @own_node(top, top_level, edit copied)
+  var path = [top; root_level + 1]  // This has the node of each level.
+  for level in reverse 1..top_level {
+    path[level] = @own_child(path[level + 1], address, level, edit copied)
   }
 
-  top = child_entry(slot)
-  for level in reverse 0..top_level {
-    (node, index) = (slot, entry_index(address, level))
-    entry = @nodes.at(node)[index]
-    slot = if level == 0 {
-      @own_page(entry, edit copied)
-    } else {
-      @own_node(entry, level, edit copied)
-    }
+  before = @nodes.at(path[1])[entry_index(address, 0)]
+  page = @own_page(before, edit copied)
+  if child_entry(page) == before { return page }
 
-    @nodes.at(node)[index] = child_entry(slot)
+  // A new page may end a run, or complete one.
+  @nodes.at(path[1])[entry_index(address, 0)] = child_entry(page)
+  for level in 1..min(max_run_level + 1, top_level) {
+    entry = node_entry(path[level], @nodes.at(path[level]), level)
+    @nodes.at(path[level + 1])[entry_index(address, level)] = entry
   }
 
-  slot
+  page
+}
+
+// Takes ownership of the node at this level for an address, given the one above it.
+inline fn Frames.own_child(
+  edit self,
+  parent: Int,
+  address: Int,
+  level: Level,
+  edit copied: Copied,
+) -> Int {
+  entry = @nodes.at(parent)[entry_index(address, level)]
+  if entry.meaning() is :child(owned) and @nodes.owners(owned) == 1 { return owned }
+  node = @own_node(entry, level, edit copied)
+  @nodes.at(parent)[entry_index(address, level)] = child_entry(node)
+  node
 }
 
 // Trades an entry for a page that has the same bytes, and no other owner.

@@ -19,15 +19,26 @@ pub type Level = Int where 0 <= it <= root_level
 // Whether a node at this level is the top of a table, and so counts as a frame.
 pub fn is_table_top(level: Level) -> Bool { level % levels_per_table == 0 }
 
+// A node at this level is a *directory*, which covers 1 GiB.
+pub const directory_level = 2 * levels_per_table
+
 // The number of bytes that an entry covers.
 pub fn coverage(level: Level) -> Int { 1 << (page_bits + node_bits * level) }
 
 // The position of an address's entry at this level, in the node that holds the entry.
 pub fn entry_index(address: Int, level: Level) -> Int {
-  (address >> (page_bits + node_bits * level)) & (node_size - 1)
+  entry_number(address, level) & (node_size - 1)
 }
 
-pub fn page_number(address: Int) -> Int { address >> page_bits }
+// The position of an address's entry among all those of its level.
+pub fn entry_number(address: Int, level: Level) -> Int {
+  address >> (page_bits + node_bits * level)
+}
+
+// The position of an address's page among those that its entry covers.
+pub fn page_within(address: Int, level: Level) -> Int {
+  (address & (coverage(level) - 1)) >> page_bits
+}
 
 pub fn page_offset(address: Int) -> Int { address & (page_size - 1) }
 

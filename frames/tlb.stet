@@ -1,78 +1,120 @@
-// A translation lookaside buffer, which remembers the pages that recent addresses led to.
+// A translation lookaside buffer, which remembers the pages and the directories that recent
+// addresses led to.
 
+import hint
 import ../spaces { Space }
-import ./layout { Spot, page_number, page_offset, page_size }
+import ./layout { Level, Spot, coverage, directory_level, entry_number, page_size }
 
-const line_count = 1024
+const page_lines = 1024
+const directory_lines = 128
 
 // A key is a space's serial number plus the epoch, so a line that matches also shows that its space
-// is alive. `write_key` only matches if the page can be written in place.
-data Line { read_key: Int, write_key: Int, start: Int, page: Int }
+// is alive. `write_key` only matches if the page or the directory can be changed in place.
+data Line { read_key: Int, write_key: Int, start: Int, slot: Int }
 
 const no_key = -1
-const empty_line = Line { read_key: no_key, write_key: no_key, start: 0, page: 0 }
+const empty_line = Line { read_key: no_key, write_key: no_key, start: 0, slot: 0 }
 
 // The epoch starts again from here, long before a key could overflow.
 const max_epoch = 1 << 62
 
 pub type Epoch = Int where 0 <= it <= max_epoch
 
-// No line has a key of `key_limit` or more.
-pub type Tlb { lines: Box<[Line; line_count]>, epoch: Epoch = 0, key_limit: Int = 0 }
+pub type Access = reading | writing
 
-pub fn Tlb.new() -> Tlb { Tlb { lines: Box.of([empty_line; line_count]) } }
+// No line has a key of `key_limit` or more.
+pub type Tlb {
+  pages: [Line; page_lines] = [empty_line; page_lines],
+  directories: [Line; directory_lines] = [empty_line; directory_lines],
+  epoch: Epoch = 0,
+  key_limit: Int = 0,
+}
+
+pub fn Tlb.new() -> Tlb { Tlb {} }
 
 // Relatives use the same addresses, so the slot is mixed in to keep them off each other's lines.
-inline fn line_index(space: Space, address: Int) -> Int {
-  (page_number(address) +% space.slot *% 633) & (line_count - 1)
+inline fn page_line(space: Space, address: Int) -> Int {
+  (entry_number(address, 0) +% space.slot *% 633) & (page_lines - 1)
+}
+
+// Regions tend to start at round addresses, so this takes a hash.
+inline fn directory_line(space: Space, address: Int) -> Int {
+  (((entry_number(address, directory_level) *% 0x4f1b_bcdc_bfa5_3e0b) >> 57) +% space.slot)
+    & (directory_lines - 1)
 }
 
 inline fn Tlb.key(self, space: Space) -> Int { @epoch + space.serial }
 
-// Returns the page of an access that's all in one page, if that's remembered.
-pub inline fn Tlb.readable(self, space: Space, address: Int, size: Size) -> Spot? {
-  line = @lines[line_index(space, address)]
-  if line.read_key == @key(space) { line.hit(address, size) } else { none }
+inline fn Line.allows(self, key: Int, access: Access) -> Bool {
+  key == if access == :writing { @write_key } else { @read_key }
 }
 
-pub inline fn Tlb.writable(self, space: Space, address: Int, size: Size) -> Spot? {
-  line = @lines[line_index(space, address)]
-  if line.write_key == @key(space) { line.hit(address, size) } else { none }
+// How far an address is past the line's start. It's taken modulo 2^64, so that one comparison tests
+// both ends of an access.
+inline fn Line.distance_to(self, address: Int) -> u64 { u64.wrap(address -% @start) }
+
+// Returns where an access is, if it's all in one page and that's remembered.
+pub inline fn Tlb.spot(self, space: Space, address: Int, size: Size, access: Access) -> Spot? {
+  line = @pages[page_line(space, address)]
+  if size > page_size or not line.allows(@key(space), access) { return none }
+  offset = line.distance_to(address)
+  if offset <= u64(page_size - size) { Spot { page: line.slot, offset: Int(offset) } } else { none }
 }
 
-// The distance is taken modulo 2^64, so that one comparison tests both ends of the access.
-inline fn Line.hit(self, address: Int, size: Size) -> Spot? {
-  offset = u64.wrap(address -% @start)
-  if size <= page_size and offset <= u64(page_size - size) {
-    Spot { page: @page, offset: Int(offset) }
-  } else {
-    none
-  }
+pub inline fn Tlb.directory(self, space: Space, address: Int, access: Access) -> Int? {
+  line = @directories[directory_line(space, address)]
+  if not line.allows(@key(space), access) { return none }
+  if line.distance_to(address) < u64(coverage(directory_level)) { line.slot } else { none }
 }
 
-// Replaces any line that the space has for this address. Returns the epoch, for `forget_since`.
-pub inline fn Tlb.put(
-  edit self,
-  space: Space,
-  address: Int,
-  page: Int,
-  is_writable: Bool,
-) -> Epoch {
-  key = @key(space)
-  @key_limit = max(@key_limit, key + 1)
-  @lines[line_index(space, address)] = Line {
-    read_key: key,
-    write_key: if is_writable { key } else { no_key },
-    start: address - page_offset(address),
-    page,
-  }
-
+// A space has to call this before it puts a line, unless it already has one. It passes the latest
+// result to `forget_since`.
+pub inline fn Tlb.admit(edit self, space: Space) -> Epoch {
+  @key_limit = max(@key_limit, @key(space) + 1)
   @epoch
 }
 
-// Drops the lines of a space whose last `put` returned this epoch. If it may still have any, all
+inline fn Tlb.line(
+  self,
+  space: Space,
+  address: Int,
+  level: Level,
+  slot: Int,
+  access: Access,
+) -> Line {
+  Line {
+    read_key: @key(space),
+    write_key: if access == :writing { @key(space) } else { no_key },
+    start: address & ~(coverage(level) - 1),
+    slot,
+  }
+}
+
+// This replaces any line that the space has for the address.
+pub inline fn Tlb.put_page(edit self, space: Space, address: Int, page: Int, access: Access) {
+  @pages[page_line(space, address)] = @line(space, address, 0, page, access)
+}
+
+pub inline fn Tlb.put_directory(edit self, space: Space, address: Int, node: Int, access: Access) {
+  @directories[directory_line(space, address)] =
+    @line(space, address, directory_level, node, access)
+}
+
+pub fn Tlb.forget_directory(edit self, space: Space, address: Int) {
+  @directories[directory_line(space, address)] = empty_line
+}
+
+// Drops the lines of a space that was last admitted in this epoch. If it may still have any, all
 // spaces lose theirs at once, by a move to keys that no line has.
-pub fn Tlb.forget_since(edit self, last_put: Epoch?) {
-  if last_put != @epoch { return }
-  if @key_limit <= max_epoch { @epoch = @key_limit } else { self = Tlb.new() }
+pub inline fn Tlb.forget_since(edit self, admitted: Epoch?) {
+  if admitted != @epoch { return }
+  if @key_limit <= max_epoch { @epoch = @key_limit } else { @start_again() }
+}
+
+fn Tlb.start_again(edit self) {
+  hint.no_inline()
+  @pages.fill(empty_line)
+  @directories.fill(empty_line)
+  @epoch = 0
+  @key_limit = 0
 }

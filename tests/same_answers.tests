@@ -136,7 +136,8 @@ fn run_history(seed: u64, max_frames: Int) {
       6..=8 => pair.map(who, min(a, b), (a - b).abs(), :shared)
       9 => pair.unmap(who, min(a, b), (a - b).abs())
       10 => pair.unmap(who, a, page_size << rng.below(10))
-      11..=20 => pair.write(who, address, noise(edit rng, size))
+      11 => pair.write(who, a, noise(edit rng, [8, 17, 70][rng.below(3)] * page_size))
+      12..=20 => pair.write(who, address, noise(edit rng, size))
       else => pair.read(who, address, size)
     }
   }
@@ -154,6 +155,43 @@ test "a generated history has the plain version's answers" (seed: u64) {
 
 test "a history that's short of frames has the plain version's answers" (seed: u64, limit: u8) {
   run_history(seed, max_frames: Int(limit) % 48)
+}
+
+test "a region that was filled in order has the plain version's answers as it's broken up" (
+  seed: u64,
+) {
+  var rng = random.new(seed), pair = Pair.new(1 << 32)
+  (start, pages) = ((1 << 30) - 520 * page_size, 600)
+  program = pair.create()
+  pair.map(program, start, pages * page_size, if rng.below(3) == 0 { :shared } else { :private })
+
+  // No two pages have the same bytes.
+  var bytes = List.filled(pages * page_size, u8(0))
+  for page in 0..pages { bytes.store_le16(page * page_size, u16(page)) }
+  pair.write(program, start, bytes)
+
+  for _ in 0..40 {
+    who = pair.live[rng.below(pair.live.size)]
+    address = start + rng.below(pages) * page_size
+    pair.read(who, address, 8)
+    match rng.below(8) {
+      0 => _ = pair.fork(who)
+      1 if pair.live.size > 1 => pair.destroy(who)
+      2 => pair.unmap(who, address, page_size << rng.below(4))
+      3 => {
+        pair.unmap(who, address, page_size)
+        pair.map(who, address, page_size)
+      }
+      else => pair.write(who, address, noise(edit rng, 8))
+    }
+
+    for other in copy pair.live {
+      pair.read(other, address + page_size, 8)
+      pair.read(other, address, 8)
+    }
+  }
+
+  pair.finish()
 }
 
 test "a small sandbox has the plain version's answers" {
