@@ -60,9 +60,12 @@ pub inline fn Entry.first_page(self, level: Level) -> Int? {
   if Int(self) >= run_flag { (Int(self) - run_flag) >> run_node_bits } else { none }
 }
 
+pub inline fn Entry.slot(self) -> Int {
+  if Int(self) >= run_flag { Int(self) & ((1 << run_node_bits) - 1) } else { Int(self) }
+}
+
 pub inline fn Entry.meaning(self) -> Meaning {
-  if Int(self) >= run_flag { return :child(Int(self) & ((1 << run_node_bits) - 1)) }
-  if Int(self) >= 0 { return :child(Int(self)) }
+  if Int(self) >= 0 { return :child(@slot()) }
   if Int(self) <= first_cell { return :cell(first_cell - Int(self)) }
   if self == zeros { :zeros } else { :unmapped }
 }

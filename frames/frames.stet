@@ -4,6 +4,7 @@
 // Each stored entry owns one count on what it refers to. A function that returns a new entry in
 // place of the one that it was given has taken over the old one's count.
 
+import hint
 import ./entries {
   Entry, Node, cell_entry, child_entry, max_run_level, node_entry, unmapped, zeros,
 }
@@ -47,24 +48,54 @@ pub fn Frames.retain(edit self, entry: Entry, level: Level = root_level) {
 }
 
 // Gives up an entry's count, and frees whatever nothing else refers to.
-// allow(may-not-terminate): each call goes down a level or into a cell, which never holds a cell.
-pub fn Frames.release(edit self, entry: Entry, level: Level = root_level) {
+//
+// An old space's nodes have left the cache, so this frees a whole level at a time, and waits for
+// its nodes together. The end of the free list serves as the queue.
+pub fn Frames.release(edit self, entry: Entry, top_level: Level = root_level) {
+  var level = top_level, done = @nodes.free.size
+  @release_shallowly(entry, level)
+  while done < @nodes.free.size {
+    decreases level
+
+    end = @nodes.free.size
+    if is_table_top(level) { @tables -= end - done }
+    level -= 1
+    for position in done..end { @prefetch_counts(@nodes.at(@nodes.free[position]), level) }
+    for position in done..end {
+      node = @nodes.at(@nodes.free[position])
+      for child in node { @release_shallowly(child, level) }
+    }
+
+    done = end
+  }
+}
+
+inline fn Frames.prefetch_counts(self, node: Node, level: Level) {
+  for child in [node[0], node[node_size - 1]] {
+    if level == 0 { @pages.prefetch_count(Int(child)) } else { @nodes.prefetch_count(child.slot()) }
+  }
+}
+
+// Gives up an entry's count. If that frees a node, the caller has to release the node's children.
+inline fn Frames.release_shallowly(edit self, entry: Entry, level: Level) {
   match entry.meaning() {
     :unmapped | :zeros => {}
     :child(page) if level == 0 => @pages.release(page)
     :child(node) => {
-      if @nodes.owners(node) == 1 {
-        for index in 0..node_size { @release(@nodes.at(node)[index], level - 1) }
-        @tables -= Int(is_table_top(level))
-      }
-
       @nodes.release(node)
+      if @nodes.owners(node) == 0 { @nodes.prefetch(node) }
     }
-    :cell(cell) => {
-      if @cells.owners(cell) == 1 { @release(@cells.at(cell), level) }
-      @cells.release(cell)
-    }
+    :cell(cell) => @release_cell(cell, level)
   }
+}
+
+fn Frames.release_cell(edit self, cell: Int, level: Level) {
+  hint.no_inline()
+  if @cells.owners(cell) == 1 and @cells.at(cell).meaning() is :child(slot) {
+    if level == 0 { @pages.release(slot) } else { @nodes.release(slot) }
+  }
+
+  @cells.release(cell)
 }
 
 // Returns the first address in the span that's mapped, or the first that isn't.

@@ -1,7 +1,7 @@
 // Numbered slots under reference counts. A slot is reused once its last owner has released it.
 
 // The counts are kept apart from the items, so that counting never pulls a page into the cache.
-pub type Pool<T: Plain> { items: List<T>, counts: List<Size>, free: List<Int> }
+pub type Pool<T: Plain> { items: List<T>, counts: List<Size>, pub readonly free: List<Int> }
   tested claim @counts.size == @items.size
   // The free list has only slots with no owner, and has none of them twice.
   tested claim every slot in @free { 0 <= slot < @counts.size and @counts[slot] == 0 }
@@ -73,6 +73,9 @@ pub fn Pool.retain(edit self, slot: Int) {
 
   @counts[slot] += 1
 }
+
+pub fn Pool.prefetch(self, slot: Int) { @items.prefetch(slot) }
+pub fn Pool.prefetch_count(self, slot: Int) { @counts.prefetch(slot) }
 
 pub fn Pool.release(edit self, slot: Int) {
   require @owners(slot) > 0
