@@ -199,27 +199,43 @@ pub fn Memory.write(edit self, space: Space, address: Int, bytes: [u8]) fails Fa
 fn Memory.own_page(edit self, space: Space, address: Int) -> Int fails Fault {
   tested claim if fails { identical(self, old self) }
 
-  state = @spaces.get(space) else fail :no_such_space
-  walk = @walk(space, state.root, address)
-  if @frames.in_use() + needs.most_for_a_page > @max_frames {
+  has_room = @frames.in_use() + needs.most_for_a_page <= @max_frames
+  if has_room
+      and @tlb.directory(space, address, :writing) is some(directory)
+      and @frames.private_page(directory, address) is some(page) {
+    return @own_private_page(space, directory, address, child_entry(page))
+  }
+
+  root = @spaces.get(space)?.root else fail :no_such_space
+  walk = @walk(space, root, address)
+  if not has_room {
     span = Span { start: address, end: address + 1 }
-    check_room(@frames, @max_frames, needs.to_write(@frames, state.root, span))
+    check_room(@frames, @max_frames, needs.to_write(@frames, root, span))
   }
 
-  edit writer = @spaces.get(space) else fail :no_such_space
-  writer.tlb_epoch = @tlb.admit(space)
-  page = if walk.last_cell is some((cell, level)) {
-    @frames.own_shared_page(cell, level, address, edit writer.copied)
-  } else {
-    directory = @tlb.directory(space, address, :writing) else {
-      owned = @frames.own_directory(edit writer.root, address, edit writer.copied)
-      @tlb.put_directory(space, address, owned, :writing)
-      owned
-    }
-
-    @frames.own_page_below(directory, directory_level, address, edit writer.copied)
+  edit state = @spaces.get(space) else fail :no_such_space
+  state.tlb_epoch = @tlb.admit(space)
+  if walk.last_cell is some((cell, level)) {
+    page = @frames.own_shared_page(cell, level, address, walk.end, edit state.copied)
+    @tlb.put_page(space, address, page, :writing)
+    return page
   }
 
+  directory = @tlb.directory(space, address, :writing)
+    else @frames.own_directory(edit state.root, address, edit state.copied)
+  @tlb.put_directory(space, address, directory, :writing)
+  @own_private_page(space, directory, address, walk.end)
+}
+
+fn Memory.own_private_page(
+  edit self,
+  space: Space,
+  directory: Int,
+  address: Int,
+  leaf: Entry,
+) -> Int {
+  edit state = @spaces.get(space) else panic("a space with a directory is alive")
+  page = @frames.own_page_below(directory, directory_level, address, leaf, edit state.copied)
   @tlb.put_page(space, address, page, :writing)
   page
 }

@@ -264,49 +264,89 @@ pub fn Frames.own_directory(edit self, edit root: Entry, address: Int, edit copi
 }
 
 // Takes ownership of a shared page, by the lowest cell on the way to it. The nodes above the cell
-// don't change, so they aren't copied.
+// don't change, so they aren't copied, and those below it have no other owner.
 pub fn Frames.own_shared_page(
   edit self,
   cell: Int,
   level: Level,
   address: Int,
+  leaf: Entry,
   edit copied: Copied,
 ) -> Int {
+  if leaf.meaning() is :child(written) { return written }
   slot = if level == 0 {
-    @own_page(@cells.at(cell), edit copied)
+    @own_page(leaf, edit copied)
   } else {
     @own_node(@cells.at(cell), level, edit copied)
   }
 
   @cells.at(cell) = child_entry(slot)
-  if level == 0 { slot } else { @own_page_below(slot, level, address, edit copied) }
+  if level == 0 { slot } else { @own_page_below(slot, level, address, leaf, edit copied) }
 }
 
-// Takes ownership of the page at a mapped address, given a node above it that's already ours.
-pub fn Frames.own_page_below(
+// Takes ownership of the page at an address, given a node above it that's already ours, and the
+// page or the zeros that it now leads to.
+pub inline fn Frames.own_page_below(
   edit self,
   top: Int,
   top_level: Level,
   address: Int,
+  leaf: Entry,
   edit copied: Copied,
 ) -> Int {
+  if leaf.meaning() is :child(original) {
+    if not @is_common_below(top, top_level, address, original) { return original }
+
+    // This stands in for the count that a copy of the lowest node would take. The page is copied
+    // first, so that the wait for it overlaps the wait for the nodes.
+    @pages.retain(original)
+  }
+
+  page = @own_page(leaf, edit copied)
+  @put_page(top, top_level, address, page, edit copied)
+  page
+}
+
+// Whether a page has another owner, or a node on the way to it does.
+inline fn Frames.is_common_below(
+  self,
+  top: Int,
+  top_level: Level,
+  address: Int,
+  page: Int,
+) -> Bool {
+  var node = top, is_common = @pages.owners(page) > 1
+  for level in reverse 1..top_level {
+    node = @nodes.at(node)[entry_index(address, level)].slot()
+    is_common |= @nodes.owners(node) > 1
+  }
+
+  @nodes.prefetch(node)
+  is_common
+}
+
+// Puts a page in place of what's at an address, after taking ownership of each node on the way.
+inline fn Frames.put_page(
+  edit self,
+  top: Int,
+  top_level: Level,
+  address: Int,
+  page: Int,
+  edit copied: Copied,
+) {
   var path = [top; root_level + 1]  // This has the node of each level.
   for level in reverse 1..top_level {
     path[level] = @own_child(path[level + 1], address, level, edit copied)
   }
 
-  before = @nodes.at(path[1])[entry_index(address, 0)]
-  page = @own_page(before, edit copied)
-  if child_entry(page) == before { return page }
+  before = replace(edit @nodes.at(path[1])[entry_index(address, 0)], child_entry(page))
+  if before.meaning() is :child(original) { @pages.release(original) }
 
   // A new page may end a run, or complete one.
-  @nodes.at(path[1])[entry_index(address, 0)] = child_entry(page)
   for level in 1..min(max_run_level + 1, top_level) {
     entry = node_entry(path[level], @nodes.at(path[level]), level)
     @nodes.at(path[level + 1])[entry_index(address, level)] = entry
   }
-
-  page
 }
 
 // Takes ownership of the node at this level for an address, given the one above it.
