@@ -5,8 +5,10 @@ import hint
 import ../spaces { Space }
 import ./layout { Level, Spot, coverage, directory_level, entry_number, page_size }
 
-const page_lines = 1024
-const directory_lines = 128
+const page_line_bits = 10
+const page_lines = 1 << page_line_bits
+const directory_line_bits = 7
+const directory_lines = 1 << directory_line_bits
 
 // A key is a space's serial number plus the epoch, so a line that matches also shows that its space
 // is alive. `write_key` only matches if the page or the directory can be changed in place.
@@ -32,15 +34,19 @@ pub type Tlb {
 
 pub fn Tlb.new() -> Tlb { Tlb {} }
 
-// Relatives use the same addresses, so the slot is mixed in to keep them off each other's lines.
-inline fn page_line(space: Space, address: Int) -> Int {
-  (entry_number(address, 0) +% space.slot *% 633) & (page_lines - 1)
+// This is Fibonacci hashing, which keeps neighbors apart, and also regions that start at round
+// addresses. Relatives use the same addresses, so the space's slot is mixed in.
+inline fn line_index(space: Space, address: Int, level: Level, bits: Int) -> Int {
+  number = u64.wrap(entry_number(address, level) +% space.slot *% 633)
+  Int((number *% 0x9e37_79b9_7f4a_7c15) >> (64 - bits))
 }
 
-// Regions tend to start at round addresses, so this takes a hash.
+inline fn page_line(space: Space, address: Int) -> Int {
+  line_index(space, address, 0, page_line_bits)
+}
+
 inline fn directory_line(space: Space, address: Int) -> Int {
-  (((entry_number(address, directory_level) *% 0x4f1b_bcdc_bfa5_3e0b) >> 57) +% space.slot)
-    & (directory_lines - 1)
+  line_index(space, address, directory_level, directory_line_bits)
 }
 
 inline fn Tlb.key(self, space: Space) -> Int { @epoch + space.serial }
