@@ -7,7 +7,7 @@ pub module
 
 import hint
 import ./frames/entries { Entry, child_entry }
-import ./frames/frames { Frames, Walk }
+import ./frames/frames { Found, Frames, Walk }
 import ./frames/layout { Span, Spot, directory_level, is_in_one_page, span_at, spot }
 import ./frames/needs
 import ./frames/tlb { Epoch, Tlb }
@@ -202,8 +202,8 @@ fn Memory.own_page(edit self, space: Space, address: Int) -> Int fails Fault {
   has_room = @frames.in_use() + needs.most_for_a_page <= @max_frames
   if has_room
       and @tlb.directory(space, address, :writing) is some(directory)
-      and @frames.private_page(directory, address) is some(page) {
-    return @own_private_page(space, directory, address, child_entry(page))
+      and @frames.private_page(directory, address) is some(found) {
+    return @own_private_page(space, directory, address, child_entry(found.page))
   }
 
   root = @spaces.get(space)?.root else fail :no_such_space
@@ -290,8 +290,11 @@ inline fn Memory.load(edit self, space: Space, address: Int, size: WordSize) -> 
 }
 
 inline fn Memory.spot_by_directory(edit self, space: Space, address: Int, size: WordSize) -> Spot? {
+  @frames.prefetch(@tlb.guess(address))
   if not is_in_one_page(address, size) { return none }
-  page = try @frames.private_page(try @tlb.directory(space, address, :reading), address)
+  Found { page, is_in_long_run } =
+    try @frames.private_page(try @tlb.directory(space, address, :reading), address)
+  if is_in_long_run { @tlb.guess_like(address, page) }
   @tlb.put_page(space, address, page, :reading)
   spot(page, address)
 }

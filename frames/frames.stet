@@ -194,17 +194,22 @@ inline fn Frames.step(self, above: Entry, address: Int, level: Level) -> Entry? 
   (try @nodes.get(Int(above)))[entry_index(address, level)]
 }
 
+pub data Found { page: Int, is_in_long_run: Bool = false }
+
 // The page of an address, if it has one that's private. This is most of the cost of a scattered
 // load, so it's written without a loop.
-pub inline fn Frames.private_page(self, directory: Int, address: Int) -> Int? {
+pub inline fn Frames.private_page(self, directory: Int, address: Int) -> Found? {
   at_5 = @nodes.at(directory)[entry_index(address, 5)]
   at_3 = try @step(try @step(at_5, address, 4), address, 3)
-  if at_3.first_page(3) is some(first) { return first + page_within(address, 3) }
+  if at_3.first_page(3) is some(first) {
+    return Found { page: first + page_within(address, 3), is_in_long_run: true }
+  }
+
   at_2 = try @step(at_3, address, 2)
-  if at_2.first_page(2) is some(first) { return first + page_within(address, 2) }
+  if at_2.first_page(2) is some(first) { return Found { page: first + page_within(address, 2) } }
   at_1 = try @step(at_2, address, 1)
-  if at_1.first_page(1) is some(first) { return first + page_within(address, 1) }
-  (try @step(at_1, address, 0)).first_page(0)
+  if at_1.first_page(1) is some(first) { return Found { page: first + page_within(address, 1) } }
+  Found { page: try (try @step(at_1, address, 0)).first_page(0) }
 }
 
 // Where the way to an address ends, which is a page, zeros or unmapped. If the address is shared,
@@ -238,6 +243,10 @@ pub inline fn Frames.walk(self, top: Entry, address: Int, top_level: Level = roo
 // The bytes of an access that's all in one page.
 pub inline fn Frames.bytes(self, start: Spot, size: Size) -> edit [u8] {
   @pages.at(start.page)[start.offset..start.offset + size]
+}
+
+pub inline fn Frames.prefetch(self, guess: Spot) {
+  if @pages.get(guess.page) is some(page) { page.prefetch(guess.offset) }
 }
 
 // Reads a span that's all mapped.

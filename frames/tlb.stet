@@ -30,6 +30,7 @@ pub type Tlb {
   directories: [Line; directory_lines] = [empty_line; directory_lines],
   epoch: Epoch = 0,
   key_limit: Int = 0,
+  last_shift: Int = 0,  // From the number of a recent page in a long run, to its slot.
 }
 
 pub fn Tlb.new() -> Tlb { Tlb {} }
@@ -71,6 +72,16 @@ pub inline fn Tlb.directory(self, space: Space, address: Int, access: Access) ->
   line = @directories[directory_line(space, address)]
   if not line.allows(@key(space), access) { return none }
   if line.distance_to(address) < u64(coverage(directory_level)) { line.slot } else { none }
+}
+
+// Where an address probably is, since neighboring pages tend to have neighboring slots. This is
+// only for prefetching, and may be anywhere.
+pub inline fn Tlb.guess(self, address: Int) -> Spot {
+  layout.spot(entry_number(address, 0) +% @last_shift, address)
+}
+
+pub inline fn Tlb.guess_like(edit self, address: Int, page: Int) {
+  @last_shift = page -% entry_number(address, 0)
 }
 
 // A space has to call this before it puts a line, unless it already has one. It passes the latest
