@@ -118,7 +118,12 @@ pub fn Memory.map(edit self, space: Space, start: Int, size: Int, sharing: Shari
   span = region(start, size)
   if size == 0 { return }
   if @frames.find(state.root, span, is_mapped: true) is some(taken) { fail :already_mapped(taken) }
-  check_room(@frames, @max_frames, needs.to_map(@frames, state.root, span))
+  check_room(
+    @frames,
+    @max_frames,
+    needs.most_for_a_region,
+    () => needs.to_map(@frames, state.root, span),
+  )
   state.root = @frames.map(state.root, span, sharing, edit state.copied)
 
   // The directory at either end may have been replaced by a copy. Those between are new.
@@ -135,7 +140,12 @@ pub fn Memory.unmap(edit self, space: Space, start: Int, size: Int) fails Fault 
   edit state = @spaces.get(space) else fail :no_such_space
   span = region(start, size)
   if size == 0 { return }
-  check_room(@frames, @max_frames, needs.to_unmap(@frames, state.root, span))
+  check_room(
+    @frames,
+    @max_frames,
+    needs.most_for_a_region,
+    () => needs.to_unmap(@frames, state.root, span),
+  )
   state.root = @frames.unmap(state.root, span, edit state.copied)
   @tlb.forget_since(state.tlb_epoch)
 }
@@ -187,7 +197,8 @@ pub fn Memory.write(edit self, space: Space, address: Int, bytes: [u8]) fails Fa
   }
 
   span = mapped_span(@frames, root, address, bytes.size)
-  check_room(@frames, @max_frames, needs.to_write(@frames, root, span))
+  most = needs.most_for_a_page * (span.size() / page_size + 2)
+  check_room(@frames, @max_frames, most, () => needs.to_write(@frames, root, span))
   for part in span.parts(0) {
     page = @own_page(space, part.start) catch _ { panic("a span is checked before it's written") }
     piece = bytes[part.start - address..part.end - address]
@@ -208,10 +219,10 @@ fn Memory.own_page(edit self, space: Space, address: Int) -> Int fails Fault {
 
   root = @spaces.get(space)?.root else fail :no_such_space
   walk = @walk(space, root, address)
-  if not has_room {
-    span = Span { start: address, end: address + 1 }
-    check_room(@frames, @max_frames, needs.to_write(@frames, root, span))
-  }
+  check_room(@frames, @max_frames, needs.most_for_a_page, () => needs.to_write(@frames, root, Span {
+    start: address,
+    end: address + 1,
+  }))
 
   edit state = @spaces.get(space) else fail :no_such_space
   state.tlb_epoch = @tlb.admit(space)
@@ -338,8 +349,10 @@ fn Memory.store_slowly(edit self, space: Space, address: Int, size: WordSize, va
   words.store(edit @frames.bytes(spot(page, address), size), value)
 }
 
-fn check_room(frames: Frames, max_frames: FrameCount, needed: Int) fails Fault {
-  if frames.in_use() + needed > max_frames { fail :out_of_frames }
+// Counting the frames that a change needs takes a walk, so it's only done if `most` wouldn't fit.
+fn check_room(frames: Frames, max_frames: FrameCount, most: Int, needed: fn() -> Int) fails Fault {
+  spare = max_frames - frames.in_use()
+  if most > spare and needed() > spare { fail :out_of_frames }
 }
 
 fn region(start: Int, size: Int) -> Span fails Fault {

@@ -23,6 +23,8 @@ pub fn Copied.bytes(self) -> Int { (@pages + @tables) * page_size }
 
 type Page = [u8; page_size]
 
+const zero_page: Page = [0; page_size]
+
 pub type Frames {
   pub readonly pages: Pool<Page>,
   pub readonly nodes: Pool<Node>,
@@ -387,7 +389,7 @@ fn Frames.own_page(edit self, entry: Entry, edit copied: Copied) -> Int {
   }
 
   match entry.meaning() {
-    :zeros => @pages.add([0; page_size])
+    :zeros => @pages.add(zero_page)
     :child(page) if @pages.owners(page) == 1 => page
     :child(page) => {
       copied.pages += 1
