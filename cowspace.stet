@@ -168,15 +168,15 @@ pub fn Memory.read(self, space: Space, address: Int, edit out: [u8]) fails Fault
   }
 }
 
-// Follows an address to a page or to zeros, from its directory if that's remembered.
-fn Memory.walk(self, space: Space, root: Entry, address: Int) -> Walk fails Fault {
+// Follows an address to a page or to zeros, from its directory if that's remembered. The Walk only
+// has a directory if it wasn't.
+inline fn Memory.walk(self, space: Space, root: Entry, address: Int) -> Walk fails Fault {
   if not 0 <= address < address_limit { fail :unmapped(address) }
-  (top, level) = match @tlb.directory(space, address, :reading) {
-    some(directory) => (child_entry(directory), directory_level)
-    none => (root, layout.root_level)
+  walk = match @tlb.directory(space, address, :reading) {
+    some(directory) => @frames.walk_from(child_entry(directory), directory_level, address)
+    none => @frames.walk(root, address)
   }
 
-  walk = @frames.walk(top, address, level)
   if walk.end == entries.unmapped { fail :unmapped(address) }
   walk
 }
@@ -219,15 +219,14 @@ fn Memory.own_page(edit self, space: Space, address: Int) -> Int fails Fault {
 
   root = @spaces.get(space)?.root else fail :no_such_space
   walk = @walk(space, root, address)
-  check_room(@frames, @max_frames, needs.most_for_a_page, () => needs.to_write(@frames, root, Span {
-    start: address,
-    end: address + 1,
-  }))
+  byte = Span { start: address, end: address + 1 }
+  check_room(@frames, @max_frames, needs.most_for_a_page, () => needs.to_write(@frames, root, byte))
 
   edit state = @spaces.get(space) else fail :no_such_space
   state.tlb_epoch = @tlb.admit(space)
   if walk.last_cell is some((cell, level)) {
     page = @frames.own_shared_page(cell, level, address, walk.end, edit state.copied)
+    if walk.directory is some(found) { @tlb.put_directory(space, address, found, :reading) }
     @tlb.put_page(space, address, page, :writing)
     return page
   }
@@ -319,16 +318,13 @@ fn Memory.load_slowly(edit self, space: Space, address: Int, size: WordSize) -> 
   }
 
   root = @spaces.get(space)?.root else fail :no_such_space
-
-  // Zeros aren't remembered, since a relative may write there.
-  :child(page) = @walk(space, root, address).end.meaning() else return 0
+  walk = @walk(space, root, address)
   edit state = @spaces.get(space) else fail :no_such_space
   state.tlb_epoch = @tlb.admit(space)
-  if @tlb.directory(space, address, :reading) is none
-      and @frames.directory(root, address) is some(directory) {
-    @tlb.put_directory(space, address, directory, :reading)
-  }
+  if walk.directory is some(directory) { @tlb.put_directory(space, address, directory, :reading) }
 
+  // Zeros aren't remembered, since a relative may write there.
+  :child(page) = walk.end.meaning() else return 0
   @tlb.put_page(space, address, page, :reading)
   words.load(@frames.bytes(spot(page, address), size))
 }

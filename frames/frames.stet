@@ -182,15 +182,6 @@ pub fn Frames.unmap(
   unmapped
 }
 
-// The directory of an address, unless it has none or reaches it through a cell. Only the space's
-// own calls can change that.
-pub fn Frames.directory(self, root: Entry, address: Int) -> Int? {
-  var entry = root
-  for level in reverse directory_level..root_level { entry = try @step(entry, address, level) }
-  :child(node) = entry.meaning() else return none
-  node
-}
-
 // The entry at this level for an address, if the one above it is a node that isn't a run.
 inline fn Frames.step(self, above: Entry, address: Int, level: Level) -> Entry? {
   (try @nodes.get(Int(above)))[entry_index(address, level)]
@@ -215,17 +206,23 @@ pub inline fn Frames.private_page(self, directory: Int, address: Int) -> Found? 
 }
 
 // Where the way to an address ends, which is a page, zeros or unmapped. If the address is shared,
-// it also has the lowest cell on the way, with that cell's level.
-pub data Walk { end: Entry, last_cell: (Int, Level)? }
+// it also has the lowest cell on the way, with that cell's level. `directory` is the one that the
+// way led to without passing a cell, which only the space's own calls can change.
+pub data Walk { end: Entry, last_cell: (Int, Level)?, directory: Int? = none }
 
-pub inline fn Frames.walk(self, top: Entry, address: Int, top_level: Level = root_level) -> Walk {
+pub inline fn Frames.walk(self, root: Entry, address: Int) -> Walk {
+  var entry = root
+  for level in reverse directory_level..root_level {
+    entry = @step(entry, address, level) else return @walk_from(entry, level + 1, address)
+  }
+
+  :child(directory) = entry.meaning() else return @walk_from(entry, directory_level, address)
+  Walk { ..@walk_from(entry, directory_level, address), directory }
+}
+
+pub inline fn Frames.walk_from(self, top: Entry, top_level: Level, address: Int) -> Walk {
   var entry = top, last_cell: (Int, Level)? = none
   for level in reverse 0..=top_level {
-    if level > 0 and @step(entry, address, level - 1) is some(below) {
-      entry = below
-      continue
-    }
-
     if entry.meaning() is :cell(cell) {
       last_cell = (cell, level)
       entry = @cells.at(cell)
@@ -235,8 +232,8 @@ pub inline fn Frames.walk(self, top: Entry, address: Int, top_level: Level = roo
       return Walk { end: child_entry(first + page_within(address, level)), last_cell }
     }
 
-    :child(node) = entry.meaning() else break
-    entry = @nodes.at(node)[entry_index(address, level - 1)]
+    if level == 0 { break }
+    entry = @step(entry, address, level - 1) else break
   }
 
   Walk { end: entry, last_cell }
