@@ -5,7 +5,6 @@
 
 pub module
 
-import hint
 import ./frames/entries { Entry, child_entry }
 import ./frames/frames { Found, Frames, Walk }
 import ./frames/layout { Span, Spot, directory_level, is_in_one_page, span_at, spot }
@@ -83,10 +82,10 @@ pub fn Memory.create(edit self) -> Space { @spaces.add(SpaceState { root: entrie
 // Makes a space with the same regions and bytes as its parent. It takes no frame and copies
 // nothing, whatever the parent's size. Either space may outlive the other.
 pub fn Memory.fork(edit self, parent: Space) -> Space fails Fault {
-  tested claim if fails { identical(self, old self) }
-  tested claim fails == ((old @spaces).get(parent) is none)
-  tested claim @frames_in_use() == (old self).frames_in_use()
-  tested claim if succeeds { @spaces.get(result)?.root == (old @spaces).get(parent)?.root }
+  claim if fails { identical(self, old self) }
+  claim fails == ((old @spaces).get(parent) is none)
+  claim @frames_in_use() == (old self).frames_in_use()
+  claim if succeeds { @spaces.get(result)?.root == (old @spaces).get(parent)?.root }
 
   state = @spaces.get(parent) else fail :no_such_space
   @tlb.forget_since(state.tlb_epoch)  // The parent may no longer write its pages in place.
@@ -102,7 +101,7 @@ pub fn Memory.copied(self, space: Space) -> Copied fails Fault {
 
 // Ends a space, and returns each frame that no other space uses.
 pub fn Memory.destroy(edit self, space: Space) fails Fault {
-  tested claim if fails { identical(self, old self) }
+  claim if fails { identical(self, old self) }
 
   state = @spaces.remove(space) else fail :no_such_space
   @tlb.forget_since(state.tlb_epoch)
@@ -112,7 +111,7 @@ pub fn Memory.destroy(edit self, space: Space) fails Fault {
 // Maps a region of whole pages, which read as zeros. A page takes no frame until it's written.
 pub fn Memory.map(edit self, space: Space, start: Int, size: Int, sharing: Sharing = :private)
     fails Fault {
-  tested claim if fails { identical(self, old self) }
+  claim if fails { identical(self, old self) }
 
   edit state = @spaces.get(space) else fail :no_such_space
   span = region(start, size)
@@ -135,7 +134,7 @@ pub fn Memory.map(edit self, space: Space, start: Int, size: Int, sharing: Shari
 // uses. The range may have gaps, several regions or part of one. Cutting a region or a table that a
 // relative has takes a few frames first, so this too can fail with :out_of_frames.
 pub fn Memory.unmap(edit self, space: Space, start: Int, size: Int) fails Fault {
-  tested claim if fails { identical(self, old self) }
+  claim if fails { identical(self, old self) }
 
   edit state = @spaces.get(space) else fail :no_such_space
   span = region(start, size)
@@ -183,7 +182,7 @@ inline fn Memory.walk(self, space: Space, root: Entry, address: Int) -> Walk fai
 
 // Writes all of the bytes, or else none of them. They may cross pages and regions.
 pub fn Memory.write(edit self, space: Space, address: Int, bytes: [u8]) fails Fault {
-  tested claim if fails { identical(self, old self) }
+  claim if fails { identical(self, old self) }
 
   if @tlb.spot(space, address, bytes.size, :writing) is some(known) {
     return @frames.bytes(known, bytes.size).copy_from(bytes)
@@ -208,10 +207,9 @@ pub fn Memory.write(edit self, space: Space, address: Int, bytes: [u8]) fails Fa
 
 // Returns the page at an address, once it can be written in place.
 fn Memory.own_page(edit self, space: Space, address: Int) -> Int fails Fault {
-  tested claim if fails { identical(self, old self) }
+  claim if fails { identical(self, old self) }
 
-  has_room = @frames.in_use() + needs.most_for_a_page <= @max_frames
-  if has_room
+  if @frames.in_use() + needs.most_for_a_page <= @max_frames
       and @tlb.directory(space, address, :writing) is some(directory)
       and @frames.private_page(directory, address) is some(found) {
     return @own_private_page(space, directory, address, child_entry(found.page))
@@ -269,29 +267,31 @@ pub inline fn Memory.load64(edit self, space: Space, address: Int) -> u64 fails 
 }
 
 pub inline fn Memory.store8(edit self, space: Space, address: Int, value: u8) fails Fault {
-  tested claim if fails { identical(self, old self) }
+  claim if fails { identical(self, old self) }
 
   @store(space, address, 1, value)
 }
 
 pub inline fn Memory.store16(edit self, space: Space, address: Int, value: u16) fails Fault {
-  tested claim if fails { identical(self, old self) }
+  claim if fails { identical(self, old self) }
 
   @store(space, address, 2, value)
 }
 
 pub inline fn Memory.store32(edit self, space: Space, address: Int, value: u32) fails Fault {
-  tested claim if fails { identical(self, old self) }
+  claim if fails { identical(self, old self) }
 
   @store(space, address, 4, value)
 }
 
 pub inline fn Memory.store64(edit self, space: Space, address: Int, value: u64) fails Fault {
-  tested claim if fails { identical(self, old self) }
+  claim if fails { identical(self, old self) }
 
   @store(space, address, 8, value)
 }
 
+// A scattered load waits for main memory, and the processor runs ahead of it only so far. So the
+// two common paths are inline and short, and the rest is a function of its own.
 inline fn Memory.load(edit self, space: Space, address: Int, size: WordSize) -> u64 fails Fault {
   known = @tlb.spot(space, address, size, :reading)
     else @spot_by_directory(space, address, size)
@@ -310,7 +310,6 @@ inline fn Memory.spot_by_directory(edit self, space: Space, address: Int, size: 
 }
 
 fn Memory.load_slowly(edit self, space: Space, address: Int, size: WordSize) -> u64 fails Fault {
-  hint.no_inline()
   if not is_in_one_page(address, size) {
     var bytes = [u8(0); 8]
     @read(space, address, edit bytes[..size])
@@ -339,7 +338,6 @@ inline fn Memory.store(edit self, space: Space, address: Int, size: WordSize, va
 
 fn Memory.store_slowly(edit self, space: Space, address: Int, size: WordSize, value: u64)
     fails Fault {
-  hint.no_inline()
   if not is_in_one_page(address, size) { return @write(space, address, value.le_bytes()[..size]) }
   page = @own_page(space, address)
   words.store(edit @frames.bytes(spot(page, address), size), value)

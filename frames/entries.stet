@@ -60,6 +60,7 @@ pub inline fn Entry.first_page(self, level: Level) -> Int? {
   if Int(self) >= run_flag { (Int(self) - run_flag) >> run_node_bits } else { none }
 }
 
+// The slot of an entry that's a child.
 pub inline fn Entry.slot(self) -> Int {
   if Int(self) >= run_flag { Int(self) & ((1 << run_node_bits) - 1) } else { Int(self) }
 }

@@ -4,13 +4,12 @@
 // Each stored entry owns one count on what it refers to. A function that returns a new entry in
 // place of the one that it was given has taken over the old one's count.
 
-import hint
 import ./entries {
   Entry, Node, cell_entry, child_entry, max_run_level, node_entry, unmapped, zeros,
 }
 import ./layout {
-  Level, Span, Spot, address_limit, coverage, directory_level, page_within, entry_index,
-  is_table_top, node_size, page_size, root_level,
+  Level, Span, Spot, address_limit, coverage, directory_level, entry_index, is_table_top, node_size,
+  page_size, page_within, root_level,
 }
 import ./pool { Pool }
 
@@ -29,7 +28,7 @@ pub type Frames {
   pub readonly pages: Pool<Page>,
   pub readonly nodes: Pool<Node>,
   pub readonly cells: Pool<Entry>,
-  tables: Int,  // The number of nodes in use that are the top of a table.
+  tables: Size,  // The number of nodes in use that are the top of a table.
 }
 
 pub fn Frames.new() -> Frames {
@@ -72,6 +71,7 @@ pub fn Frames.release(edit self, entry: Entry, top_level: Level = root_level) {
   }
 }
 
+// Siblings' counts are usually side by side, so the two ends fetch them all.
 inline fn Frames.prefetch_counts(self, node: Node, level: Level) {
   for child in [node[0], node[node_size - 1]] {
     if level == 0 { @pages.prefetch_count(Int(child)) } else { @nodes.prefetch_count(child.slot()) }
@@ -92,7 +92,6 @@ inline fn Frames.release_shallowly(edit self, entry: Entry, level: Level) {
 }
 
 fn Frames.release_cell(edit self, cell: Int, level: Level) {
-  hint.no_inline()
   if @cells.owners(cell) == 1 and @cells.at(cell).meaning() is :child(slot) {
     if level == 0 { @pages.release(slot) } else { @nodes.release(slot) }
   }
@@ -187,10 +186,11 @@ inline fn Frames.step(self, above: Entry, address: Int, level: Level) -> Entry? 
   (try @nodes.get(Int(above)))[entry_index(address, level)]
 }
 
+// A long run covers a whole table.
 pub data Found { page: Int, is_in_long_run: Bool = false }
 
-// The page of an address, if it has one that's private. This is most of the cost of a scattered
-// load, so it's written without a loop.
+// The page of an address, if it has one that's private. This is on the way of every scattered load,
+// so it's written without a loop. Each entry is named by its level.
 pub inline fn Frames.private_page(self, directory: Int, address: Int) -> Found? {
   at_5 = @nodes.at(directory)[entry_index(address, 5)]
   at_3 = try @step(try @step(at_5, address, 4), address, 3)
@@ -283,7 +283,7 @@ pub fn Frames.own_shared_page(
 ) -> Int {
   if leaf.meaning() is :child(written) { return written }
   slot = if level == 0 {
-    @own_page(leaf, edit copied)
+    @pages.add(zero_page)
   } else {
     @own_node(@cells.at(cell), level, edit copied)
   }
@@ -302,34 +302,22 @@ pub inline fn Frames.own_page_below(
   leaf: Entry,
   edit copied: Copied,
 ) -> Int {
-  if leaf.meaning() is :child(original) {
-    if not @is_common_below(top, top_level, address, original) { return original }
-
-    // This stands in for the count that a copy of the lowest node would take. The page is copied
-    // first, so that the wait for it overlaps the wait for the nodes.
-    @pages.retain(original)
-  }
-
-  page = @own_page(leaf, edit copied)
-  @put_page(top, top_level, address, page, edit copied)
+  // The page is copied before the nodes, so that the wait for it overlaps the wait for them.
+  is_way_common = leaf != zeros and @is_way_common(top, top_level, address)
+  page = @page_to_write(leaf, is_way_common, edit copied)
+  if child_entry(page) != leaf { @put_page(top, top_level, address, page, edit copied) }
   page
 }
 
-// Whether a page has another owner, or a node on the way to it does.
-inline fn Frames.is_common_below(
-  self,
-  top: Int,
-  top_level: Level,
-  address: Int,
-  page: Int,
-) -> Bool {
-  var node = top, is_common = @pages.owners(page) > 1
+// Whether any node has another owner, on the way down from this one to a page.
+inline fn Frames.is_way_common(self, top: Int, top_level: Level, address: Int) -> Bool {
+  var node = top, is_common = false
   for level in reverse 1..top_level {
     node = @nodes.at(node)[entry_index(address, level)].slot()
     is_common |= @nodes.owners(node) > 1
   }
 
-  @nodes.prefetch(node)
+  @nodes.prefetch(node)  // It's about to be copied or changed, if the page is.
   is_common
 }
 
@@ -372,11 +360,17 @@ inline fn Frames.own_child(
   node
 }
 
-// Trades an entry for a page that has the same bytes, and no other owner.
-fn Frames.own_page(edit self, entry: Entry, edit copied: Copied) -> Int {
-  tested claim @pages.owners(result) == 1
-  tested claim if entry.meaning() is :child(page) {
-    if (old @pages).owners(page) == 1 {
+// Returns a page that has a leaf's bytes, and that no other space can reach. The leaf keeps its
+// count.
+inline fn Frames.page_to_write(
+  edit self,
+  leaf: Entry,
+  is_way_common: Bool,
+  edit copied: Copied,
+) -> Int {
+  claim @pages.owners(result) == 1
+  claim if leaf.meaning() is :child(page) {
+    if (old @pages).owners(page) == 1 and not is_way_common {
       result == page and identical(self, old self) and copied == old copied
     } else {
       result != page
@@ -385,11 +379,12 @@ fn Frames.own_page(edit self, entry: Entry, edit copied: Copied) -> Int {
     }
   }
 
-  match entry.meaning() {
+  match leaf.meaning() {
     :zeros => @pages.add(zero_page)
-    :child(page) if @pages.owners(page) == 1 => page
+    :child(page) if (@pages.owners(page) == 1) & (not is_way_common) => page
     :child(page) => {
       copied.pages += 1
+      @pages.retain(page)
       @pages.unshare(page)
     }
     else => panic("a span is checked before it's written")

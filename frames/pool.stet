@@ -1,15 +1,16 @@
 // Numbered slots under reference counts. A slot is reused once its last owner has released it.
 
 // The counts are kept apart from the items, so that counting never pulls a page into the cache.
+// `release` adds to the end of `free`, and leaves the item as it is until the slot is reused.
 pub type Pool<T: Plain> { items: List<T>, counts: List<Size>, pub readonly free: List<Int> }
-  tested claim @counts.size == @items.size
+  claim @counts.size == @items.size
   // The free list has only slots with no owner, and has none of them twice.
-  tested claim every slot in @free { 0 <= slot < @counts.size and @counts[slot] == 0 }
-  tested claim every i in 0..@free.size {
+  claim every slot in @free { 0 <= slot < @counts.size and @counts[slot] == 0 }
+  claim every i in 0..@free.size {
     every j in 0..i { @free[i] != @free[j] }
   }
   // No slot is lost.
-  tested claim @free.size == @counts.count(count => count == 0)
+  claim @free.size == @counts.count(count => count == 0)
 
 spec fn Pool.is_owned(self, slot: Int) -> Bool { 0 <= slot < @counts.size and @counts[slot] > 0 }
 
@@ -26,7 +27,7 @@ pub fn Pool.new() -> Pool<T> { Pool { items: [], counts: [], free: [] } }
 
 // The number of slots that have an owner.
 pub fn Pool.in_use(self) -> Int {
-  tested claim result == @counts.size - @counts.count(count => count == 0)
+  claim result == @counts.size - @counts.count(count => count == 0)
 
   @items.size - @free.size
 }
@@ -39,8 +40,8 @@ pub fn Pool.get(self, slot: Int) -> edit T? { @items.get(slot) }
 
 // Stores an item in a slot whose only owner is the caller.
 pub fn Pool.add(edit self, item: T) -> Int {
-  tested claim not (old self).is_owned(result) and @keeps_items_of(old self)
-  tested claim @owners(result) == 1 and identical(@at(result), item)
+  claim not (old self).is_owned(result) and @keeps_items_of(old self)
+  claim @owners(result) == 1 and identical(@at(result), item)
 
   slot = @free.pop() else return @grow(item)
   @items[slot] = item
@@ -58,8 +59,8 @@ fn Pool.grow(edit self, item: T) -> Int {
 // Trades the caller's share of a slot for a copy that it alone owns.
 pub fn Pool.unshare(edit self, original: Int) -> Int {
   require @owners(original) > 1
-  tested claim not (old self).is_owned(result) and @keeps_items_of(old self)
-  tested claim @owners(result) == 1 and identical(@at(result), @at(original))
+  claim not (old self).is_owned(result) and @keeps_items_of(old self)
+  claim @owners(result) == 1 and identical(@at(result), @at(original))
 
   @counts[original] -= 1
   slot = @free.pop() else return @grow(@items[original])
@@ -75,6 +76,7 @@ pub fn Pool.retain(edit self, slot: Int) {
 }
 
 pub fn Pool.prefetch(self, slot: Int) { @items.prefetch(slot) }
+
 pub fn Pool.prefetch_count(self, slot: Int) { @counts.prefetch(slot) }
 
 pub fn Pool.release(edit self, slot: Int) {

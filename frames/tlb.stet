@@ -1,7 +1,6 @@
 // A translation lookaside buffer, which remembers the pages and the directories that recent
 // addresses led to.
 
-import hint
 import ../spaces { Space }
 import ./layout { Level, Spot, coverage, directory_level, entry_number, page_size }
 
@@ -129,7 +128,6 @@ pub inline fn Tlb.forget_since(edit self, admitted: Epoch?) {
 }
 
 fn Tlb.start_again(edit self) {
-  hint.no_inline()
   @pages.fill(empty_line)
   @directories.fill(empty_line)
   @epoch = 0
