@@ -338,6 +338,19 @@ test "a write of megabytes crosses written, untouched and shared pages, and take
   expect memory.text_at(parent, heap, size) == private_part + text[private_part.size..]
 }
 
+test "a table that was filled in order is a long run, until a page of it is copied" {
+  var memory = Memory.new()
+  parent = memory.filled_space(1024)
+  child = memory.fork(parent)
+  address = 1 << 21
+  memory.store8(child, address + page_size, 1)
+  for space in [parent, child] {
+    root = memory.spaces.get(space)?.root else panic("the space is alive")
+    directory = memory.frames.walk(root, address).directory else panic("the heap is private")
+    expect memory.frames.private_page(directory, address)?.is_in_long_run == (space == parent)
+  }
+}
+
 // Generated steps use only these pages, so that they often meet. They're on both sides of a
 // boundary of each level, and at both ends of the space.
 const landmarks = [

@@ -194,6 +194,16 @@ test "a region that was filled in order has the plain version's answers as it's 
   pair.finish()
 }
 
+test "the unmap that takes the most frames is refused just when the plain version refuses it" {
+  max_frames = each(0..=15)
+  var pair = Pair.new(max_frames)
+  parent = pair.create()
+  pair.map(parent, 0, address_limit, :shared)
+  pair.unmap(pair.fork(parent), (1 << 39) - page_size, 2 * page_size)
+  expect pair.fast.frames_in_use() == if max_frames < 14 { 0 } else { 14 }
+  pair.finish()
+}
+
 test "a small sandbox has the plain version's answers" {
   (heap, stack, counter, scratch) = (0x1000_0000, 0x7fff_ff00_0000, 0x7000_0000_0000, 1 << 45)
   heap_pages = 1100
