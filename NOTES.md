@@ -30,5 +30,6 @@
 - Returned frames are kept for reuse, and go back to the host when the `Memory` is dropped.
 - `max_frames` counts pages and tables. It leaves out the few dozen bytes that each space takes, and
   at most about 16 for each table entry that leads into a shared region. A table counts as a whole
-  frame, there and in `copied`, though it takes from 72 bytes when it's sparse to 5 KiB when it's full.
+  frame, there and in `copied`, though it takes from 72 bytes when it's sparse to 5 KiB when it's
+  full.
 - A `Memory` can't be copied, and is used by one task at a time.
