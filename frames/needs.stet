@@ -17,35 +17,38 @@ pub const most_for_a_region = 14
 
 // For writing to a span that's all mapped.
 pub fn to_write(frames: Frames, root: Entry, span: Span) -> Int {
+  claim terminates
+
   write_need(frames, root, span, root_level, is_common: false).frames
 }
 
 pub fn to_map(frames: Frames, root: Entry, span: Span) -> Int {
+  claim terminates
+
   edge_tables(frames, root, span, root_level, Descent { skips_gaps: false })
 }
 
 // This doesn't subtract the frames that unmapping will return, since it takes its tables first.
 pub fn to_unmap(frames: Frames, root: Entry, span: Span) -> Int {
+  claim terminates
+
   edge_tables(frames, root, span, root_level, Descent { skips_gaps: true })
 }
 
 // A write that only passes through cells leaves the tables above them alone.
 data WriteNeed { frames: Int, has_private_part: Bool }
 
-// allow(may-not-terminate): each call goes down a level or into a cell, which never holds a cell.
 fn write_need(
   frames: Frames,
-  entry: Entry,
+  outer: Entry,
   span: Span,
   level: Level,
   is_common: Bool,
 ) -> WriteNeed {
-  if entry.meaning() is :cell(cell) {
-    inside = write_need(frames, frames.cells.at(cell), span, level, is_common: false)
-    return WriteNeed { ..inside, has_private_part: false }
-  }
+  decreases level
 
-  must_copy = is_common or has_other_owner(frames, entry, level)
+  (entry, is_cell) = look_into_cell(frames, outer)
+  must_copy = (is_common and not is_cell) or has_other_owner(frames, entry, level)
   var need = WriteNeed { frames: 0, has_private_part: level == 0 }
   if level > 0 {
     for part in span.parts(level - 1) {
@@ -57,24 +60,25 @@ fn write_need(
 
   is_frame = level == 0 or is_table_top(level)
   if is_frame and need.has_private_part and (must_copy or entry == zeros) { need.frames += 1 }
-  need
+  WriteNeed { ..need, has_private_part: need.has_private_part and not is_cell }
 }
 
 data Descent { skips_gaps: Bool, is_common: Bool = false, is_in_cell: Bool = false }
 
 // Mapping or unmapping has to own a node for each entry that the span covers only in part.
-// allow(may-not-terminate): each call goes down a level or into a cell, which never holds a cell.
-fn edge_tables(frames: Frames, entry: Entry, span: Span, level: Level, above: Descent) -> Int {
+fn edge_tables(frames: Frames, outer: Entry, span: Span, level: Level, above: Descent) -> Int {
+  decreases level
+
   if span.size() == coverage(level) { return 0 }
-  if above.skips_gaps and frames.find(entry, span, is_mapped: true, level: level) is none {
+  if above.skips_gaps and frames.find(outer, span, is_mapped: true, level: level) is none {
     return 0
   }
 
-  here = Descent { ..above, is_common: above.is_common or has_other_owner(frames, entry, level) }
-  if entry.meaning() is :cell(cell) {
-    inside = Descent { ..here, is_in_cell: true }
-    return edge_tables(frames, frames.cells.at(cell), span, level, inside)
-  }
+  (entry, is_cell) = look_into_cell(frames, outer)
+  is_common = above.is_common
+    or has_other_owner(frames, outer, level)
+    or has_other_owner(frames, entry, level)
+  here = Descent { ..above, is_common, is_in_cell: above.is_in_cell or is_cell }
 
   // Splitting a cell of zeros makes a table, which is then copied if the cell has other owners.
   var total = if not is_table_top(level) {
@@ -90,6 +94,11 @@ fn edge_tables(frames: Frames, entry: Entry, span: Span, level: Level, above: De
   }
 
   total
+}
+
+// What an entry holds if it's a cell, or else the entry itself, and which of those it was.
+fn look_into_cell(frames: Frames, entry: Entry) -> (Entry, Bool) {
+  if entry.meaning() is :cell(cell) { (frames.cells.at(cell), true) } else { (entry, false) }
 }
 
 // The entry below this one for a part of it. Zeros and gaps split into more of the same.
