@@ -5,6 +5,7 @@
 
 pub module
 
+import cost
 import ./frames/entries { Entry, child_entry }
 import ./frames/frames { Found, Frames, Walk }
 import ./frames/layout { Span, Spot, directory_level, is_in_one_page, span_at, spot }
@@ -86,6 +87,14 @@ pub fn Memory.fork(edit self, parent: Space) -> Space fails Fault {
   claim fails == ((old @spaces).get(parent) is none)
   claim @frames_in_use() == (old self).frames_in_use()
   claim if succeeds { @spaces.get(result)?.root == (old @spaces).get(parent)?.root }
+  claim if succeeds {
+    not (old @spaces).has(result) and @copied(result) == Copied {}
+  }
+
+  claim if succeeds { @spaces.differs_only_in(old @spaces, result) }
+
+  // This is the cost of clearing the TLB when its epochs run out. Nothing else takes a step.
+  claim cost.steps() <= 2304
 
   state = @spaces.get(parent) else fail :no_such_space
   @tlb.forget_since(state.tlb_epoch)  // The parent may no longer write its pages in place.
