@@ -69,6 +69,16 @@ pub unique type Memory {
   max_frames: FrameCount,
   tlb: Tlb = Tlb.new(),
 }
+  claim admits_only_the_living(@tlb, @spaces)
+
+// Each space that may have lines in the TLB is alive, and knows that it may have them.
+spec fn admits_only_the_living(tlb: Tlb, all: Spaces<SpaceState>) -> Bool {
+  every serial: Int {
+    if tlb.admitted.get(serial) is some(space) {
+      all.get(space) is some(state) and state.tlb_epoch == tlb.epoch
+    }
+  }
+}
 
 // Frames are taken from the host as they're needed. A call that would put more than max_frames in
 // use fails with :out_of_frames.
@@ -251,6 +261,8 @@ fn Memory.own_private_page(
   address: Int,
   leaf: Entry,
 ) -> Int {
+  proved require @tlb.admitted.has(space.serial)
+
   edit state = @spaces.get(space) else panic("a space with a directory is alive")
   page = @frames.own_page_below(directory, directory_level, address, leaf, edit state.copied)
   @tlb.put_page(space, address, page, :writing)

@@ -35,6 +35,12 @@ pub fn entry_number(address: Int, level: Level) -> Int {
   address >> (page_bits + node_bits * level)
 }
 
+// This is `entry_number`, for proofs that only need to know whether two addresses share an entry.
+pub spec fn position(address: Int, level: Level) -> Int {
+  opaque
+  entry_number(address, level)
+}
+
 // The position of an address's page among those that its entry covers.
 pub fn page_within(address: Int, level: Level) -> Int {
   (address & (coverage(level) - 1)) >> page_bits
