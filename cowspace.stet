@@ -57,8 +57,9 @@ Fault is Shown {
 // A negative address is shown by its 64 bits, as the guest's register would hold it.
 fn address_text(address: Int) -> Text { "0x{u64.wrap(address).hex(1)}" }
 
-// `tlb_epoch` is when the space was last admitted to the TLB.
-type SpaceState { root: Entry, tlb_epoch: Epoch? = none, copied: Copied = Copied {} }
+// A space's tree is numbered by its slot. `tlb_epoch` is when the space was last admitted to the
+// TLB.
+type SpaceState { tlb_epoch: Epoch? = none, copied: Copied = Copied {} }
 
 // Only a space's own calls can make its lines in the TLB wrong: a write that copies, a fork, a map,
 // an unmap or its end. Whatever its relatives do, its pages stay where they are, and those it owns
@@ -88,7 +89,16 @@ pub fn Memory.new(max_frames: FrameCount = 1 << 32) -> Memory { Memory { max_fra
 pub fn Memory.frames_in_use(self) -> Int { @frames.in_use() }
 
 // Makes a space with nothing mapped.
-pub fn Memory.create(edit self) -> Space { @spaces.add(SpaceState { root: entries.unmapped }) }
+pub fn Memory.create(edit self) -> Space {
+  space = @spaces.add(SpaceState {})
+  @frames.add_tree(space.slot)
+  space
+}
+
+inline fn Memory.root(self, space: Space) -> Entry fails Fault {
+  if @spaces.get(space) is none { fail :no_such_space }
+  @frames.roots[space.slot]
+}
 
 // Makes a space with the same regions and bytes as its parent. It takes no frame and copies
 // nothing, whatever the parent's size. Either space may outlive the other.
@@ -96,7 +106,10 @@ pub fn Memory.fork(edit self, parent: Space) -> Space fails Fault {
   claim if fails { identical(self, old self) }
   claim fails == ((old @spaces).get(parent) is none)
   claim @frames_in_use() == (old self).frames_in_use()
-  claim if succeeds { @spaces.get(result)?.root == (old @spaces).get(parent)?.root }
+  claim if succeeds {
+    @frames.roots.get(result.slot) == (old @frames).roots.get(parent.slot)
+  }
+
   claim if succeeds {
     not (old @spaces).has(result) and @copied(result) == Copied {}
   }
@@ -108,9 +121,9 @@ pub fn Memory.fork(edit self, parent: Space) -> Space fails Fault {
 
   state = @spaces.get(parent) else fail :no_such_space
   @tlb.forget_since(state.tlb_epoch)  // The parent may no longer write its pages in place.
-  root = state.root
-  @frames.retain(root)
-  @spaces.add(SpaceState { root })
+  child = @create()
+  @frames.share_tree(parent.slot, child.slot)
+  child
 }
 
 // What a space has copied since it was created or forked. A page's first frame isn't a copy.
@@ -124,7 +137,7 @@ pub fn Memory.destroy(edit self, space: Space) fails Fault {
 
   state = @spaces.remove(space) else fail :no_such_space
   @tlb.forget_since(state.tlb_epoch)
-  @frames.release(state.root)
+  @frames.clear_tree(space.slot)
 }
 
 // Maps a region of whole pages, which read as zeros. A page takes no frame until it's written.
@@ -135,14 +148,10 @@ pub fn Memory.map(edit self, space: Space, start: Int, size: Int, sharing: Shari
   edit state = @spaces.get(space) else fail :no_such_space
   span = region(start, size)
   if size == 0 { return }
-  if @frames.find(state.root, span, is_mapped: true) is some(taken) { fail :already_mapped(taken) }
-  check_room(
-    @frames,
-    @max_frames,
-    needs.most_for_a_region,
-    () => needs.to_map(@frames, state.root, span),
-  )
-  state.root = @frames.map(state.root, span, sharing, edit state.copied)
+  root = @frames.roots[space.slot]
+  if @frames.find(root, span, is_mapped: true) is some(taken) { fail :already_mapped(taken) }
+  check_room(@frames, @max_frames, needs.most_for_a_region, () => needs.to_map(@frames, root, span))
+  @frames.map(:root(space.slot), span, sharing, edit state.copied)
 
   // The directory at either end may have been replaced by a copy. Those between are new.
   @tlb.forget_directory(space, span.start)
@@ -158,13 +167,14 @@ pub fn Memory.unmap(edit self, space: Space, start: Int, size: Int) fails Fault 
   edit state = @spaces.get(space) else fail :no_such_space
   span = region(start, size)
   if size == 0 { return }
+  root = @frames.roots[space.slot]
   check_room(
     @frames,
     @max_frames,
     needs.most_for_a_region,
-    () => needs.to_unmap(@frames, state.root, span),
+    () => needs.to_unmap(@frames, root, span),
   )
-  state.root = @frames.unmap(state.root, span, edit state.copied)
+  @frames.unmap(:root(space.slot), span, edit state.copied)
   @tlb.forget_since(state.tlb_epoch)
 }
 
@@ -174,7 +184,7 @@ pub fn Memory.read(self, space: Space, address: Int, edit out: [u8]) fails Fault
     return out.copy_from(@frames.bytes(known, out.size))
   }
 
-  root = @spaces.get(space)?.root else fail :no_such_space
+  root = @root(space)
   if out.is_empty() { return }
   if not is_in_one_page(address, out.size) {
     return @frames.read(root, mapped_span(@frames, root, address, out.size), edit out)
@@ -207,7 +217,7 @@ pub fn Memory.write(edit self, space: Space, address: Int, bytes: [u8]) fails Fa
     return @frames.bytes(known, bytes.size).copy_from(bytes)
   }
 
-  root = @spaces.get(space)?.root else fail :no_such_space
+  root = @root(space)
   if bytes.is_empty() { return }
   if is_in_one_page(address, bytes.size) {
     page = @own_page(space, address)
@@ -234,7 +244,7 @@ fn Memory.own_page(edit self, space: Space, address: Int) -> Int fails Fault {
     return @own_private_page(space, directory, address, child_entry(found.page))
   }
 
-  root = @spaces.get(space)?.root else fail :no_such_space
+  root = @root(space)
   walk = @walk(space, root, address)
   byte = Span { start: address, end: address + 1 }
   check_room(@frames, @max_frames, needs.most_for_a_page, () => needs.to_write(@frames, root, byte))
@@ -249,7 +259,7 @@ fn Memory.own_page(edit self, space: Space, address: Int) -> Int fails Fault {
   }
 
   directory = @tlb.directory(space, address, :writing)
-    else @frames.own_directory(edit state.root, address, edit state.copied)
+    else @frames.own_directory(space.slot, address, edit state.copied)
   @tlb.put_directory(space, address, directory, :writing)
   @own_private_page(space, directory, address, walk.end)
 }
@@ -337,7 +347,7 @@ fn Memory.load_slowly(edit self, space: Space, address: Int, size: WordSize) -> 
     return bytes.load_le64(0)
   }
 
-  root = @spaces.get(space)?.root else fail :no_such_space
+  root = @root(space)
   walk = @walk(space, root, address)
   edit state = @spaces.get(space) else fail :no_such_space
   state.tlb_epoch = @tlb.admit(space)

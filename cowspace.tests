@@ -345,7 +345,7 @@ test "a table that was filled in order is a long run, until a page of it is copi
   address = 1 << 21
   memory.store8(child, address + page_size, 1)
   for space in [parent, child] {
-    root = memory.spaces.get(space)?.root else panic("the space is alive")
+    root = memory.root(space)
     directory = memory.frames.walk(root, address).directory else panic("the heap is private")
     expect memory.frames.private_page(directory, address)?.is_in_long_run == (space == parent)
   }
@@ -501,7 +501,7 @@ fn Trial.check_contents(edit self) {
     }
   }
 
-  roots = @live.filter_map(space => @memory.spaces.get(space)?.root)
+  roots = @live.map(space => @memory.root(space))
   expect audit.counts_are_exact(@memory.frames, roots)
 }
 

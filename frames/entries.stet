@@ -73,3 +73,6 @@ pub inline fn Entry.meaning(self) -> Meaning {
 
 // A node fills one cache line.
 pub type Node = [Entry; node_size]
+
+// Where an entry is stored: as the root of a tree, at an index of a node, or in a cell.
+pub type Holder = root(Int) | node(Int, Int) | cell(Int)

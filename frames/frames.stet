@@ -1,11 +1,11 @@
-// Physical memory: the pages, and the trees of nodes that lead to them. A space is one Entry, the
-// root of its tree.
+// Physical memory: the pages, and the trees of nodes that lead to them. Each space has one tree,
+// which is known by a number.
 //
-// Each stored entry owns one count on what it refers to. A function that returns a new entry in
-// place of the one that it was given has taken over the old one's count.
+// Each stored entry owns one count on what it refers to, and a tree changes by one entry
+// at a time. So the counts are right after each step of a change, and not only at its end.
 
 import ./entries {
-  Entry, Node, cell_entry, child_entry, max_run_level, node_entry, unmapped, zeros,
+  Entry, Holder, Node, cell_entry, child_entry, max_run_level, node_entry, unmapped, zeros,
 }
 import ./layout {
   Level, Span, Spot, address_limit, coverage, directory_level, entry_index, is_table_top, node_size,
@@ -28,18 +28,47 @@ pub type Frames {
   pub readonly pages: Pool<Page>,
   pub readonly nodes: Pool<Node>,
   pub readonly cells: Pool<Entry>,
+  pub readonly roots: List<Entry>,
   tables: Size,  // The number of nodes in use that are the top of a table.
 }
 
 pub fn Frames.new() -> Frames {
-  Frames { pages: Pool.new(), nodes: Pool.new(), cells: Pool.new(), tables: 0 }
+  Frames { pages: Pool.new(), nodes: Pool.new(), cells: Pool.new(), roots: [], tables: 0 }
 }
 
 pub fn Frames.in_use(self) -> Int { @pages.in_use() + @tables }
 
+inline fn Frames.held_by(self, holder: Holder) -> edit Entry {
+  match holder {
+    :root(tree) => @roots[tree]
+    :node(node, index) => @nodes.at(node)[index]
+    :cell(cell) => @cells.at(cell)
+  }
+}
+
+// Makes sure that there's a tree with this number. Numbers are first used in order.
+pub fn Frames.add_tree(edit self, tree: Int) {
+  if tree == @roots.size { @roots.push(unmapped) }
+}
+
+// Has an empty tree share all of another.
+pub fn Frames.share_tree(edit self, original: Int, tree: Int) {
+  root = @roots[original]
+  @retain(root, root_level)
+  @roots[tree] = root
+}
+
+pub fn Frames.clear_tree(edit self, tree: Int) { @put(:root(tree), unmapped, root_level) }
+
+// Stores an entry whose count the caller has, and releases the one that was there.
+inline fn Frames.put(edit self, holder: Holder, entry: Entry, level: Level) {
+  before = replace(edit @held_by(holder), entry)
+  @release(before, level)
+}
+
 // Counts one more owner. What's below a node is counted once, however many owners the node has,
 // which is why a fork touches only the root.
-pub fn Frames.retain(edit self, entry: Entry, level: Level = root_level) {
+inline fn Frames.retain(edit self, entry: Entry, level: Level) {
   match entry.meaning() {
     :unmapped | :zeros => {}
     :child(page) if level == 0 => @pages.retain(page)
@@ -49,12 +78,19 @@ pub fn Frames.retain(edit self, entry: Entry, level: Level = root_level) {
 }
 
 // Gives up an entry's count, and frees whatever nothing else refers to.
+inline fn Frames.release(edit self, entry: Entry, level: Level) {
+  first = @nodes.free.size
+  @release_shallowly(entry, level)
+  if first < @nodes.free.size { @release_below(first, level) }
+}
+
+// Releases the children of the nodes that have just been freed, which are all at one level, and are
+// on the free list from `first` on.
 //
 // An old space's nodes have left the cache, so this frees a whole level at a time, and waits for
 // its nodes together. The end of the free list serves as the queue.
-pub fn Frames.release(edit self, entry: Entry, top_level: Level = root_level) {
-  var level = top_level, done = @nodes.free.size
-  @release_shallowly(entry, level)
+fn Frames.release_below(edit self, first: Size, top_level: Level) {
+  var level = top_level, done = first
   while done < @nodes.free.size {
     decreases level
 
@@ -124,61 +160,59 @@ pub fn Frames.find(
 // Maps a span of whole pages, none of which is mapped yet.
 pub fn Frames.map(
   edit self,
-  entry: Entry,
+  holder: Holder,
   span: Span,
   sharing: Sharing,
   edit copied: Copied,
   level: Level = root_level,
-) -> Entry {
+) {
   decreases level
 
   if span.size() == coverage(level) {
-    return match sharing {
+    entry = match sharing {
       :private => zeros
-      :shared => cell_entry(@cells.add(zeros))
+      :shared => @add_cell(zeros, level)
     }
+
+    return @put(holder, entry, level)
   }
 
-  node = @own_node(entry, level, edit copied)
+  node = @own_private_node(holder, level, edit copied)
   for part in span.parts(level - 1) {
-    index = entry_index(part.start, level - 1)
-    child = @map(@nodes.at(node)[index], part, sharing, edit copied, level - 1)
-    @nodes.at(node)[index] = child
+    @map(:node(node, entry_index(part.start, level - 1)), part, sharing, edit copied, level - 1)
   }
-
-  child_entry(node)
 }
 
 // Unmaps whatever is mapped in a span of whole pages, and frees each node that this empties.
 pub fn Frames.unmap(
   edit self,
-  entry: Entry,
+  holder: Holder,
   span: Span,
   edit copied: Copied,
   level: Level = root_level,
-) -> Entry {
+) {
   decreases level
 
-  if span.size() == coverage(level) {
-    @release(entry, level)
-    return unmapped
-  }
+  if span.size() == coverage(level) { return @put(holder, unmapped, level) }
 
   // Unmapping a gap mustn't copy or make a node. In a node that's already ours, it does no harm.
+  entry = @held_by(holder)
   is_owned = entry.meaning() is :child(slot) and @nodes.owners(slot) == 1
-  if not is_owned and @find(entry, span, is_mapped: true, level: level) is none { return entry }
+  if not is_owned and @find(entry, span, is_mapped: true, level: level) is none { return }
 
-  node = @own_node(entry, level, edit copied)
+  node = @own_private_node(holder, level, edit copied)
   for part in span.parts(level - 1) {
-    index = entry_index(part.start, level - 1)
-    child = @unmap(@nodes.at(node)[index], part, edit copied, level - 1)
-    @nodes.at(node)[index] = child
+    @unmap(:node(node, entry_index(part.start, level - 1)), part, edit copied, level - 1)
   }
 
-  if @nodes.at(node).any(child => child != unmapped) { return child_entry(node) }
+  if @nodes.at(node).all(child => child == unmapped) { @free_empty_node(holder, node, level) }
+}
+
+// This is quicker than a `put`, since the node has no children to release.
+inline fn Frames.free_empty_node(edit self, holder: Holder, node: Int, level: Level) {
+  @held_by(holder) = unmapped
   @nodes.release(node)
   @tables -= Int(is_table_top(level))
-  unmapped
 }
 
 // The entry at this level for an address, if the one above it is a node that isn't a run.
@@ -261,11 +295,10 @@ pub fn Frames.read(self, root: Entry, span: Span, edit out: [u8]) {
 }
 
 // Takes ownership of the directory of a private address, and of each node on the way to it.
-pub fn Frames.own_directory(edit self, edit root: Entry, address: Int, edit copied: Copied) -> Int {
-  var node = @own_node(root, root_level, edit copied)
-  root = child_entry(node)
+pub fn Frames.own_directory(edit self, tree: Int, address: Int, edit copied: Copied) -> Int {
+  var node = @own_node(:root(tree), root_level, edit copied)
   for level in reverse directory_level..root_level {
-    node = @own_child(node, address, level, edit copied)
+    node = @own_node(:node(node, entry_index(address, level)), level, edit copied)
   }
 
   node
@@ -282,14 +315,14 @@ pub fn Frames.own_shared_page(
   edit copied: Copied,
 ) -> Int {
   if leaf.meaning() is :child(written) { return written }
-  slot = if level == 0 {
-    @pages.add(zero_page)
-  } else {
-    @own_node(@cells.at(cell), level, edit copied)
+  if level > 0 {
+    node = @own_node(:cell(cell), level, edit copied)
+    return @own_page_below(node, level, address, leaf, edit copied)
   }
 
-  @cells.at(cell) = child_entry(slot)
-  if level == 0 { slot } else { @own_page_below(slot, level, address, leaf, edit copied) }
+  page = @pages.add(zero_page)
+  @put(:cell(cell), child_entry(page), 0)
+  page
 }
 
 // Takes ownership of the page at an address, given a node above it that's already ours, and the
@@ -332,32 +365,16 @@ inline fn Frames.put_page(
 ) {
   var path = [top; root_level + 1]  // This has the node of each level.
   for level in reverse 1..top_level {
-    path[level] = @own_child(path[level + 1], address, level, edit copied)
+    path[level] = @own_node(:node(path[level + 1], entry_index(address, level)), level, edit copied)
   }
 
-  before = replace(edit @nodes.at(path[1])[entry_index(address, 0)], child_entry(page))
-  if before.meaning() is :child(original) { @pages.release(original) }
+  @put(:node(path[1], entry_index(address, 0)), child_entry(page), 0)
 
-  // A new page may end a run, or complete one.
+  // A new page may complete a run.
   for level in 1..min(max_run_level + 1, top_level) {
     entry = node_entry(path[level], @nodes.at(path[level]), level)
     @nodes.at(path[level + 1])[entry_index(address, level)] = entry
   }
-}
-
-// Takes ownership of the node at this level for an address, given the one above it.
-inline fn Frames.own_child(
-  edit self,
-  parent: Int,
-  address: Int,
-  level: Level,
-  edit copied: Copied,
-) -> Int {
-  entry = @nodes.at(parent)[entry_index(address, level)]
-  if entry.meaning() is :child(owned) and @nodes.owners(owned) == 1 { return owned }
-  node = @own_node(entry, level, edit copied)
-  @nodes.at(parent)[entry_index(address, level)] = child_entry(node)
-  node
 }
 
 // Returns a page that has a leaf's bytes, and that no other space can reach. The leaf keeps its
@@ -391,43 +408,70 @@ inline fn Frames.page_to_write(
   }
 }
 
-// Trades an entry above level 0 for a node that means the same, and has no other owner.
-fn Frames.own_node(edit self, entry: Entry, level: Level, edit copied: Copied) -> Int {
-  node = match entry.meaning() {
-    :unmapped | :zeros => return @add_node(entry, level)
-    :child(node) => node
-    :cell(cell) => @split_cell(cell, level)
+// Has a holder above level 0 lead to a node that means what its entry did, has no other owner and
+// isn't a run. The entry mustn't be a cell.
+inline fn Frames.own_node(edit self, holder: Holder, level: Level, edit copied: Copied) -> Int {
+  entry = @held_by(holder)
+  match entry.meaning() {
+    :child(node) if @nodes.owners(node) == 1 => {
+      if entry != child_entry(node) { @held_by(holder) = child_entry(node) }
+      node
+    }
+    :child(node) => {
+      copied.tables += Int(is_table_top(level))
+      @put_node(holder, @nodes.at(node), level)
+    }
+    :unmapped | :zeros => @put_node(holder, [entry; node_size], level)
+    :cell(_) => panic("only a map or an unmap goes through a cell")
   }
-
-  if @nodes.owners(node) == 1 { return node }
-  for index in 0..node_size { @retain(@nodes.at(node)[index], level - 1) }
-  copied.tables += Int(is_table_top(level))
-  @tables += Int(is_table_top(level))
-  @nodes.unshare(node)
 }
 
-// Makes a node that's all zeros, or all unmapped.
-fn Frames.add_node(edit self, filler: Entry, level: Level) -> Int {
-  @tables += Int(is_table_top(level))
-  @nodes.add([filler; node_size])
+// Does as `own_node` does, for any entry.
+inline fn Frames.own_private_node(
+  edit self,
+  holder: Holder,
+  level: Level,
+  edit copied: Copied,
+) -> Int {
+  match @held_by(holder).meaning() {
+    :cell(cell) => @split_cell(holder, cell, level, edit copied)
+    else => @own_node(holder, level, edit copied)
+  }
 }
 
 // Trades a cell for a node of smaller cells, so that one space can unmap part of a shared region.
 // The cell's other owners reach the same smaller cells through it, so the rest stays common, and
 // each part is freed as soon as no space maps it.
-fn Frames.split_cell(edit self, cell: Int, level: Level) -> Int {
-  node = match @cells.at(cell).meaning() {
-    :zeros => @add_node(zeros, level)
-    :child(existing) => existing
-    else => panic("a cell holds zeros or a child")
+fn Frames.split_cell(
+  edit self,
+  holder: Holder,
+  cell: Int,
+  level: Level,
+  edit copied: Copied,
+) -> Int {
+  node = @own_node(:cell(cell), level, edit copied)
+  for index in 0..node_size {
+    child = @nodes.at(node)[index]
+    if child.meaning() is not :cell(_) {
+      @put(:node(node, index), @add_cell(child, level - 1), level - 1)
+    }
   }
 
-  @cells.at(cell) = child_entry(node)
-  for edit child in @nodes.at(node) {
-    if child.meaning() is not :cell(_) { child = cell_entry(@cells.add(child)) }
-  }
+  // If the cell has no other owner, it's about to be freed with its node, so this is only a move.
+  if @cells.owners(cell) > 1 { copied.tables += Int(is_table_top(level)) }
+  @put_node(holder, @nodes.at(node), level)
+}
 
-  @nodes.retain(node)
-  @release(cell_entry(cell), level)
+// Puts a new node in a holder.
+inline fn Frames.put_node(edit self, holder: Holder, children: Node, level: Level) -> Int {
+  node = @nodes.add(children)
+  for child in children { @retain(child, level - 1) }
+  @tables += Int(is_table_top(level))
+  @put(holder, child_entry(node), level)
   node
+}
+
+fn Frames.add_cell(edit self, entry: Entry, level: Level) -> Entry {
+  @retain(entry, level)
+  cell_entry(@cells.add(entry))
 }
