@@ -1,6 +1,6 @@
 // The entries of a page table.
 
-import ./layout { Level, coverage, node_size, page_size }
+import ./layout { Level, coverage, node_size, page_size, pages_under }
 
 // Regions are recorded in the tree itself, so a space has no list of them for a fork to copy.
 // `unmapped` and `zeros` can stand at any level, so even a huge region needs only a few tables.
@@ -35,12 +35,29 @@ pub const max_run_level = 3
 
 // Returns an entry for a node, which says that it's a run if its children show that.
 pub inline fn node_entry(slot: Int, node: Node, level: Level) -> Entry {
+  claim if slot >= 0 and slot < 1 << 48 and 1 <= level <= max_run_level {
+    result.target(level) == :node(slot)
+      and if result.first_page(level) is some(start) { is_consecutive(node, start, level) }
+  }
+
   first = run_start(node, level) else return child_entry(slot)
   if slot >= 1 << run_node_bits or first >= 1 << run_page_bits { return child_entry(slot) }
   Entry(run_flag | (first << run_node_bits) | slot)
 }
 
+// Whether each of a node's children starts at the page after the last one's.
+pub spec fn is_consecutive(node: Node, first: Int, level: Level) -> Bool {
+  level > 0 and every index in 0..node_size {
+    node[index].first_page(level - 1) is some(page)
+      and page == first + index * pages_under(level - 1)
+  }
+}
+
 inline fn run_start(node: Node, level: Level) -> Int? {
+  claim if result is some(start) and level <= max_run_level {
+    start >= 0 and is_consecutive(node, start, level)
+  }
+
   first = try node[0].first_page(level - 1)
   for index in reverse 1..node_size {
     if node[index].first_page(level - 1) != first + index * (coverage(level - 1) / page_size) {
@@ -76,3 +93,17 @@ pub type Node = [Entry; node_size]
 
 // Where an entry is stored: as the root of a tree, at an index of a node, or in a cell.
 pub type Holder = root(Int) | node(Int, Int) | cell(Int)
+
+// What an entry refers to, once its level has told a page from a node. Only proofs use this.
+pub type Target = unmapped | zeros | page(Int) | node(Int) | cell(Int)
+
+pub spec fn Target.is_counted(self) -> Bool { self != :unmapped and self != :zeros }
+
+pub spec fn Entry.target(self, level: Level) -> Target {
+  match @meaning() {
+    :unmapped => :unmapped
+    :zeros => :zeros
+    :child(slot) => if level == 0 { :page(slot) } else { :node(slot) }
+    :cell(cell) => :cell(cell)
+  }
+}

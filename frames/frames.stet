@@ -7,6 +7,7 @@
 import ./entries {
   Entry, Holder, Node, cell_entry, child_entry, max_run_level, node_entry, unmapped, zeros,
 }
+import ./graph { Graph, Place, container }
 import ./layout {
   Level, Span, Spot, address_limit, coverage, directory_level, entry_index, is_table_top, node_size,
   page_size, page_within, root_level,

@@ -25,6 +25,9 @@ pub const directory_level = 2 * levels_per_table
 // The number of bytes that an entry covers.
 pub fn coverage(level: Level) -> Int { 1 << (page_bits + node_bits * level) }
 
+// The number of pages that an entry covers.
+pub spec fn pages_under(level: Level) -> Int { 1 << (node_bits * level) }
+
 // The position of an address's entry at this level, in the node that holds the entry.
 pub fn entry_index(address: Int, level: Level) -> Int {
   entry_number(address, level) & (node_size - 1)
