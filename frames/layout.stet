@@ -13,6 +13,8 @@ pub const node_size = 1 << node_bits
 pub const root_level = 4 * levels_per_table
 pub const address_limit = 1 << (page_bits + node_bits * root_level)
 
+pub type Address = Int where 0 <= it < address_limit
+
 // An entry at level 0 covers one page, and one at root_level covers a whole space.
 pub type Level = Int where 0 <= it <= root_level
 
@@ -30,6 +32,8 @@ pub spec fn pages_under(level: Level) -> Int { 1 << (node_bits * level) }
 
 // The position of an address's entry at this level, in the node that holds the entry.
 pub fn entry_index(address: Int, level: Level) -> Int {
+  claim if 0 <= address < address_limit { result == index_at(address, level) }
+
   entry_number(address, level) & (node_size - 1)
 }
 
@@ -41,7 +45,36 @@ pub fn entry_number(address: Int, level: Level) -> Int {
 // This is `entry_number`, for proofs that only need to know whether two addresses share an entry.
 pub spec fn position(address: Int, level: Level) -> Int {
   opaque
+
+  claim if 0 <= address < address_limit { 0 <= result < address_limit }
+
   entry_number(address, level)
+}
+
+// This is `entry_index`, in those terms.
+pub spec fn index_at(address: Address, level: Level) -> Int {
+  opaque
+
+  claim 0 <= result < node_size
+
+  position(address, level) % node_size
+}
+
+pub proof fn positions_nest(address: Address, level: Level) {
+  claim index_at(address, level) == position(address, level) % node_size
+  claim if level == root_level {
+    position(address, level) == 0
+  } else {
+    position(address, level + 1) == position(address, level) / node_size
+  }
+}
+
+pub proof fn pages_nest(address: Address, level: Level) {
+  require level < root_level
+  claim page_within(address, level + 1)
+      == index_at(address, level) * pages_under(level) + page_within(address, level) by {
+    cases level
+  }
 }
 
 // The position of an address's page among those that its entry covers.
