@@ -69,6 +69,18 @@ pub proof fn positions_nest(address: Address, level: Level) {
   }
 }
 
+pub proof fn share_higher_entries(a: Address, b: Address, low: Level, high: Level) {
+  require low <= high, position(a, low) == position(b, low)
+  decreases high - low
+  claim position(a, high) == position(b, high)
+
+  if low < high {
+    positions_nest(a, low)
+    positions_nest(b, low)
+    share_higher_entries(a, b, low + 1, high)
+  }
+}
+
 pub proof fn pages_nest(address: Address, level: Level) {
   require level < root_level
   claim page_within(address, level + 1)

@@ -1,7 +1,7 @@
 // What each tree leads to at each address, in a Graph. This is the plain walk from the root, with
 // no runs, no TLB and no counts. Only proofs use it.
 
-part proofs/sights
+part proofs/sights, proofs/changes, proofs/garbage
 
 import ./entries { Holder, Target }
 import ./graph { Graph, Links, Place, container, follow }
@@ -121,6 +121,12 @@ pub spec fn looks_the_same(before: Graph, after: Graph) -> Bool {
 pub spec fn has_same_pages(before: Graph, after: Graph) -> Bool {
   every probe: Probe {
     if probe.level == 0 { sight(after, probe) == sight(before, probe) }
+  }
+}
+
+pub spec fn changes_only_level(before: Graph, after: Graph, level: Level) -> Bool {
+  every probe: Probe {
+    probe.level == level or sight(after, probe) == sight(before, probe)
   }
 }
 
