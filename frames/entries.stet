@@ -100,10 +100,17 @@ pub type Target = unmapped | zeros | page(Int) | node(Int) | cell(Int)
 pub spec fn Target.is_counted(self) -> Bool { self != :unmapped and self != :zeros }
 
 pub spec fn Entry.target(self, level: Level) -> Target {
+  opaque
   match @meaning() {
     :unmapped => :unmapped
     :zeros => :zeros
     :child(slot) => if level == 0 { :page(slot) } else { :node(slot) }
     :cell(cell) => :cell(cell)
   }
+}
+
+// This is `first_page`, for proofs that needn't know how it's encoded.
+pub spec fn Entry.named_page(self, level: Level) -> Int? {
+  opaque
+  @first_page(level)
 }

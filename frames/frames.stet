@@ -4,15 +4,21 @@
 // Each stored entry owns one count on what it refers to, and a tree changes by one entry
 // at a time. So the counts are right after each step of a change, and not only at its end.
 
+part proofs/frames
+
 import ./entries {
-  Entry, Holder, Node, cell_entry, child_entry, max_run_level, node_entry, unmapped, zeros,
+  Entry, Holder, Node, Target, cell_entry, child_entry, max_run_level, node_entry, unmapped, zeros,
 }
 import ./graph { Graph, Place, container }
 import ./layout {
-  Level, Span, Spot, address_limit, coverage, directory_level, entry_index, is_table_top, node_size,
-  page_size, page_within, root_level,
+  Address, Level, Span, Spot, address_limit, coverage, directory_level, entry_index, index_at,
+  is_table_top, node_size, page_size, page_within, position, root_level,
 }
-import ./pool { Pool }
+import ./pool { Pool, count_at }
+import ./sights {
+  Probe, Sight, has_same_pages, is_common, is_confined, is_open, is_shared_holder, looks_the_same,
+  may_change, passes, sight,
+}
 
 pub type Sharing = private | shared
 
@@ -31,9 +37,14 @@ pub type Frames {
   pub readonly cells: Pool<Entry>,
   pub readonly roots: List<Entry>,
   tables: Size,  // The number of nodes in use that are the top of a table.
+  pub readonly graph: ProofOnly<Graph> = proof_only(Graph.empty()),
+  // A page that has been made for a write, and isn't in a tree yet.
+  pub readonly new_page: ProofOnly<Target> = proof_only(Target.unmapped),
 }
 
 pub fn Frames.new() -> Frames {
+  claim result.is_at_rest() and result.roots.is_empty()
+
   Frames { pages: Pool.new(), nodes: Pool.new(), cells: Pool.new(), roots: [], tables: 0 }
 }
 
@@ -70,6 +81,8 @@ inline fn Frames.put(edit self, holder: Holder, entry: Entry, level: Level) {
 // Counts one more owner. What's below a node is counted once, however many owners the node has,
 // which is why a fork touches only the root.
 inline fn Frames.retain(edit self, entry: Entry, level: Level) {
+  claim @has_only_counted(old self, entry.target(level))
+
   match entry.meaning() {
     :unmapped | :zeros => {}
     :child(page) if level == 0 => @pages.retain(page)
@@ -80,8 +93,11 @@ inline fn Frames.retain(edit self, entry: Entry, level: Level) {
 
 // Gives up an entry's count, and frees whatever nothing else refers to.
 inline fn Frames.release(edit self, entry: Entry, level: Level) {
+  proved require @is_valid_holding(entry.target(level)), @has_level(entry.target(level), level)
+  claim @is_valid() and @has_only_freed(old self)
+
   first = @nodes.free.size
-  @release_shallowly(entry, level)
+  @release_shallowly(entry, level, proof_only(Target.unmapped), proof_only(first))
   if first < @nodes.free.size { @release_below(first, level) }
 }
 
@@ -91,21 +107,71 @@ inline fn Frames.release(edit self, entry: Entry, level: Level) {
 // An old space's nodes have left the cache, so this frees a whole level at a time, and waits for
 // its nodes together. The end of the free list serves as the queue.
 fn Frames.release_below(edit self, first: Size, top_level: Level) {
+  proved require @is_valid_with(:unmapped, :unmapped, first),
+    @has_queued(first, @nodes.free.size, top_level)
+  claim @is_valid() and @has_only_freed(old self)
+
   var level = top_level, done = first
   while done < @nodes.free.size {
     decreases level
+    invariant @is_valid_with(:unmapped, :unmapped, done) and @has_only_freed(old self)
+    invariant @has_queued(done, @nodes.free.size, level)
 
     end = @nodes.free.size
-    if is_table_top(level) { @tables -= end - done }
-    level -= 1
-    for position in done..end { @prefetch_counts(@nodes.at(@nodes.free[position]), level) }
-    for position in done..end {
-      node = @nodes.at(@nodes.free[position])
-      for child in node { @release_shallowly(child, level) }
+    for next in done..end { @prefetch_counts(@nodes.at(@nodes.free[next]), level - 1) }
+    for next in done..end {
+      invariant @is_valid_with(:unmapped, :unmapped, next) and @has_only_freed(old self)
+      invariant @has_queued(next, end, level) and @has_queued(end, @nodes.free.size, level - 1)
+
+      @release_children(next, level)
     }
 
+    level -= 1
     done = end
   }
+}
+
+// Releases the children of the node at the head of that queue.
+inline fn Frames.release_children(edit self, next: Size, level: Level) {
+  proved require @is_valid_with(:unmapped, :unmapped, next), @has_queued(next, next + 1, level)
+  claim @is_valid_with(:unmapped, :unmapped, next + 1) and @has_only_freed(old self)
+  claim @has_only_queued(old self, next + 1, level - 1)
+
+  node = @nodes.free[next]
+  children = @nodes.at(node)
+  proof @freed_node_is_unreferenced(next)
+  @graph = proof_only(@graph.without_run(node))
+  for index, child in children {
+    invariant @is_valid_with(:unmapped, :node(node), next) and @has_only_freed(old self)
+    invariant @has_only_queued(old self, next, level - 1) and not @graph.runs.has(node)
+    invariant every i in 0..node_size {
+      @graph.link(:node(node, i))
+        == if i < index { Target.unmapped } else { children[i].target(level - 1) }
+    }
+
+    @unlink_unseen(proof_only(Holder.node(node, index)), proof_only(next))
+    @release_shallowly(child, level - 1, proof_only(Target.node(node)), proof_only(next))
+  }
+
+  @retire_node(proof_only(next), level)
+}
+
+// Takes the node at the head of the queue out of use, once it refers to nothing.
+inline fn Frames.retire_node(edit self, next: ProofOnly<Size>, level: Level) {
+  proved require @has_queued(next, next + 1, level)
+  proved require @is_valid_with(:unmapped, :node(@nodes.free[next]), next)
+  proved require every index in 0..node_size {
+    @graph.link(:node(@nodes.free[next], index)) == :unmapped
+  }
+
+  claim @is_valid_with(:unmapped, :unmapped, next + 1) and @has_only_freed(old self)
+  claim @has_only_queued(old self, next + 1, level - 1) and identical(@nodes, old @nodes)
+
+  spec node = @nodes.free[next]
+  proof @graph.empty_node_is_detached(node)
+  proof @graph.removal_keeps_valid(:node(node))
+  @graph = proof_only(@graph.without_place(:node(node)))
+  @tables -= Int(is_table_top(level))
 }
 
 // Siblings' counts are usually side by side, so the two ends fetch them all.
@@ -116,24 +182,83 @@ inline fn Frames.prefetch_counts(self, node: Node, level: Level) {
 }
 
 // Gives up an entry's count. If that frees a node, the caller has to release the node's children.
-inline fn Frames.release_shallowly(edit self, entry: Entry, level: Level) {
+inline fn Frames.release_shallowly(
+  edit self,
+  entry: Entry,
+  level: Level,
+  unfinished: ProofOnly<Target>,
+  next: ProofOnly<Size>,
+) {
+  proved require @is_valid_with(entry.target(level), unfinished, next), unfinished is not :cell(_)
+  proved require @has_level(entry.target(level), level)
+  claim @is_valid_with(:unmapped, unfinished, next) and @has_released_one(old self, next, level)
+
   match entry.meaning() {
     :unmapped | :zeros => {}
-    :child(page) if level == 0 => @pages.release(page)
-    :child(node) => {
-      @nodes.release(node)
-      if @nodes.owners(node) == 0 { @nodes.prefetch(node) }
-    }
-    :cell(cell) => @release_cell(cell, level)
+    :child(slot) => @release_child(slot, level, unfinished, next)
+    :cell(cell) => @release_cell(cell, level, unfinished, next)
   }
 }
 
-fn Frames.release_cell(edit self, cell: Int, level: Level) {
-  if @cells.owners(cell) == 1 and @cells.at(cell).meaning() is :child(slot) {
-    if level == 0 { @pages.release(slot) } else { @nodes.release(slot) }
+inline fn Frames.release_child(
+  edit self,
+  slot: Int,
+  level: Level,
+  unfinished: ProofOnly<Target>,
+  next: ProofOnly<Size>,
+) {
+  spec target = if level == 0 { Target.page(slot) } else { Target.node(slot) }
+  proved require @is_valid_with(target, unfinished, next), @has_level(target, level)
+  claim @is_valid_with(:unmapped, unfinished, next) and @has_released_one(old self, next, level)
+
+  if level == 0 { return @pages.release(slot) }
+  @nodes.release(slot)
+  if @nodes.owners(slot) == 0 { @nodes.prefetch(slot) }
+}
+
+fn Frames.release_cell(
+  edit self,
+  cell: Int,
+  level: Level,
+  unfinished: ProofOnly<Target>,
+  next: ProofOnly<Size>,
+) {
+  proved require @is_valid_with(:cell(cell), unfinished, next), unfinished is not :cell(_)
+  proved require @has_level(:cell(cell), level)
+  claim @is_valid_with(:unmapped, unfinished, next) and @has_released_one(old self, next, level)
+
+  if @cells.owners(cell) > 1 { return @cells.release(cell) }
+  @free_cell(cell, proof_only(level), unfinished, next)
+  if @cells.at(cell).meaning() is :child(slot) { @release_child(slot, level, unfinished, next) }
+}
+
+// Gives up a cell's last count. The caller takes over the count on what the cell held.
+inline fn Frames.free_cell(
+  edit self,
+  cell: Int,
+  level: ProofOnly<Level>,
+  unfinished: ProofOnly<Target>,
+  next: ProofOnly<Size>,
+) {
+  proved require @is_valid_with(:cell(cell), unfinished, next), unfinished is not :cell(_)
+  proved require @has_level(:cell(cell), level), @count(:cell(cell)) == 1
+  spec inside = (old @graph).link(:cell(cell))
+  claim @is_valid_with(inside, unfinished, next) and @has_released_one(old self, next, level)
+  claim @cells.at(cell).target(level) == inside
+    and inside is not :cell(_)
+    and @has_level(inside, level)
+
+  proof @holder_agrees(:cell(cell), level, unfinished)
+  spec emptied = @graph.with_link(:cell(cell), :unmapped)
+  proof {
+    sights.change_is_unseen(@graph, :cell(cell), :unmapped)
+    @graph.link_keeps_valid(:cell(cell), :unmapped)
+    @graph.link_changes_counts(:cell(cell), :unmapped)
+    emptied.removal_keeps_valid(:cell(cell))
   }
 
   @cells.release(cell)
+  @graph = proof_only(emptied.without_place(:cell(cell)))
 }
 
 // Returns the first address in the span that's mapped, or the first that isn't.

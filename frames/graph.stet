@@ -28,7 +28,7 @@ pub spec fn Graph.link(self, holder: Holder) -> Target { follow(@links, holder) 
 // The number of holders that refer to a target. These are its real owners.
 pub spec fn Graph.references(self, target: Target) -> Int { count_links(@links, target) }
 
-spec fn count_links(links: Links, target: Target) -> Int {
+pub spec fn count_links(links: Links, target: Target) -> Int {
   opaque
 
   claim result >= 0
@@ -58,11 +58,26 @@ pub spec fn Graph.is_at(self, holder: Holder, place: Place) -> Bool {
   }
 }
 
+// The level of a holder's entry, if the holder is in use.
+pub spec fn Graph.level_of(self, holder: Holder) -> Level? {
+  match holder {
+    :root(_) => root_level
+    :node(node, index) => if @places.get(:node(node)) is some(place)
+        and place.level > 0
+        and 0 <= index < node_size {
+      place.level - 1
+    } else {
+      none
+    }
+    :cell(cell) => @places.get(:cell(cell))?.level
+  }
+}
+
 // Whether a holder may refer to a target.
 pub spec fn Graph.fits(self, holder: Holder, target: Target) -> Bool {
   match target {
     :unmapped => true
-    :zeros => holder is :root(_) or @places.has(container(holder))
+    :zeros => @level_of(holder) is not none
     :page(_) => @places.get(target) is some(place) and place.level == 0 and @is_at(holder, place)
     :node(_) => @places.get(target) is some(place) and place.level > 0 and @is_at(holder, place)
     :cell(_) => holder is not :cell(_)
@@ -198,6 +213,12 @@ pub proof fn Graph.unplaced_is_detached(self, target: Target) {
   claim @is_detached(target) and not (target is :node(node) and @runs.has(node))
 
   if @references(target) > 0 { @has_a_holder(target) }
+}
+
+pub proof fn Graph.empty_node_is_detached(self, node: Int) {
+  require @is_valid(), @references(:node(node)) == 0
+  require every index in 0..node_size { @link(:node(node, index)) == :unmapped }
+  claim @is_detached(:node(node))
 }
 
 pub proof fn Graph.place_keeps_valid(self, target: Target, place: Place) {

@@ -2,7 +2,11 @@
 
 // The counts are kept apart from the items, so that counting never pulls a page into the cache.
 // `release` adds to the end of `free`, and leaves the item as it is until the slot is reused.
-pub type Pool<T: Plain> { items: List<T>, counts: List<Size>, pub readonly free: List<Int> }
+pub type Pool<T: Plain> {
+  pub readonly items: List<T>,
+  pub readonly counts: List<Size>,
+  pub readonly free: List<Int>,
+}
   claim @counts.size == @items.size
   // The free list has only slots with no owner, and has none of them twice.
   claim every slot in @free { 0 <= slot < @counts.size and @counts[slot] == 0 }
@@ -11,6 +15,16 @@ pub type Pool<T: Plain> { items: List<T>, counts: List<Size>, pub readonly free:
   }
   // No slot is lost.
   claim @free.size == @counts.count(count => count == 0)
+
+pub spec fn count_at(counts: [Size], slot: Int) -> Int { counts.get(slot) else 0 }
+
+// Whether one slot's count has changed by this much, and no other's has.
+spec fn Pool.counts_differ_from(self, before: Pool<T>, slot: Int, change: Int) -> Bool {
+  every other: Int {
+    count_at(@counts, other)
+      == count_at(before.counts, other) + if other == slot { change } else { 0 }
+  }
+}
 
 spec fn Pool.is_owned(self, slot: Int) -> Bool { 0 <= slot < @counts.size and @counts[slot] > 0 }
 
@@ -42,6 +56,10 @@ pub fn Pool.get(self, slot: Int) -> edit T? { @items.get(slot) }
 pub fn Pool.add(edit self, item: T) -> Int {
   claim not (old self).is_owned(result) and @keeps_items_of(old self)
   claim @owners(result) == 1 and identical(@at(result), item)
+  claim @counts_differ_from(old self, result, 1)
+  claim every other: Int {
+    other == result or identical(@items.get(other), (old @items).get(other))
+  }
 
   slot = @free.pop() else return @grow(item)
   @items[slot] = item
