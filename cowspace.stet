@@ -8,8 +8,11 @@ pub module
 import cost
 import ./frames/entries { Entry, child_entry }
 import ./frames/frames { Found, Frames, Walk }
-import ./frames/layout { Span, Spot, directory_level, is_in_one_page, span_at, spot }
+import ./frames/layout {
+  Address, Span, Spot, directory_level, is_in_one_page, root_level, span_at, spot,
+}
 import ./frames/needs
+import ./frames/sights { Probe }
 import ./frames/tlb { Epoch, Tlb }
 import ./spaces { Spaces }
 import ./words { WordSize }
@@ -79,6 +82,10 @@ spec fn admits_only_the_living(tlb: Tlb, all: Spaces<SpaceState>) -> Bool {
       all.get(space) is some(state) and state.tlb_epoch == tlb.epoch
     }
   }
+}
+
+spec fn probe_at(space: Space, address: Address) -> Probe {
+  Probe { tree: space.slot, address, level: 0 }
 }
 
 // Frames are taken from the host as they're needed. A call that would put more than max_frames in
@@ -151,7 +158,13 @@ pub fn Memory.map(edit self, space: Space, start: Int, size: Int, sharing: Shari
   root = @frames.roots[space.slot]
   if @frames.find(root, span, is_mapped: true) is some(taken) { fail :already_mapped(taken) }
   check_room(@frames, @max_frames, needs.most_for_a_region, () => needs.to_map(@frames, root, span))
-  @frames.map(:root(space.slot), span, sharing, edit state.copied)
+  @frames.map(
+    :root(space.slot),
+    span,
+    sharing,
+    edit state.copied,
+    proof_only(probe_at(space, start).at(root_level)),
+  )
 
   // The directory at either end may have been replaced by a copy. Those between are new.
   @tlb.forget_directory(space, span.start)
@@ -174,7 +187,12 @@ pub fn Memory.unmap(edit self, space: Space, start: Int, size: Int) fails Fault 
     needs.most_for_a_region,
     () => needs.to_unmap(@frames, root, span),
   )
-  @frames.unmap(:root(space.slot), span, edit state.copied)
+  @frames.unmap(
+    :root(space.slot),
+    span,
+    edit state.copied,
+    proof_only(probe_at(space, start).at(root_level)),
+  )
   @tlb.forget_since(state.tlb_epoch)
 }
 
@@ -252,7 +270,14 @@ fn Memory.own_page(edit self, space: Space, address: Int) -> Int fails Fault {
   edit state = @spaces.get(space) else fail :no_such_space
   state.tlb_epoch = @tlb.admit(space)
   if walk.last_cell is some((cell, level)) {
-    page = @frames.own_shared_page(cell, level, address, walk.end, edit state.copied)
+    page = @frames.own_shared_page(
+      cell,
+      level,
+      address,
+      walk.end,
+      edit state.copied,
+      proof_only(probe_at(space, address)),
+    )
     if walk.directory is some(found) { @tlb.put_directory(space, address, found, :reading) }
     @tlb.put_page(space, address, page, :writing)
     return page
@@ -274,7 +299,14 @@ fn Memory.own_private_page(
   proved require @tlb.admitted.has(space.serial)
 
   edit state = @spaces.get(space) else panic("a space with a directory is alive")
-  page = @frames.own_page_below(directory, directory_level, address, leaf, edit state.copied)
+  page = @frames.own_page_below(
+    directory,
+    directory_level,
+    address,
+    leaf,
+    edit state.copied,
+    proof_only(probe_at(space, address)),
+  )
   @tlb.put_page(space, address, page, :writing)
   page
 }

@@ -114,3 +114,26 @@ pub spec fn Entry.named_page(self, level: Level) -> Int? {
   opaque
   @first_page(level)
 }
+
+pub proof fn decode(entry: Entry, level: Level) {
+  claim match entry.meaning() {
+    :unmapped => entry == unmapped and entry.target(level) == :unmapped
+    :zeros => entry == zeros and entry.target(level) == :zeros
+    :child(slot) => entry.target(level)
+      == if level == 0 { Target.page(slot) } else { Target.node(slot) }
+    :cell(cell) => entry.target(level) == :cell(cell)
+  }
+
+  claim entry.named_page(level) == entry.first_page(level)
+}
+
+pub proof fn child_is_plain(slot: Int, level: Level) {
+  require 0 <= slot < run_flag
+
+  spec entry = child_entry(slot)
+  claim if level == 0 {
+    entry.target(0) == :page(slot) and entry.named_page(0) == slot
+  } else {
+    entry.target(level) == :node(slot) and entry.named_page(level) is none
+  }
+}

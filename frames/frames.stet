@@ -16,8 +16,8 @@ import ./layout {
 }
 import ./pool { Pool, count_at }
 import ./sights {
-  Probe, Sight, has_same_pages, is_common, is_confined, is_open, is_shared_holder, looks_the_same,
-  may_change, passes, sight,
+  Probe, Sight, changes_only_level, has_new_end, has_same_pages, is_common, is_confined, is_open,
+  is_shared_holder, looks_the_same, passes, sight,
 }
 
 pub type Sharing = private | shared
@@ -60,22 +60,97 @@ inline fn Frames.held_by(self, holder: Holder) -> edit Entry {
 
 // Makes sure that there's a tree with this number. Numbers are first used in order.
 pub fn Frames.add_tree(edit self, tree: Int) {
+  proved require @is_at_rest()
+  claim @is_at_rest() and identical(self, Frames { ..old self, roots: @roots })
+
   if tree == @roots.size { @roots.push(unmapped) }
 }
 
 // Has an empty tree share all of another.
 pub fn Frames.share_tree(edit self, original: Int, tree: Int) {
+  proved require @is_at_rest(), @graph.link(:root(tree)) == :unmapped
+  spec target = (old @graph).link(:root(original))
+  claim @is_at_rest() and identical(@graph, (old @graph).with_link(:root(tree), target))
+  claim identical(@pages.items, old @pages.items) and @in_use() == (old self).in_use()
+  claim @roots.get(tree) == (old @roots).get(original)
+
+  proof {
+    @holder_agrees(:root(original), root_level, :unmapped)
+    @graph.link_keeps_valid(:root(tree), target)
+    @graph.link_changes_counts(:root(tree), target)
+  }
+
   root = @roots[original]
   @retain(root, root_level)
   @roots[tree] = root
+  @graph = proof_only(@graph.with_link(:root(tree), target))
 }
 
-pub fn Frames.clear_tree(edit self, tree: Int) { @put(:root(tree), unmapped, root_level) }
+pub fn Frames.clear_tree(edit self, tree: Int) {
+  proved require @is_at_rest()
+  claim @follows(old self, sights.top(tree)) and @graph.link(:root(tree)) == :unmapped
+  claim has_new_end(old @graph, @graph, sights.top(tree), sights.gap, is_shared: false)
+  claim @frame_count() <= (old self).frame_count()
 
-// Stores an entry whose count the caller has, and releases the one that was there.
-inline fn Frames.put(edit self, holder: Holder, entry: Entry, level: Level) {
-  before = replace(edit @held_by(holder), entry)
+  @put(:root(tree), unmapped, root_level, proof_only(sights.top(tree)))
+  proof sights.step_down(@graph, sights.top(tree))
+}
+
+// Stores an entry whose count the caller has, and releases the one that was there. Here and below,
+// `probe` tells a proof which tree is making the change, and how it came to the holder.
+inline fn Frames.put(
+  edit self,
+  holder: Holder,
+  entry: Entry,
+  level: Level,
+  probe: ProofOnly<Probe>,
+) {
+  spec target = entry.target(level)
+  spec now = sights.new_sight(old @graph, probe, holder, target)
+  proved require @is_valid_holding(target), stands_for(@graph, entry, level, target)
+  proved require probe.level == level, sights.may_link(@graph, probe, holder, target)
+  proved require target == :unmapped or target != @new_page
+  claim @follows(old self, probe) and @frame_count() <= (old self).frame_count()
+  claim @has_stored(old self, holder, entry) and sight(@graph, probe) == now
+  claim if now.target is :node(_) {
+    changes_only_level(old @graph, @graph, level)
+  } else {
+    has_new_end(old @graph, @graph, probe, now, is_shared_holder(old @graph, probe, holder))
+  }
+
+  claim if now == sight(old @graph, probe) { looks_the_same(old @graph, @graph) }
+
+  proof sights.holder_is_in_place(@graph, probe, holder)
+  proof sights.link_changes_sights(@graph, probe, holder, target)
+  before = @swap(holder, entry, proof_only(level))
+  spec swapped = @graph
   @release(before, level)
+  proof sights.unseen_is_confined(swapped, @graph, probe)
+  proof sights.confined_changes_add_up(old @graph, swapped, @graph, probe, probe)
+}
+
+// Trades the caller's count on an entry for one on the entry that a holder had.
+inline fn Frames.swap(edit self, holder: Holder, entry: Entry, level: ProofOnly<Level>) -> Entry {
+  spec target = entry.target(level)
+  proved require @is_valid_holding(target), stands_for(@graph, entry, level, target)
+  proved require @graph.level_of(holder) == level,
+    @graph.fits(holder, target),
+    not @graph.is_in_run(holder)
+  proved require target == :unmapped or target != @new_page
+  claim @is_valid_holding(result.target(level)) and @has_level(result.target(level), level)
+  claim result.target(level) == (old @graph).link(holder)
+  claim identical(@graph, (old @graph).with_link(holder, target))
+    and @has_stored(old self, holder, entry)
+  claim identical(@pages, old @pages) and @tables == old @tables and @new_page == old @new_page
+
+  proof {
+    @holder_agrees(holder, level, :unmapped)
+    @graph.link_keeps_valid(holder, target)
+    @graph.link_changes_counts(holder, target)
+  }
+
+  @graph = proof_only(@graph.with_link(holder, target))
+  replace(edit @held_by(holder), entry)
 }
 
 // Counts one more owner. What's below a node is counted once, however many owners the node has,
@@ -290,6 +365,7 @@ pub fn Frames.map(
   span: Span,
   sharing: Sharing,
   edit copied: Copied,
+  probe: ProofOnly<Probe>,
   level: Level = root_level,
 ) {
   decreases level
@@ -297,15 +373,22 @@ pub fn Frames.map(
   if span.size() == coverage(level) {
     entry = match sharing {
       :private => zeros
-      :shared => @add_cell(zeros, level)
+      :shared => cell_entry(@add_cell(zeros, level, probe))
     }
 
-    return @put(holder, entry, level)
+    return @put(holder, entry, level, probe)
   }
 
-  node = @own_private_node(holder, level, edit copied)
+  node = @own_private_node(holder, level, edit copied, probe)
   for part in span.parts(level - 1) {
-    @map(:node(node, entry_index(part.start, level - 1)), part, sharing, edit copied, level - 1)
+    @map(
+      :node(node, entry_index(part.start, level - 1)),
+      part,
+      sharing,
+      edit copied,
+      proof_only(probe.toward(part.start)),
+      level - 1,
+    )
   }
 }
 
@@ -315,20 +398,27 @@ pub fn Frames.unmap(
   holder: Holder,
   span: Span,
   edit copied: Copied,
+  probe: ProofOnly<Probe>,
   level: Level = root_level,
 ) {
   decreases level
 
-  if span.size() == coverage(level) { return @put(holder, unmapped, level) }
+  if span.size() == coverage(level) { return @put(holder, unmapped, level, probe) }
 
   // Unmapping a gap mustn't copy or make a node. In a node that's already ours, it does no harm.
   entry = @held_by(holder)
   is_owned = entry.meaning() is :child(slot) and @nodes.owners(slot) == 1
   if not is_owned and @find(entry, span, is_mapped: true, level: level) is none { return }
 
-  node = @own_private_node(holder, level, edit copied)
+  node = @own_private_node(holder, level, edit copied, probe)
   for part in span.parts(level - 1) {
-    @unmap(:node(node, entry_index(part.start, level - 1)), part, edit copied, level - 1)
+    @unmap(
+      :node(node, entry_index(part.start, level - 1)),
+      part,
+      edit copied,
+      proof_only(probe.toward(part.start)),
+      level - 1,
+    )
   }
 
   if @nodes.at(node).all(child => child == unmapped) { @free_empty_node(holder, node, level) }
@@ -422,9 +512,19 @@ pub fn Frames.read(self, root: Entry, span: Span, edit out: [u8]) {
 
 // Takes ownership of the directory of a private address, and of each node on the way to it.
 pub fn Frames.own_directory(edit self, tree: Int, address: Int, edit copied: Copied) -> Int {
-  var node = @own_node(:root(tree), root_level, edit copied)
+  var node = @own_node(
+    :root(tree),
+    root_level,
+    edit copied,
+    proof_only(Probe { tree, address, level: root_level }),
+  )
   for level in reverse directory_level..root_level {
-    node = @own_node(:node(node, entry_index(address, level)), level, edit copied)
+    node = @own_node(
+      :node(node, entry_index(address, level)),
+      level,
+      edit copied,
+      proof_only(Probe { tree, address, level }),
+    )
   }
 
   node
@@ -439,15 +539,16 @@ pub fn Frames.own_shared_page(
   address: Int,
   leaf: Entry,
   edit copied: Copied,
+  probe: ProofOnly<Probe>,
 ) -> Int {
   if leaf.meaning() is :child(written) { return written }
   if level > 0 {
-    node = @own_node(:cell(cell), level, edit copied)
-    return @own_page_below(node, level, address, leaf, edit copied)
+    node = @own_node(:cell(cell), level, edit copied, proof_only(probe.at(level)))
+    return @own_page_below(node, level, address, leaf, edit copied, probe)
   }
 
   page = @pages.add(zero_page)
-  @put(:cell(cell), child_entry(page), 0)
+  @put(:cell(cell), child_entry(page), 0, probe)
   page
 }
 
@@ -460,11 +561,12 @@ pub inline fn Frames.own_page_below(
   address: Int,
   leaf: Entry,
   edit copied: Copied,
+  probe: ProofOnly<Probe>,
 ) -> Int {
   // The page is copied before the nodes, so that the wait for it overlaps the wait for them.
   is_way_common = leaf != zeros and @is_way_common(top, top_level, address)
   page = @page_to_write(leaf, is_way_common, edit copied)
-  if child_entry(page) != leaf { @put_page(top, top_level, address, page, edit copied) }
+  if child_entry(page) != leaf { @put_page(top, top_level, address, page, edit copied, probe) }
   page
 }
 
@@ -488,13 +590,19 @@ inline fn Frames.put_page(
   address: Int,
   page: Int,
   edit copied: Copied,
+  probe: ProofOnly<Probe>,
 ) {
   var path = [top; root_level + 1]  // This has the node of each level.
   for level in reverse 1..top_level {
-    path[level] = @own_node(:node(path[level + 1], entry_index(address, level)), level, edit copied)
+    path[level] = @own_node(
+      :node(path[level + 1], entry_index(address, level)),
+      level,
+      edit copied,
+      proof_only(probe.at(level)),
+    )
   }
 
-  @put(:node(path[1], entry_index(address, 0)), child_entry(page), 0)
+  @put(:node(path[1], entry_index(address, 0)), child_entry(page), 0, probe)
 
   // A new page may complete a run.
   for level in 1..min(max_run_level + 1, top_level) {
@@ -536,20 +644,55 @@ inline fn Frames.page_to_write(
 
 // Has a holder above level 0 lead to a node that means what its entry did, has no other owner and
 // isn't a run. The entry mustn't be a cell.
-inline fn Frames.own_node(edit self, holder: Holder, level: Level, edit copied: Copied) -> Int {
+inline fn Frames.own_node(
+  edit self,
+  holder: Holder,
+  level: Level,
+  edit copied: Copied,
+  probe: ProofOnly<Probe>,
+) -> Int {
+  proved require @may_change(probe, holder), probe.level == level, level > 0
+  claim @has_opened(old self, probe, holder, result) and copied.pages == old copied.pages
+  claim sight(@graph, probe).is_shared == sight(old @graph, probe).is_shared
+  claim @frame_count() <= (old self).frame_count() + Int(is_table_top(level))
+  claim if sights.is_sole(old @graph, probe) { @took_nothing(old self) and copied == old copied }
+
+  proof @holder_is_found(probe, holder)
   entry = @held_by(holder)
   match entry.meaning() {
     :child(node) if @nodes.owners(node) == 1 => {
-      if entry != child_entry(node) { @held_by(holder) = child_entry(node) }
+      @end_run(holder, node, probe)
       node
     }
     :child(node) => {
+      proof @count_tells_if_common(probe, holder)
       copied.tables += Int(is_table_top(level))
-      @put_node(holder, @nodes.at(node), level)
+      @put_node(holder, @nodes.at(node), level, probe)
     }
-    :unmapped | :zeros => @put_node(holder, [entry; node_size], level)
+    :unmapped | :zeros => @put_node(holder, [entry; node_size], level, probe)
     :cell(_) => panic("only a map or an unmap goes through a cell")
   }
+}
+
+// Has the only entry for a node stop saying that it's a run, so that its children can change.
+inline fn Frames.end_run(edit self, holder: Holder, node: Int, probe: ProofOnly<Probe>) {
+  proved require @may_change(probe, holder),
+    @graph.link(holder) == :node(node),
+    @count(:node(node)) == 1
+  claim @has_opened(old self, probe, holder, node) and @took_nothing(old self)
+
+  proof {
+    @holder_is_found(probe, holder)
+    prove @graph.references(:node(node)) == 1
+    sights.sole_child_is_ours(@graph, probe, holder)
+    @graph.has_one_holder(holder)
+    @graph.end_of_run_keeps_valid(node)
+    sights.unseen_is_confined(@graph, @graph, probe)
+    entries.child_is_plain(node, probe.level)
+  }
+
+  if @held_by(holder) != child_entry(node) { @held_by(holder) = child_entry(node) }
+  @graph = proof_only(@graph.without_run(node))
 }
 
 // Does as `own_node` does, for any entry.
@@ -558,10 +701,16 @@ inline fn Frames.own_private_node(
   holder: Holder,
   level: Level,
   edit copied: Copied,
+  probe: ProofOnly<Probe>,
 ) -> Int {
+  proved require @may_change(probe, holder), probe.level == level, level > 0
+  claim @has_opened(old self, probe, holder, result) and copied.pages == old copied.pages
+  claim @frame_count() <= (old self).frame_count() + 2 * Int(is_table_top(level))
+
+  proof @holder_is_found(probe, holder)
   match @held_by(holder).meaning() {
-    :cell(cell) => @split_cell(holder, cell, level, edit copied)
-    else => @own_node(holder, level, edit copied)
+    :cell(cell) => @split_cell(holder, cell, level, edit copied, probe)
+    else => @own_node(holder, level, edit copied, probe)
   }
 }
 
@@ -574,30 +723,209 @@ fn Frames.split_cell(
   cell: Int,
   level: Level,
   edit copied: Copied,
+  probe: ProofOnly<Probe>,
 ) -> Int {
-  node = @own_node(:cell(cell), level, edit copied)
+  proved require @may_change(probe, holder), probe.level == level, level > 0
+  proved require holder is not :cell(_), @graph.link(holder) == :cell(cell)
+  claim @has_opened(old self, probe, holder, result) and copied.pages == old copied.pages
+  claim @frame_count() <= (old self).frame_count() + 2 * Int(is_table_top(level))
+
+  node = @own_node(:cell(cell), level, edit copied, probe)
+  spec opened = @graph
   for index in 0..node_size {
-    child = @nodes.at(node)[index]
-    if child.meaning() is not :cell(_) {
-      @put(:node(node, index), @add_cell(child, level - 1), level - 1)
-    }
+    invariant @follows(old self, probe)
+      and looks_the_same(opened, @graph)
+      and is_open(@graph, probe, node)
+    invariant @frame_count() <= (old self).frame_count() + Int(is_table_top(level))
+    invariant every done in 0..index { @entry(:node(node, done)).target(level - 1) is :cell(_) }
+
+    spec before = @graph
+    @move_into_cell(node, index, level - 1, probe)
+    proof sights.confined_changes_add_up(old @graph, before, @graph, probe, probe)
+    proof sights.confined_at(before, @graph, probe, probe)
   }
 
   // If the cell has no other owner, it's about to be freed with its node, so this is only a move.
   if @cells.owners(cell) > 1 { copied.tables += Int(is_table_top(level)) }
-  @put_node(holder, @nodes.at(node), level)
+  spec split = @graph
+  proof @may_still_change(old self, probe, holder)
+  own = @put_node(holder, @nodes.at(node), level, probe)
+  proof sights.confined_changes_add_up(old @graph, split, @graph, probe, probe)
+  own
 }
 
-// Puts a new node in a holder.
-inline fn Frames.put_node(edit self, holder: Holder, children: Node, level: Level) -> Int {
-  node = @nodes.add(children)
-  for child in children { @retain(child, level - 1) }
-  @tables += Int(is_table_top(level))
-  @put(holder, child_entry(node), level)
+// Gives a child of a shared node a cell of its own, unless it is one.
+inline fn Frames.move_into_cell(
+  edit self,
+  node: Int,
+  index: Int,
+  level: Level,
+  above: ProofOnly<Probe>,
+) {
+  proved require @is_valid(), is_open(@graph, above, node), sight(@graph, above).is_shared
+  proved require above.level == level + 1, 0 <= index < node_size
+  claim @follows(old self, above) and looks_the_same(old @graph, @graph)
+  claim @frame_count() <= (old self).frame_count()
+  claim @entry(:node(node, index)).target(level) is :cell(_)
+  claim every other in 0..node_size {
+    other == index or @entry(:node(node, other)) == (old self).entry(:node(node, other))
+  }
+
+  spec probe = Probe { ..above, address: layout.with_index(above.address, level, index), level }
+  proof sights.same_entry_is_as_common(@graph, above, probe.at(level + 1))
+  proof @holder_is_found(probe, :node(node, index))
+  child = @nodes.at(node)[index]
+  if child.meaning() is not :cell(_) {
+    cell = @add_cell(child, level, proof_only(probe))
+    proof sights.cell_may_replace(old @graph, @graph, probe, :node(node, index), cell)
+    @put(:node(node, index), cell_entry(cell), level, proof_only(probe))
+  }
+
+  proof sights.unseen_is_confined(old @graph, @graph, above)
+}
+
+// Puts a new node in a holder. Its children have to mean what the holder's entry did.
+inline fn Frames.put_node(
+  edit self,
+  holder: Holder,
+  children: Node,
+  level: Level,
+  probe: ProofOnly<Probe>,
+) -> Int {
+  spec is_shared = is_shared_holder(old @graph, probe, holder)
+  spec was = sight(old @graph, probe)
+  proved require @may_change(probe, holder), probe.level == level, level > 0
+  proved require every index, child in children {
+    if was.target is :node(original) {
+      child == @entry(:node(original, index))
+        and (was.is_shared == is_shared or child.target(level - 1) is :cell(_))
+    } else {
+      was.is_shared == is_shared and child.target(level) == was.target
+    }
+  }
+
+  claim @has_opened(old self, probe, holder, result)
+  claim @frame_count() <= (old self).frame_count() + Int(is_table_top(level))
+
+  proof sights.is_in_place(@graph, probe)
+  prove every index, child in children {
+    @may_adopt(probe.place(is_shared), index, child)
+      and sights.is_like_child(@graph, was, is_shared, index, child.target(level - 1))
+  } by {
+    if was.target is :node(original) {
+      @holder_agrees(:node(original, index), level - 1, :unmapped)
+      @graph.link_is_counted(:node(original, index))
+    } else {
+      entries.decode(child, level)
+      entries.decode(child, level - 1)
+    }
+  }
+
+  node = @add_node(children, level, proof_only(probe.place(is_shared)))
+  spec added = @graph
+  proof sights.node_may_replace(old @graph, added, probe, holder, node)
+  proof entries.child_is_plain(node, level)
+  @put(holder, child_entry(node), level, probe)
+  proof {
+    sights.unseen_is_confined(old @graph, added, probe)
+    sights.confined_changes_add_up(old @graph, added, @graph, probe, probe)
+    sights.confined_at(old @graph, @graph, probe, probe)
+  }
+
   node
 }
 
-fn Frames.add_cell(edit self, entry: Entry, level: Level) -> Entry {
+// Makes a node whose only owner is the caller.
+inline fn Frames.add_node(edit self, children: Node, level: Level, place: ProofOnly<Place>) -> Int {
+  proved require @is_valid(), place.level == level, level > 0
+  proved require every index, child in children { @may_adopt(place, index, child) }
+  claim @is_valid_holding(:node(result))
+    and @has_added(old self, :node(result), place)
+    and 0 <= result < 1 << 48
+  claim every index, child in children {
+    @graph.link(:node(result, index)) == child.target(level - 1)
+  }
+
+  claim @frame_count() == (old self).frame_count() + Int(is_table_top(level))
+
+  node = @start_node(children, level, place)
+  spec started = self
+  for index, child in children {
+    invariant @is_valid_with(:node(node), :node(node), @nodes.free.size)
+      and @has_added(old self, :node(node), place)
+    invariant @has_contents_of(started) and @frame_count() == started.frame_count()
+    invariant every i in 0..node_size {
+      @graph.link(:node(node, i))
+        == if i < index { children[i].target(level - 1) } else { Target.unmapped }
+    }
+
+    prove (old self).may_adopt(place, index, child)
+    @adopt(proof_only(Holder.node(node, index)), child, level - 1)
+  }
+
+  node
+}
+
+inline fn Frames.start_node(
+  edit self,
+  children: Node,
+  level: Level,
+  place: ProofOnly<Place>,
+) -> Int {
+  proved require @is_valid(), place.level == level, level > 0
+  claim @is_valid_with(:node(result), :node(result), @nodes.free.size)
+    and @has_added(old self, :node(result), place)
+  claim identical(@graph.links, (old @graph).links) and @nodes.items.get(result) == children
+  claim @frame_count() == (old self).frame_count() + Int(is_table_top(level))
+
+  node = @nodes.add(children)
+  proof @graph.unplaced_is_detached(:node(node))
+  proof @graph.place_keeps_valid(:node(node), place)
+  @graph = proof_only(@graph.with_place(:node(node), place))
+  @tables += Int(is_table_top(level))
+  node
+}
+
+// Counts an entry that's stored in a new node or cell.
+inline fn Frames.adopt(edit self, holder: ProofOnly<Holder>, entry: Entry, level: Level) {
+  spec target = entry.target(level)
+  spec parent = container(holder)
+  proved require parent.is_counted(), @is_valid_with(parent, parent, @nodes.free.size)
+  proved require @graph.references(parent) == 0, @graph.link(holder) == :unmapped
+  proved require @graph.fits(holder, target), not @graph.is_in_run(holder)
+  proved require not target.is_counted() or target != @new_page
+  claim @is_valid_with(parent, parent, @nodes.free.size) and looks_the_same(old @graph, @graph)
+  claim identical(@graph, (old @graph).with_link(holder, target)) and @graph.references(parent) == 0
+  claim @has_contents_of(old self) and @frame_count() == (old self).frame_count()
+
+  proof {
+    sights.change_is_unseen(@graph, holder, target)
+    @graph.link_keeps_valid(holder, target)
+    @graph.link_changes_counts(holder, target)
+  }
+
   @retain(entry, level)
-  cell_entry(@cells.add(entry))
+  @graph = proof_only(@graph.with_link(holder, target))
+}
+
+// Makes a cell for a probe's place, whose only owner is the caller.
+fn Frames.add_cell(edit self, entry: Entry, level: Level, probe: ProofOnly<Probe>) -> Int {
+  spec target = entry.target(level)
+  spec place = probe.place(is_shared: true)
+  proved require @is_valid(), probe.level == level, stands_for(@graph, entry, level, target)
+  proved require not target.is_counted()
+    or sight(@graph, probe) == Sight { target, is_shared: true }
+  claim @is_valid_holding(:cell(result)) and @has_added(old self, :cell(result), place)
+  claim @graph.link(:cell(result)) == target
+    and stands_for(@graph, cell_entry(result), level, :cell(result))
+  claim @frame_count() == (old self).frame_count() and identical(@nodes.items, old @nodes.items)
+
+  proof sights.is_in_place(@graph, probe)
+  proof sights.seen_is_referenced(@graph, probe)
+  cell = @cells.add(entry)
+  proof @graph.unplaced_is_detached(:cell(cell))
+  proof @graph.place_keeps_valid(:cell(cell), place)
+  @graph = proof_only(@graph.with_place(:cell(cell), place))
+  @adopt(proof_only(Holder.cell(cell)), entry, level)
+  cell
 }

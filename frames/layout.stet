@@ -60,6 +60,19 @@ pub spec fn index_at(address: Address, level: Level) -> Int {
   position(address, level) % node_size
 }
 
+// An address that has this index at a level, and the same entries above it.
+pub spec fn with_index(address: Address, level: Level, index: Int) -> Address {
+  opaque
+
+  require level < root_level, 0 <= index < node_size
+  claim position(result, level + 1) == position(address, level + 1)
+      and index_at(result, level) == index by {
+    cases level
+  }
+
+  (entry_number(address, level + 1) * node_size + index) << (page_bits + node_bits * level)
+}
+
 pub proof fn positions_nest(address: Address, level: Level) {
   claim index_at(address, level) == position(address, level) % node_size
   claim if level == root_level {

@@ -14,6 +14,12 @@ pub data Probe { tree: Int, address: Address, level: Level }
 
 pub spec fn Probe.at(self, level: Level) -> Probe { Probe { ..self, level } }
 
+pub spec fn Probe.toward(self, address: Address) -> Probe {
+  require @level > 0
+
+  Probe { ..self, address, level: @level - 1 }
+}
+
 pub spec fn Probe.in_tree(self, tree: Int) -> Probe { Probe { ..self, tree } }
 
 // Whether another probe, in any tree, is at this one's entry or below it.
@@ -23,6 +29,10 @@ pub spec fn Probe.covers(self, other: Probe) -> Bool {
 
 // What a probe finds. It looks through cells, and `is_shared` says whether it has passed one.
 pub data Sight { target: Target, is_shared: Bool }
+
+pub const gap = Sight { target: :unmapped, is_shared: false }
+
+pub spec fn top(tree: Int) -> Probe { Probe { tree, address: 0, level: root_level } }
 
 pub spec fn sight(graph: Graph, probe: Probe) -> Sight { walk(graph.links, probe) }
 
@@ -98,6 +108,13 @@ spec fn is_common_in(links: Links, probe: Probe) -> Bool {
   seen.target.is_counted() and not seen.is_shared and any tree: Int {
     tree != probe.tree and walk(links, probe.in_tree(tree)) == seen
   }
+}
+
+// Whether a probe finds a private page or node whose only remaining owner is its tree.
+pub spec fn is_sole(graph: Graph, probe: Probe) -> Bool {
+  sight(graph, probe).target.is_counted()
+    and not sight(graph, probe).is_shared
+    and not is_common(graph, probe)
 }
 
 // Whether a probe finds this node, and its tree may change the node's entries.

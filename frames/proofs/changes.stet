@@ -334,3 +334,96 @@ pub proof fn confined_changes_add_up(a: Graph, b: Graph, c: Graph, scope: Probe,
     }
   }
 }
+
+// Whether the only change is a new node or cell, which nothing refers to yet.
+pub spec fn has_addition(before: Graph, after: Graph, added: Target, place: Place) -> Bool {
+  before.is_detached(added)
+    and not before.places.has(added)
+    and after.references(added) == 0
+    and not (added is :node(node) and before.runs.has(node))
+    and identical(after.places, before.places.with_entry(added, place))
+    and identical(after.runs, before.runs)
+    and looks_the_same(before, after)
+    and every holder: Holder {
+      container(holder) == added or after.link(holder) == before.link(holder)
+    }
+}
+
+proof fn addition_allows_change(
+  before: Graph,
+  after: Graph,
+  added: Target,
+  place: Place,
+  probe: Probe,
+  holder: Holder,
+) {
+  require has_addition(before, after, added, place), may_change(before, probe, holder)
+  claim may_change(after, probe, holder)
+    and is_shared_holder(after, probe, holder) == is_shared_holder(before, probe, holder)
+
+  unseen_is_confined(before, after, probe)
+  if probe.level < root_level { confined_at(before, after, probe, probe.at(probe.level + 1)) }
+}
+
+// Whether a link from a new node would lead to what's now at this index below a sight.
+pub spec fn is_like_child(
+  graph: Graph,
+  above: Sight,
+  is_shared: Bool,
+  index: Int,
+  child: Target,
+) -> Bool {
+  below(graph.links, above, index) == match child {
+    :cell(cell) => Sight { target: graph.link(:cell(cell)), is_shared: true }
+    else => Sight { target: child, is_shared }
+  }
+}
+
+pub proof fn node_may_replace(
+  before: Graph,
+  after: Graph,
+  probe: Probe,
+  holder: Holder,
+  node: Int,
+) {
+  spec is_shared = is_shared_holder(before, probe, holder)
+
+  require after.is_valid(), may_change(before, probe, holder), probe.level > 0
+  require has_addition(before, after, :node(node), probe.place(is_shared))
+  require every index in 0..node_size {
+    is_like_child(before, sight(before, probe), is_shared, index, after.link(:node(node, index)))
+  }
+
+  claim may_link(after, probe, holder, :node(node))
+  claim new_sight(after, probe, holder, :node(node)) == Sight { target: :node(node), is_shared }
+
+  addition_allows_change(before, after, :node(node), probe.place(is_shared), probe, holder)
+  holder_is_in_place(after, probe, holder)
+  prove every index in 0..node_size {
+    after.link(:node(node, index)) != container(holder) or holder is :root(_)
+  } by {
+    prove after.fits(:node(node, index), after.link(:node(node, index)))
+  }
+}
+
+// A new cell may take the place of zeros, or of the shared entry that it holds.
+pub proof fn cell_may_replace(
+  before: Graph,
+  after: Graph,
+  probe: Probe,
+  holder: Holder,
+  cell: Int,
+) {
+  spec now = Sight { target: after.link(:cell(cell)), is_shared: true }
+
+  require after.is_valid(), may_change(before, probe, holder), holder is not :cell(_)
+  require has_addition(before, after, :cell(cell), probe.place(true))
+  require now.target == :zeros or now == sight(before, probe)
+
+  claim may_link(after, probe, holder, :cell(cell))
+    and new_sight(after, probe, holder, :cell(cell)) == now
+
+  addition_allows_change(before, after, :cell(cell), probe.place(true), probe, holder)
+  holder_is_in_place(after, probe, holder)
+  is_in_place(after, probe)
+}

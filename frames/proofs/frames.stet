@@ -225,3 +225,148 @@ inline fn Frames.unlink_unseen(edit self, holder: ProofOnly<Holder>, next: Proof
 
   @graph = proof_only(@graph.with_link(holder, :unmapped))
 }
+
+pub spec fn Frames.frame_count(self) -> Int { @pages.items.size - @pages.free.size + @tables }
+
+// Whether one tree has made a change that's confined to a scope, and has written no bytes.
+pub spec fn Frames.follows(self, before: Frames, scope: Probe) -> Bool {
+  @is_valid()
+    and is_confined(before.graph, @graph, scope)
+    and @has_no_new_runs(before)
+    and identical(@pages.items, before.pages.items)
+    and @new_page == before.new_page
+}
+
+pub spec fn Frames.may_change(self, probe: Probe, holder: Holder) -> Bool {
+  @is_valid() and sights.may_change(@graph, probe, holder)
+}
+
+// Whether a holder now has a node that its tree may change, and that means what its entry did.
+spec fn Frames.has_opened(self, before: Frames, probe: Probe, holder: Holder, node: Int) -> Bool {
+  @follows(before, probe)
+    and changes_only_level(before.graph, @graph, probe.level)
+    and is_open(@graph, probe, node)
+    and sight(@graph, probe).is_shared == is_shared_holder(before.graph, probe, holder)
+}
+
+pub spec fn Frames.took_nothing(self, before: Frames) -> Bool {
+  identical(@graph.links, before.graph.links) and @frame_count() == before.frame_count()
+}
+
+spec fn Frames.has_stored(self, before: Frames, holder: Holder, entry: Entry) -> Bool {
+  every other: Holder {
+    @entry(other) == if other == holder { entry } else { before.entry(other) }
+  }
+}
+
+spec fn Frames.has_added(self, before: Frames, added: Target, place: Place) -> Bool {
+  sights.has_addition(before.graph, @graph, added, place)
+    and identical(@pages.items, before.pages.items)
+    and @new_page == before.new_page
+}
+
+// Whether a new node at this place may have this entry at an index.
+spec fn Frames.may_adopt(self, above: Place, index: Int, entry: Entry) -> Bool {
+  if above.level == 0 { return false }
+  target = entry.target(above.level - 1)
+  stands_for(@graph, entry, above.level - 1, target)
+    and if target.is_counted() {
+      target != @new_page
+        and @graph.places.get(target) is some(place)
+        and place.level == above.level - 1
+        and place.position / node_size == above.position
+        and place.position % node_size == index
+        and place.is_shared == (above.is_shared or target is :cell(_))
+    }
+}
+
+// Whether a probe comes to this entry, having passed a cell or not.
+pub spec fn Frames.finds(self, probe: Probe, entry: Entry, is_shared: Bool) -> Bool {
+  target = entry.target(probe.level)
+  stands_for(@graph, entry, probe.level, target) and match target {
+    :cell(cell) => passes(@graph, probe, :cell(cell)) and sight(@graph, probe).is_shared
+    else => sight(@graph, probe) == Sight { target, is_shared }
+  }
+}
+
+pub proof fn Frames.holder_is_found(self, probe: Probe, holder: Holder) {
+  require @is_valid(), passes(@graph, probe, holder)
+  claim @finds(probe, @entry(holder), is_shared_holder(@graph, probe, holder))
+  claim @entry(holder).target(probe.level) == @graph.link(holder)
+    and @graph.level_of(holder) == probe.level
+  claim not (holder is :cell(_) and @graph.link(holder) is :cell(_))
+
+  sights.holder_is_in_place(@graph, probe, holder)
+  @holder_agrees(holder, probe.level, :unmapped)
+}
+
+proof fn Frames.has_no_garbage(self) {
+  require @is_valid()
+  claim sights.has_no_garbage(@graph)
+
+  prove every holder: Holder {
+    holder is :root(_)
+      or @graph.link(holder) == :unmapped
+      or @graph.references(container(holder)) > 0
+  } by {
+    prove @graph.fits(holder, @graph.link(holder))
+    prove @count(container(holder)) > 0
+  }
+}
+
+// Below a node that isn't common, a private page or node is common just if its count is above one.
+proof fn Frames.count_tells_if_common(self, probe: Probe, holder: Holder) {
+  require @is_valid(), passes(@graph, probe, holder), @graph.link(holder).is_counted()
+  claim if @count(@graph.link(holder)) > 1 {
+    is_common(@graph, probe) or sight(@graph, probe).is_shared
+  } else {
+    not is_common(@graph, probe)
+      or (holder is :node(_, _) and is_common(@graph, probe.at(probe.level + 1)))
+  }
+
+  @has_no_garbage()
+  @graph.link_is_counted(holder)
+  prove @count(@graph.link(holder)) == @graph.references(@graph.link(holder))
+  if @count(@graph.link(holder)) > 1 {
+    if not sight(@graph, probe).is_shared {
+      sights.several_references_are_common(@graph, probe, holder)
+    }
+  } else {
+    if holder is not :node(_, _) or not is_common(@graph, probe.at(probe.level + 1)) {
+      sights.sole_child_is_ours(@graph, probe, holder)
+    }
+  }
+}
+
+pub proof fn Frames.empty_trees_take_no_frames(self) {
+  require @is_at_rest(), every tree: Int { @graph.link(:root(tree)) == :unmapped }
+  claim @frame_count() == 0
+  claim every target: Target { @count(target) == 0 }
+
+  @has_no_garbage()
+  prove every target: Target { @count(target) == 0 } by { sights.nothing_is_left(@graph, target) }
+  prove every page in 0..@pages.counts.size { @pages.counts[page] == 0 } by {
+    prove @count(:page(page)) == 0
+  }
+
+  prove every node: Int { not @graph.places.has(:node(node)) } by { prove @count(:node(node)) == 0 }
+  prove every item in @graph.places.entry_list() { item.key is not :node(_) } by {
+    prove @graph.places.has(item.key)
+  }
+}
+
+// A change leaves the nodes above it open.
+proof fn Frames.stays_open(self, before: Frames, scope: Probe, above: Probe, node: Int) {
+  require @follows(before, scope), above.level > scope.level, is_open(before.graph, above, node)
+  claim is_open(@graph, above, node) and sight(@graph, above) == sight(before.graph, above)
+
+  sights.confined_at(before.graph, @graph, scope, above)
+}
+
+proof fn Frames.may_still_change(self, before: Frames, probe: Probe, holder: Holder) {
+  require @follows(before, probe), before.may_change(probe, holder), holder is not :cell(_)
+  claim @may_change(probe, holder)
+    and is_shared_holder(@graph, probe, holder) == is_shared_holder(before.graph, probe, holder)
+
+  if holder is :node(node, _) { @stays_open(before, probe, probe.at(probe.level + 1), node) }
+}
