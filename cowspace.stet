@@ -205,22 +205,22 @@ pub fn Memory.read(self, space: Space, address: Int, edit out: [u8]) fails Fault
   root = @root(space)
   if out.is_empty() { return }
   if not is_in_one_page(address, out.size) {
-    return @frames.read(root, mapped_span(@frames, root, address, out.size), edit out)
+    return @frames.read(space.slot, mapped_span(@frames, root, address, out.size), edit out)
   }
 
-  match @walk(space, root, address).end.meaning() {
-    :child(page) => out.copy_from(@frames.bytes(spot(page, address), out.size))
-    else => out.fill(0)
-  }
+  leaf = @walk(space, address).end
+  @frames.read_leaf(leaf, address, edit out, proof_only(probe_at(space, address)))
 }
 
 // Follows an address to a page or to zeros, from its directory if that's remembered. The Walk only
 // has a directory if it wasn't.
-inline fn Memory.walk(self, space: Space, root: Entry, address: Int) -> Walk fails Fault {
+inline fn Memory.walk(self, space: Space, address: Int) -> Walk fails Fault {
+  if @spaces.get(space) is none { fail :no_such_space }
   if not 0 <= address < address_limit { fail :unmapped(address) }
   walk = match @tlb.directory(space, address, :reading) {
-    some(directory) => @frames.walk_from(child_entry(directory), directory_level, address)
-    none => @frames.walk(root, address)
+    some(directory) =>
+      @frames.walk_from_directory(directory, address, proof_only(probe_at(space, address)))
+    none => @frames.walk(space.slot, address)
   }
 
   if walk.end == entries.unmapped { fail :unmapped(address) }
@@ -258,14 +258,19 @@ fn Memory.own_page(edit self, space: Space, address: Int) -> Int fails Fault {
 
   if @frames.in_use() + needs.most_for_a_page <= @max_frames
       and @tlb.directory(space, address, :writing) is some(directory)
-      and @frames.private_page(directory, address) is some(found) {
+      and @frames.private_page(directory, address, proof_only(probe_at(space, address)))
+        is some(found) {
     return @own_private_page(space, directory, address, child_entry(found.page))
   }
 
-  root = @root(space)
-  walk = @walk(space, root, address)
+  walk = @walk(space, address)
   byte = Span { start: address, end: address + 1 }
-  check_room(@frames, @max_frames, needs.most_for_a_page, () => needs.to_write(@frames, root, byte))
+  check_room(
+    @frames,
+    @max_frames,
+    needs.most_for_a_page,
+    () => needs.to_write(@frames, @frames.roots[space.slot], byte),
+  )
 
   edit state = @spaces.get(space) else fail :no_such_space
   state.tlb_epoch = @tlb.admit(space)
@@ -365,8 +370,9 @@ inline fn Memory.load(edit self, space: Space, address: Int, size: WordSize) -> 
 inline fn Memory.spot_by_directory(edit self, space: Space, address: Int, size: WordSize) -> Spot? {
   @frames.prefetch(@tlb.guess(address))
   if not is_in_one_page(address, size) { return none }
+  directory = try @tlb.directory(space, address, :reading)
   Found { page, is_in_long_run } =
-    try @frames.private_page(try @tlb.directory(space, address, :reading), address)
+    try @frames.private_page(directory, address, proof_only(probe_at(space, address)))
   if is_in_long_run { @tlb.guess_like(address, page) }
   @tlb.put_page(space, address, page, :reading)
   spot(page, address)
@@ -379,8 +385,7 @@ fn Memory.load_slowly(edit self, space: Space, address: Int, size: WordSize) -> 
     return bytes.load_le64(0)
   }
 
-  root = @root(space)
-  walk = @walk(space, root, address)
+  walk = @walk(space, address)
   edit state = @spaces.get(space) else fail :no_such_space
   state.tlb_epoch = @tlb.admit(space)
   if walk.directory is some(directory) { @tlb.put_directory(space, address, directory, :reading) }

@@ -345,9 +345,10 @@ test "a table that was filled in order is a long run, until a page of it is copi
   address = 1 << 21
   memory.store8(child, address + page_size, 1)
   for space in [parent, child] {
-    root = memory.root(space)
-    directory = memory.frames.walk(root, address).directory else panic("the heap is private")
-    expect memory.frames.private_page(directory, address)?.is_in_long_run == (space == parent)
+    probe: ProofOnly<Probe> = proof_only(probe_at(space, address))
+    directory = memory.frames.walk(space.slot, address).directory else panic("the heap is private")
+    expect memory.frames.private_page(directory, address, probe)?.is_in_long_run
+      == (space == parent)
   }
 }
 

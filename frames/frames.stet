@@ -4,7 +4,7 @@
 // Each stored entry owns one count on what it refers to, and a tree changes by one entry
 // at a time. So the counts are right after each step of a change, and not only at its end.
 
-part lookup, owning, regions, releasing, writing, proofs/frames
+part lookup, owning, regions, releasing, writing, proofs/frames, proofs/lookup
 
 import ./entries {
   Entry, Holder, Node, Target, cell_entry, child_entry, max_run_level, node_entry, unmapped, zeros,
@@ -17,7 +17,7 @@ import ./layout {
 import ./pool { Pool, count_at }
 import ./sights {
   Probe, Sight, changes_only_level, has_new_end, has_same_pages, is_common, is_confined, is_open,
-  is_shared_holder, looks_the_same, passes, sight,
+  is_shared_holder, looks_the_same, maps_all, passes, sight,
 }
 
 pub type Sharing = private | shared

@@ -127,13 +127,70 @@ pub fn span_at(start: Int, size: Int) -> Span? {
 
 pub fn Span.size(self) -> Int { @end - @start }
 
+pub spec fn Span.has(self, address: Int) -> Bool { @start <= address < @end }
+
+pub spec fn Span.is_in_one_entry(self, level: Level) -> Bool {
+  @start < @end and position(@start, level) == position(@end - 1, level)
+}
+
+// Whether some of the span is under this address's entry.
+pub spec fn Span.touches(self, address: Address, level: Level) -> Bool {
+  position(@start, level) <= position(address, level) <= position(@end - 1, level)
+}
+
+pub spec fn byte_span(address: Address) -> Span { Span { start: address, end: address + 1 } }
+
+// Whether one entry of this level ends at an address, and the next one starts.
+pub spec fn is_boundary(address: Int, level: Level) -> Bool {
+  opaque
+  (address & (coverage(level) - 1)) == 0
+}
+
+pub proof fn positions_rise(low: Address, high: Address, level: Level) {
+  require low <= high
+  claim position(low, level) <= position(high, level) by { cases level }
+}
+
+pub proof fn Span.fills_its_entry(self, level: Level) {
+  require @is_in_one_entry(level)
+  claim (@size() == coverage(level))
+      == (is_boundary(@start, level) and is_boundary(@end, level)) by {
+    cases level
+  }
+
+  claim every address: Address {
+    if @has(address) or @size() == coverage(level) {
+      @has(address) == (position(address, level) == position(@start, level))
+    }
+  } by {
+    cases level
+  }
+}
+
+pub proof fn boundaries_nest(address: Int, level: Level) {
+  require level > 0, 0 <= address <= address_limit
+  claim if is_boundary(address, level) { is_boundary(address, level - 1) } by { cases level }
+}
+
 // Cuts a span wherever it passes from one entry of this level to the next.
 pub fn Span.parts(self, level: Level) -> Parts { Parts { rest: self, level } }
 
-pub type Parts { rest: Span, level: Level }
+pub type Parts { pub readonly rest: Span, pub readonly level: Level }
 
 pub Parts is Iterator {
   fn next(edit self) -> Span? {
+    spec whole = old @rest
+    claim @level == old @level and @rest.end == whole.end
+    claim match result {
+      none => @rest == whole and whole.start == whole.end
+      some(part) => part.start == whole.start
+        and part.end == @rest.start
+        and part.is_in_one_entry(@level)
+        and (part.end == whole.end or is_boundary(part.end, @level))
+    } by {
+      cases @level
+    }
+
     Span { start, end } = @rest
     if start == end { return none }
     cut = min((start | (coverage(@level) - 1)) + 1, end)

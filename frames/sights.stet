@@ -6,7 +6,7 @@ part proofs/sights, proofs/changes, proofs/garbage
 import ./entries { Holder, Target }
 import ./graph { Graph, Links, Place, container, follow }
 import ./layout {
-  Address, Level, index_at, node_size, page_within, pages_under, position, root_level,
+  Address, Level, Span, index_at, node_size, page_within, pages_under, position, root_level,
 }
 
 // A point on the way from a tree's root to an address.
@@ -33,6 +33,8 @@ pub data Sight { target: Target, is_shared: Bool }
 pub const gap = Sight { target: :unmapped, is_shared: false }
 
 pub spec fn top(tree: Int) -> Probe { Probe { tree, address: 0, level: root_level } }
+
+pub spec fn leaf(tree: Int, address: Address) -> Probe { Probe { tree, address, level: 0 } }
 
 pub spec fn sight(graph: Graph, probe: Probe) -> Sight { walk(graph.links, probe) }
 
@@ -128,6 +130,15 @@ pub spec fn is_open(graph: Graph, probe: Probe, node: Int) -> Bool {
 pub spec fn may_change(graph: Graph, probe: Probe, holder: Holder) -> Bool {
   passes(graph, probe, holder)
     and if holder is :node(node, _) { is_open(graph, probe.at(probe.level + 1), node) }
+}
+
+// Whether a tree maps all of these addresses, or else none of them.
+pub spec fn maps_all(graph: Graph, tree: Int, start: Int, end: Int, is_mapped: Bool) -> Bool {
+  every probe: Probe {
+    if probe.tree == tree and probe.level == 0 and start <= probe.address < end {
+      (sight(graph, probe) != gap) == is_mapped
+    }
+  }
 }
 
 pub spec fn looks_the_same(before: Graph, after: Graph) -> Bool {
