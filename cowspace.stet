@@ -7,7 +7,7 @@ pub module
 
 import cost
 import ./frames/entries { Entry, child_entry }
-import ./frames/frames { Found, Frames, Walk }
+import ./frames/frames { Found, Frames, Walk, most_for_a_region }
 import ./frames/layout {
   Address, Span, Spot, directory_level, is_in_one_page, root_level, span_at, spot,
 }
@@ -157,7 +157,7 @@ pub fn Memory.map(edit self, space: Space, start: Int, size: Int, sharing: Shari
   if size == 0 { return }
   root = @frames.roots[space.slot]
   if @frames.find(root, span, is_mapped: true) is some(taken) { fail :already_mapped(taken) }
-  check_room(@frames, @max_frames, needs.most_for_a_region, () => needs.to_map(@frames, root, span))
+  check_room(@frames, @max_frames, most_for_a_region, () => needs.to_map(@frames, root, span))
   @frames.map(
     :root(space.slot),
     span,
@@ -181,12 +181,7 @@ pub fn Memory.unmap(edit self, space: Space, start: Int, size: Int) fails Fault 
   span = region(start, size)
   if size == 0 { return }
   root = @frames.roots[space.slot]
-  check_room(
-    @frames,
-    @max_frames,
-    needs.most_for_a_region,
-    () => needs.to_unmap(@frames, root, span),
-  )
+  check_room(@frames, @max_frames, most_for_a_region, () => needs.to_unmap(@frames, root, span))
   @frames.unmap(
     :root(space.slot),
     span,

@@ -21,6 +21,9 @@ pub type Level = Int where 0 <= it <= root_level
 // Whether a node at this level is the top of a table, and so counts as a frame.
 pub fn is_table_top(level: Level) -> Bool { level % levels_per_table == 0 }
 
+// The number of tables on the way from an entry of this level down to a page.
+pub spec fn tables_up_to(level: Int) -> Int { level / levels_per_table }
+
 // A node at this level is a *directory*, which covers 1 GiB.
 pub const directory_level = 2 * levels_per_table
 
@@ -151,6 +154,14 @@ pub proof fn positions_rise(low: Address, high: Address, level: Level) {
   claim position(low, level) <= position(high, level) by { cases level }
 }
 
+pub proof fn Span.touches_its_addresses(self, address: Address, level: Level) {
+  require @has(address)
+  claim @touches(address, level)
+
+  positions_rise(@start, address, level)
+  positions_rise(address, @end - 1, level)
+}
+
 pub proof fn Span.fills_its_entry(self, level: Level) {
   require @is_in_one_entry(level)
   claim (@size() == coverage(level))
@@ -169,6 +180,8 @@ pub proof fn Span.fills_its_entry(self, level: Level) {
 
 pub proof fn boundaries_nest(address: Int, level: Level) {
   require level > 0, 0 <= address <= address_limit
+
+  about is_boundary(address, level)
   claim if is_boundary(address, level) { is_boundary(address, level - 1) } by { cases level }
 }
 
@@ -176,6 +189,14 @@ pub proof fn boundaries_nest(address: Int, level: Level) {
 pub fn Span.parts(self, level: Level) -> Parts { Parts { rest: self, level } }
 
 pub type Parts { pub readonly rest: Span, pub readonly level: Level }
+
+// Whether these are the parts of a span that are still to come.
+pub spec fn Parts.is_inside(self, span: Span, level: Int) -> Bool {
+  @level == level
+    and @rest.end == span.end
+    and @rest.start >= span.start
+    and (@rest.start == span.start or @rest.start == span.end or is_boundary(@rest.start, @level))
+}
 
 pub Parts is Iterator {
   fn next(edit self) -> Span? {

@@ -18,9 +18,7 @@ pub fn Frames.find(
 
   if level > 0 and entry.meaning() is :child(node) {
     for part in span.parts(level - 1) {
-      invariant _rest.level == level - 1
-        and _rest.rest.end == span.end
-        and _rest.rest.start >= span.start
+      invariant _rest.is_inside(span, level - 1)
       invariant every tree: Int {
         if @is_entry_for(tree, span, level, entry) {
           maps_all(@graph, tree, span.start, _rest.rest.start, not is_mapped)
@@ -285,7 +283,7 @@ pub fn Frames.read(self, tree: Int, span: Span, edit out: [u8]) {
   claim @holds(tree, span.start, out)
 
   for part in span.parts(0) {
-    invariant _rest.level == 0 and _rest.rest.end == span.end and _rest.rest.start >= span.start
+    invariant _rest.is_inside(span, 0)
     invariant every address in span.start.._rest.rest.start {
       @byte(tree, address) == out[address - span.start]
     }

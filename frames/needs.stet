@@ -11,10 +11,6 @@ import ./layout { Level, Span, coverage, entry_index, is_table_top, root_level }
 // A write to one page takes that page and its four tables at most.
 pub const most_for_a_page = 5
 
-// The two edges of a region pass through seven tables at most, and each may be made and then
-// copied.
-pub const most_for_a_region = 14
-
 // For writing to a span that's all mapped.
 pub fn to_write(frames: Frames, root: Entry, span: Span) -> Int {
   claim terminates

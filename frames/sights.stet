@@ -176,3 +176,10 @@ pub spec fn is_confined_at(before: Links, after: Links, scope: Probe, probe: Pro
       and ((was.is_shared and now.is_shared)
         or (probe.tree == scope.tree and not is_common_in(after, probe))))
 }
+
+// Whether all that has changed, in any tree and at any level, is on the way to some of a span.
+pub spec fn stays_within(before: Graph, after: Graph, span: Span) -> Bool {
+  every probe: Probe {
+    sight(after, probe) == sight(before, probe) or span.touches(probe.address, probe.level)
+  }
+}

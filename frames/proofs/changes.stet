@@ -427,3 +427,30 @@ pub proof fn cell_may_replace(
   holder_is_in_place(after, probe, holder)
   is_in_place(after, probe)
 }
+
+pub proof fn one_level_stays_within(before: Graph, after: Graph, scope: Probe, span: Span) {
+  require is_confined(before, after, scope), span.has(scope.address)
+  require scope.level == 0 or changes_only_level(before, after, scope.level)
+  claim stays_within(before, after, span)
+
+  span.touches_its_addresses(scope.address, scope.level)
+  prove every probe: Probe {
+    sight(after, probe) == sight(before, probe) or span.touches(probe.address, probe.level)
+  } by {
+    confined_at(before, after, scope, probe)
+  }
+}
+
+pub proof fn changes_stay_within(a: Graph, b: Graph, c: Graph, span: Span, part: Span) {
+  require stays_within(a, b, span),
+    stays_within(b, c, part),
+    span.start <= part.start < part.end <= span.end
+  claim stays_within(a, c, span)
+
+  prove every probe: Probe {
+    sight(c, probe) == sight(a, probe) or span.touches(probe.address, probe.level)
+  } by {
+    span.touches_its_addresses(part.start, probe.level)
+    span.touches_its_addresses(part.end - 1, probe.level)
+  }
+}
