@@ -7,7 +7,7 @@ pub module
 
 import cost
 import ./frames/entries { Entry, child_entry }
-import ./frames/frames { Found, Frames, Walk, most_for_a_region }
+import ./frames/frames { Found, Frames, Walk, most_for_a_page, most_for_a_region }
 import ./frames/layout {
   Address, Span, Spot, directory_level, is_in_one_page, root_level, span_at, spot,
 }
@@ -238,7 +238,7 @@ pub fn Memory.write(edit self, space: Space, address: Int, bytes: [u8]) fails Fa
   }
 
   span = mapped_span(@frames, root, address, bytes.size)
-  most = needs.most_for_a_page * (span.size() / page_size + 2)
+  most = most_for_a_page * (span.size() / page_size + 2)
   check_room(@frames, @max_frames, most, () => needs.to_write(@frames, root, span))
   for part in span.parts(0) {
     page = @own_page(space, part.start) catch _ { panic("a span is checked before it's written") }
@@ -251,7 +251,7 @@ pub fn Memory.write(edit self, space: Space, address: Int, bytes: [u8]) fails Fa
 fn Memory.own_page(edit self, space: Space, address: Int) -> Int fails Fault {
   claim if fails { identical(self, old self) }
 
-  if @frames.in_use() + needs.most_for_a_page <= @max_frames
+  if @frames.in_use() + most_for_a_page <= @max_frames
       and @tlb.directory(space, address, :writing) is some(directory)
       and @frames.private_page(directory, address, proof_only(probe_at(space, address)))
         is some(found) {
@@ -263,7 +263,7 @@ fn Memory.own_page(edit self, space: Space, address: Int) -> Int fails Fault {
   check_room(
     @frames,
     @max_frames,
-    needs.most_for_a_page,
+    most_for_a_page,
     () => needs.to_write(@frames, @frames.roots[space.slot], byte),
   )
 

@@ -4,7 +4,15 @@
 // Each stored entry owns one count on what it refers to, and a tree changes by one entry
 // at a time. So the counts are right after each step of a change, and not only at its end.
 
-part lookup, owning, regions, releasing, writing, proofs/frames, proofs/lookup, proofs/regions
+part lookup
+part owning
+part regions
+part releasing
+part writing
+part proofs/frames
+part proofs/lookup
+part proofs/regions
+part proofs/writing
 
 import ./entries {
   Entry, Holder, Node, Target, cell_entry, child_entry, max_run_level, node_entry, unmapped, zeros,

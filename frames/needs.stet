@@ -8,9 +8,6 @@ import ./entries { Entry, zeros }
 import ./frames { Frames }
 import ./layout { Level, Span, coverage, entry_index, is_table_top, root_level }
 
-// A write to one page takes that page and its four tables at most.
-pub const most_for_a_page = 5
-
 // For writing to a span that's all mapped.
 pub fn to_write(frames: Frames, root: Entry, span: Span) -> Int {
   claim terminates

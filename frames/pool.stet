@@ -74,13 +74,13 @@ fn Pool.grow(edit self, item: T) -> Int {
   slot
 }
 
-// Trades the caller's share of a slot for a copy that it alone owns.
-pub fn Pool.unshare(edit self, original: Int) -> Int {
-  require @owners(original) > 1
+// Does as `add` does, with a copy of an item that's in use.
+pub fn Pool.add_copy(edit self, original: Int) -> Int {
+  require @owners(original) > 0
   claim not (old self).is_owned(result) and @keeps_items_of(old self)
   claim @owners(result) == 1 and identical(@at(result), @at(original))
+  claim @counts_differ_from(old self, result, 1)
 
-  @counts[original] -= 1
   slot = @free.pop() else return @grow(@items[original])
   @items.copy_items(original, slot, 1)
   @counts[slot] = 1

@@ -12,13 +12,12 @@ test "a slot is reused only after its last owner has released it" {
   expect pool.at(first) == 30 and pool.owners(first) == 1
 }
 
-test "unsharing gives the caller a copy, in a new slot or a reused one" {
+test "a copy is the caller's own, in a new slot or a reused one" {
   var pool = Pool<Int>.new()
   original = pool.add(10)
   if each(false, true) { pool.release(pool.add(99)) }
-  pool.retain(original)
 
-  own = pool.unshare(original)
+  own = pool.add_copy(original)
   pool.at(own) += 1
   expect pool.at(original) == 10 and pool.at(own) == 11
   expect pool.owners(original) == 1 and pool.owners(own) == 1 and pool.items.size == 2

@@ -119,6 +119,11 @@ pub spec fn is_sole(graph: Graph, probe: Probe) -> Bool {
     and not is_common(graph, probe)
 }
 
+// Whether a probe finds a page that may be written in place, since it's shared or has one owner.
+pub spec fn is_writable(graph: Graph, probe: Probe) -> Bool {
+  sight(graph, probe).target is :page(_) and not is_common(graph, probe)
+}
+
 // Whether a probe finds this node, and its tree may change the node's entries.
 pub spec fn is_open(graph: Graph, probe: Probe, node: Int) -> Bool {
   sight(graph, probe).target == :node(node)
@@ -181,5 +186,18 @@ pub spec fn is_confined_at(before: Links, after: Links, scope: Probe, probe: Pro
 pub spec fn stays_within(before: Graph, after: Graph, span: Span) -> Bool {
   every probe: Probe {
     sight(after, probe) == sight(before, probe) or span.touches(probe.address, probe.level)
+  }
+}
+
+// Whether the only page that has been replaced is this probe's. If it's private, that's only in the
+// probe's own tree.
+pub spec fn replaces_one_page(before: Graph, after: Graph, ours: Probe) -> Bool {
+  every probe: Probe {
+    if probe.level == 0 and sight(after, probe) != sight(before, probe) {
+      ours.covers(probe)
+        and (probe.tree == ours.tree or sight(before, ours).is_shared)
+        and sight(before, probe) == sight(before, ours)
+        and sight(after, probe) == sight(after, ours)
+    }
   }
 }

@@ -2,21 +2,41 @@
 
 part of frames
 
+// A write to one page takes that page and its four tables at most.
+pub const most_for_a_page = 5
+
 // Takes ownership of the directory of a private address, and of each node on the way to it.
-pub fn Frames.own_directory(edit self, tree: Int, address: Int, edit copied: Copied) -> Int {
-  var node = @own_node(
-    :root(tree),
-    root_level,
-    edit copied,
-    proof_only(Probe { tree, address, level: root_level }),
+pub fn Frames.own_directory(edit self, tree: Int, address: Address, edit copied: Copied) -> Int {
+  spec probe = sights.leaf(tree, address)
+  proved require @is_at_rest()
+  claim @has_opened_way(old self, probe.at(root_level), directory_level, result)
+  claim @has_directory(probe, result) and copied.pages == old copied.pages
+  claim if sights.is_sole(old @graph, probe) { @took_nothing(old self) and copied == old copied }
+
+  proof sights.sole_page_has_sole_way(@graph, probe, root_level)
+  var node = @own_node(:root(tree), root_level, edit copied, proof_only(probe.at(root_level)))
+  proof sights.one_level_stays_within(
+    old @graph,
+    @graph,
+    probe.at(root_level),
+    layout.byte_span(address),
   )
   for level in reverse directory_level..root_level {
+    invariant @has_opened_way(old self, probe.at(root_level), level, node)
+    invariant not sight(@graph, probe.at(level)).is_shared and copied.pages == old copied.pages
+    invariant if sights.is_sole(old @graph, probe) {
+      @took_nothing(old self) and copied == old copied
+    }
+
+    spec before = self
+    proof sights.sole_page_has_sole_way(@graph, probe, level)
     node = @own_node(
       :node(node, entry_index(address, level)),
       level,
       edit copied,
-      proof_only(Probe { tree, address, level }),
+      proof_only(probe.at(level)),
     )
+    proof @way_gets_longer(old self, before, probe.at(root_level), level, node)
   }
 
   node
@@ -33,14 +53,41 @@ pub fn Frames.own_shared_page(
   edit copied: Copied,
   probe: ProofOnly<Probe>,
 ) -> Int {
-  if leaf.meaning() is :child(written) { return written }
-  if level > 0 {
-    node = @own_node(:cell(cell), level, edit copied, proof_only(probe.at(level)))
-    return @own_page_below(node, level, address, leaf, edit copied, probe)
+  proved require @is_at_rest(), probe.address == address, @is_leaf(probe, leaf), leaf != unmapped
+  proved require passes(@graph, probe.at(level), :cell(cell))
+  claim @has_readied(old self, probe.at(level), result)
+    and is_reported(old copied, copied, old @graph, probe)
+
+  proof {
+    entries.decode(leaf, 0)
+    sights.is_in_place(@graph, probe)
+    @holder_is_found(probe.at(level), :cell(cell))
+    sights.carries_down(@graph, probe.at(level), 0)
   }
 
-  page = @pages.add(zero_page)
-  @put(:cell(cell), child_entry(page), 0, probe)
+  if leaf.meaning() is :child(written) {
+    proof @is_already_ready(probe.at(level), written)
+    return written
+  }
+
+  if level > 0 {
+    node = @own_node(:cell(cell), level, edit copied, proof_only(probe.at(level)))
+    spec opened = self
+    proof sights.one_level_stays_within(
+      old @graph,
+      @graph,
+      probe.at(level),
+      layout.byte_span(probe.address),
+    )
+    page = @own_page_below(node, level, address, leaf, edit copied, probe)
+    proof @way_leads_to_page(old self, opened, probe.at(level), level, node, page)
+    return page
+  }
+
+  page = @page_to_write(leaf, false, edit copied, probe)
+  spec made = self
+  @put_new_page(:cell(cell), page, probe)
+  proof @new_page_is_ready(old self, made, probe, page)
   page
 }
 
@@ -55,23 +102,95 @@ pub inline fn Frames.own_page_below(
   edit copied: Copied,
   probe: ProofOnly<Probe>,
 ) -> Int {
+  proved require @is_at_rest(),
+    probe.address == address,
+    @is_leaf(probe, leaf),
+    @is_above(probe, top, top_level)
+  proved require leaf == zeros or not sight(@graph, probe).is_shared
+  claim @has_readied(old self, probe.at(top_level - 1), result)
+    and is_reported(old copied, copied, old @graph, probe)
+
   // The page is copied before the nodes, so that the wait for it overlaps the wait for them.
-  is_way_common = leaf != zeros and @is_way_common(top, top_level, address)
-  page = @page_to_write(leaf, is_way_common, edit copied)
-  if child_entry(page) != leaf { @put_page(top, top_level, address, page, edit copied, probe) }
+  proof entries.decode(leaf, 0)
+  is_way_common = leaf != zeros and @is_way_common(top, top_level, address, probe)
+  page = @page_to_write(leaf, is_way_common, edit copied, probe)
+  if child_entry(page) == leaf {
+    proof @is_already_ready(probe.at(top_level - 1), page)
+    return page
+  }
+
+  spec made = self
+  @put_page(top, top_level, address, page, edit copied, probe)
+  proof @new_page_is_ready(old self, made, probe.at(top_level - 1), page)
   page
 }
 
 // Whether any node has another owner, on the way down from this one to a page.
-inline fn Frames.is_way_common(self, top: Int, top_level: Level, address: Int) -> Bool {
-  var node = top, is_common = false
+inline fn Frames.is_way_common(
+  self,
+  top: Int,
+  top_level: Level,
+  address: Int,
+  probe: ProofOnly<Probe>,
+) -> Bool {
+  spec has_page = sight(@graph, probe).target.is_counted() and not sight(@graph, probe).is_shared
+  proved require @is_valid(), probe.address == address, @is_above(probe, top, top_level)
+  claim if has_page { result == is_common(@graph, probe.at(1)) }
+
+  var node = top, has_other_owner = false
   for level in reverse 1..top_level {
+    invariant if has_page {
+      sight(@graph, probe.at(level)).target == :node(node)
+        and has_other_owner == is_common(@graph, probe.at(level))
+    }
+
+    proof if has_page { @step_to_private_page(probe, level, node) }
     node = @nodes.at(node)[entry_index(address, level)].slot()
-    is_common |= @nodes.owners(node) > 1
+    has_other_owner |= @nodes.owners(node) > 1
   }
 
   @nodes.prefetch(node)  // It's about to be copied or changed, if the page is.
-  is_common
+  has_other_owner
+}
+
+// Returns a page that has a leaf's bytes, and that no other space can reach. The leaf keeps its
+// count.
+inline fn Frames.page_to_write(
+  edit self,
+  leaf: Entry,
+  is_way_common: Bool,
+  edit copied: Copied,
+  probe: ProofOnly<Probe>,
+) -> Int {
+  proved require @is_at_rest(), @is_leaf(probe, leaf)
+  proved require if sight(@graph, probe).target.is_counted() {
+    not sight(@graph, probe).is_shared and is_way_common == is_common(@graph, probe.at(1))
+  }
+
+  claim @pages.owners(result) == 1
+  claim if sights.is_sole(old @graph, probe) {
+    child_entry(result) == leaf and leaf.target(0) == :page(result) and identical(self, old self)
+  } else {
+    child_entry(result) != leaf and @has_made_page(old self, probe, result)
+  }
+
+  claim is_reported(old copied, copied, old @graph, probe)
+
+  proof entries.decode(leaf, 0)
+  proof if sight(@graph, probe).target.is_counted() { @page_count_tells_if_common(probe) }
+  page = match leaf.meaning() {
+    :zeros => @pages.add(zero_page)
+    :child(own) if (@pages.owners(own) == 1) & (not is_way_common) => return own
+    :child(original) => {
+      copied.pages += 1
+      @pages.add_copy(original)
+    }
+    else => panic("a span is checked before it's written")
+  }
+
+  prove (old self).count(:page(page)) == 0
+  @new_page = proof_only(Target.page(page))
+  page
 }
 
 // Puts a page in place of what's at an address, after taking ownership of each node on the way.
@@ -84,52 +203,86 @@ inline fn Frames.put_page(
   edit copied: Copied,
   probe: ProofOnly<Probe>,
 ) {
+  proved require @is_valid(),
+    @new_page == :page(page),
+    probe.address == address,
+    @is_above(probe, top, top_level)
+  claim @has_put_page(old self, probe.at(top_level - 1), page) and copied.pages == old copied.pages
+
+  spec scope = probe.at(top_level - 1)
+  proof sights.unseen_is_confined(@graph, @graph, scope)
   var path = [top; root_level + 1]  // This has the node of each level.
   for level in reverse 1..top_level {
-    path[level] = @own_node(
+    invariant @has_opened_way(old self, scope, level, path[level])
+    invariant every above in level..top_level + 1 {
+      sight(@graph, probe.at(above)).target == :node(path[above])
+    }
+
+    spec before = self
+    holder = Holder.node(path[level + 1], entry_index(address, level))
+    path[level] = @own_node(holder, level, edit copied, proof_only(probe.at(level)))
+    proof @way_gets_longer(old self, before, scope, level, path[level])
+  }
+
+  spec opened = self
+  @put_new_page(:node(path[1], entry_index(address, 0)), page, probe)
+  proof @page_ends_way(old self, opened, probe, top, top_level, path[1], page)
+
+  // A new page may complete a run.
+  spec placed = self
+  for level in 1..min(max_run_level + 1, top_level) {
+    invariant @is_at_rest()
+      and @took_nothing(placed)
+      and identical(@pages.items, placed.pages.items)
+
+    proof sights.confined_at(opened.graph, placed.graph, probe, probe.at(level + 1))
+    @mark_run(
       :node(path[level + 1], entry_index(address, level)),
       level,
-      edit copied,
       proof_only(probe.at(level)),
     )
   }
-
-  @put(:node(path[1], entry_index(address, 0)), child_entry(page), 0, probe)
-
-  // A new page may complete a run.
-  for level in 1..min(max_run_level + 1, top_level) {
-    entry = node_entry(path[level], @nodes.at(path[level]), level)
-    @nodes.at(path[level + 1])[entry_index(address, level)] = entry
-  }
 }
 
-// Returns a page that has a leaf's bytes, and that no other space can reach. The leaf keeps its
-// count.
-inline fn Frames.page_to_write(
-  edit self,
-  leaf: Entry,
-  is_way_common: Bool,
-  edit copied: Copied,
-) -> Int {
-  claim @pages.owners(result) == 1
-  claim if leaf.meaning() is :child(page) {
-    if (old @pages).owners(page) == 1 and not is_way_common {
-      result == page and identical(self, old self) and copied == old copied
-    } else {
-      result != page
-        and identical(@pages.at(result), (old @pages).at(page))
-        and copied.pages == old copied.pages + 1
-    }
+inline fn Frames.put_new_page(edit self, holder: Holder, page: Int, probe: ProofOnly<Probe>) {
+  proved require @may_change(probe, holder), probe.level == 0, @new_page == :page(page)
+  claim if is_shared_holder(old @graph, probe, holder) == sight(old @graph, probe).is_shared {
+    @has_put_page(old self, probe, page)
   }
 
-  match leaf.meaning() {
-    :zeros => @pages.add(zero_page)
-    :child(page) if (@pages.owners(page) == 1) & (not is_way_common) => page
-    :child(page) => {
-      copied.pages += 1
-      @pages.retain(page)
-      @pages.unshare(page)
-    }
-    else => panic("a span is checked before it's written")
+  spec place = probe.place(is_shared_holder(@graph, probe, holder))
+  proof {
+    prove @count(:page(page)) == 1
+    entries.child_is_plain(page, 0)
+    sights.holder_is_in_place(@graph, probe, holder)
+    sights.seen_is_referenced(@graph, probe)
+    @graph.place_keeps_valid(:page(page), place)
   }
+
+  @graph = proof_only(@graph.with_place(:page(page), place))
+  @new_page = proof_only(Target.unmapped)
+  @put(holder, child_entry(page), 0, probe)
+  proof sights.confined_at(old @graph, @graph, probe, probe)
+  proof sights.new_end_replaces_one_page(old @graph, @graph, probe, place.is_shared)
+  proof sights.one_level_stays_within(old @graph, @graph, probe, layout.byte_span(probe.address))
+}
+
+// Has the entry for a node say that it's a run, if its children show that.
+inline fn Frames.mark_run(edit self, holder: Holder, level: Level, probe: ProofOnly<Probe>) {
+  proved require @is_at_rest(),
+    passes(@graph, probe, holder),
+    probe.level == level,
+    1 <= level <= max_run_level
+  claim @is_at_rest() and @took_nothing(old self) and identical(@pages.items, old @pages.items)
+
+  proof @holder_is_found(probe, holder)
+  proof entries.decode(@entry(holder), level)
+  :child(node) = @held_by(holder).meaning() else panic("the way to a new page has no cells")
+  entry = node_entry(node, @nodes.at(node), level)
+  proof entries.decode(entry, level)
+  proof if entry.first_page(level) is some(first) { @consecutive_is_run(probe, node, first) }
+  @held_by(holder) = entry
+  @graph = proof_only(
+    if entry.first_page(level) is some(first) { @graph.with_run(node, first) } else { @graph }
+  )
 }

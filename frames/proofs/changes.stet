@@ -454,3 +454,16 @@ pub proof fn changes_stay_within(a: Graph, b: Graph, c: Graph, span: Span, part:
     span.touches_its_addresses(part.end - 1, probe.level)
   }
 }
+
+pub proof fn new_end_replaces_one_page(before: Graph, after: Graph, ours: Probe, is_shared: Bool) {
+  require ours.level == 0, has_new_end(before, after, ours, sight(after, ours), is_shared)
+  claim if is_shared == sight(before, ours).is_shared { replaces_one_page(before, after, ours) }
+
+  prove every probe: Probe {
+    if probe.tree == ours.tree and ours.covers(probe) {
+      sight(before, probe) == sight(before, ours)
+    }
+  } by {
+    same_entry_same_sight(before, ours, probe)
+  }
+}

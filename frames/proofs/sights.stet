@@ -185,3 +185,11 @@ pub proof fn run_names_its_pages(graph: Graph, probe: Probe, first: Int) {
     }
   }
 }
+
+pub proof fn sole_page_has_sole_way(graph: Graph, probe: Probe, level: Level) {
+  require probe.level == 0
+  claim if is_sole(graph, probe) { is_sole(graph, probe.at(level)) }
+
+  carries_down(graph, probe.at(level), 0)
+  common_carries_down(graph, probe.at(level), 0)
+}
