@@ -5,15 +5,18 @@
 
 pub module
 
+part proofs/memory
+
 import cost
 import ./frames/entries { Entry, child_entry }
 import ./frames/frames { Found, Frames, Walk, most_for_a_page, most_for_a_region }
+import ./frames/graph { Graph }
 import ./frames/layout {
-  Address, Span, Spot, directory_level, is_in_one_page, root_level, span_at, spot,
+  Address, Level, Span, Spot, coverage, directory_level, is_in_one_page, root_level, span_at, spot,
 }
 import ./frames/needs
-import ./frames/sights { Probe }
-import ./frames/tlb { Epoch, Tlb }
+import ./frames/sights { Probe, Sight, is_common, sight }
+import ./frames/tlb { Access, Epoch, Query, Tlb }
 import ./spaces { Spaces }
 import ./words { WordSize }
 
@@ -73,20 +76,11 @@ pub unique type Memory {
   max_frames: FrameCount,
   tlb: Tlb = Tlb.new(),
 }
+  // Each count is the number of real owners, and each run names the pages that are below it.
+  claim @frames.is_at_rest()
+  claim every tree: Int { @spaces.in_slot(tree) is not none or @frames.is_empty(tree) }
   claim admits_only_the_living(@tlb, @spaces)
-
-// Each space that may have lines in the TLB is alive, and knows that it may have them.
-spec fn admits_only_the_living(tlb: Tlb, all: Spaces<SpaceState>) -> Bool {
-  every serial: Int {
-    if tlb.admitted.get(serial) is some(space) {
-      all.get(space) is some(state) and state.tlb_epoch == tlb.epoch
-    }
-  }
-}
-
-spec fn probe_at(space: Space, address: Address) -> Probe {
-  Probe { tree: space.slot, address, level: 0 }
-}
+  claim remembers_rightly(@tlb, @frames.graph)
 
 // Frames are taken from the host as they're needed. A call that would put more than max_frames in
 // use fails with :out_of_frames.
@@ -97,6 +91,9 @@ pub fn Memory.frames_in_use(self) -> Int { @frames.in_use() }
 
 // Makes a space with nothing mapped.
 pub fn Memory.create(edit self) -> Space {
+  claim @has_added(old self, result) and @frames.is_empty(result.slot)
+  claim identical(@tlb, old @tlb) and identical(@frames.graph, (old @frames).graph)
+
   space = @spaces.add(SpaceState {})
   @frames.add_tree(space.slot)
   space
@@ -117,11 +114,7 @@ pub fn Memory.fork(edit self, parent: Space) -> Space fails Fault {
     @frames.roots.get(result.slot) == (old @frames).roots.get(parent.slot)
   }
 
-  claim if succeeds {
-    not (old @spaces).has(result) and @copied(result) == Copied {}
-  }
-
-  claim if succeeds { @spaces.differs_only_in(old @spaces, result) }
+  claim if succeeds { @has_added(old self, result) }
 
   // This is the cost of clearing the TLB when its epochs run out. Nothing else takes a step.
   claim cost.steps() <= 2304
@@ -130,6 +123,7 @@ pub fn Memory.fork(edit self, parent: Space) -> Space fails Fault {
   @tlb.forget_since(state.tlb_epoch)  // The parent may no longer write its pages in place.
   child = @create()
   @frames.share_tree(parent.slot, child.slot)
+  proof fork_keeps_lines(@tlb, (old @frames).graph, @frames.graph, parent, child)
   child
 }
 
@@ -142,9 +136,15 @@ pub fn Memory.copied(self, space: Space) -> Copied fails Fault {
 pub fn Memory.destroy(edit self, space: Space) fails Fault {
   claim if fails { identical(self, old self) }
 
+  // Destroying every space returns every frame.
+  claim if succeeds and every other: Space { not @spaces.has(other) } { @frames_in_use() == 0 } by {
+    @is_empty_without_spaces()
+  }
+
   state = @spaces.remove(space) else fail :no_such_space
   @tlb.forget_since(state.tlb_epoch)
   @frames.clear_tree(space.slot)
+  proof others_keep_their_lines(@tlb, (old @frames).graph, @frames.graph, sights.top(space.slot))
 }
 
 // Maps a region of whole pages, which read as zeros. A page takes no frame until it's written.
@@ -156,6 +156,7 @@ pub fn Memory.map(edit self, space: Space, start: Int, size: Int, sharing: Shari
   span = region(start, size)
   if size == 0 { return }
   root = @frames.roots[space.slot]
+  proof @frames.root_is_entry_for(space.slot, span)
   if @frames.find(root, span, is_mapped: true) is some(taken) { fail :already_mapped(taken) }
   check_room(@frames, @max_frames, most_for_a_region, () => needs.to_map(@frames, root, span))
   @frames.map(
@@ -166,9 +167,20 @@ pub fn Memory.map(edit self, space: Space, start: Int, size: Int, sharing: Shari
     proof_only(probe_at(space, start).at(root_level)),
   )
 
-  // The directory at either end may have been replaced by a copy. Those between are new.
-  @tlb.forget_directory(space, span.start)
-  @tlb.forget_directory(space, span.end - 1)
+  // The span's directories may have been replaced. Unless it's huge, it has at most two.
+  if size > coverage(directory_level) {
+    @tlb.forget_since(state.tlb_epoch)
+    proof others_keep_their_lines(
+      @tlb,
+      (old @frames).graph,
+      @frames.graph,
+      probe_at(space, start).at(root_level),
+    )
+  } else {
+    @tlb.forget_directory(space, span.start)
+    @tlb.forget_directory(space, span.end - 1)
+    proof map_keeps_lines(@tlb, old @spaces, old @frames, @frames, space, span, sharing)
+  }
 }
 
 // Unmaps a range of whole pages from this space alone, and returns each frame that no other space
@@ -189,6 +201,12 @@ pub fn Memory.unmap(edit self, space: Space, start: Int, size: Int) fails Fault 
     proof_only(probe_at(space, start).at(root_level)),
   )
   @tlb.forget_since(state.tlb_epoch)
+  proof others_keep_their_lines(
+    @tlb,
+    (old @frames).graph,
+    @frames.graph,
+    probe_at(space, start).at(root_level),
+  )
 }
 
 // Fills `out` with the bytes that start at an address.
@@ -210,9 +228,16 @@ pub fn Memory.read(self, space: Space, address: Int, edit out: [u8]) fails Fault
 // Follows an address to a page or to zeros, from its directory if that's remembered. The Walk only
 // has a directory if it wasn't.
 inline fn Memory.walk(self, space: Space, address: Int) -> Walk fails Fault {
+  claim if succeeds {
+    @spaces.has(space)
+      and 0 <= address < address_limit
+      and @frames.is_right(result, probe_at(space, address))
+      and result.end != entries.unmapped
+  }
+
   if @spaces.get(space) is none { fail :no_such_space }
   if not 0 <= address < address_limit { fail :unmapped(address) }
-  walk = match @tlb.directory(space, address, :reading) {
+  walk = match @directory(space, address, :reading) {
     some(directory) =>
       @frames.walk_from_directory(directory, address, proof_only(probe_at(space, address)))
     none => @frames.walk(space.slot, address)
@@ -220,6 +245,16 @@ inline fn Memory.walk(self, space: Space, address: Int) -> Walk fails Fault {
 
   if walk.end == entries.unmapped { fail :unmapped(address) }
   walk
+}
+
+// An address's directory, if it's remembered.
+inline fn Memory.directory(self, space: Space, address: Int, access: Access) -> Int? {
+  claim if result is some(directory) {
+    @has_line(Query { space, address, level: directory_level, access }, directory)
+  }
+
+  proof @answer_is_right(Query { space, address, level: directory_level, access })
+  @tlb.directory(space, address, access)
 }
 
 // Writes all of the bytes, or else none of them. They may cross pages and regions.
@@ -249,16 +284,23 @@ pub fn Memory.write(edit self, space: Space, address: Int, bytes: [u8]) fails Fa
 
 // Returns the page at an address, once it can be written in place.
 fn Memory.own_page(edit self, space: Space, address: Int) -> Int fails Fault {
-  claim if fails { identical(self, old self) }
+  claim if fails {
+    identical(self, old self)
+  } else {
+    @has_readied(old self, space, address, result)
+  }
 
   if @frames.in_use() + most_for_a_page <= @max_frames
-      and @tlb.directory(space, address, :writing) is some(directory)
-      and @frames.private_page(directory, address, proof_only(probe_at(space, address)))
+      and @directory(space, address, :writing) is some(directory)
+      and @frames.private_page(directory, address, proof_only(@probe_for(space, address)))
         is some(found) {
+    proof @frames.seen_is_in_use(@probe_for(space, address))
+    proof entries.child_is_plain(found.page, 0)
     return @own_private_page(space, directory, address, child_entry(found.page))
   }
 
   walk = @walk(space, address)
+  spec probe = probe_at(space, address)
   byte = Span { start: address, end: address + 1 }
   check_room(
     @frames,
@@ -267,26 +309,88 @@ fn Memory.own_page(edit self, space: Space, address: Int) -> Int fails Fault {
     () => needs.to_write(@frames, @frames.roots[space.slot], byte),
   )
 
-  edit state = @spaces.get(space) else fail :no_such_space
-  state.tlb_epoch = @tlb.admit(space)
+  @admit(space)
   if walk.last_cell is some((cell, level)) {
-    page = @frames.own_shared_page(
-      cell,
-      level,
-      address,
-      walk.end,
-      edit state.copied,
-      proof_only(probe_at(space, address)),
-    )
-    if walk.directory is some(found) { @tlb.put_directory(space, address, found, :reading) }
-    @tlb.put_page(space, address, page, :writing)
-    return page
+    if walk.directory is some(found) {
+      remember_directory(edit @tlb, @frames.graph, space, address, found, :reading)
+    }
+
+    return @own_shared_page(space, cell, level, address, walk.end)
   }
 
-  directory = @tlb.directory(space, address, :writing)
-    else @frames.own_directory(space.slot, address, edit state.copied)
-  @tlb.put_directory(space, address, directory, :writing)
-  @own_private_page(space, directory, address, walk.end)
+  if @directory(space, address, :writing) is some(owned) {
+    return @own_private_page(space, owned, address, walk.end)
+  }
+
+  directory = @own_directory(space, address)
+  spec opened = @frames
+  page = @own_private_page(space, directory, address, walk.end)
+  proof @frames.way_leads_to_page(
+    old @frames,
+    opened,
+    probe.at(root_level),
+    directory_level,
+    directory,
+    page,
+  )
+  page
+}
+
+inline fn Memory.admit(edit self, space: Space) {
+  claim @tlb.admitted.get(space.serial) == space
+  claim identical(@frames, old @frames) and @has_spaces_of(old self, space)
+  claim @copies(space) == (old self).copies(space)
+
+  edit state = @spaces.get(space) else panic("a space is checked before it's admitted")
+  state.tlb_epoch = @tlb.admit(space)
+}
+
+inline fn Memory.own_shared_page(
+  edit self,
+  space: Space,
+  cell: Int,
+  level: Level,
+  address: Address,
+  leaf: Entry,
+) -> Int {
+  spec probe = probe_at(space, address)
+  proved require @tlb.admitted.get(space.serial) == space,
+    @frames.is_leaf(probe, leaf),
+    leaf != entries.unmapped
+  proved require sights.passes(@frames.graph, probe.at(level), :cell(cell))
+  claim @has_readied(old self, space, address, result)
+
+  proof @frames.holder_is_found(probe.at(level), :cell(cell))
+  edit state = @spaces.get(space) else panic("a space that's admitted is alive")
+  page = @frames.own_shared_page(cell, level, address, leaf, edit state.copied, proof_only(probe))
+  proof new_page_keeps_lines(@tlb, old @spaces, old @frames, @frames, space, probe.at(level), page)
+  remember_page(edit @tlb, @frames.graph, space, address, page, :writing)
+  page
+}
+
+inline fn Memory.own_directory(edit self, space: Space, address: Address) -> Int {
+  spec probe = probe_at(space, address)
+  proved require @tlb.admitted.get(space.serial) == space
+  claim @has_line(Query { space, address, level: directory_level, access: :writing }, result)
+  claim @frames.has_opened_way(old @frames, probe.at(root_level), directory_level, result)
+  claim @has_spaces_of(old self, space) and @copies(space).pages == (old self).copies(space).pages
+  claim if sights.is_sole((old @frames).graph, probe) {
+    @frames.took_nothing(old @frames) and @copies(space) == (old self).copies(space)
+  }
+
+  edit state = @spaces.get(space) else panic("a space that's admitted is alive")
+  directory = @frames.own_directory(space.slot, address, edit state.copied)
+  proof new_directory_keeps_lines(
+    @tlb,
+    old @spaces,
+    old @frames,
+    @frames,
+    space,
+    address,
+    directory,
+  )
+  remember_directory(edit @tlb, @frames.graph, space, address, directory, :writing)
+  directory
 }
 
 fn Memory.own_private_page(
@@ -296,19 +400,64 @@ fn Memory.own_private_page(
   address: Int,
   leaf: Entry,
 ) -> Int {
-  proved require @tlb.admitted.has(space.serial)
+  proved require @has_line(
+    Query { space, address, level: directory_level, access: :writing },
+    directory,
+  )
+  proved require @frames.is_leaf(@probe_for(space, address), leaf)
+  proved require not sight(@frames.graph, @probe_for(space, address)).is_shared
+  claim @has_readied(old self, space, address, result)
+  claim @frames.has_readied(old @frames, probe_at(space, address).at(directory_level - 1), result)
 
   edit state = @spaces.get(space) else panic("a space with a directory is alive")
-  page = @frames.own_page_below(
-    directory,
-    directory_level,
-    address,
-    leaf,
-    edit state.copied,
-    proof_only(probe_at(space, address)),
+  probe: ProofOnly<Probe> = proof_only(probe_at(space, address))
+  proof @frames.directory_is_no_run(probe, directory)
+  page = @frames.own_page_below(directory, directory_level, address, leaf, edit state.copied, probe)
+  proof new_page_keeps_lines(
+    @tlb,
+    old @spaces,
+    old @frames,
+    @frames,
+    space,
+    probe.at(directory_level - 1),
+    page,
   )
-  @tlb.put_page(space, address, page, :writing)
+  remember_page(edit @tlb, @frames.graph, space, address, page, :writing)
   page
+}
+
+// These two put a line in the TLB, in place of the only one that may be wrong.
+inline fn remember_page(
+  edit lines: Tlb,
+  picture: ProofOnly<Graph>,
+  space: Space,
+  address: Int,
+  page: Int,
+  access: Access,
+) {
+  spec asked = Query { space, address, level: 0, access }
+  proved require may_remember(lines, picture, asked, page)
+  claim has_remembered(old lines, lines, picture)
+
+  lines.put_page(space, address, page, access)
+  proof learning_keeps_lines(old lines, lines, picture, asked, page)
+}
+
+inline fn remember_directory(
+  edit lines: Tlb,
+  picture: ProofOnly<Graph>,
+  space: Space,
+  address: Int,
+  node: Int,
+  access: Access,
+) {
+  spec asked = Query { space, address, level: directory_level, access }
+  proved require may_remember(lines, picture, asked, node),
+    lines.admitted.get(space.serial) == space
+  claim has_remembered(old lines, lines, picture)
+
+  lines.put_directory(space, address, node, access)
+  proof learning_keeps_lines(old lines, lines, picture, asked, node)
 }
 
 // The loads and stores are little-endian, and an address needn't be aligned. A load edits the
@@ -365,11 +514,11 @@ inline fn Memory.load(edit self, space: Space, address: Int, size: WordSize) -> 
 inline fn Memory.spot_by_directory(edit self, space: Space, address: Int, size: WordSize) -> Spot? {
   @frames.prefetch(@tlb.guess(address))
   if not is_in_one_page(address, size) { return none }
-  directory = try @tlb.directory(space, address, :reading)
+  directory = try @directory(space, address, :reading)
   Found { page, is_in_long_run } =
-    try @frames.private_page(directory, address, proof_only(probe_at(space, address)))
+    try @frames.private_page(directory, address, proof_only(@probe_for(space, address)))
   if is_in_long_run { @tlb.guess_like(address, page) }
-  @tlb.put_page(space, address, page, :reading)
+  remember_page(edit @tlb, @frames.graph, space, address, page, :reading)
   spot(page, address)
 }
 
@@ -383,11 +532,13 @@ fn Memory.load_slowly(edit self, space: Space, address: Int, size: WordSize) -> 
   walk = @walk(space, address)
   edit state = @spaces.get(space) else fail :no_such_space
   state.tlb_epoch = @tlb.admit(space)
-  if walk.directory is some(directory) { @tlb.put_directory(space, address, directory, :reading) }
+  if walk.directory is some(directory) {
+    remember_directory(edit @tlb, @frames.graph, space, address, directory, :reading)
+  }
 
   // Zeros aren't remembered, since a relative may write there.
   :child(page) = walk.end.meaning() else return 0
-  @tlb.put_page(space, address, page, :reading)
+  remember_page(edit @tlb, @frames.graph, space, address, page, :reading)
   words.load(@frames.bytes(spot(page, address), size))
 }
 

@@ -29,6 +29,11 @@ pub type Spaces<T: Plain> {
 
 pub spec fn Spaces.has(self, space: Space) -> Bool { @get(space) is not none }
 
+// The space that's in a slot.
+pub spec fn Spaces.in_slot(self, slot: Int) -> Space? {
+  if @slots.get(slot) is some(some(used)) { Space { slot, serial: used.serial } } else { none }
+}
+
 // Whether every space but this one is as it was, alive or not.
 pub spec fn Spaces.differs_only_in(self, before: Spaces<T>, space: Space) -> Bool {
   every other: Space { other == space or identical(@get(other), before.get(other)) }

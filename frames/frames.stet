@@ -76,13 +76,16 @@ pub fn Frames.add_tree(edit self, tree: Int) {
 
 // Has an empty tree share all of another.
 pub fn Frames.share_tree(edit self, original: Int, tree: Int) {
-  proved require @is_at_rest(), @graph.link(:root(tree)) == :unmapped
+  proved require @is_at_rest(), @is_empty(tree)
   spec target = (old @graph).link(:root(original))
-  claim @is_at_rest() and identical(@graph, (old @graph).with_link(:root(tree), target))
+  claim @is_at_rest()
+  claim sights.has_forked(old @graph, @graph, original, tree)
   claim identical(@pages.items, old @pages.items) and @in_use() == (old self).in_use()
   claim @roots.get(tree) == (old @roots).get(original)
 
   proof {
+    sights.step_down(@graph, sights.top(tree))
+    sights.link_forks(@graph, original, tree)
     @holder_agrees(:root(original), root_level, :unmapped)
     @graph.link_keeps_valid(:root(tree), target)
     @graph.link_changes_counts(:root(tree), target)
@@ -96,12 +99,11 @@ pub fn Frames.share_tree(edit self, original: Int, tree: Int) {
 
 pub fn Frames.clear_tree(edit self, tree: Int) {
   proved require @is_at_rest()
-  claim @follows(old self, sights.top(tree)) and @graph.link(:root(tree)) == :unmapped
+  claim @follows(old self, sights.top(tree)) and @is_empty(tree)
   claim has_new_end(old @graph, @graph, sights.top(tree), sights.gap, is_shared: false)
   claim @frame_count() <= (old self).frame_count()
 
   @put(:root(tree), unmapped, root_level, proof_only(sights.top(tree)))
-  proof sights.step_down(@graph, sights.top(tree))
 }
 
 // Stores an entry whose count the caller has, and releases the one that was there. Here and below,

@@ -97,6 +97,11 @@ pub proof fn share_higher_entries(a: Address, b: Address, low: Level, high: Leve
   }
 }
 
+pub proof fn same_entry_is_in_range(address: Address, other: Int, level: Level) {
+  require position(other, level) == position(address, level)
+  claim 0 <= other < address_limit by { cases level }
+}
+
 pub proof fn pages_nest(address: Address, level: Level) {
   require level < root_level
   claim page_within(address, level + 1)

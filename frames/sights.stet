@@ -201,3 +201,11 @@ pub spec fn replaces_one_page(before: Graph, after: Graph, ours: Probe) -> Bool 
     }
   }
 }
+
+// Whether a tree now has all the sights of another, and no other tree has changed.
+pub spec fn has_forked(before: Graph, after: Graph, original: Int, tree: Int) -> Bool {
+  every probe: Probe {
+    sight(after, probe)
+      == sight(before, if probe.tree == tree { probe.in_tree(original) } else { probe })
+  }
+}

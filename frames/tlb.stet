@@ -222,16 +222,20 @@ pub inline fn Tlb.put_directory(edit self, space: Space, address: Int, node: Int
     @line(space, address, directory_level, node, access)
 }
 
-pub fn Tlb.forget_directory(edit self, space: Space, address: Int) {
-  claim @epoch == old @epoch and identical(@admitted, old @admitted)
-  claim @knows_no_more_than(old self)
-  claim every query: Query {
+pub spec fn Tlb.has_no_directory(self, space: Space, address: Int) -> Bool {
+  every query: Query {
     if query.space == space
         and query.level == directory_level
-        and query.address >> 30 == address >> 30 {
+        and position(query.address, directory_level) == position(address, directory_level) {
       @answer(query) is none
     }
   }
+}
+
+pub fn Tlb.forget_directory(edit self, space: Space, address: Int) {
+  claim @epoch == old @epoch and identical(@admitted, old @admitted)
+  claim @knows_no_more_than(old self)
+  claim @has_no_directory(space, address)
 
   @directories[directory_line(space, address)] = empty_line
 }

@@ -467,3 +467,55 @@ pub proof fn new_end_replaces_one_page(before: Graph, after: Graph, ours: Probe,
     same_entry_same_sight(before, ours, probe)
   }
 }
+
+pub proof fn confined_everywhere(before: Graph, after: Graph, scope: Probe) {
+  require is_confined(before, after, scope)
+  claim every probe: Probe {
+    if is_common(after, probe) { is_common(before, probe) }
+  } by {
+    confined_at(before, after, scope, probe)
+  }
+
+  claim every probe: Probe {
+    sight(after, probe) == sight(before, probe)
+      or (probe.level <= scope.level
+        and (probe.tree == scope.tree or sight(before, probe).is_shared))
+  } by {
+    confined_at(before, after, scope, probe)
+  }
+}
+
+pub proof fn link_forks(graph: Graph, original: Int, tree: Int) {
+  spec after = graph.with_link(:root(tree), graph.link(:root(original)))
+  claim every probe: Probe {
+    sight(after, probe)
+      == sight(graph, if probe.tree == tree { probe.in_tree(original) } else { probe })
+  } by {
+    sight_after_fork(graph, original, tree, probe)
+  }
+}
+
+// What a third tree had to itself is still its own after a fork.
+pub proof fn fork_shares_only_its_own(before: Graph, after: Graph, original: Int, tree: Int) {
+  require has_forked(before, after, original, tree)
+  claim every probe: Probe {
+    if probe.tree != original and probe.tree != tree and is_common(after, probe) {
+      is_common(before, probe)
+    }
+  }
+}
+
+proof fn sight_after_fork(graph: Graph, original: Int, tree: Int, probe: Probe) {
+  decreases root_level - probe.level
+
+  spec after = graph.with_link(:root(tree), graph.link(:root(original)))
+  claim sight(after, probe)
+    == sight(graph, if probe.tree == tree { probe.in_tree(original) } else { probe })
+
+  step_down(after, probe)
+  step_down(graph, probe)
+  step_down(graph, probe.in_tree(original))
+  if probe.level < root_level {
+    sight_after_fork(graph, original, tree, probe.at(probe.level + 1))
+  }
+}

@@ -338,12 +338,20 @@ proof fn Frames.count_tells_if_common(self, probe: Probe, holder: Holder) {
   }
 }
 
+pub spec fn Frames.is_empty(self, tree: Int) -> Bool {
+  sight(@graph, sights.top(tree)) == sights.gap
+}
+
 pub proof fn Frames.empty_trees_take_no_frames(self) {
-  require @is_at_rest(), every tree: Int { @graph.link(:root(tree)) == :unmapped }
+  require @is_at_rest(), every tree: Int { @is_empty(tree) }
   claim @frame_count() == 0
   claim every target: Target { @count(target) == 0 }
 
   @has_no_garbage()
+  prove every tree: Int { @graph.link(:root(tree)) == :unmapped } by {
+    sights.step_down(@graph, sights.top(tree))
+  }
+
   prove every target: Target { @count(target) == 0 } by { sights.nothing_is_left(@graph, target) }
   prove every page in 0..@pages.counts.size { @pages.counts[page] == 0 } by {
     prove @count(:page(page)) == 0

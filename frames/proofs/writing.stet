@@ -224,3 +224,10 @@ proof fn Frames.consecutive_is_run(self, probe: Probe, node: Int, first: Int) {
 
   @graph.run_keeps_valid(node, first)
 }
+
+pub proof fn Frames.directory_is_no_run(self, probe: Probe, directory: Int) {
+  require @is_valid(), @has_directory(probe, directory)
+  claim not @graph.runs.has(directory)
+
+  sights.is_in_place(@graph, probe.at(directory_level))
+}

@@ -1,0 +1,263 @@
+// What it means for the TLB to be right, and why each change to the frames leaves it so.
+
+part of cowspace
+
+spec fn probe_at(space: Space, address: Address) -> Probe { sights.leaf(space.slot, address) }
+
+// The TLB knows a space by its serial number, so it takes a handle from another Memory for the
+// space here that has that number. For any other handle, this is the handle itself.
+spec fn known_as(lines: Tlb, space: Space) -> Space { lines.admitted.get(space.serial) else space }
+
+spec fn Memory.probe_for(self, space: Space, address: Address) -> Probe {
+  probe_at(known_as(@tlb, space), address)
+}
+
+// Each space that may have lines in the TLB is alive, and knows that it may have them.
+spec fn admits_only_the_living(lines: Tlb, all: Spaces<SpaceState>) -> Bool {
+  every serial: Int {
+    if lines.admitted.get(serial) is some(space) {
+      all.get(space) is some(state) and state.tlb_epoch == lines.epoch
+    }
+  }
+}
+
+// A line has the page or the private directory that a walk from the root would find. One for
+// writing is only for what may be changed in place.
+spec fn is_right_answer(picture: Graph, query: Query, slot: Int) -> Bool {
+  if not 0 <= query.address < address_limit { return false }
+  probe = probe_at(query.space, query.address).at(query.level)
+  seen = sight(picture, probe)
+  (query.access == :reading or not is_common(picture, probe))
+    and if query.level == 0 {
+      seen.target == :page(slot)
+    } else {
+      seen == Sight { target: :node(slot), is_shared: false }
+    }
+}
+
+spec fn answers_rightly(lines: Tlb, picture: Graph, query: Query) -> Bool {
+  if lines.answer(query) is some(slot) and lines.admitted.get(query.space.serial) == query.space {
+    is_right_answer(picture, query, slot)
+  }
+}
+
+spec fn remembers_rightly(lines: Tlb, picture: Graph) -> Bool {
+  every query: Query { answers_rightly(lines, picture, query) }
+}
+
+// Whether the TLB is right, but for a space's line for one page or directory.
+spec fn is_right_except(
+  lines: Tlb,
+  picture: Graph,
+  space: Space,
+  address: Int,
+  level: Level,
+) -> Bool {
+  every query: Query {
+    answers_rightly(lines, picture, query)
+      or (query.space == space
+        and query.level == level
+        and layout.position(query.address, level) == layout.position(address, level))
+  }
+}
+
+spec fn Memory.has_line(self, query: Query, slot: Int) -> Bool {
+  @tlb.admitted.has(query.space.serial)
+    and (if @spaces.has(query.space) { known_as(@tlb, query.space) == query.space })
+    and is_right_answer(@frames.graph, Query { ..query, space: known_as(@tlb, query.space) }, slot)
+}
+
+proof fn Memory.answer_is_right(self, query: Query) {
+  claim if @tlb.answer(query) is some(slot) and (query.level > 0 or @spaces.has(query.space)) {
+    @has_line(query, slot)
+  }
+
+  @spaces.are_distinct()
+  if @tlb.answer(query) is not none { @tlb.answers_only_admitted(query) }
+}
+
+spec fn may_remember(lines: Tlb, picture: Graph, asked: Query, slot: Int) -> Bool {
+  lines.admitted.has(asked.space.serial)
+    and is_right_except(lines, picture, asked.space, asked.address, asked.level)
+    and is_right_answer(picture, Query { ..asked, space: known_as(lines, asked.space) }, slot)
+}
+
+spec fn has_remembered(before: Tlb, after: Tlb, picture: Graph) -> Bool {
+  remembers_rightly(after, picture)
+    and after.epoch == before.epoch
+    and identical(after.admitted, before.admitted)
+}
+
+proof fn learning_keeps_lines(before: Tlb, after: Tlb, picture: Graph, asked: Query, slot: Int) {
+  require may_remember(before, picture, asked, slot), after.has_learned(before, asked, slot)
+  claim has_remembered(before, after, picture)
+
+  prove every query: Query { answers_rightly(after, picture, query) } by {
+    if query.space == known_as(before, asked.space)
+        and query.level == asked.level
+        and layout.position(query.address, asked.level)
+          == layout.position(asked.address, asked.level) {
+      layout.same_entry_is_in_range(asked.address, query.address, asked.level)
+      probe = probe_at(query.space, asked.address).at(asked.level)
+      sights.same_entry_is_as_common(picture, probe, Probe { ..probe, address: query.address })
+    }
+  }
+}
+
+spec fn admits_none_in(lines: Tlb, tree: Int) -> Bool {
+  every serial: Int {
+    if lines.admitted.get(serial) is some(space) { space.slot != tree }
+  }
+}
+
+// Whatever a space does to its own tree, its relatives' lines stay right.
+proof fn others_keep_their_lines(lines: Tlb, before: Graph, after: Graph, scope: Probe) {
+  require remembers_rightly(lines, before),
+    sights.is_confined(before, after, scope),
+    admits_none_in(lines, scope.tree)
+  require every probe: Probe {
+    if probe.level == 0 and probe.tree != scope.tree { sight(after, probe) == sight(before, probe) }
+  }
+
+  claim remembers_rightly(lines, after)
+
+  sights.confined_everywhere(before, after, scope)
+}
+
+proof fn fork_keeps_lines(lines: Tlb, before: Graph, after: Graph, parent: Space, child: Space) {
+  require remembers_rightly(lines, before),
+    admits_none_in(lines, parent.slot),
+    admits_none_in(lines, child.slot)
+  require sights.has_forked(before, after, parent.slot, child.slot)
+  claim remembers_rightly(lines, after)
+
+  sights.fork_shares_only_its_own(before, after, parent.slot, child.slot)
+}
+
+// No line is for a page of a gap, so a map only has to drop the directories that it touches.
+proof fn map_keeps_lines(
+  lines: Tlb,
+  all: Spaces<SpaceState>,
+  before: Frames,
+  after: Frames,
+  space: Space,
+  span: Span,
+  sharing: Sharing,
+) {
+  require span.start < span.end, span.size() <= coverage(directory_level)
+  require remembers_rightly(lines, before.graph), admits_only_the_living(lines, all), all.has(space)
+  require after.has_set(before, probe_at(space, span.start).at(root_level), span.end, Sight {
+    target: :zeros,
+    is_shared: sharing == :shared,
+  })
+
+  require sights.stays_within(before.graph, after.graph, span),
+    sights.maps_all(before.graph, space.slot, span.start, span.end, false)
+  require lines.has_no_directory(space, span.start), lines.has_no_directory(space, span.end - 1)
+  claim remembers_rightly(lines, after.graph)
+
+  all.are_distinct()
+  sights.confined_everywhere(before.graph, after.graph, probe_at(space, span.start).at(root_level))
+  prove layout.position(span.end - 1, directory_level)
+    <= layout.position(span.start, directory_level) + 1
+}
+
+proof fn new_directory_keeps_lines(
+  lines: Tlb,
+  all: Spaces<SpaceState>,
+  before: Frames,
+  after: Frames,
+  space: Space,
+  address: Address,
+  directory: Int,
+) {
+  spec scope = probe_at(space, address).at(root_level)
+
+  require remembers_rightly(lines, before.graph), admits_only_the_living(lines, all), all.has(space)
+  require after.has_opened_way(before, scope, directory_level, directory)
+
+  claim is_right_except(lines, after.graph, space, address, directory_level)
+
+  all.are_distinct()
+  sights.confined_everywhere(before.graph, after.graph, scope)
+}
+
+proof fn new_page_keeps_lines(
+  lines: Tlb,
+  all: Spaces<SpaceState>,
+  before: Frames,
+  after: Frames,
+  space: Space,
+  scope: Probe,
+  page: Int,
+) {
+  require remembers_rightly(lines, before.graph), admits_only_the_living(lines, all), all.has(space)
+  require after.has_readied(before, scope, page), scope.tree == space.slot
+  require scope.level < directory_level or sight(before.graph, scope).is_shared
+  claim is_right_except(lines, after.graph, space, scope.address, 0)
+  claim after.has_readied(before, scope.at(root_level), page)
+
+  all.are_distinct()
+  sights.confined_everywhere(before.graph, after.graph, scope)
+  prove every probe: Probe {
+    if probe.level == directory_level and not sight(before.graph, probe).is_shared {
+      sight(after.graph, probe) == sight(before.graph, probe)
+    }
+  } by {
+    sights.carries_down(before.graph, scope, directory_level)
+    sights.same_entry_same_sight(before.graph, scope.at(directory_level), probe)
+  }
+
+  sights.unseen_is_confined(before.graph, before.graph, scope.at(root_level))
+  sights.confined_changes_add_up(
+    before.graph,
+    before.graph,
+    after.graph,
+    scope.at(root_level),
+    scope,
+  )
+}
+
+proof fn Memory.is_empty_without_spaces(self) {
+  require every space: Space { not @spaces.has(space) }
+  claim @frames.frame_count() == 0
+
+  prove every tree: Int { @frames.is_empty(tree) } by {
+    if @spaces.in_slot(tree) is some(space) { prove @spaces.has(space) }
+  }
+
+  @frames.empty_trees_take_no_frames()
+}
+
+spec fn Memory.copies(self, space: Space) -> Copied { @spaces.get(space)?.copied else Copied {} }
+
+// Whether a space is new and has copied nothing, and the others are as they were.
+spec fn Memory.has_added(self, before: Memory, space: Space) -> Bool {
+  @spaces.has(space)
+    and space.serial == before.spaces.next_serial
+    and not before.spaces.has(space)
+    and @copies(space) == Copied {}
+    and @spaces.differs_only_in(before.spaces, space)
+    and @max_frames == before.max_frames
+}
+
+// Whether the same spaces are alive, and none but this one has copied anything.
+spec fn Memory.has_spaces_of(self, before: Memory, space: Space) -> Bool {
+  @max_frames == before.max_frames and every other: Space {
+    @spaces.has(other) == before.spaces.has(other)
+      and (other == space or @copies(other) == before.copies(other))
+  }
+}
+
+spec fn Memory.has_readied(self, before: Memory, space: Space, address: Int, page: Int) -> Bool {
+  @spaces.has(space)
+    and @has_spaces_of(before, space)
+    and 0 <= address < address_limit
+    and @frames.has_readied(before.frames, probe_at(space, address).at(root_level), page)
+    and frames.is_reported(
+      before.copies(space),
+      @copies(space),
+      before.frames.graph,
+      probe_at(space, address),
+    )
+}
