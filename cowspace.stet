@@ -5,7 +5,7 @@
 
 pub module
 
-part proofs/memory
+part rules, proofs/memory
 
 import cost
 import ./frames/entries { Entry, child_entry }
@@ -91,11 +91,21 @@ pub fn Memory.frames_in_use(self) -> Int { @frames.in_use() }
 
 // Makes a space with nothing mapped.
 pub fn Memory.create(edit self) -> Space {
-  claim @has_added(old self, result) and @frames.is_empty(result.slot)
-  claim identical(@tlb, old @tlb) and identical(@frames.graph, (old @frames).graph)
+  claim @has_added(old self, result) and @differs_only_in(old self, result, 0, 0)
+  claim @frames_in_use() == (old self).frames_in_use()
 
   space = @spaces.add(SpaceState {})
   @frames.add_tree(space.slot)
+  prove (old @spaces).in_slot(space.slot) is none
+  prove every address: Address { sight(@frames.graph, probe_at(space, address)) == sights.gap } by {
+    sights.same_entry_same_sight(
+      @frames.graph,
+      sights.top(space.slot),
+      probe_at(space, address).at(root_level),
+    )
+    sights.carries_down(@frames.graph, probe_at(space, address).at(root_level), 0)
+  }
+
   space
 }
 
@@ -116,6 +126,13 @@ pub fn Memory.fork(edit self, parent: Space) -> Space fails Fault {
 
   claim if succeeds { @has_added(old self, result) }
 
+  // The child starts with its parent's bytes, and no other space changes.
+  claim if succeeds {
+    every address: Address { @has_as(result, address, old self, parent) }
+  }
+
+  claim if succeeds { @differs_only_in(old self, result, 0, address_limit) }
+
   // This is the cost of clearing the TLB when its epochs run out. Nothing else takes a step.
   claim cost.steps() <= 2304
 
@@ -135,6 +152,12 @@ pub fn Memory.copied(self, space: Space) -> Copied fails Fault {
 // Ends a space, and returns each frame that no other space uses.
 pub fn Memory.destroy(edit self, space: Space) fails Fault {
   claim if fails { identical(self, old self) }
+  claim fails == not (old @spaces).has(space)
+  claim if succeeds {
+    @has_ended(space) and @spaces.differs_only_in(old @spaces, space)
+  }
+
+  claim @differs_only_in(old self, space, 0, address_limit)
 
   // Destroying every space returns every frame.
   claim if succeeds and every other: Space { not @spaces.has(other) } { @frames_in_use() == 0 } by {
@@ -151,6 +174,14 @@ pub fn Memory.destroy(edit self, space: Space) fails Fault {
 pub fn Memory.map(edit self, space: Space, start: Int, size: Int, sharing: Sharing = :private)
     fails Fault {
   claim if fails { identical(self, old self) }
+  claim @has_spaces_of(old self, space) and @differs_only_in(old self, space, start, size)
+  claim every address: Address {
+    if succeeds and start <= address < start + size {
+      (old self).byte(space, address) is none
+        and @byte(space, address) == 0
+        and @is_shared(space, address) == (sharing == :shared)
+    }
+  }
 
   edit state = @spaces.get(space) else fail :no_such_space
   span = region(start, size)
@@ -188,6 +219,10 @@ pub fn Memory.map(edit self, space: Space, start: Int, size: Int, sharing: Shari
 // relative has takes a few frames first, so this too can fail with :out_of_frames.
 pub fn Memory.unmap(edit self, space: Space, start: Int, size: Int) fails Fault {
   claim if fails { identical(self, old self) }
+  claim @has_spaces_of(old self, space) and @differs_only_in(old self, space, start, size)
+  claim every address: Address {
+    if succeeds and start <= address < start + size { @byte(space, address) is none }
+  }
 
   edit state = @spaces.get(space) else fail :no_such_space
   span = region(start, size)
@@ -211,14 +246,17 @@ pub fn Memory.unmap(edit self, space: Space, start: Int, size: Int) fails Fault 
 
 // Fills `out` with the bytes that start at an address.
 pub fn Memory.read(self, space: Space, address: Int, edit out: [u8]) fails Fault {
-  if @tlb.spot(space, address, out.size, :reading) is some(known) {
-    return out.copy_from(@frames.bytes(known, out.size))
+  claim if fails fault { @may_refuse(space, address, out.size, fault) }
+  claim if succeeds { @may_read(space, address, out) }
+
+  if @spot(space, address, out.size, :reading) is some(known) {
+    return out.copy_from(@bytes_at(space, address, known, out.size))
   }
 
-  root = @root(space)
+  if @spaces.get(space) is none { fail :no_such_space }
   if out.is_empty() { return }
   if not is_in_one_page(address, out.size) {
-    return @frames.read(space.slot, mapped_span(@frames, root, address, out.size), edit out)
+    return @frames.read(space.slot, @mapped_span(space, address, out.size), edit out)
   }
 
   leaf = @walk(space, address).end
@@ -228,6 +266,7 @@ pub fn Memory.read(self, space: Space, address: Int, edit out: [u8]) fails Fault
 // Follows an address to a page or to zeros, from its directory if that's remembered. The Walk only
 // has a directory if it wasn't.
 inline fn Memory.walk(self, space: Space, address: Int) -> Walk fails Fault {
+  claim if fails fault { @may_refuse(space, address, 1, fault) }
   claim if succeeds {
     @spaces.has(space)
       and 0 <= address < address_limit
@@ -245,6 +284,25 @@ inline fn Memory.walk(self, space: Space, address: Int) -> Walk fails Fault {
 
   if walk.end == entries.unmapped { fail :unmapped(address) }
   walk
+}
+
+// Where an access is, if it's all in one page and that's remembered.
+inline fn Memory.spot(self, space: Space, address: Int, size: Size, access: Access) -> Spot? {
+  claim if result is some(known) { @is_at(space, address, size, access, known) }
+
+  proof @answer_is_right(Query { space, address, level: 0, access })
+  proof @admitted_has_not_ended(space)
+  @tlb.spot(space, address, size, access)
+}
+
+// The first two parameters are only for the claim.
+inline fn Memory.bytes_at(self, space: Space, address: Int, known: Spot, size: Size) -> [u8] {
+  proved require @is_at(space, address, size, :reading, known)
+  claim result.size == size and @may_read(space, address, result)
+
+  bytes = @frames.bytes(known, size)
+  proof if @spaces.has(space) and size > 0 { @frames.leaf_holds(probe_at(space, address), bytes) }
+  bytes
 }
 
 // An address's directory, if it's remembered.
@@ -272,7 +330,7 @@ pub fn Memory.write(edit self, space: Space, address: Int, bytes: [u8]) fails Fa
     return @frames.bytes(spot(page, address), bytes.size).copy_from(bytes)
   }
 
-  span = mapped_span(@frames, root, address, bytes.size)
+  span = @mapped_span(space, address, bytes.size)
   most = most_for_a_page * (span.size() / page_size + 2)
   check_room(@frames, @max_frames, most, () => needs.to_write(@frames, root, span))
   for part in span.parts(0) {
@@ -463,18 +521,34 @@ inline fn remember_directory(
 // The loads and stores are little-endian, and an address needn't be aligned. A load edits the
 // Memory only to remember where its page is.
 pub inline fn Memory.load8(edit self, space: Space, address: Int) -> u8 fails Fault {
+  claim @has_only_remembered(old self, space)
+  claim if fails fault { @may_refuse(space, address, 1, fault) }
+  claim if succeeds { @may_read(space, address, [result]) }
+
   u8(@load(space, address, 1))
 }
 
 pub inline fn Memory.load16(edit self, space: Space, address: Int) -> u16 fails Fault {
+  claim @has_only_remembered(old self, space)
+  claim if fails fault { @may_refuse(space, address, 2, fault) }
+  claim if succeeds { @may_read(space, address, result.le_bytes()) }
+
   u16(@load(space, address, 2))
 }
 
 pub inline fn Memory.load32(edit self, space: Space, address: Int) -> u32 fails Fault {
+  claim @has_only_remembered(old self, space)
+  claim if fails fault { @may_refuse(space, address, 4, fault) }
+  claim if succeeds { @may_read(space, address, result.le_bytes()) }
+
   u32(@load(space, address, 4))
 }
 
 pub inline fn Memory.load64(edit self, space: Space, address: Int) -> u64 fails Fault {
+  claim @has_only_remembered(old self, space)
+  claim if fails fault { @may_refuse(space, address, 8, fault) }
+  claim if succeeds { @may_read(space, address, result.le_bytes()) }
+
   @load(space, address, 8)
 }
 
@@ -505,13 +579,21 @@ pub inline fn Memory.store64(edit self, space: Space, address: Int, value: u64) 
 // A scattered load waits for main memory, and the processor runs ahead of it only so far. So the
 // two common paths are inline and short, and the rest is a function of its own.
 inline fn Memory.load(edit self, space: Space, address: Int, size: WordSize) -> u64 fails Fault {
-  known = @tlb.spot(space, address, size, :reading)
+  claim @has_only_remembered(old self, space)
+  claim if fails fault { @may_refuse(space, address, size, fault) }
+  claim if succeeds { @may_read(space, address, result.le_bytes()[..size]) }
+
+  known = @spot(space, address, size, :reading)
     else @spot_by_directory(space, address, size)
     else return @load_slowly(space, address, size)
-  words.load(@frames.bytes(known, size))
+  words.load(@bytes_at(space, address, known, size))
 }
 
 inline fn Memory.spot_by_directory(edit self, space: Space, address: Int, size: WordSize) -> Spot? {
+  claim @has_only_remembered(old self, space)
+  claim if result is some(known) { @is_at(space, address, size, :reading, known) }
+
+  proof @admitted_has_not_ended(space)
   @frames.prefetch(@tlb.guess(address))
   if not is_in_one_page(address, size) { return none }
   directory = try @directory(space, address, :reading)
@@ -523,6 +605,10 @@ inline fn Memory.spot_by_directory(edit self, space: Space, address: Int, size: 
 }
 
 fn Memory.load_slowly(edit self, space: Space, address: Int, size: WordSize) -> u64 fails Fault {
+  claim @has_only_remembered(old self, space)
+  claim if fails fault { @may_refuse(space, address, size, fault) }
+  claim if succeeds { @may_read(space, address, result.le_bytes()[..size]) }
+
   if not is_in_one_page(address, size) {
     var bytes = [u8(0); 8]
     @read(space, address, edit bytes[..size])
@@ -537,9 +623,15 @@ fn Memory.load_slowly(edit self, space: Space, address: Int, size: WordSize) -> 
   }
 
   // Zeros aren't remembered, since a relative may write there.
+  proof entries.decode(walk.end, 0)
+  proof sights.is_in_place(@frames.graph, probe_at(space, address))
+  proof if walk.end == entries.zeros {
+    @frames.leaf_holds(probe_at(space, address), u64(0).le_bytes()[..size])
+  }
+
   :child(page) = walk.end.meaning() else return 0
   remember_page(edit @tlb, @frames.graph, space, address, page, :reading)
-  words.load(@frames.bytes(spot(page, address), size))
+  words.load(@bytes_at(space, address, spot(page, address), size))
 }
 
 inline fn Memory.store(edit self, space: Space, address: Int, size: WordSize, value: u64)
@@ -570,10 +662,15 @@ fn region(start: Int, size: Int) -> Span fails Fault {
 }
 
 // The addresses of an access, if every one of them is mapped.
-fn mapped_span(frames: Frames, root: Entry, address: Int, size: Size) -> Span fails Fault {
+fn Memory.mapped_span(self, space: Space, address: Int, size: Size) -> Span fails Fault {
+  proved require size > 0
+  claim if fails fault { @may_refuse(space, address, size, fault) }
+  claim if succeeds { result.start == address and result.size() == size }
+
   if not 0 <= address < address_limit { fail :unmapped(address) }
   inside = Span { start: address, end: min(address + size, address_limit) }
-  if frames.find(root, inside, is_mapped: false) is some(hole) { fail :unmapped(hole) }
+  proof @frames.root_is_entry_for(space.slot, inside)
+  if @frames.find(@root(space), inside, is_mapped: false) is some(hole) { fail :unmapped(hole) }
   if inside.size() < size { fail :unmapped(address_limit) }
   inside
 }

@@ -4,6 +4,8 @@
 pub type WordSize = Int where it == 1 or it == 2 or it == 4 or it == 8
 
 pub inline fn load(bytes: [u8]) -> u64 {
+  claim bytes.size <= 8 and bytes == result.le_bytes()[..bytes.size]
+
   match bytes.size {
     1 => bytes[0]
     2 => bytes.load_le16(0)
@@ -14,6 +16,8 @@ pub inline fn load(bytes: [u8]) -> u64 {
 }
 
 pub inline fn store(edit bytes: [u8], value: u64) {
+  claim bytes.size <= 8 and bytes == value.le_bytes()[..bytes.size]
+
   match bytes.size {
     1 => bytes[0] = u8(value)
     2 => bytes.store_le16(0, u16(value))

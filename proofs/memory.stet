@@ -229,26 +229,6 @@ proof fn Memory.is_empty_without_spaces(self) {
   @frames.empty_trees_take_no_frames()
 }
 
-spec fn Memory.copies(self, space: Space) -> Copied { @spaces.get(space)?.copied else Copied {} }
-
-// Whether a space is new and has copied nothing, and the others are as they were.
-spec fn Memory.has_added(self, before: Memory, space: Space) -> Bool {
-  @spaces.has(space)
-    and space.serial == before.spaces.next_serial
-    and not before.spaces.has(space)
-    and @copies(space) == Copied {}
-    and @spaces.differs_only_in(before.spaces, space)
-    and @max_frames == before.max_frames
-}
-
-// Whether the same spaces are alive, and none but this one has copied anything.
-spec fn Memory.has_spaces_of(self, before: Memory, space: Space) -> Bool {
-  @max_frames == before.max_frames and every other: Space {
-    @spaces.has(other) == before.spaces.has(other)
-      and (other == space or @copies(other) == before.copies(other))
-  }
-}
-
 spec fn Memory.has_readied(self, before: Memory, space: Space, address: Int, page: Int) -> Bool {
   @spaces.has(space)
     and @has_spaces_of(before, space)
@@ -260,4 +240,27 @@ spec fn Memory.has_readied(self, before: Memory, space: Space, address: Int, pag
       before.frames.graph,
       probe_at(space, address),
     )
+}
+
+proof fn Memory.admitted_has_not_ended(self, space: Space) {
+  claim if @tlb.admitted.has(space.serial) { not @has_ended(space) }
+
+  if @tlb.admitted.get(space.serial) is some(known) { prove @spaces.has(known) }
+}
+
+// Whether an access may be made at this spot.
+spec fn Memory.is_at(
+  self,
+  space: Space,
+  address: Int,
+  size: Size,
+  access: Access,
+  known: Spot,
+) -> Bool {
+  not @has_ended(space)
+    and if @spaces.has(space) and size > 0 {
+      known == spot(known.page, address)
+        and is_in_one_page(address, size)
+        and is_right_answer(@frames.graph, Query { space, address, level: 0, access }, known.page)
+    }
 }

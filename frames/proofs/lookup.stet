@@ -123,3 +123,16 @@ pub proof fn Frames.leaf_holds(self, probe: Probe, bytes: [u8]) {
     sights.same_entry_same_sight(@graph, probe, sights.leaf(probe.tree, address))
   }
 }
+
+// An address has no byte if it leads to a gap, and has zero if it leads to zeros.
+pub proof fn Frames.bytes_follow_sights(self) {
+  claim every probe: Probe {
+    if probe.level == 0 {
+      match sight(@graph, probe).target {
+        :unmapped => @byte(probe.tree, probe.address) is none
+        :zeros => @byte(probe.tree, probe.address) == 0
+        else => true
+      }
+    }
+  }
+}

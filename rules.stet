@@ -1,0 +1,80 @@
+// The words in which the public calls' claims state the rules.
+
+part of cowspace
+
+// The byte at an address, if the space is alive and maps it. `read` and the loads are proved to
+// return these.
+spec fn Memory.byte(self, space: Space, address: Int) -> u8? {
+  if @spaces.has(space) { @frames.byte(space.slot, address) } else { none }
+}
+
+spec fn Memory.holds(self, space: Space, start: Int, bytes: [u8]) -> Bool {
+  every address in start..start + bytes.size { @byte(space, address) == bytes[address - start] }
+}
+
+// Whether an address is in a region that was mapped as :shared.
+spec fn Memory.is_shared(self, space: Space, address: Address) -> Bool {
+  @spaces.has(space) and sight(@frames.graph, probe_at(space, address)).is_shared
+}
+
+spec fn Memory.copies(self, space: Space) -> Copied { @spaces.get(space)?.copied else Copied {} }
+
+// Whether a space has at an address what another had there, and it's as private or as shared.
+spec fn Memory.has_as(self, space: Space, address: Address, before: Memory, other: Space) -> Bool {
+  @byte(space, address) == before.byte(other, address)
+    and @is_shared(space, address) == before.is_shared(other, address)
+}
+
+// Whether every space has what it had, but for this range of this one.
+spec fn Memory.differs_only_in(self, before: Memory, space: Space, start: Int, size: Int) -> Bool {
+  every other: Space {
+    every address: Address {
+      (other == space and start <= address < start + size) or @has_as(other, address, before, other)
+    }
+  }
+}
+
+// Whether a space is new and has copied nothing, and the same others are alive.
+spec fn Memory.has_added(self, before: Memory, space: Space) -> Bool {
+  @spaces.has(space)
+    and space.serial == before.spaces.next_serial
+    and not before.spaces.has(space)
+    and @copies(space) == Copied {}
+    and @spaces.differs_only_in(before.spaces, space)
+    and @max_frames == before.max_frames
+}
+
+// Whether the same spaces are alive, and none but this one has copied anything.
+spec fn Memory.has_spaces_of(self, before: Memory, space: Space) -> Bool {
+  @max_frames == before.max_frames and every other: Space {
+    @spaces.has(other) == before.spaces.has(other)
+      and (other == space or @copies(other) == before.copies(other))
+  }
+}
+
+// Whether no live space has this one's serial number, as is so once it has been destroyed.
+spec fn Memory.has_ended(self, space: Space) -> Bool {
+  every other: Space {
+    if @spaces.has(other) { other.serial != space.serial }
+  }
+}
+
+// Whether a fault gives a true reason for refusing an access.
+spec fn Memory.may_refuse(self, space: Space, start: Int, size: Int, fault: Fault) -> Bool {
+  match fault {
+    :no_such_space => not @spaces.has(space)
+    :unmapped(address) => start <= address < start + size and @byte(space, address) is none
+    else => false
+  }
+}
+
+spec fn Memory.has_only_remembered(self, before: Memory, space: Space) -> Bool {
+  identical(@frames, before.frames)
+    and @has_spaces_of(before, space)
+    and @copies(space) == before.copies(space)
+}
+
+// Whether a load or a read may return these bytes.
+spec fn Memory.may_read(self, space: Space, start: Int, bytes: [u8]) -> Bool {
+  not @has_ended(space) and if @spaces.has(space) { @holds(space, start, bytes) }
+}
