@@ -98,12 +98,7 @@ pub fn Memory.create(edit self) -> Space {
   @frames.add_tree(space.slot)
   prove (old @spaces).in_slot(space.slot) is none
   prove every address: Address { sight(@frames.graph, probe_at(space, address)) == sights.gap } by {
-    sights.same_entry_same_sight(
-      @frames.graph,
-      sights.top(space.slot),
-      probe_at(space, address).at(root_level),
-    )
-    sights.carries_down(@frames.graph, probe_at(space, address).at(root_level), 0)
+    sights.empty_tree_is_all_gaps(@frames.graph, probe_at(space, address))
   }
 
   space
@@ -318,30 +313,82 @@ inline fn Memory.directory(self, space: Space, address: Int, access: Access) -> 
 // Writes all of the bytes, or else none of them. They may cross pages and regions.
 pub fn Memory.write(edit self, space: Space, address: Int, bytes: [u8]) fails Fault {
   claim if fails { identical(self, old self) }
+  claim if fails fault {
+    fault == :out_of_frames or @may_refuse(space, address, bytes.size, fault)
+  }
 
-  if @tlb.spot(space, address, bytes.size, :writing) is some(known) {
-    return @frames.bytes(known, bytes.size).copy_from(bytes)
+  claim if succeeds { @has_written(old self, space, address, bytes) }
+
+  if @spot(space, address, bytes.size, :writing) is some(known) {
+    @frames.write(known, bytes)
+    proof @remembered_page_is_written(old self, space, address, known, bytes)
+    return
+  }
+
+  if bytes.is_empty() {
+    if @spaces.get(space) is none { fail :no_such_space }
+  } else if is_in_one_page(address, bytes.size) {
+    @write_in_page(space, address, bytes)
+  } else {
+    @write_across_pages(space, address, bytes)
+  }
+
+  proof @write_is_finished(old self, space, address, bytes)
+}
+
+inline fn Memory.write_in_page(edit self, space: Space, address: Int, bytes: [u8]) fails Fault {
+  proved require bytes.size > 0, is_in_one_page(address, bytes.size)
+  claim if fails { identical(self, old self) }
+  claim if fails fault {
+    fault == :out_of_frames or @may_refuse(space, address, 1, fault)
+  }
+
+  claim if succeeds {
+    @is_writing(old self, space, address, bytes, address + bytes.size)
+  }
+
+  page = @own_page(space, address)
+  spec ready = self
+  @frames.write(spot(page, address), bytes)
+  proof @readied_page_is_written(old self, ready, space, address, page, bytes)
+}
+
+inline fn Memory.write_across_pages(edit self, space: Space, address: Int, bytes: [u8])
+    fails Fault {
+  proved require bytes.size > 0
+  claim if fails { identical(self, old self) }
+  claim if fails fault {
+    fault == :out_of_frames or @may_refuse(space, address, bytes.size, fault)
+  }
+
+  claim if succeeds {
+    @is_writing(old self, space, address, bytes, address + bytes.size)
   }
 
   root = @root(space)
-  if bytes.is_empty() { return }
-  if is_in_one_page(address, bytes.size) {
-    page = @own_page(space, address)
-    return @frames.bytes(spot(page, address), bytes.size).copy_from(bytes)
-  }
-
   span = @mapped_span(space, address, bytes.size)
   most = most_for_a_page * (span.size() / page_size + 2)
   check_room(@frames, @max_frames, most, () => needs.to_write(@frames, root, span))
   for part in span.parts(0) {
-    page = @own_page(space, part.start) catch _ { panic("a span is checked before it's written") }
+    invariant _rest.is_inside(span, 0)
+      and @is_writing(old self, space, address, bytes, _rest.rest.start)
+
+    spec before = self
     piece = bytes[part.start - address..part.end - address]
-    @frames.bytes(spot(page, part.start), piece.size).copy_from(piece)
+    @write_in_page(space, part.start, piece) catch _ {
+      panic("a span is checked before it's written")
+    }
+
+    proof @write_gets_longer(old self, before, space, address, bytes, part)
   }
 }
 
 // Returns the page at an address, once it can be written in place.
 fn Memory.own_page(edit self, space: Space, address: Int) -> Int fails Fault {
+  claim if fails fault {
+    fault == :out_of_frames or @may_refuse(space, address, 1, fault)
+  }
+
   claim if fails {
     identical(self, old self)
   } else {
@@ -554,24 +601,44 @@ pub inline fn Memory.load64(edit self, space: Space, address: Int) -> u64 fails 
 
 pub inline fn Memory.store8(edit self, space: Space, address: Int, value: u8) fails Fault {
   claim if fails { identical(self, old self) }
+  claim if fails fault {
+    fault == :out_of_frames or @may_refuse(space, address, 1, fault)
+  }
+
+  claim if succeeds { @has_written(old self, space, address, [value]) }
 
   @store(space, address, 1, value)
 }
 
 pub inline fn Memory.store16(edit self, space: Space, address: Int, value: u16) fails Fault {
   claim if fails { identical(self, old self) }
+  claim if fails fault {
+    fault == :out_of_frames or @may_refuse(space, address, 2, fault)
+  }
+
+  claim if succeeds { @has_written(old self, space, address, value.le_bytes()) }
 
   @store(space, address, 2, value)
 }
 
 pub inline fn Memory.store32(edit self, space: Space, address: Int, value: u32) fails Fault {
   claim if fails { identical(self, old self) }
+  claim if fails fault {
+    fault == :out_of_frames or @may_refuse(space, address, 4, fault)
+  }
+
+  claim if succeeds { @has_written(old self, space, address, value.le_bytes()) }
 
   @store(space, address, 4, value)
 }
 
 pub inline fn Memory.store64(edit self, space: Space, address: Int, value: u64) fails Fault {
   claim if fails { identical(self, old self) }
+  claim if fails fault {
+    fault == :out_of_frames or @may_refuse(space, address, 8, fault)
+  }
+
+  claim if succeeds { @has_written(old self, space, address, value.le_bytes()) }
 
   @store(space, address, 8, value)
 }
@@ -636,17 +703,41 @@ fn Memory.load_slowly(edit self, space: Space, address: Int, size: WordSize) -> 
 
 inline fn Memory.store(edit self, space: Space, address: Int, size: WordSize, value: u64)
     fails Fault {
-  match @tlb.spot(space, address, size, :writing) {
-    some(known) => words.store(edit @frames.bytes(known, size), value)
+  claim if fails { identical(self, old self) }
+  claim if fails fault {
+    fault == :out_of_frames or @may_refuse(space, address, size, fault)
+  }
+
+  claim if succeeds {
+    @has_written(old self, space, address, value.le_bytes()[..size])
+  }
+
+  match @spot(space, address, size, :writing) {
+    some(known) => {
+      @frames.store(known, size, value)
+      proof @remembered_page_is_written(old self, space, address, known, value.le_bytes()[..size])
+    }
     none => @store_slowly(space, address, size, value)
   }
 }
 
 fn Memory.store_slowly(edit self, space: Space, address: Int, size: WordSize, value: u64)
     fails Fault {
+  claim if fails { identical(self, old self) }
+  claim if fails fault {
+    fault == :out_of_frames or @may_refuse(space, address, size, fault)
+  }
+
+  claim if succeeds {
+    @has_written(old self, space, address, value.le_bytes()[..size])
+  }
+
   if not is_in_one_page(address, size) { return @write(space, address, value.le_bytes()[..size]) }
   page = @own_page(space, address)
-  words.store(edit @frames.bytes(spot(page, address), size), value)
+  spec ready = self
+  @frames.store(spot(page, address), size, value)
+  proof @readied_page_is_written(old self, ready, space, address, page, value.le_bytes()[..size])
+  proof @write_is_finished(old self, space, address, value.le_bytes()[..size])
 }
 
 // Counting the frames that a change needs takes a walk, so it's only done if `most` wouldn't fit.

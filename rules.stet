@@ -17,6 +17,15 @@ spec fn Memory.is_shared(self, space: Space, address: Address) -> Bool {
   @spaces.has(space) and sight(@frames.graph, probe_at(space, address)).is_shared
 }
 
+// The frame that holds an address's page, if it has one.
+spec fn Memory.frame(self, space: Space, address: Address) -> Int? {
+  if @spaces.has(space) and sight(@frames.graph, probe_at(space, address)).target is :page(page) {
+    page
+  } else {
+    none
+  }
+}
+
 spec fn Memory.copies(self, space: Space) -> Copied { @spaces.get(space)?.copied else Copied {} }
 
 // Whether a space has at an address what another had there, and it's as private or as shared.
@@ -77,4 +86,63 @@ spec fn Memory.has_only_remembered(self, before: Memory, space: Space) -> Bool {
 // Whether a load or a read may return these bytes.
 spec fn Memory.may_read(self, space: Space, start: Int, bytes: [u8]) -> Bool {
   not @has_ended(space) and if @spaces.has(space) { @holds(space, start, bytes) }
+}
+
+// All that a write or a store promises.
+spec fn Memory.has_written(self, before: Memory, space: Space, start: Int, bytes: [u8]) -> Bool {
+  not before.has_ended(space)
+    and @has_spaces_of(before, space)
+    and if @spaces.has(space) {
+      @holds(space, start, bytes)
+        and @hides_what_is_private(before, space, start, bytes.size)
+        and @writes_in_place(before, space, start, bytes.size)
+    }
+}
+
+// A write to a private region is never visible in another space. A byte changes only where it was
+// written, and changes in another space only if both spaces have that address as shared.
+spec fn Memory.hides_what_is_private(
+  self,
+  before: Memory,
+  writer: Space,
+  start: Int,
+  size: Int,
+) -> Bool {
+  every space: Space {
+    every address: Address {
+      may_see =
+        space == writer or (before.is_shared(writer, address) and before.is_shared(space, address))
+      @is_shared(space, address) == before.is_shared(space, address)
+        and (@byte(space, address) == before.byte(space, address)
+          or (may_see and start <= address < start + size))
+    }
+  }
+}
+
+// A page with only one remaining owner is written in place. If all of a write's pages are like
+// that, it takes no frame and copies nothing, not even a table.
+spec fn Memory.writes_in_place(self, before: Memory, space: Space, start: Int, size: Int) -> Bool {
+  stays = every address: Address {
+    if before.is_last_owner(space, address) {
+      @frame(space, address) == before.frame(space, address)
+    }
+  }
+
+  stays
+    and if before.is_last_owner_of_all(space, start, size) {
+      @copies(space) == before.copies(space)
+        and @frames.frame_count() == before.frames.frame_count()
+    }
+}
+
+// This goes by which spaces really have the page, and not by any count.
+spec fn Memory.is_last_owner(self, space: Space, address: Address) -> Bool {
+  @frame(space, address) is some(page)
+    and every other: Space { other == space or @frame(other, address) != page }
+}
+
+spec fn Memory.is_last_owner_of_all(self, space: Space, start: Int, size: Int) -> Bool {
+  every address: Address {
+    if start <= address < start + size { @is_last_owner(space, address) }
+  }
 }

@@ -9,11 +9,12 @@ part owning
 part regions
 part releasing
 part writing
-part proofs/frames
+part proofs/bytes, proofs/frames
 part proofs/lookup
 part proofs/regions
 part proofs/writing
 
+import ../words { WordSize }
 import ./entries {
   Entry, Holder, Node, Target, cell_entry, child_entry, max_run_level, node_entry, unmapped, zeros,
 }

@@ -286,3 +286,18 @@ inline fn Frames.mark_run(edit self, holder: Holder, level: Level, probe: ProofO
     if entry.first_page(level) is some(first) { @graph.with_run(node, first) } else { @graph }
   )
 }
+
+// These two write to one page, which has to be ready.
+pub inline fn Frames.write(edit self, start: Spot, bytes: [u8]) {
+  proved require @is_at_rest()
+  claim @is_at_rest() and @has_stored_bytes(old self, start, bytes)
+
+  @bytes(start, bytes.size).copy_from(bytes)
+}
+
+pub inline fn Frames.store(edit self, start: Spot, size: WordSize, value: u64) {
+  proved require @is_at_rest()
+  claim @is_at_rest() and @has_stored_bytes(old self, start, value.le_bytes()[..size])
+
+  words.store(edit @bytes(start, size), value)
+}

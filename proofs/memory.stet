@@ -264,3 +264,128 @@ spec fn Memory.is_at(
         and is_right_answer(@frames.graph, Query { space, address, level: 0, access }, known.page)
     }
 }
+
+// This is `has_written` in terms of the trees, for a write that has got as far as `next`.
+spec fn Memory.is_writing(
+  self,
+  before: Memory,
+  space: Space,
+  start: Int,
+  bytes: [u8],
+  next: Int,
+) -> Bool {
+  @spaces.has(space)
+    and @has_spaces_of(before, space)
+    and start <= next <= start + bytes.size
+    and @frames.has_written(before.frames, space.slot, start, next)
+    and (every address in start..next {
+      @frames.byte(space.slot, address) == bytes[address - start]
+    })
+    and if before.may_write_all(space, start, next) {
+      @frames.took_nothing(before.frames) and @copies(space) == before.copies(space)
+    }
+}
+
+spec fn Memory.may_write_all(self, space: Space, start: Int, end: Int) -> Bool {
+  every address: Address {
+    if start <= address < end { sights.is_writable(@frames.graph, probe_at(space, address)) }
+  }
+}
+
+spec fn Memory.has_stored(self, before: Memory, known: Spot, bytes: [u8]) -> Bool {
+  @frames.has_stored_bytes(before.frames, known, bytes)
+    and identical(@spaces, before.spaces)
+    and @max_frames == before.max_frames
+}
+
+proof fn Memory.remembered_page_is_written(
+  self,
+  before: Memory,
+  space: Space,
+  address: Int,
+  known: Spot,
+  bytes: [u8],
+) {
+  require before.is_at(space, address, bytes.size, :writing, known),
+    @has_stored(before, known, bytes)
+  claim @has_written(before, space, address, bytes)
+
+  if not @spaces.has(space) { return }
+  if bytes.size > 0 {
+    @frames.storing_is_writing(before.frames, probe_at(space, address), known.page, bytes)
+  }
+
+  @write_is_finished(before, space, address, bytes)
+}
+
+proof fn Memory.readied_page_is_written(
+  self,
+  before: Memory,
+  ready: Memory,
+  space: Space,
+  address: Int,
+  page: Int,
+  bytes: [u8],
+) {
+  require ready.has_readied(before, space, address, page),
+    @has_stored(ready, spot(page, address), bytes)
+  require 0 < bytes.size <= page_size, is_in_one_page(address, bytes.size)
+  claim @is_writing(before, space, address, bytes, address + bytes.size)
+
+  ready.frames.readying_writes_nothing(before.frames, probe_at(space, address).at(root_level), page)
+  @frames.storing_is_writing(ready.frames, probe_at(space, address), page, bytes)
+}
+
+proof fn Memory.write_gets_longer(
+  self,
+  first: Memory,
+  before: Memory,
+  space: Space,
+  start: Int,
+  bytes: [u8],
+  part: Span,
+) {
+  require before.is_writing(first, space, start, bytes, part.start), part.end <= start + bytes.size
+  require @is_writing(
+    before,
+    space,
+    part.start,
+    bytes[part.start - start..part.end - start],
+    part.end,
+  )
+  claim @is_writing(first, space, start, bytes, part.end)
+}
+
+proof fn Memory.write_is_finished(self, before: Memory, space: Space, start: Int, bytes: [u8]) {
+  require @is_writing(before, space, start, bytes, start + bytes.size)
+  claim @has_written(before, space, start, bytes)
+
+  before.spaces.are_distinct()
+  prove every address: Address {
+    if before.is_last_owner(space, address) {
+      sights.is_writable(before.frames.graph, probe_at(space, address))
+    }
+  } by {
+    before.last_owner_may_write(space, address)
+  }
+}
+
+// The tree of a space that has ended is empty, so it doesn't count as an owner.
+proof fn Memory.last_owner_may_write(self, space: Space, address: Address) {
+  require @is_last_owner(space, address)
+
+  spec probe = probe_at(space, address)
+  claim sights.is_writable(@frames.graph, probe)
+
+  prove every tree: Int {
+    if sight(@frames.graph, probe.in_tree(tree)) == sight(@frames.graph, probe) {
+      tree == space.slot
+    }
+  } by {
+    if @spaces.in_slot(tree) is some(other) {
+      prove @frame(other, address) == @frame(space, address)
+    } else {
+      sights.empty_tree_is_all_gaps(@frames.graph, probe.in_tree(tree))
+    }
+  }
+}

@@ -193,3 +193,11 @@ pub proof fn sole_page_has_sole_way(graph: Graph, probe: Probe, level: Level) {
   carries_down(graph, probe.at(level), 0)
   common_carries_down(graph, probe.at(level), 0)
 }
+
+pub proof fn empty_tree_is_all_gaps(graph: Graph, probe: Probe) {
+  require sight(graph, top(probe.tree)) == gap
+  claim sight(graph, probe) == gap
+
+  same_entry_same_sight(graph, top(probe.tree), probe.at(root_level))
+  carries_down(graph, probe.at(root_level), probe.level)
+}
