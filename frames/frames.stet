@@ -104,7 +104,7 @@ pub fn Frames.clear_tree(edit self, tree: Int) {
   claim has_new_end(old @graph, @graph, sights.top(tree), sights.gap, is_shared: false)
   claim @frame_count() <= (old self).frame_count()
 
-  @put(:root(tree), unmapped, root_level, proof_only(sights.top(tree)))
+  @put_gap(:root(tree), root_level, proof_only(sights.top(tree)))
 }
 
 // Stores an entry whose count the caller has, and releases the one that was there. Here and below,
@@ -121,6 +121,7 @@ inline fn Frames.put(
   proved require @is_valid_holding(target), stands_for(@graph, entry, level, target)
   proved require probe.level == level, sights.may_link(@graph, probe, holder, target)
   proved require target == :unmapped or target != @new_page
+  proved require @graph.with_link(holder, target).shares_by_cells()
   claim @follows(old self, probe) and @frame_count() <= (old self).frame_count()
   claim @has_stored(old self, holder, entry) and sight(@graph, probe) == now
   claim if now.target is :node(_) {

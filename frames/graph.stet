@@ -119,6 +119,22 @@ pub spec fn Graph.runs_hold(self) -> Bool {
   }
 }
 
+// Below a cell, only cells have several owners. So a shared page or node never has to be copied.
+pub spec fn Graph.shares_by_cells(self) -> Bool { has_single_holders(@links, @places) }
+
+spec fn has_single_holders(links: Links, places: SpecMap<Target, Place>) -> Bool {
+  opaque
+  every a: Holder {
+    every b: Holder {
+      if follow(links, a) == follow(links, b) and is_below_cell(places, follow(links, a)) { a == b }
+    }
+  }
+}
+
+pub spec fn is_below_cell(places: SpecMap<Target, Place>, target: Target) -> Bool {
+  target is :page(_) | :node(_) and places.get(target) is some(place) and place.is_shared
+}
+
 // A run's children can't change, until it's no longer known as a run.
 pub spec fn Graph.is_in_run(self, holder: Holder) -> Bool {
   holder is :node(node, _) and @runs.has(node)
@@ -206,6 +222,11 @@ pub proof fn Graph.has_another_holder(self, holder: Holder) {
 pub proof fn Graph.link_keeps_valid(self, holder: Holder, target: Target) {
   require @is_valid(), @fits(holder, target), not @is_in_run(holder)
   claim @with_link(holder, target).is_valid()
+  claim if @shares_by_cells() and (not is_below_cell(@places, target) or @references(target) == 0) {
+    @with_link(holder, target).shares_by_cells()
+  } by {
+    if is_below_cell(@places, target) { @has_no_holder(target) }
+  }
 }
 
 pub proof fn Graph.unplaced_is_detached(self, target: Target) {
@@ -224,6 +245,7 @@ pub proof fn Graph.empty_node_is_detached(self, node: Int) {
 pub proof fn Graph.place_keeps_valid(self, target: Target, place: Place) {
   require @is_valid(), @is_detached(target)
   claim @with_place(target, place).is_valid()
+  claim if @shares_by_cells() { @with_place(target, place).shares_by_cells() }
 
   @has_no_holder(target)
 }
@@ -231,6 +253,7 @@ pub proof fn Graph.place_keeps_valid(self, target: Target, place: Place) {
 pub proof fn Graph.removal_keeps_valid(self, target: Target) {
   require @is_valid(), @is_detached(target)
   claim @without_place(target).is_valid()
+  claim if @shares_by_cells() { @without_place(target).shares_by_cells() }
 
   @has_no_holder(target)
 }

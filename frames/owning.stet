@@ -15,7 +15,9 @@ inline fn Frames.own_node(
   claim @has_opened(old self, probe, holder, result) and copied.pages == old copied.pages
   claim sight(@graph, probe).is_shared == sight(old @graph, probe).is_shared
   claim @frame_count() <= (old self).frame_count() + Int(is_table_top(level))
-  claim if sights.is_sole(old @graph, probe) { @took_nothing(old self) and copied == old copied }
+  claim if sight(old @graph, probe).target.is_counted() and not is_common(old @graph, probe) {
+    @took_nothing(old self) and copied == old copied
+  }
 
   proof @holder_is_found(probe, holder)
   entry = @held_by(holder)
@@ -158,7 +160,7 @@ inline fn Frames.put_node(
   proved require every index, child in children {
     if was.target is :node(original) {
       child == @entry(:node(original, index))
-        and (was.is_shared == is_shared or child.target(level - 1) is :cell(_))
+        and ((not was.is_shared and not is_shared) or child.target(level - 1) is :cell(_))
     } else {
       was.is_shared == is_shared and child.target(level) == was.target
     }
@@ -185,6 +187,7 @@ inline fn Frames.put_node(
   spec added = @graph
   proof sights.node_may_replace(old @graph, added, probe, holder, node)
   proof entries.child_is_plain(node, level)
+  proof @graph.link_keeps_valid(holder, :node(node))
   @put(holder, child_entry(node), level, probe)
   proof {
     sights.unseen_is_confined(old @graph, added, probe)
@@ -207,12 +210,14 @@ inline fn Frames.add_node(edit self, children: Node, level: Level, place: ProofO
   }
 
   claim @frame_count() == (old self).frame_count() + Int(is_table_top(level))
+  claim @graph.shares_by_cells()
 
   node = @start_node(children, level, place)
   spec started = self
   for index, child in children {
     invariant @is_valid_with(:node(node), :node(node), @nodes.free.size)
       and @has_added(old self, :node(node), place)
+    invariant @graph.shares_by_cells()
     invariant @has_contents_of(started) and @frame_count() == started.frame_count()
     invariant every i in 0..node_size {
       @graph.link(:node(node, i))
@@ -237,6 +242,7 @@ inline fn Frames.start_node(
     and @has_added(old self, :node(result), place)
   claim identical(@graph.links, (old @graph).links) and @nodes.items.get(result) == children
   claim @frame_count() == (old self).frame_count() + Int(is_table_top(level))
+  claim @graph.shares_by_cells()
 
   node = @nodes.add(children)
   proof @graph.unplaced_is_detached(:node(node))
@@ -256,6 +262,10 @@ inline fn Frames.adopt(edit self, holder: ProofOnly<Holder>, entry: Entry, level
   proved require not target.is_counted() or target != @new_page
   claim @is_valid_with(parent, parent, @nodes.free.size) and looks_the_same(old @graph, @graph)
   claim identical(@graph, (old @graph).with_link(holder, target)) and @graph.references(parent) == 0
+  claim if (old @graph).shares_by_cells() and not graph.is_below_cell(@graph.places, target) {
+    @graph.shares_by_cells()
+  }
+
   claim @has_contents_of(old self) and @frame_count() == (old self).frame_count()
 
   proof {

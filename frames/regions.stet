@@ -59,10 +59,12 @@ inline fn Frames.put_zeros(
 
   proof @holder_is_found(probe, holder)
   proof entries.decode(zeros, level)
+  proof @graph.link_keeps_valid(holder, :zeros)
   if sharing == :private { return @put(holder, zeros, level, probe) }
   cell = @add_cell(zeros, level, probe)
   spec added = @graph
   proof sights.cell_may_replace(old @graph, added, probe, holder, cell)
+  proof @graph.link_keeps_valid(holder, :cell(cell))
   @put(holder, cell_entry(cell), level, probe)
   proof sights.unseen_is_confined(old @graph, added, probe)
   proof sights.confined_changes_add_up(old @graph, added, @graph, probe, probe)
@@ -123,6 +125,7 @@ inline fn Frames.put_gap(edit self, holder: Holder, level: Level, probe: ProofOn
   claim @has_ended(old self, probe, sights.gap)
 
   proof entries.decode(unmapped, level)
+  proof @graph.link_keeps_valid(holder, :unmapped)
   @put(holder, unmapped, level, probe)
 }
 
@@ -142,6 +145,7 @@ inline fn Frames.free_empty_node(
 
   proof @empty_node_may_go(probe, holder, node)
   proof entries.decode(unmapped, level)
+  proof @graph.link_keeps_valid(holder, :unmapped)
   _ = @swap(holder, unmapped, proof_only(level))
   spec swapped = @graph
   next: ProofOnly<Size> = proof_only(@nodes.free.size)

@@ -5,7 +5,7 @@ part of frames
 // Gives up an entry's count, and frees whatever nothing else refers to.
 inline fn Frames.release(edit self, entry: Entry, level: Level) {
   proved require @is_valid_holding(entry.target(level)), @has_level(entry.target(level), level)
-  claim @is_valid() and @has_only_freed(old self)
+  claim @is_valid_holding(:unmapped) and @has_only_freed(old self)
 
   first = @nodes.free.size
   @release_shallowly(entry, level, proof_only(Target.unmapped), proof_only(first))
@@ -20,7 +20,7 @@ inline fn Frames.release(edit self, entry: Entry, level: Level) {
 fn Frames.release_below(edit self, first: Size, top_level: Level) {
   proved require @is_valid_with(:unmapped, :unmapped, first),
     @has_queued(first, @nodes.free.size, top_level)
-  claim @is_valid() and @has_only_freed(old self)
+  claim @is_valid_holding(:unmapped) and @has_only_freed(old self)
 
   var level = top_level, done = first
   while done < @nodes.free.size {

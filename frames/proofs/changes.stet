@@ -422,6 +422,10 @@ pub proof fn cell_may_replace(
 
   claim may_link(after, probe, holder, :cell(cell))
     and new_sight(after, probe, holder, :cell(cell)) == now
+  claim if before.shares_by_cells()
+      and (now.target == :zeros or now.target == before.link(holder)) {
+    after.with_link(holder, :cell(cell)).shares_by_cells()
+  }
 
   addition_allows_change(before, after, :cell(cell), probe.place(true), probe, holder)
   holder_is_in_place(after, probe, holder)

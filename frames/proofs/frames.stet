@@ -37,7 +37,9 @@ spec fn entry_in(roots: [Entry], nodes: [Node], cells: [Entry], holder: Holder) 
 pub spec fn Frames.is_at_rest(self) -> Bool { @is_valid() and @new_page == :unmapped }
 
 // This holds between any two steps of a change.
-pub spec fn Frames.is_valid(self) -> Bool { @is_valid_holding(:unmapped) }
+pub spec fn Frames.is_valid(self) -> Bool {
+  @is_valid_holding(:unmapped) and @graph.shares_by_cells()
+}
 
 // The caller has a count of its own on `held`.
 spec fn Frames.is_valid_holding(self, held: Target) -> Bool {
@@ -161,6 +163,7 @@ spec fn Frames.has_only_freed(self, before: Frames) -> Bool {
   @has_contents_of(before)
     and looks_the_same(before.graph, @graph)
     and @has_no_new_runs(before)
+    and (if before.graph.shares_by_cells() { @graph.shares_by_cells() })
     and @tables <= before.tables
     and @pages.free.size >= before.pages.free.size
 }
@@ -276,7 +279,8 @@ spec fn Frames.may_adopt(self, above: Place, index: Int, entry: Entry) -> Bool {
         and place.level == above.level - 1
         and place.position / node_size == above.position
         and place.position % node_size == index
-        and place.is_shared == (above.is_shared or target is :cell(_))
+        and place.is_shared == (target is :cell(_))
+        and (place.is_shared or not above.is_shared)
     }
 }
 
@@ -314,11 +318,11 @@ proof fn Frames.has_no_garbage(self) {
   }
 }
 
-// Below a node that isn't common, a private page or node is common just if its count is above one.
+// Below a node that isn't common, a page or a node is common just if its count is above one.
 proof fn Frames.count_tells_if_common(self, probe: Probe, holder: Holder) {
   require @is_valid(), passes(@graph, probe, holder), @graph.link(holder).is_counted()
   claim if @count(@graph.link(holder)) > 1 {
-    is_common(@graph, probe) or sight(@graph, probe).is_shared
+    is_common(@graph, probe) or @graph.link(holder) is :cell(_)
   } else {
     not is_common(@graph, probe)
       or (holder is :node(_, _) and is_common(@graph, probe.at(probe.level + 1)))
@@ -328,6 +332,9 @@ proof fn Frames.count_tells_if_common(self, probe: Probe, holder: Holder) {
   @graph.link_is_counted(holder)
   prove @count(@graph.link(holder)) == @graph.references(@graph.link(holder))
   if @count(@graph.link(holder)) > 1 {
+    @holder_is_found(probe, holder)
+    sights.is_in_place(@graph, probe)
+    @graph.has_another_holder(holder)
     if not sight(@graph, probe).is_shared {
       sights.several_references_are_common(@graph, probe, holder)
     }
