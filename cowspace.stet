@@ -81,10 +81,15 @@ pub unique type Memory {
   claim every tree: Int { @spaces.in_slot(tree) is not none or @frames.is_empty(tree) }
   claim admits_only_the_living(@tlb, @spaces)
   claim remembers_rightly(@tlb, @frames.graph)
+  claim @frames.frame_count() <= @max_frames
 
 // Frames are taken from the host as they're needed. A call that would put more than max_frames in
 // use fails with :out_of_frames.
-pub fn Memory.new(max_frames: FrameCount = 1 << 32) -> Memory { Memory { max_frames } }
+pub fn Memory.new(max_frames: FrameCount = 1 << 32) -> Memory {
+  claim result.frames_in_use() == 0 and result.max_frames == max_frames
+
+  Memory { max_frames }
+}
 
 // The number of frames that hold a page or a table, in all the spaces together.
 pub fn Memory.frames_in_use(self) -> Int { @frames.in_use() }
@@ -178,13 +183,14 @@ pub fn Memory.map(edit self, space: Space, start: Int, size: Int, sharing: Shari
     }
   }
 
-  edit state = @spaces.get(space) else fail :no_such_space
+  root = @root(space)
   span = region(start, size)
   if size == 0 { return }
-  root = @frames.roots[space.slot]
   proof @frames.root_is_entry_for(space.slot, span)
   if @frames.find(root, span, is_mapped: true) is some(taken) { fail :already_mapped(taken) }
-  check_room(@frames, @max_frames, most_for_a_region, () => needs.to_map(@frames, root, span))
+  if @lacks(most_for_a_region) and @lacks(needs.to_map(@frames, root, span)) { fail :out_of_frames }
+
+  edit state = @spaces.get(space) else fail :no_such_space
   @frames.map(
     :root(space.slot),
     span,
@@ -192,6 +198,7 @@ pub fn Memory.map(edit self, space: Space, start: Int, size: Int, sharing: Shari
     edit state.copied,
     proof_only(probe_at(space, start).at(root_level)),
   )
+  check_limit(@frames, @max_frames)
 
   // The span's directories may have been replaced. Unless it's huge, it has at most two.
   if size > coverage(directory_level) {
@@ -219,17 +226,21 @@ pub fn Memory.unmap(edit self, space: Space, start: Int, size: Int) fails Fault 
     if succeeds and start <= address < start + size { @byte(space, address) is none }
   }
 
-  edit state = @spaces.get(space) else fail :no_such_space
+  root = @root(space)
   span = region(start, size)
   if size == 0 { return }
-  root = @frames.roots[space.slot]
-  check_room(@frames, @max_frames, most_for_a_region, () => needs.to_unmap(@frames, root, span))
+  if @lacks(most_for_a_region) and @lacks(needs.to_unmap(@frames, root, span)) {
+    fail :out_of_frames
+  }
+
+  edit state = @spaces.get(space) else fail :no_such_space
   @frames.unmap(
     :root(space.slot),
     span,
     edit state.copied,
     proof_only(probe_at(space, start).at(root_level)),
   )
+  check_limit(@frames, @max_frames)
   @tlb.forget_since(state.tlb_epoch)
   proof others_keep_their_lines(
     @tlb,
@@ -313,9 +324,7 @@ inline fn Memory.directory(self, space: Space, address: Int, access: Access) -> 
 // Writes all of the bytes, or else none of them. They may cross pages and regions.
 pub fn Memory.write(edit self, space: Space, address: Int, bytes: [u8]) fails Fault {
   claim if fails { identical(self, old self) }
-  claim if fails fault {
-    fault == :out_of_frames or @may_refuse(space, address, bytes.size, fault)
-  }
+  claim if fails fault { @may_refuse_write(space, address, bytes.size, fault) }
 
   claim if succeeds { @has_written(old self, space, address, bytes) }
 
@@ -339,9 +348,7 @@ pub fn Memory.write(edit self, space: Space, address: Int, bytes: [u8]) fails Fa
 inline fn Memory.write_in_page(edit self, space: Space, address: Int, bytes: [u8]) fails Fault {
   proved require bytes.size > 0, is_in_one_page(address, bytes.size)
   claim if fails { identical(self, old self) }
-  claim if fails fault {
-    fault == :out_of_frames or @may_refuse(space, address, 1, fault)
-  }
+  claim if fails fault { @may_refuse_write(space, address, 1, fault) }
 
   claim if succeeds {
     @is_writing(old self, space, address, bytes, address + bytes.size)
@@ -355,20 +362,18 @@ inline fn Memory.write_in_page(edit self, space: Space, address: Int, bytes: [u8
 
 inline fn Memory.write_across_pages(edit self, space: Space, address: Int, bytes: [u8])
     fails Fault {
-  proved require bytes.size > 0
+  proved require not is_in_one_page(address, bytes.size)
   claim if fails { identical(self, old self) }
-  claim if fails fault {
-    fault == :out_of_frames or @may_refuse(space, address, bytes.size, fault)
-  }
+  claim if fails fault { @may_refuse_write(space, address, bytes.size, fault) }
 
   claim if succeeds {
     @is_writing(old self, space, address, bytes, address + bytes.size)
   }
 
-  root = @root(space)
+  if @spaces.get(space) is none { fail :no_such_space }
   span = @mapped_span(space, address, bytes.size)
   most = most_for_a_page * (span.size() / page_size + 2)
-  check_room(@frames, @max_frames, most, () => needs.to_write(@frames, root, span))
+  if @lacks(most) and @lacks(needs.to_write(@frames, space.slot, span)) { fail :out_of_frames }
   for part in span.parts(0) {
     invariant _rest.is_inside(span, 0)
       and @is_writing(old self, space, address, bytes, _rest.rest.start)
@@ -385,9 +390,7 @@ inline fn Memory.write_across_pages(edit self, space: Space, address: Int, bytes
 
 // Returns the page at an address, once it can be written in place.
 fn Memory.own_page(edit self, space: Space, address: Int) -> Int fails Fault {
-  claim if fails fault {
-    fault == :out_of_frames or @may_refuse(space, address, 1, fault)
-  }
+  claim if fails fault { @may_refuse_write(space, address, 1, fault) }
 
   claim if fails {
     identical(self, old self)
@@ -395,7 +398,7 @@ fn Memory.own_page(edit self, space: Space, address: Int) -> Int fails Fault {
     @has_readied(old self, space, address, result)
   }
 
-  if @frames.in_use() + most_for_a_page <= @max_frames
+  if not @lacks(most_for_a_page)
       and @directory(space, address, :writing) is some(directory)
       and @frames.private_page(directory, address, proof_only(@probe_for(space, address)))
         is some(found) {
@@ -406,13 +409,15 @@ fn Memory.own_page(edit self, space: Space, address: Int) -> Int fails Fault {
 
   walk = @walk(space, address)
   spec probe = probe_at(space, address)
-  byte = Span { start: address, end: address + 1 }
-  check_room(
-    @frames,
-    @max_frames,
-    most_for_a_page,
-    () => needs.to_write(@frames, @frames.roots[space.slot], byte),
-  )
+  proof entries.decode(walk.end, 0)
+  if @lacks(most_for_a_page) and @lacks(needs.to_write_page(@frames, space.slot, address)) {
+    proof if @is_last_owner(space, address) {
+      @last_owner_may_write(space, address)
+      sights.writable_page_lacks_nothing(@frames.graph, probe.at(root_level))
+    }
+
+    fail :out_of_frames
+  }
 
   @admit(space)
   if walk.last_cell is some((cell, level)) {
@@ -420,9 +425,13 @@ fn Memory.own_page(edit self, space: Space, address: Int) -> Int fails Fault {
       remember_directory(edit @tlb, @frames.graph, space, address, found, :reading)
     }
 
+    proof @frames.holder_is_found(probe.at(level), :cell(cell))
+    proof sights.lack_is_foreseen(@frames.graph, probe.at(root_level), level)
     return @own_shared_page(space, cell, level, address, walk.end)
   }
 
+  proof sights.lack_is_foreseen(@frames.graph, probe.at(root_level), directory_level - 1)
+  proof sights.lack_is_foreseen(@frames.graph, probe.at(root_level), root_level)
   if @directory(space, address, :writing) is some(owned) {
     return @own_private_page(space, owned, address, walk.end)
   }
@@ -463,6 +472,7 @@ inline fn Memory.own_shared_page(
     @frames.is_leaf(probe, leaf),
     leaf != entries.unmapped
   proved require sights.passes(@frames.graph, probe.at(level), :cell(cell))
+  proved require @has_room_below(probe.at(level))
   claim @has_readied(old self, space, address, result)
 
   proof @frames.holder_is_found(probe.at(level), :cell(cell))
@@ -475,7 +485,7 @@ inline fn Memory.own_shared_page(
 
 inline fn Memory.own_directory(edit self, space: Space, address: Address) -> Int {
   spec probe = probe_at(space, address)
-  proved require @tlb.admitted.get(space.serial) == space
+  proved require @tlb.admitted.get(space.serial) == space, @has_room_below(probe.at(root_level))
   claim @has_line(Query { space, address, level: directory_level, access: :writing }, result)
   claim @frames.has_opened_way(old @frames, probe.at(root_level), directory_level, result)
   claim @has_spaces_of(old self, space) and @copies(space).pages == (old self).copies(space).pages
@@ -511,6 +521,7 @@ fn Memory.own_private_page(
   )
   proved require @frames.is_leaf(@probe_for(space, address), leaf)
   proved require not sight(@frames.graph, @probe_for(space, address)).is_shared
+  proved require @has_room_below(probe_at(space, address).at(directory_level - 1))
   claim @has_readied(old self, space, address, result)
   claim @frames.has_readied(old @frames, probe_at(space, address).at(directory_level - 1), result)
 
@@ -601,9 +612,7 @@ pub inline fn Memory.load64(edit self, space: Space, address: Int) -> u64 fails 
 
 pub inline fn Memory.store8(edit self, space: Space, address: Int, value: u8) fails Fault {
   claim if fails { identical(self, old self) }
-  claim if fails fault {
-    fault == :out_of_frames or @may_refuse(space, address, 1, fault)
-  }
+  claim if fails fault { @may_refuse_write(space, address, 1, fault) }
 
   claim if succeeds { @has_written(old self, space, address, [value]) }
 
@@ -612,9 +621,7 @@ pub inline fn Memory.store8(edit self, space: Space, address: Int, value: u8) fa
 
 pub inline fn Memory.store16(edit self, space: Space, address: Int, value: u16) fails Fault {
   claim if fails { identical(self, old self) }
-  claim if fails fault {
-    fault == :out_of_frames or @may_refuse(space, address, 2, fault)
-  }
+  claim if fails fault { @may_refuse_write(space, address, 2, fault) }
 
   claim if succeeds { @has_written(old self, space, address, value.le_bytes()) }
 
@@ -623,9 +630,7 @@ pub inline fn Memory.store16(edit self, space: Space, address: Int, value: u16) 
 
 pub inline fn Memory.store32(edit self, space: Space, address: Int, value: u32) fails Fault {
   claim if fails { identical(self, old self) }
-  claim if fails fault {
-    fault == :out_of_frames or @may_refuse(space, address, 4, fault)
-  }
+  claim if fails fault { @may_refuse_write(space, address, 4, fault) }
 
   claim if succeeds { @has_written(old self, space, address, value.le_bytes()) }
 
@@ -634,9 +639,7 @@ pub inline fn Memory.store32(edit self, space: Space, address: Int, value: u32) 
 
 pub inline fn Memory.store64(edit self, space: Space, address: Int, value: u64) fails Fault {
   claim if fails { identical(self, old self) }
-  claim if fails fault {
-    fault == :out_of_frames or @may_refuse(space, address, 8, fault)
-  }
+  claim if fails fault { @may_refuse_write(space, address, 8, fault) }
 
   claim if succeeds { @has_written(old self, space, address, value.le_bytes()) }
 
@@ -704,9 +707,7 @@ fn Memory.load_slowly(edit self, space: Space, address: Int, size: WordSize) -> 
 inline fn Memory.store(edit self, space: Space, address: Int, size: WordSize, value: u64)
     fails Fault {
   claim if fails { identical(self, old self) }
-  claim if fails fault {
-    fault == :out_of_frames or @may_refuse(space, address, size, fault)
-  }
+  claim if fails fault { @may_refuse_write(space, address, size, fault) }
 
   claim if succeeds {
     @has_written(old self, space, address, value.le_bytes()[..size])
@@ -724,9 +725,7 @@ inline fn Memory.store(edit self, space: Space, address: Int, size: WordSize, va
 fn Memory.store_slowly(edit self, space: Space, address: Int, size: WordSize, value: u64)
     fails Fault {
   claim if fails { identical(self, old self) }
-  claim if fails fault {
-    fault == :out_of_frames or @may_refuse(space, address, size, fault)
-  }
+  claim if fails fault { @may_refuse_write(space, address, size, fault) }
 
   claim if succeeds {
     @has_written(old self, space, address, value.le_bytes()[..size])
@@ -740,10 +739,13 @@ fn Memory.store_slowly(edit self, space: Space, address: Int, size: WordSize, va
   proof @write_is_finished(old self, space, address, value.le_bytes()[..size])
 }
 
-// Counting the frames that a change needs takes a walk, so it's only done if `most` wouldn't fit.
-fn check_room(frames: Frames, max_frames: FrameCount, most: Int, needed: fn() -> Int) fails Fault {
-  spare = max_frames - frames.in_use()
-  if most > spare and needed() > spare { fail :out_of_frames }
+// Counting the frames that a change needs takes a walk, so each caller first asks about the most
+// that it could need.
+inline fn Memory.lacks(self, needed: Int) -> Bool { needed > @max_frames - @frames.in_use() }
+
+// That `to_map` and `to_unmap` never count too few frames is only tested, so this backs them up.
+fn check_limit(frames: Frames, max_frames: FrameCount) {
+  if frames.in_use() > max_frames { panic("a region took more frames than were counted for it") }
 }
 
 fn region(start: Int, size: Int) -> Span fails Fault {

@@ -146,3 +146,12 @@ spec fn Memory.is_last_owner_of_all(self, space: Space, start: Int, size: Int) -
     if start <= address < start + size { @is_last_owner(space, address) }
   }
 }
+
+// A write is refused for want of frames only if the memory is nearly full. One that's all in a page
+// with a single owner never is.
+spec fn Memory.may_refuse_write(self, space: Space, start: Int, size: Size, fault: Fault) -> Bool {
+  if fault != :out_of_frames { return @may_refuse(space, start, size, fault) }
+  @frames.frame_count() + most_for_a_page * (size / page_size + 2) > @max_frames
+    and 0 <= start < address_limit
+    and not (is_in_one_page(start, size) and @is_last_owner(space, start))
+}

@@ -4,15 +4,29 @@
 // A frame with a count of one still belongs to several spaces if a node above it does. So each
 // walk passes that fact down, as `is_common`.
 
+part proofs/needs
+
 import ./entries { Entry, zeros }
 import ./frames { Frames }
-import ./layout { Level, Span, coverage, entry_index, is_table_top, root_level }
+import ./layout { Address, Level, Span, coverage, entry_index, is_table_top, root_level }
+import ./sights { Probe, sight }
 
 // For writing to a span that's all mapped.
-pub fn to_write(frames: Frames, root: Entry, span: Span) -> Int {
+pub fn to_write(frames: Frames, tree: Int, span: Span) -> Int {
   claim terminates
 
-  write_need(frames, root, span, root_level, is_common: false).frames
+  write_need(frames, frames.roots[tree], span, root_level, false, proof_only(tree)).frames
+}
+
+// For writing to one page that's mapped.
+pub fn to_write_page(frames: Frames, tree: Int, address: Address) -> Int {
+  spec probe = sights.leaf(tree, address)
+  proved require frames.is_valid(), sight(frames.graph, probe).target != :unmapped
+  claim result == sights.frames_to_write(frames.graph, probe.at(root_level))
+
+  byte = Span { start: address, end: address + 1 }
+  proof root_is_known(frames, tree, byte)
+  to_write(frames, tree, byte)
 }
 
 pub fn to_map(frames: Frames, root: Entry, span: Span) -> Int {
@@ -37,18 +51,43 @@ fn write_need(
   span: Span,
   level: Level,
   is_common: Bool,
+  tree: ProofOnly<Int>,
 ) -> WriteNeed {
   decreases level
+  spec is_known = knows_way(frames, tree, span, level, outer, is_common)
+  claim if is_known { is_right(frames, tree, span, level, result) }
 
   (entry, is_cell) = look_into_cell(frames, outer)
   must_copy = (is_common and not is_cell) or has_other_owner(frames, entry, level)
+  proof if is_known {
+    entry_is_known(frames, tree, span, level, outer, is_common, entry, must_copy)
+  }
+
   var need = WriteNeed { frames: 0, has_private_part: level == 0 }
   if level > 0 {
     for part in span.parts(level - 1) {
-      below = write_need(frames, child(frames, entry, part, level), part, level - 1, must_copy)
+      invariant _rest.is_inside(span, level - 1)
+      invariant if is_known {
+        if _rest.rest == span {
+          need == WriteNeed { frames: 0, has_private_part: false }
+        } else {
+          is_right(frames, tree, span, level - 1, need)
+        }
+      }
+
+      inner = child(frames, entry, part, level)
+      proof if is_known {
+        child_is_known(frames, tree, span, level, entry, must_copy, inner)
+      }
+
+      below = write_need(frames, inner, part, level - 1, must_copy, tree)
       need.frames += below.frames
       need.has_private_part = need.has_private_part or below.has_private_part
     }
+  }
+
+  proof if is_known {
+    sights.write_steps_down(frames.graph, Probe { tree, address: span.start, level })
   }
 
   is_frame = level == 0 or is_table_top(level)

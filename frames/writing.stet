@@ -15,12 +15,7 @@ pub fn Frames.own_directory(edit self, tree: Int, address: Address, edit copied:
 
   proof sights.sole_page_has_sole_way(@graph, probe, root_level)
   var node = @own_node(:root(tree), root_level, edit copied, proof_only(probe.at(root_level)))
-  proof sights.one_level_stays_within(
-    old @graph,
-    @graph,
-    probe.at(root_level),
-    layout.byte_span(address),
-  )
+  proof @way_begins(old self, probe.at(root_level), node)
   for level in reverse directory_level..root_level {
     invariant @has_opened_way(old self, probe.at(root_level), level, node)
     invariant not sight(@graph, probe.at(level)).is_shared and copied.pages == old copied.pages
@@ -55,6 +50,7 @@ pub fn Frames.own_shared_page(
 ) -> Int {
   proved require @is_at_rest(), probe.address == address, @is_leaf(probe, leaf), leaf != unmapped
   proved require passes(@graph, probe.at(level), :cell(cell))
+  claim @took_only_lack(old self, probe.at(level))
   claim @has_readied(old self, probe.at(level), result)
     and is_reported(old copied, copied, old @graph, probe)
 
@@ -73,12 +69,7 @@ pub fn Frames.own_shared_page(
   if level > 0 {
     node = @own_node(:cell(cell), level, edit copied, proof_only(probe.at(level)))
     spec opened = self
-    proof sights.one_level_stays_within(
-      old @graph,
-      @graph,
-      probe.at(level),
-      layout.byte_span(probe.address),
-    )
+    proof @way_begins(old self, probe.at(level), node)
     page = @own_page_below(node, level, address, leaf, edit copied, probe)
     proof @way_leads_to_page(old self, opened, probe.at(level), level, node, page)
     return page
@@ -107,6 +98,7 @@ pub inline fn Frames.own_page_below(
     @is_leaf(probe, leaf),
     @is_above(probe, top, top_level)
   proved require leaf == zeros or not sight(@graph, probe).is_shared
+  claim @took_only_lack(old self, probe.at(top_level - 1))
   claim @has_readied(old self, probe.at(top_level - 1), result)
     and is_reported(old copied, copied, old @graph, probe)
 

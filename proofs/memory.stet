@@ -229,6 +229,13 @@ proof fn Memory.is_empty_without_spaces(self) {
   @frames.empty_trees_take_no_frames()
 }
 
+// Whether there are enough spare frames to get a page ready, from a scope down.
+spec fn Memory.has_room_below(self, scope: Probe) -> Bool {
+  most =
+    min(1 + layout.tables_up_to(scope.level), sights.frames_lacking(@frames.graph, scope, true))
+  @frames.frame_count() + most <= @max_frames
+}
+
 spec fn Memory.has_readied(self, before: Memory, space: Space, address: Int, page: Int) -> Bool {
   @spaces.has(space)
     and @has_spaces_of(before, space)

@@ -319,7 +319,7 @@ proof fn Frames.has_no_garbage(self) {
 }
 
 // Below a node that isn't common, a page or a node is common just if its count is above one.
-proof fn Frames.count_tells_if_common(self, probe: Probe, holder: Holder) {
+pub proof fn Frames.count_tells_if_common(self, probe: Probe, holder: Holder) {
   require @is_valid(), passes(@graph, probe, holder), @graph.link(holder).is_counted()
   claim if @count(@graph.link(holder)) > 1 {
     is_common(@graph, probe) or @graph.link(holder) is :cell(_)

@@ -59,6 +59,8 @@ spec fn Frames.has_put_page(self, before: Frames, scope: Probe, page: Int) -> Bo
   @leads_to_page(before, scope, page)
     and identical(@pages.items, before.pages.items)
     and @frame_count() <= before.frame_count() + layout.tables_up_to(scope.level)
+    and @frame_count() + sights.frames_lacking(before.graph, scope.at(0), true)
+      <= before.frame_count() + sights.frames_lacking(before.graph, scope, true)
 }
 
 // Whether this node is open, and is on the way to a probe's page. It's shared if the page is.
@@ -84,6 +86,22 @@ pub spec fn Frames.has_opened_way(
     and sights.stays_within(before.graph, @graph, layout.byte_span(scope.address))
     and @frame_count()
       <= before.frame_count() + layout.tables_up_to(scope.level) - layout.tables_up_to(level - 1)
+    and @frame_count() + sights.frames_lacking(@graph, scope.at(level - 1), true)
+      <= before.frame_count() + sights.frames_lacking(before.graph, scope, true)
+}
+
+proof fn Frames.way_begins(self, before: Frames, scope: Probe, node: Int) {
+  require scope.level > 0,
+    @follows(before, scope),
+    changes_only_level(before.graph, @graph, scope.level),
+    is_open(@graph, scope, node)
+  require @frame_count()
+    <= before.frame_count() + Int(sights.lacks_frame(before.graph.links, scope, true))
+  claim @has_opened_way(before, scope, scope.level, node)
+
+  sights.lack_steps_down(before.graph, scope, true)
+  sights.lack_is_unchanged(before.graph, @graph, scope.at(scope.level - 1), scope.level)
+  sights.one_level_stays_within(before.graph, @graph, scope, layout.byte_span(scope.address))
 }
 
 proof fn Frames.way_gets_longer(
@@ -100,9 +118,12 @@ proof fn Frames.way_gets_longer(
   require @follows(before, scope.at(level)),
     changes_only_level(before.graph, @graph, level),
     is_open(@graph, scope.at(level), node)
-  require @frame_count() <= before.frame_count() + Int(is_table_top(level))
+  require @frame_count()
+    <= before.frame_count() + Int(sights.lacks_frame(before.graph.links, scope.at(level), true))
   claim @has_opened_way(first, scope, level, node)
 
+  sights.lack_steps_down(before.graph, scope.at(level), true)
+  sights.lack_is_unchanged(before.graph, @graph, scope.at(level - 1), level)
   sights.confined_changes_add_up(first.graph, before.graph, @graph, scope, scope.at(level))
   sights.one_level_stays_within(
     before.graph,
@@ -130,6 +151,10 @@ proof fn Frames.page_ends_way(
 
   claim @has_put_page(first, probe.at(top_level - 1), page)
 
+  prove is_common(opened.graph, probe) == is_common(first.graph, probe)
+
+  sights.lack_steps_down(first.graph, probe, true)
+  sights.lack_steps_down(opened.graph, probe, true)
   opened.stays_open(first, probe.at(top_level - 1), probe.at(top_level), top)
   sights.carries_down(opened.graph, probe.at(top_level), 1)
   sights.carries_down(opened.graph, probe.at(1), 0)
@@ -139,7 +164,11 @@ proof fn Frames.page_ends_way(
 proof fn Frames.new_page_is_ready(self, first: Frames, made: Frames, scope: Probe, page: Int) {
   require made.has_made_page(first, scope.at(0), page), @has_put_page(made, scope, page)
   require not sights.is_writable(first.graph, scope.at(0))
-  claim @has_readied(first, scope, page)
+  require first.is_valid()
+  claim @has_readied(first, scope, page) and @took_only_lack(first, scope)
+
+  sights.is_in_place(first.graph, scope.at(0))
+  sights.lack_steps_down(first.graph, scope.at(0), true)
 }
 
 pub proof fn Frames.is_already_ready(self, scope: Probe, page: Int) {
@@ -230,4 +259,9 @@ pub proof fn Frames.directory_is_no_run(self, probe: Probe, directory: Int) {
   claim not @graph.runs.has(directory)
 
   sights.is_in_place(@graph, probe.at(directory_level))
+}
+
+// Whether the frames that have been taken were all lacking, at or below a scope.
+pub spec fn Frames.took_only_lack(self, before: Frames, scope: Probe) -> Bool {
+  @frame_count() <= before.frame_count() + sights.frames_lacking(before.graph, scope, true)
 }
