@@ -82,6 +82,12 @@ pub unique type Memory {
   claim admits_only_the_living(@tlb, @spaces)
   claim remembers_rightly(@tlb, @frames.graph)
   claim @frames.frame_count() <= @max_frames
+  // A space that has been destroyed never comes back, even when its slot is reused.
+  claim every pub method {
+    every ended: Space {
+      if (old self).has_ended(ended) { @has_ended(ended) }
+    }
+  }
 
 // Frames are taken from the host as they're needed. A call that would put more than max_frames in
 // use fails with :out_of_frames.
@@ -92,7 +98,11 @@ pub fn Memory.new(max_frames: FrameCount = 1 << 32) -> Memory {
 }
 
 // The number of frames that hold a page or a table, in all the spaces together.
-pub fn Memory.frames_in_use(self) -> Int { @frames.in_use() }
+pub fn Memory.frames_in_use(self) -> Int {
+  claim result == @frames.frame_count() and result <= @max_frames
+
+  @frames.in_use()
+}
 
 // Makes a space with nothing mapped.
 pub fn Memory.create(edit self) -> Space {
@@ -146,6 +156,12 @@ pub fn Memory.fork(edit self, parent: Space) -> Space fails Fault {
 
 // What a space has copied since it was created or forked. A page's first frame isn't a copy.
 pub fn Memory.copied(self, space: Space) -> Copied fails Fault {
+  claim if @spaces.has(space) {
+    succeeds and result == @copies(space)
+  } else {
+    fails :no_such_space
+  }
+
   @spaces.get(space)?.copied else fail :no_such_space
 }
 
@@ -174,6 +190,7 @@ pub fn Memory.destroy(edit self, space: Space) fails Fault {
 pub fn Memory.map(edit self, space: Space, start: Int, size: Int, sharing: Sharing = :private)
     fails Fault {
   claim if fails { identical(self, old self) }
+  claim if fails fault { @may_refuse_region(space, start, size, fault) }
   claim @has_spaces_of(old self, space) and @differs_only_in(old self, space, start, size)
   claim every address: Address {
     if succeeds and start <= address < start + size {
@@ -221,6 +238,10 @@ pub fn Memory.map(edit self, space: Space, start: Int, size: Int, sharing: Shari
 // relative has takes a few frames first, so this too can fail with :out_of_frames.
 pub fn Memory.unmap(edit self, space: Space, start: Int, size: Int) fails Fault {
   claim if fails { identical(self, old self) }
+  claim if fails fault {
+    @may_refuse_region(space, start, size, fault) and fault is not :already_mapped(_)
+  }
+
   claim @has_spaces_of(old self, space) and @differs_only_in(old self, space, start, size)
   claim every address: Address {
     if succeeds and start <= address < start + size { @byte(space, address) is none }

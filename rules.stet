@@ -28,9 +28,11 @@ spec fn Memory.frame(self, space: Space, address: Address) -> Int? {
 
 spec fn Memory.copies(self, space: Space) -> Copied { @spaces.get(space)?.copied else Copied {} }
 
-// Whether a space has at an address what another had there, and it's as private or as shared.
+// Whether a space has at an address what another had there: the same byte, in the same frame, and
+// as private or as shared.
 spec fn Memory.has_as(self, space: Space, address: Address, before: Memory, other: Space) -> Bool {
   @byte(space, address) == before.byte(other, address)
+    and @frame(space, address) == before.frame(other, address)
     and @is_shared(space, address) == before.is_shared(other, address)
 }
 
@@ -55,15 +57,17 @@ spec fn Memory.has_added(self, before: Memory, space: Space) -> Bool {
 
 // Whether the same spaces are alive, and none but this one has copied anything.
 spec fn Memory.has_spaces_of(self, before: Memory, space: Space) -> Bool {
-  @max_frames == before.max_frames and every other: Space {
-    @spaces.has(other) == before.spaces.has(other)
-      and (other == space or @copies(other) == before.copies(other))
-  }
+  @max_frames == before.max_frames
+    and @spaces.next_serial == before.spaces.next_serial
+    and every other: Space {
+      @spaces.has(other) == before.spaces.has(other)
+        and (other == space or @copies(other) == before.copies(other))
+    }
 }
 
-// Whether no live space has this one's serial number, as is so once it has been destroyed.
+// Whether a space was once alive, and has been destroyed.
 spec fn Memory.has_ended(self, space: Space) -> Bool {
-  every other: Space {
+  space.serial < @spaces.next_serial and every other: Space {
     if @spaces.has(other) { other.serial != space.serial }
   }
 }
@@ -151,7 +155,20 @@ spec fn Memory.is_last_owner_of_all(self, space: Space, start: Int, size: Int) -
 // with a single owner never is.
 spec fn Memory.may_refuse_write(self, space: Space, start: Int, size: Size, fault: Fault) -> Bool {
   if fault != :out_of_frames { return @may_refuse(space, start, size, fault) }
-  @frames.frame_count() + most_for_a_page * (size / page_size + 2) > @max_frames
+  @frames.frame_count() + 5 * (size / page_size + 2) > @max_frames
     and 0 <= start < address_limit
     and not (is_in_one_page(start, size) and @is_last_owner(space, start))
+}
+
+spec fn Memory.may_refuse_region(self, space: Space, start: Int, size: Int, fault: Fault) -> Bool {
+  match fault {
+    :no_such_space => not @spaces.has(space)
+    :out_of_range => not 0 <= start <= start + size <= address_limit
+    :unaligned => start % page_size != 0 or size % page_size != 0
+    :already_mapped(address) => start <= address < start + size
+      and 0 <= address < address_limit
+      and sight(@frames.graph, probe_at(space, address)) != sights.gap
+    :out_of_frames => @frames.frame_count() + 14 > @max_frames
+    :unmapped(_) => false
+  }
 }

@@ -120,6 +120,9 @@ pub fn Tlb.new() -> Tlb {
 // This is Fibonacci hashing, which keeps neighbors apart, and also regions that start at round
 // addresses. Relatives use the same addresses, so the space's slot is mixed in.
 inline fn home(space: Space, number: Int, bits: Int) -> Int {
+  require 1 <= bits <= page_line_bits
+  claim never panics
+
   mixed = u64.wrap(number +% space.slot *% 633)
   Int((mixed *% 0x9e37_79b9_7f4a_7c15) >> (64 - bits))
 }
