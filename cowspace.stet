@@ -5,7 +5,7 @@
 
 pub module
 
-part rules, proofs/memory
+part reads, writes, rules, proofs/memory
 
 import cost
 import ./frames/entries { Entry, child_entry }
@@ -290,58 +290,6 @@ pub fn Memory.read(self, space: Space, address: Int, edit out: [u8]) fails Fault
   @frames.read_leaf(leaf, address, edit out, proof_only(probe_at(space, address)))
 }
 
-// Follows an address to a page or to zeros, from its directory if that's remembered. The Walk only
-// has a directory if it wasn't.
-inline fn Memory.walk(self, space: Space, address: Int) -> Walk fails Fault {
-  claim if fails fault { @may_refuse(space, address, 1, fault) }
-  claim if succeeds {
-    @spaces.has(space)
-      and 0 <= address < address_limit
-      and @frames.is_right(result, probe_at(space, address))
-      and result.end != entries.unmapped
-  }
-
-  if @spaces.get(space) is none { fail :no_such_space }
-  if not 0 <= address < address_limit { fail :unmapped(address) }
-  walk = match @directory(space, address, :reading) {
-    some(directory) =>
-      @frames.walk_from_directory(directory, address, proof_only(probe_at(space, address)))
-    none => @frames.walk(space.slot, address)
-  }
-
-  if walk.end == entries.unmapped { fail :unmapped(address) }
-  walk
-}
-
-// Where an access is, if it's all in one page and that's remembered.
-inline fn Memory.spot(self, space: Space, address: Int, size: Size, access: Access) -> Spot? {
-  claim if result is some(known) { @is_at(space, address, size, access, known) }
-
-  proof @answer_is_right(Query { space, address, level: 0, access })
-  proof @admitted_has_not_ended(space)
-  @tlb.spot(space, address, size, access)
-}
-
-// The first two parameters are only for the claim.
-inline fn Memory.bytes_at(self, space: Space, address: Int, known: Spot, size: Size) -> [u8] {
-  proved require @is_at(space, address, size, :reading, known)
-  claim result.size == size and @may_read(space, address, result)
-
-  bytes = @frames.bytes(known, size)
-  proof if @spaces.has(space) and size > 0 { @frames.leaf_holds(probe_at(space, address), bytes) }
-  bytes
-}
-
-// An address's directory, if it's remembered.
-inline fn Memory.directory(self, space: Space, address: Int, access: Access) -> Int? {
-  claim if result is some(directory) {
-    @has_line(Query { space, address, level: directory_level, access }, directory)
-  }
-
-  proof @answer_is_right(Query { space, address, level: directory_level, access })
-  @tlb.directory(space, address, access)
-}
-
 // Writes all of the bytes, or else none of them. They may cross pages and regions.
 pub fn Memory.write(edit self, space: Space, address: Int, bytes: [u8]) fails Fault {
   claim if fails { identical(self, old self) }
@@ -364,237 +312,6 @@ pub fn Memory.write(edit self, space: Space, address: Int, bytes: [u8]) fails Fa
   }
 
   proof @write_is_finished(old self, space, address, bytes)
-}
-
-inline fn Memory.write_in_page(edit self, space: Space, address: Int, bytes: [u8]) fails Fault {
-  proved require bytes.size > 0, is_in_one_page(address, bytes.size)
-  claim if fails { identical(self, old self) }
-  claim if fails fault { @may_refuse_write(space, address, 1, fault) }
-
-  claim if succeeds {
-    @is_writing(old self, space, address, bytes, address + bytes.size)
-  }
-
-  page = @own_page(space, address)
-  spec ready = self
-  @frames.write(spot(page, address), bytes)
-  proof @readied_page_is_written(old self, ready, space, address, page, bytes)
-}
-
-inline fn Memory.write_across_pages(edit self, space: Space, address: Int, bytes: [u8])
-    fails Fault {
-  proved require not is_in_one_page(address, bytes.size)
-  claim if fails { identical(self, old self) }
-  claim if fails fault { @may_refuse_write(space, address, bytes.size, fault) }
-
-  claim if succeeds {
-    @is_writing(old self, space, address, bytes, address + bytes.size)
-  }
-
-  if @spaces.get(space) is none { fail :no_such_space }
-  span = @mapped_span(space, address, bytes.size)
-  most = most_for_a_page * (span.size() / page_size + 2)
-  if @lacks(most) and @lacks(needs.to_write(@frames, space.slot, span)) { fail :out_of_frames }
-  for part in span.parts(0) {
-    invariant _rest.is_inside(span, 0)
-      and @is_writing(old self, space, address, bytes, _rest.rest.start)
-
-    spec before = self
-    piece = bytes[part.start - address..part.end - address]
-    @write_in_page(space, part.start, piece) catch _ {
-      panic("a span is checked before it's written")
-    }
-
-    proof @write_gets_longer(old self, before, space, address, bytes, part)
-  }
-}
-
-// Returns the page at an address, once it can be written in place.
-fn Memory.own_page(edit self, space: Space, address: Int) -> Int fails Fault {
-  claim if fails fault { @may_refuse_write(space, address, 1, fault) }
-
-  claim if fails {
-    identical(self, old self)
-  } else {
-    @has_readied(old self, space, address, result)
-  }
-
-  if not @lacks(most_for_a_page)
-      and @directory(space, address, :writing) is some(directory)
-      and @frames.private_page(directory, address, proof_only(@probe_for(space, address)))
-        is some(found) {
-    proof @frames.seen_is_in_use(@probe_for(space, address))
-    proof entries.child_is_plain(found.page, 0)
-    return @own_private_page(space, directory, address, child_entry(found.page))
-  }
-
-  walk = @walk(space, address)
-  spec probe = probe_at(space, address)
-  proof entries.decode(walk.end, 0)
-  if @lacks(most_for_a_page) and @lacks(needs.to_write_page(@frames, space.slot, address)) {
-    proof if @is_last_owner(space, address) {
-      @last_owner_may_write(space, address)
-      sights.writable_page_lacks_nothing(@frames.graph, probe.at(root_level))
-    }
-
-    fail :out_of_frames
-  }
-
-  @admit(space)
-  if walk.last_cell is some((cell, level)) {
-    if walk.directory is some(found) {
-      remember_directory(edit @tlb, @frames.graph, space, address, found, :reading)
-    }
-
-    proof @frames.holder_is_found(probe.at(level), :cell(cell))
-    proof sights.lack_is_foreseen(@frames.graph, probe.at(root_level), level)
-    return @own_shared_page(space, cell, level, address, walk.end)
-  }
-
-  proof sights.lack_is_foreseen(@frames.graph, probe.at(root_level), directory_level - 1)
-  proof sights.lack_is_foreseen(@frames.graph, probe.at(root_level), root_level)
-  if @directory(space, address, :writing) is some(owned) {
-    return @own_private_page(space, owned, address, walk.end)
-  }
-
-  directory = @own_directory(space, address)
-  spec opened = @frames
-  page = @own_private_page(space, directory, address, walk.end)
-  proof @frames.way_leads_to_page(
-    old @frames,
-    opened,
-    probe.at(root_level),
-    directory_level,
-    directory,
-    page,
-  )
-  page
-}
-
-inline fn Memory.admit(edit self, space: Space) {
-  claim @tlb.admitted.get(space.serial) == space
-  claim identical(@frames, old @frames) and @has_spaces_of(old self, space)
-  claim @copies(space) == (old self).copies(space)
-
-  edit state = @spaces.get(space) else panic("a space is checked before it's admitted")
-  state.tlb_epoch = @tlb.admit(space)
-}
-
-inline fn Memory.own_shared_page(
-  edit self,
-  space: Space,
-  cell: Int,
-  level: Level,
-  address: Address,
-  leaf: Entry,
-) -> Int {
-  spec probe = probe_at(space, address)
-  proved require @tlb.admitted.get(space.serial) == space,
-    @frames.is_leaf(probe, leaf),
-    leaf != entries.unmapped
-  proved require sights.passes(@frames.graph, probe.at(level), :cell(cell))
-  proved require @has_room_below(probe.at(level))
-  claim @has_readied(old self, space, address, result)
-
-  proof @frames.holder_is_found(probe.at(level), :cell(cell))
-  edit state = @spaces.get(space) else panic("a space that's admitted is alive")
-  page = @frames.own_shared_page(cell, level, address, leaf, edit state.copied, proof_only(probe))
-  proof new_page_keeps_lines(@tlb, old @spaces, old @frames, @frames, space, probe.at(level), page)
-  remember_page(edit @tlb, @frames.graph, space, address, page, :writing)
-  page
-}
-
-inline fn Memory.own_directory(edit self, space: Space, address: Address) -> Int {
-  spec probe = probe_at(space, address)
-  proved require @tlb.admitted.get(space.serial) == space, @has_room_below(probe.at(root_level))
-  claim @has_line(Query { space, address, level: directory_level, access: :writing }, result)
-  claim @frames.has_opened_way(old @frames, probe.at(root_level), directory_level, result)
-  claim @has_spaces_of(old self, space) and @copies(space).pages == (old self).copies(space).pages
-  claim if sights.is_sole((old @frames).graph, probe) {
-    @frames.took_nothing(old @frames) and @copies(space) == (old self).copies(space)
-  }
-
-  edit state = @spaces.get(space) else panic("a space that's admitted is alive")
-  directory = @frames.own_directory(space.slot, address, edit state.copied)
-  proof new_directory_keeps_lines(
-    @tlb,
-    old @spaces,
-    old @frames,
-    @frames,
-    space,
-    address,
-    directory,
-  )
-  remember_directory(edit @tlb, @frames.graph, space, address, directory, :writing)
-  directory
-}
-
-fn Memory.own_private_page(
-  edit self,
-  space: Space,
-  directory: Int,
-  address: Int,
-  leaf: Entry,
-) -> Int {
-  proved require @has_line(
-    Query { space, address, level: directory_level, access: :writing },
-    directory,
-  )
-  proved require @frames.is_leaf(@probe_for(space, address), leaf)
-  proved require not sight(@frames.graph, @probe_for(space, address)).is_shared
-  proved require @has_room_below(probe_at(space, address).at(directory_level - 1))
-  claim @has_readied(old self, space, address, result)
-  claim @frames.has_readied(old @frames, probe_at(space, address).at(directory_level - 1), result)
-
-  edit state = @spaces.get(space) else panic("a space with a directory is alive")
-  probe: ProofOnly<Probe> = proof_only(probe_at(space, address))
-  proof @frames.directory_is_no_run(probe, directory)
-  page = @frames.own_page_below(directory, directory_level, address, leaf, edit state.copied, probe)
-  proof new_page_keeps_lines(
-    @tlb,
-    old @spaces,
-    old @frames,
-    @frames,
-    space,
-    probe.at(directory_level - 1),
-    page,
-  )
-  remember_page(edit @tlb, @frames.graph, space, address, page, :writing)
-  page
-}
-
-// These two put a line in the TLB, in place of the only one that may be wrong.
-inline fn remember_page(
-  edit lines: Tlb,
-  picture: ProofOnly<Graph>,
-  space: Space,
-  address: Int,
-  page: Int,
-  access: Access,
-) {
-  spec asked = Query { space, address, level: 0, access }
-  proved require may_remember(lines, picture, asked, page)
-  claim has_remembered(old lines, lines, picture)
-
-  lines.put_page(space, address, page, access)
-  proof learning_keeps_lines(old lines, lines, picture, asked, page)
-}
-
-inline fn remember_directory(
-  edit lines: Tlb,
-  picture: ProofOnly<Graph>,
-  space: Space,
-  address: Int,
-  node: Int,
-  access: Access,
-) {
-  spec asked = Query { space, address, level: directory_level, access }
-  proved require may_remember(lines, picture, asked, node),
-    lines.admitted.get(space.serial) == space
-  claim has_remembered(old lines, lines, picture)
-
-  lines.put_directory(space, address, node, access)
-  proof learning_keeps_lines(old lines, lines, picture, asked, node)
 }
 
 // The loads and stores are little-endian, and an address needn't be aligned. A load edits the
@@ -667,99 +384,6 @@ pub inline fn Memory.store64(edit self, space: Space, address: Int, value: u64) 
   @store(space, address, 8, value)
 }
 
-// A scattered load waits for main memory, and the processor runs ahead of it only so far. So the
-// two common paths are inline and short, and the rest is a function of its own.
-inline fn Memory.load(edit self, space: Space, address: Int, size: WordSize) -> u64 fails Fault {
-  claim @has_only_remembered(old self, space)
-  claim if fails fault { @may_refuse(space, address, size, fault) }
-  claim if succeeds { @may_read(space, address, result.le_bytes()[..size]) }
-
-  known = @spot(space, address, size, :reading)
-    else @spot_by_directory(space, address, size)
-    else return @load_slowly(space, address, size)
-  words.load(@bytes_at(space, address, known, size))
-}
-
-inline fn Memory.spot_by_directory(edit self, space: Space, address: Int, size: WordSize) -> Spot? {
-  claim @has_only_remembered(old self, space)
-  claim if result is some(known) { @is_at(space, address, size, :reading, known) }
-
-  proof @admitted_has_not_ended(space)
-  @frames.prefetch(@tlb.guess(address))
-  if not is_in_one_page(address, size) { return none }
-  directory = try @directory(space, address, :reading)
-  Found { page, is_in_long_run } =
-    try @frames.private_page(directory, address, proof_only(@probe_for(space, address)))
-  if is_in_long_run { @tlb.guess_like(address, page) }
-  remember_page(edit @tlb, @frames.graph, space, address, page, :reading)
-  spot(page, address)
-}
-
-fn Memory.load_slowly(edit self, space: Space, address: Int, size: WordSize) -> u64 fails Fault {
-  claim @has_only_remembered(old self, space)
-  claim if fails fault { @may_refuse(space, address, size, fault) }
-  claim if succeeds { @may_read(space, address, result.le_bytes()[..size]) }
-
-  if not is_in_one_page(address, size) {
-    var bytes = [u8(0); 8]
-    @read(space, address, edit bytes[..size])
-    return bytes.load_le64(0)
-  }
-
-  walk = @walk(space, address)
-  edit state = @spaces.get(space) else fail :no_such_space
-  state.tlb_epoch = @tlb.admit(space)
-  if walk.directory is some(directory) {
-    remember_directory(edit @tlb, @frames.graph, space, address, directory, :reading)
-  }
-
-  // Zeros aren't remembered, since a relative may write there.
-  proof entries.decode(walk.end, 0)
-  proof sights.is_in_place(@frames.graph, probe_at(space, address))
-  proof if walk.end == entries.zeros {
-    @frames.leaf_holds(probe_at(space, address), u64(0).le_bytes()[..size])
-  }
-
-  :child(page) = walk.end.meaning() else return 0
-  remember_page(edit @tlb, @frames.graph, space, address, page, :reading)
-  words.load(@bytes_at(space, address, spot(page, address), size))
-}
-
-inline fn Memory.store(edit self, space: Space, address: Int, size: WordSize, value: u64)
-    fails Fault {
-  claim if fails { identical(self, old self) }
-  claim if fails fault { @may_refuse_write(space, address, size, fault) }
-
-  claim if succeeds {
-    @has_written(old self, space, address, value.le_bytes()[..size])
-  }
-
-  match @spot(space, address, size, :writing) {
-    some(known) => {
-      @frames.store(known, size, value)
-      proof @remembered_page_is_written(old self, space, address, known, value.le_bytes()[..size])
-    }
-    none => @store_slowly(space, address, size, value)
-  }
-}
-
-fn Memory.store_slowly(edit self, space: Space, address: Int, size: WordSize, value: u64)
-    fails Fault {
-  claim if fails { identical(self, old self) }
-  claim if fails fault { @may_refuse_write(space, address, size, fault) }
-
-  claim if succeeds {
-    @has_written(old self, space, address, value.le_bytes()[..size])
-  }
-
-  if not is_in_one_page(address, size) { return @write(space, address, value.le_bytes()[..size]) }
-  page = @own_page(space, address)
-  spec ready = self
-  @frames.store(spot(page, address), size, value)
-  proof @readied_page_is_written(old self, ready, space, address, page, value.le_bytes()[..size])
-  proof @write_is_finished(old self, space, address, value.le_bytes()[..size])
-}
-
 // Counting the frames that a change needs takes a walk, so each caller first asks about the most
 // that it could need.
 inline fn Memory.lacks(self, needed: Int) -> Bool { needed > @max_frames - @frames.in_use() }
@@ -773,18 +397,4 @@ fn region(start: Int, size: Int) -> Span fails Fault {
   span = span_at(start, size) else fail :out_of_range
   if start % page_size != 0 or size % page_size != 0 { fail :unaligned }
   span
-}
-
-// The addresses of an access, if every one of them is mapped.
-fn Memory.mapped_span(self, space: Space, address: Int, size: Size) -> Span fails Fault {
-  proved require size > 0
-  claim if fails fault { @may_refuse(space, address, size, fault) }
-  claim if succeeds { result.start == address and result.size() == size }
-
-  if not 0 <= address < address_limit { fail :unmapped(address) }
-  inside = Span { start: address, end: min(address + size, address_limit) }
-  proof @frames.root_is_entry_for(space.slot, inside)
-  if @frames.find(@root(space), inside, is_mapped: false) is some(hole) { fail :unmapped(hole) }
-  if inside.size() < size { fail :unmapped(address_limit) }
-  inside
 }
