@@ -298,6 +298,40 @@ test "a remembered page isn't used after a fork, a copy or an unmap" {
   expect memory.store8(child, heap, 4) fails :unmapped(_)
 }
 
+test "a remembered directory isn't used after a map has copied it" {
+  var memory = Memory.new()
+  parent = memory.create()
+  (start, size) = (heap + page_size, each(page_size, 1 << 30, (1 << 30) + page_size, 5 << 30))
+  for edge in [heap, start + size] { memory.map(parent, edge, page_size) }
+  child = memory.fork(parent)
+  for edge in [heap, start + size] { expect memory.load8(child, edge) == 0 }
+
+  memory.map(child, start, size)
+  for address in [start, start + size - 1] {
+    expect memory.load8(child, address) == 0
+    expect memory.load8(parent, address) fails :unmapped(_)
+  }
+}
+
+test "a full memory can cut a shared region that no other space has, and copies nothing" {
+  var memory = Memory.new(max_frames: 6)
+  space = memory.create()
+  memory.map(space, 0, address_limit, :shared)
+  memory.write(space, heap - 1, "ab")
+  memory.unmap(space, heap, page_size)
+  expect memory.text_at(space, heap - 1, 1) == "a"
+  expect memory.frames_in_use() == 5 and memory.copied(space) == Copied {}
+}
+
+test "a last owner writes across pages in a full memory" {
+  var memory = Memory.new(max_frames: 7)
+  parent = memory.filled_space(3)
+  child = memory.fork(parent)
+  memory.destroy(parent)
+  memory.write(child, heap + 1, "x".repeat(2 * page_size))
+  expect memory.frames_in_use() == 7 and memory.copied(child) == Copied {}
+}
+
 test "an address out of range isn't taken for the one with the same low bits" {
   var memory = Memory.new()
   space = memory.filled_space(1)
