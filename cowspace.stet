@@ -9,14 +9,14 @@ part reads, writes, rules, proofs/memory
 
 import cost
 import ./frames/entries { Entry, child_entry }
-import ./frames/frames { Found, Frames, Walk, most_for_a_page, most_for_a_region }
+import ./frames { Found, Frames, Walk, most_for_a_page, most_for_a_region }
 import ./frames/graph { Graph }
 import ./frames/layout {
   Address, Level, Span, Spot, coverage, directory_level, is_in_one_page, root_level, span_at, spot,
 }
 import ./frames/needs
 import ./frames/sights { Probe, Sight, is_common, sight }
-import ./frames/tlb { Access, Epoch, Query, Tlb }
+import ./tlb { Access, Epoch, Query, Tlb }
 import ./spaces { Spaces }
 import ./words { WordSize }
 

@@ -107,7 +107,7 @@ pub data Found { page: Int, is_in_long_run: Bool = false }
 
 // The page of an address, if it has one that's private. This is on the way of every scattered load,
 // so it's written without a loop. Each entry is named by its level.
-pub inline fn Frames.private_page(
+internal inline fn Frames.private_page(
   self,
   directory: Int,
   address: Int,
@@ -151,7 +151,7 @@ pub spec fn Frames.is_right(self, walk: Walk, probe: Probe) -> Bool {
     and (if walk.directory is some(directory) { @has_directory(probe, directory) })
 }
 
-pub inline fn Frames.walk(self, tree: Int, address: Address) -> Walk {
+internal inline fn Frames.walk(self, tree: Int, address: Address) -> Walk {
   proved require @is_valid()
   claim @is_right(result, sights.leaf(tree, address))
 
@@ -170,7 +170,7 @@ pub inline fn Frames.walk(self, tree: Int, address: Address) -> Walk {
   Walk { ..@walk_from(entry, directory_level, address, probe), directory }
 }
 
-pub inline fn Frames.walk_from_directory(
+internal inline fn Frames.walk_from_directory(
   self,
   directory: Int,
   address: Int,
@@ -255,7 +255,7 @@ pub spec fn Frames.holds(self, tree: Int, start: Int, bytes: [u8]) -> Bool {
 }
 
 // Reads some of one page, or of the zeros that stand for it.
-pub inline fn Frames.read_leaf(
+internal inline fn Frames.read_leaf(
   self,
   leaf: Entry,
   address: Int,
@@ -278,7 +278,7 @@ pub inline fn Frames.read_leaf(
 }
 
 // Reads a span that's all mapped.
-pub fn Frames.read(self, tree: Int, span: Span, edit out: [u8]) {
+internal fn Frames.read(self, tree: Int, span: Span, edit out: [u8]) {
   proved require @is_valid(), out.size == span.size()
   claim @holds(tree, span.start, out)
 

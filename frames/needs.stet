@@ -7,7 +7,7 @@
 part proofs/needs
 
 import ./entries { Entry, zeros }
-import ./frames { Frames }
+import ../frames { Frames }
 import ./layout { Address, Level, Span, coverage, entry_index, is_table_top, root_level }
 import ./sights { Probe, sight }
 
@@ -21,8 +21,9 @@ pub fn to_write(frames: Frames, tree: Int, span: Span) -> Int {
 // For writing to one page that's mapped.
 pub fn to_write_page(frames: Frames, tree: Int, address: Address) -> Int {
   spec probe = sights.leaf(tree, address)
-  proved require frames.is_valid(), sight(frames.graph, probe).target != :unmapped
-  claim result == sights.frames_to_write(frames.graph, probe.at(root_level))
+  claim if frames.is_valid() and sight(frames.graph, probe).target != :unmapped {
+    result == sights.frames_to_write(frames.graph, probe.at(root_level))
+  }
 
   byte = Span { start: address, end: address + 1 }
   proof root_is_known(frames, tree, byte)

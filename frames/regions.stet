@@ -7,7 +7,7 @@ part of frames
 pub const most_for_a_region = 14
 
 // Maps a span of whole pages, none of which is mapped yet.
-pub fn Frames.map(
+internal fn Frames.map(
   edit self,
   holder: Holder,
   span: Span,
@@ -71,7 +71,7 @@ inline fn Frames.put_zeros(
 }
 
 // Unmaps whatever is mapped in a span of whole pages, and frees each node that this empties.
-pub fn Frames.unmap(
+internal fn Frames.unmap(
   edit self,
   holder: Holder,
   span: Span,

@@ -6,7 +6,12 @@ part of frames
 pub const most_for_a_page = 5
 
 // Takes ownership of the directory of a private address, and of each node on the way to it.
-pub fn Frames.own_directory(edit self, tree: Int, address: Address, edit copied: Copied) -> Int {
+internal fn Frames.own_directory(
+  edit self,
+  tree: Int,
+  address: Address,
+  edit copied: Copied,
+) -> Int {
   spec probe = sights.leaf(tree, address)
   proved require @is_at_rest()
   claim @has_opened_way(old self, probe.at(root_level), directory_level, result)
@@ -39,7 +44,7 @@ pub fn Frames.own_directory(edit self, tree: Int, address: Address, edit copied:
 
 // Takes ownership of a shared page, by the lowest cell on the way to it. The nodes above the cell
 // don't change, so they aren't copied, and those below it have no other owner.
-pub fn Frames.own_shared_page(
+internal fn Frames.own_shared_page(
   edit self,
   cell: Int,
   level: Level,
@@ -84,7 +89,7 @@ pub fn Frames.own_shared_page(
 
 // Takes ownership of the page at an address, given a node above it that's already ours, and the
 // page or the zeros that it now leads to.
-pub inline fn Frames.own_page_below(
+internal inline fn Frames.own_page_below(
   edit self,
   top: Int,
   top_level: Level,
@@ -281,14 +286,14 @@ inline fn Frames.mark_run(edit self, holder: Holder, level: Level, probe: ProofO
 }
 
 // These two write to one page, which has to be ready.
-pub inline fn Frames.write(edit self, start: Spot, bytes: [u8]) {
+internal inline fn Frames.write(edit self, start: Spot, bytes: [u8]) {
   proved require @is_at_rest()
   claim @is_at_rest() and @has_stored_bytes(old self, start, bytes)
 
   @bytes(start, bytes.size).copy_from(bytes)
 }
 
-pub inline fn Frames.store(edit self, start: Spot, size: WordSize, value: u64) {
+internal inline fn Frames.store(edit self, start: Spot, size: WordSize, value: u64) {
   proved require @is_at_rest()
   claim @is_at_rest() and @has_stored_bytes(old self, start, value.le_bytes()[..size])
 

@@ -1,7 +1,7 @@
 // Works out every reference count afresh, by following the entries from the roots.
 
 import ../frames/entries { Entry }
-import ../frames/frames { Frames }
+import ../frames { Frames }
 import ../frames/pool { Pool }
 
 // Whether each count equals the number of references, and nothing is in use that no root reaches.

@@ -1,4 +1,4 @@
-import ../spaces { Spaces }
+import ./spaces { Spaces }
 
 test "forgotten lines stay forgotten, even when the epoch starts again" {
   var spaces = Spaces<Int>.new(), tlb = Tlb.new()

@@ -1,8 +1,8 @@
 // A translation lookaside buffer, which remembers the pages and the directories that recent
 // addresses led to.
 
-import ../spaces { Space }
-import ./layout {
+import ./spaces { Space }
+import ./frames/layout {
   Level, Spot, coverage, directory_level, entry_number, is_in_one_page, page_size, position,
 }
 
@@ -183,7 +183,7 @@ pub inline fn Tlb.guess_like(edit self, address: Int, page: Int) {
 
 // A space has to call this before it puts a line, unless it already has one. It passes the latest
 // result to `forget_since`.
-pub inline fn Tlb.admit(edit self, space: Space) -> Epoch {
+internal inline fn Tlb.admit(edit self, space: Space) -> Epoch {
   proved require @admitted.get(space.serial) is none or @admitted.get(space.serial) == space
   claim identical(@admitted, (old @admitted).with_entry(space.serial, space))
   claim result == @epoch and @epoch == old @epoch and @knows_no_more_than(old self)
@@ -210,14 +210,20 @@ inline fn Tlb.line(
 }
 
 // This replaces any line that the space has for the address.
-pub inline fn Tlb.put_page(edit self, space: Space, address: Int, page: Int, access: Access) {
+internal inline fn Tlb.put_page(edit self, space: Space, address: Int, page: Int, access: Access) {
   proved require @admitted.has(space.serial)
   claim @has_learned(old self, Query { space, address, level: 0, access }, page)
 
   @pages[page_line(space, address)] = @line(space, address, 0, page, access)
 }
 
-pub inline fn Tlb.put_directory(edit self, space: Space, address: Int, node: Int, access: Access) {
+internal inline fn Tlb.put_directory(
+  edit self,
+  space: Space,
+  address: Int,
+  node: Int,
+  access: Access,
+) {
   proved require @admitted.get(space.serial) == space
   claim @has_learned(old self, Query { space, address, level: directory_level, access }, node)
 

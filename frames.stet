@@ -4,27 +4,27 @@
 // Each stored entry owns one count on what it refers to, and a tree changes by one entry
 // at a time. So the counts are right after each step of a change, and not only at its end.
 
-part lookup
-part owning
-part regions
-part releasing
-part writing
-part proofs/bytes, proofs/frames
-part proofs/lookup
-part proofs/regions
-part proofs/writing
+part frames/lookup
+part frames/owning
+part frames/regions
+part frames/releasing
+part frames/writing
+part frames/proofs/bytes, frames/proofs/frames
+part frames/proofs/lookup
+part frames/proofs/regions
+part frames/proofs/writing
 
-import ../words { WordSize }
-import ./entries {
+import ./words { WordSize }
+import ./frames/entries {
   Entry, Holder, Node, Target, cell_entry, child_entry, max_run_level, node_entry, unmapped, zeros,
 }
-import ./graph { Graph, Place, container }
-import ./layout {
+import ./frames/graph { Graph, Place, container }
+import ./frames/layout {
   Address, Level, Span, Spot, address_limit, coverage, directory_level, entry_index, index_at,
   is_table_top, node_size, page_size, page_within, position, root_level,
 }
-import ./pool { Pool, count_at }
-import ./sights {
+import ./frames/pool { Pool, count_at }
+import ./frames/sights {
   Probe, Sight, changes_only_level, has_new_end, has_same_pages, is_common, is_confined, is_open,
   is_shared_holder, looks_the_same, maps_all, passes, sight,
 }
@@ -68,7 +68,7 @@ inline fn Frames.held_by(self, holder: Holder) -> edit Entry {
 }
 
 // Makes sure that there's a tree with this number. Numbers are first used in order.
-pub fn Frames.add_tree(edit self, tree: Int) {
+internal fn Frames.add_tree(edit self, tree: Int) {
   proved require @is_at_rest()
   claim @is_at_rest() and identical(self, Frames { ..old self, roots: @roots })
 
@@ -76,7 +76,7 @@ pub fn Frames.add_tree(edit self, tree: Int) {
 }
 
 // Has an empty tree share all of another.
-pub fn Frames.share_tree(edit self, original: Int, tree: Int) {
+internal fn Frames.share_tree(edit self, original: Int, tree: Int) {
   proved require @is_at_rest(), @is_empty(tree)
   spec target = (old @graph).link(:root(original))
   claim @is_at_rest()
@@ -98,7 +98,7 @@ pub fn Frames.share_tree(edit self, original: Int, tree: Int) {
   @graph = proof_only(@graph.with_link(:root(tree), target))
 }
 
-pub fn Frames.clear_tree(edit self, tree: Int) {
+internal fn Frames.clear_tree(edit self, tree: Int) {
   proved require @is_at_rest()
   claim @follows(old self, sights.top(tree)) and @is_empty(tree)
   claim has_new_end(old @graph, @graph, sights.top(tree), sights.gap, is_shared: false)
