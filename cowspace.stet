@@ -8,7 +8,7 @@ pub module
 part reads, writes, rules, proofs/memory
 
 import cost
-import ./frames/entries { Entry, child_entry }
+import ./frames/entries { Entry, Tree, child_entry }
 import ./frames { Found, Frames, Walk, most_for_a_page, most_for_a_region }
 import ./frames/graph { Graph }
 import ./frames/layout {
@@ -78,7 +78,7 @@ pub unique type Memory {
 }
   // Each count is the number of real owners, and each run names the pages that are below it.
   claim @frames.is_at_rest()
-  claim every tree: Int { @spaces.in_slot(tree) is not none or @frames.is_empty(tree) }
+  claim every tree: Tree { @spaces.in_slot(tree) is not none or @frames.is_empty(tree) }
   claim admits_only_the_living(@tlb, @spaces)
   claim remembers_rightly(@tlb, @frames.graph)
   claim @frames.frame_count() <= @max_frames

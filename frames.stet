@@ -16,7 +16,8 @@ part frames/proofs/writing
 
 import ./words { WordSize }
 import ./frames/entries {
-  Entry, Holder, Node, Target, cell_entry, child_entry, max_run_level, node_entry, unmapped, zeros,
+  Entry, Holder, Node, Target, Tree, cell_entry, child_entry, max_run_level, node_entry, unmapped,
+  zeros,
 }
 import ./frames/graph { Graph, Place, container }
 import ./frames/layout {
@@ -68,7 +69,7 @@ inline fn Frames.held_by(self, holder: Holder) -> edit Entry {
 }
 
 // Makes sure that there's a tree with this number. Numbers are first used in order.
-internal fn Frames.add_tree(edit self, tree: Int) {
+internal fn Frames.add_tree(edit self, tree: Tree) {
   proved require @is_at_rest()
   claim @is_at_rest() and identical(self, Frames { ..old self, roots: @roots })
 
@@ -76,7 +77,7 @@ internal fn Frames.add_tree(edit self, tree: Int) {
 }
 
 // Has an empty tree share all of another.
-internal fn Frames.share_tree(edit self, original: Int, tree: Int) {
+internal fn Frames.share_tree(edit self, original: Tree, tree: Tree) {
   proved require @is_at_rest(), @is_empty(tree)
   spec target = (old @graph).link(:root(original))
   claim @is_at_rest()
@@ -98,7 +99,7 @@ internal fn Frames.share_tree(edit self, original: Int, tree: Int) {
   @graph = proof_only(@graph.with_link(:root(tree), target))
 }
 
-internal fn Frames.clear_tree(edit self, tree: Int) {
+internal fn Frames.clear_tree(edit self, tree: Tree) {
   proved require @is_at_rest()
   claim @follows(old self, sights.top(tree)) and @is_empty(tree)
   claim has_new_end(old @graph, @graph, sights.top(tree), sights.gap, is_shared: false)

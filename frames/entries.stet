@@ -91,8 +91,11 @@ pub inline fn Entry.meaning(self) -> Meaning {
 // A node fills one cache line.
 pub type Node = [Entry; node_size]
 
+// The number of a space's tree.
+pub type Tree = Size
+
 // Where an entry is stored: as the root of a tree, at an index of a node, or in a cell.
-pub type Holder = root(Int) | node(Int, Int) | cell(Int)
+pub type Holder = root(Tree) | node(Int, Int) | cell(Int)
 
 // What an entry refers to, once its level has told a page from a node. Only proofs use this.
 pub type Target = unmapped | zeros | page(Int) | node(Int) | cell(Int)

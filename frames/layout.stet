@@ -51,7 +51,7 @@ pub spec fn position(address: Int, level: Level) -> Int {
 
   claim if 0 <= address < address_limit { 0 <= result < address_limit }
 
-  entry_number(address, level)
+  address >> (page_bits + node_bits * level)
 }
 
 // This is `entry_index`, in those terms.

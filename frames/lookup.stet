@@ -12,21 +12,21 @@ pub fn Frames.find(
 ) -> Int? {
   decreases level
   claim result is none or result is some(found) and span.has(found) or span.size() == 0
-  claim every tree: Int {
+  claim every tree: Tree {
     if @is_entry_for(tree, span, level, entry) { @is_first(tree, span, is_mapped, result) }
   }
 
   if level > 0 and entry.meaning() is :child(node) {
     for part in span.parts(level - 1) {
       invariant _rest.is_inside(span, level - 1)
-      invariant every tree: Int {
+      invariant every tree: Tree {
         if @is_entry_for(tree, span, level, entry) {
           maps_all(@graph, tree, span.start, _rest.rest.start, not is_mapped)
         }
       }
 
       child = @nodes.at(node)[entry_index(part.start, level - 1)]
-      prove every tree: Int {
+      prove every tree: Tree {
         if @is_entry_for(tree, span, level, entry) { @is_entry_for(tree, part, level - 1, child) }
       } by {
         @child_is_entry_for(tree, span, level, entry, part)
@@ -38,7 +38,7 @@ pub fn Frames.find(
     return none
   }
 
-  prove every tree: Int {
+  prove every tree: Tree {
     if @is_entry_for(tree, span, level, entry) {
       maps_all(@graph, tree, span.start, span.end, entry != unmapped)
     }
@@ -151,7 +151,7 @@ pub spec fn Frames.is_right(self, walk: Walk, probe: Probe) -> Bool {
     and (if walk.directory is some(directory) { @has_directory(probe, directory) })
 }
 
-internal inline fn Frames.walk(self, tree: Int, address: Address) -> Walk {
+internal inline fn Frames.walk(self, tree: Tree, address: Address) -> Walk {
   proved require @is_valid()
   claim @is_right(result, sights.leaf(tree, address))
 
@@ -235,11 +235,11 @@ pub inline fn Frames.prefetch(self, guess: Spot) {
 }
 
 // The byte that a tree has at an address, if that's mapped.
-pub spec fn Frames.byte(self, tree: Int, address: Int) -> u8? {
+pub spec fn Frames.byte(self, tree: Tree, address: Int) -> u8? {
   byte_in(@graph, @pages.items, tree, address)
 }
 
-spec fn byte_in(picture: Graph, pages: [Page], tree: Int, address: Int) -> u8? {
+spec fn byte_in(picture: Graph, pages: [Page], tree: Tree, address: Int) -> u8? {
   opaque
   if not 0 <= address < address_limit { return none }
   match sight(picture, sights.leaf(tree, address)).target {
@@ -250,7 +250,7 @@ spec fn byte_in(picture: Graph, pages: [Page], tree: Int, address: Int) -> u8? {
 }
 
 // Whether a tree has these bytes, from an address on.
-pub spec fn Frames.holds(self, tree: Int, start: Int, bytes: [u8]) -> Bool {
+pub spec fn Frames.holds(self, tree: Tree, start: Int, bytes: [u8]) -> Bool {
   every address in start..start + bytes.size { @byte(tree, address) == bytes[address - start] }
 }
 
@@ -278,7 +278,7 @@ internal inline fn Frames.read_leaf(
 }
 
 // Reads a span that's all mapped.
-internal fn Frames.read(self, tree: Int, span: Span, edit out: [u8]) {
+internal fn Frames.read(self, tree: Tree, span: Span, edit out: [u8]) {
   proved require @is_valid(), out.size == span.size()
   claim @holds(tree, span.start, out)
 

@@ -6,20 +6,20 @@
 
 part proofs/needs
 
-import ./entries { Entry, zeros }
+import ./entries { Entry, Tree, zeros }
 import ../frames { Frames }
 import ./layout { Address, Level, Span, coverage, entry_index, is_table_top, root_level }
 import ./sights { Probe, sight }
 
 // For writing to a span that's all mapped.
-pub fn to_write(frames: Frames, tree: Int, span: Span) -> Int {
+pub fn to_write(frames: Frames, tree: Tree, span: Span) -> Int {
   claim terminates
 
   write_need(frames, frames.roots[tree], span, root_level, false, proof_only(tree)).frames
 }
 
 // For writing to one page that's mapped.
-pub fn to_write_page(frames: Frames, tree: Int, address: Address) -> Int {
+pub fn to_write_page(frames: Frames, tree: Tree, address: Address) -> Int {
   spec probe = sights.leaf(tree, address)
   claim if frames.is_valid() and sight(frames.graph, probe).target != :unmapped {
     result == sights.frames_to_write(frames.graph, probe.at(root_level))
@@ -52,7 +52,7 @@ fn write_need(
   span: Span,
   level: Level,
   is_common: Bool,
-  tree: ProofOnly<Int>,
+  tree: ProofOnly<Tree>,
 ) -> WriteNeed {
   decreases level
   spec is_known = knows_way(frames, tree, span, level, outer, is_common)

@@ -3,14 +3,14 @@
 
 part proofs/sights, proofs/changes, proofs/garbage, proofs/lacking
 
-import ./entries { Holder, Target }
+import ./entries { Holder, Target, Tree }
 import ./graph { Graph, Links, Place, container, follow }
 import ./layout {
   Address, Level, Span, index_at, node_size, page_within, pages_under, position, root_level,
 }
 
 // A point on the way from a tree's root to an address.
-pub data Probe { tree: Int, address: Address, level: Level }
+pub data Probe { tree: Tree, address: Address, level: Level }
 
 pub spec fn Probe.at(self, level: Level) -> Probe { Probe { ..self, level } }
 
@@ -20,7 +20,7 @@ pub spec fn Probe.toward(self, address: Address) -> Probe {
   Probe { ..self, address, level: @level - 1 }
 }
 
-pub spec fn Probe.in_tree(self, tree: Int) -> Probe { Probe { ..self, tree } }
+pub spec fn Probe.in_tree(self, tree: Tree) -> Probe { Probe { ..self, tree } }
 
 // Whether another probe, in any tree, is at this one's entry or below it.
 pub spec fn Probe.covers(self, other: Probe) -> Bool {
@@ -32,9 +32,9 @@ pub data Sight { target: Target, is_shared: Bool }
 
 pub const gap = Sight { target: :unmapped, is_shared: false }
 
-pub spec fn top(tree: Int) -> Probe { Probe { tree, address: 0, level: root_level } }
+pub spec fn top(tree: Tree) -> Probe { Probe { tree, address: 0, level: root_level } }
 
-pub spec fn leaf(tree: Int, address: Address) -> Probe { Probe { tree, address, level: 0 } }
+pub spec fn leaf(tree: Tree, address: Address) -> Probe { Probe { tree, address, level: 0 } }
 
 pub spec fn sight(graph: Graph, probe: Probe) -> Sight { walk(graph.links, probe) }
 
@@ -107,7 +107,7 @@ pub spec fn is_common(graph: Graph, probe: Probe) -> Bool { is_common_in(graph.l
 spec fn is_common_in(links: Links, probe: Probe) -> Bool {
   opaque
   seen = walk(links, probe)
-  seen.target.is_counted() and not seen.is_shared and any tree: Int {
+  seen.target.is_counted() and not seen.is_shared and any tree: Tree {
     tree != probe.tree and walk(links, probe.in_tree(tree)) == seen
   }
 }
@@ -138,7 +138,7 @@ pub spec fn may_change(graph: Graph, probe: Probe, holder: Holder) -> Bool {
 }
 
 // Whether a tree maps all of these addresses, or else none of them.
-pub spec fn maps_all(graph: Graph, tree: Int, start: Int, end: Int, is_mapped: Bool) -> Bool {
+pub spec fn maps_all(graph: Graph, tree: Tree, start: Int, end: Int, is_mapped: Bool) -> Bool {
   every probe: Probe {
     if probe.tree == tree and probe.level == 0 and start <= probe.address < end {
       (sight(graph, probe) != gap) == is_mapped
@@ -203,7 +203,7 @@ pub spec fn replaces_one_page(before: Graph, after: Graph, ours: Probe) -> Bool 
 }
 
 // Whether a tree now has all the sights of another, and no other tree has changed.
-pub spec fn has_forked(before: Graph, after: Graph, original: Int, tree: Int) -> Bool {
+pub spec fn has_forked(before: Graph, after: Graph, original: Tree, tree: Tree) -> Bool {
   every probe: Probe {
     sight(after, probe)
       == sight(before, if probe.tree == tree { probe.in_tree(original) } else { probe })

@@ -8,7 +8,7 @@ pub const most_for_a_page = 5
 // Takes ownership of the directory of a private address, and of each node on the way to it.
 internal fn Frames.own_directory(
   edit self,
-  tree: Int,
+  tree: Tree,
   address: Address,
   edit copied: Copied,
 ) -> Int {
@@ -254,6 +254,7 @@ inline fn Frames.put_new_page(edit self, holder: Holder, page: Int, probe: Proof
     sights.holder_is_in_place(@graph, probe, holder)
     sights.seen_is_referenced(@graph, probe)
     @graph.place_keeps_valid(:page(page), place)
+    page_is_no_table(@graph.places, page, place)
   }
 
   @graph = proof_only(@graph.with_place(:page(page), place))

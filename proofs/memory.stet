@@ -104,7 +104,7 @@ proof fn learning_keeps_lines(before: Tlb, after: Tlb, picture: Graph, asked: Qu
   }
 }
 
-spec fn admits_none_in(lines: Tlb, tree: Int) -> Bool {
+spec fn admits_none_in(lines: Tlb, tree: Tree) -> Bool {
   every serial: Int {
     if lines.admitted.get(serial) is some(space) { space.slot != tree }
   }
@@ -222,7 +222,7 @@ proof fn Memory.is_empty_without_spaces(self) {
   require every space: Space { not @spaces.has(space) }
   claim @frames.frame_count() == 0
 
-  prove every tree: Int { @frames.is_empty(tree) } by {
+  prove every tree: Tree { @frames.is_empty(tree) } by {
     if @spaces.in_slot(tree) is some(space) { prove @spaces.has(space) }
   }
 
@@ -384,7 +384,7 @@ proof fn Memory.last_owner_may_write(self, space: Space, address: Address) {
   spec probe = probe_at(space, address)
   claim sights.is_writable(@frames.graph, probe)
 
-  prove every tree: Int {
+  prove every tree: Tree {
     if sight(@frames.graph, probe.in_tree(tree)) == sight(@frames.graph, probe) {
       tree == space.slot
     }

@@ -3,7 +3,7 @@
 part of frames
 
 // Whether a tree may have written to this range, and has done nothing else that shows.
-pub spec fn Frames.has_written(self, before: Frames, tree: Int, start: Int, end: Int) -> Bool {
+pub spec fn Frames.has_written(self, before: Frames, tree: Tree, start: Int, end: Int) -> Bool {
   every probe: Probe {
     if probe.level == 0 { @has_written_at(before, tree, start, end, probe) }
   }
@@ -12,7 +12,7 @@ pub spec fn Frames.has_written(self, before: Frames, tree: Int, start: Int, end:
 spec fn Frames.has_written_at(
   self,
   before: Frames,
-  tree: Int,
+  tree: Tree,
   start: Int,
   end: Int,
   probe: Probe,

@@ -171,7 +171,7 @@ proof fn link_is_confined_at(
 
   now = sight(after, probe)
   if now.target.is_counted() and not now.is_shared {
-    prove every tree: Int {
+    prove every tree: Tree {
       if sight(after, probe.in_tree(tree)) == now { tree == probe.tree }
     } by {
       sight_after_link(graph, scope, holder, target, probe.in_tree(tree))
@@ -301,7 +301,7 @@ pub proof fn confined_at(before: Graph, after: Graph, scope: Probe, probe: Probe
 
   if is_common(after, probe) {
     prove sight(before, probe) == sight(after, probe)
-    prove every tree: Int {
+    prove every tree: Tree {
       if tree != probe.tree and sight(after, probe.in_tree(tree)) == sight(after, probe) {
         sight(before, probe.in_tree(tree)) == sight(before, probe)
       }
@@ -489,7 +489,7 @@ pub proof fn confined_everywhere(before: Graph, after: Graph, scope: Probe) {
   }
 }
 
-pub proof fn link_forks(graph: Graph, original: Int, tree: Int) {
+pub proof fn link_forks(graph: Graph, original: Tree, tree: Tree) {
   spec after = graph.with_link(:root(tree), graph.link(:root(original)))
   claim every probe: Probe {
     sight(after, probe)
@@ -500,7 +500,7 @@ pub proof fn link_forks(graph: Graph, original: Int, tree: Int) {
 }
 
 // What a third tree had to itself is still its own after a fork.
-pub proof fn fork_shares_only_its_own(before: Graph, after: Graph, original: Int, tree: Int) {
+pub proof fn fork_shares_only_its_own(before: Graph, after: Graph, original: Tree, tree: Tree) {
   require has_forked(before, after, original, tree)
   claim every probe: Probe {
     if probe.tree != original and probe.tree != tree and is_common(after, probe) {
@@ -509,7 +509,7 @@ pub proof fn fork_shares_only_its_own(before: Graph, after: Graph, original: Int
   }
 }
 
-proof fn sight_after_fork(graph: Graph, original: Int, tree: Int, probe: Probe) {
+proof fn sight_after_fork(graph: Graph, original: Tree, tree: Tree, probe: Probe) {
   decreases root_level - probe.level
 
   spec after = graph.with_link(:root(tree), graph.link(:root(original)))

@@ -128,6 +128,10 @@ spec fn count_tables(places: SpecMap<Target, Place>) -> Int {
   places.entry_list().count(item => item.key is :node(_) and is_table_top(item.value.level))
 }
 
+proof fn page_is_no_table(places: SpecMap<Target, Place>, page: Size, place: Place) {
+  claim count_tables(places.with_entry(:page(page), place)) == count_tables(places)
+}
+
 spec fn Frames.has_level(self, target: Target, level: Int) -> Bool {
   not target.is_counted() or (@graph.places.get(target) is some(place) and place.level == level)
 }
@@ -345,17 +349,17 @@ pub proof fn Frames.count_tells_if_common(self, probe: Probe, holder: Holder) {
   }
 }
 
-pub spec fn Frames.is_empty(self, tree: Int) -> Bool {
+pub spec fn Frames.is_empty(self, tree: Tree) -> Bool {
   sight(@graph, sights.top(tree)) == sights.gap
 }
 
 pub proof fn Frames.empty_trees_take_no_frames(self) {
-  require @is_at_rest(), every tree: Int { @is_empty(tree) }
+  require @is_at_rest(), every tree: Tree { @is_empty(tree) }
   claim @frame_count() == 0
   claim every target: Target { @count(target) == 0 }
 
   @has_no_garbage()
-  prove every tree: Int { @graph.link(:root(tree)) == :unmapped } by {
+  prove every tree: Tree { @graph.link(:root(tree)) == :unmapped } by {
     sights.step_down(@graph, sights.top(tree))
   }
 

@@ -15,7 +15,7 @@ proof fn is_reached(graph: Graph, holder: Holder, probe: Probe) {
     graph.link(holder) != :unmapped,
     graph.is_at(holder, probe.place(false))
   decreases root_level - probe.level
-  claim any tree: Int { arrives_privately(graph, probe.in_tree(tree), holder) }
+  claim any tree: Tree { arrives_privately(graph, probe.in_tree(tree), holder) }
 
   if holder is :root(tree) { prove arrives_privately(graph, probe.in_tree(tree), holder) }
   if holder is :node(node, _) {
@@ -24,12 +24,12 @@ proof fn is_reached(graph: Graph, holder: Holder, probe: Probe) {
     graph.has_a_holder(:node(node))
     prove every parent: Holder {
       if graph.link(parent) == :node(node) {
-        any tree: Int { arrives_privately(graph, probe.in_tree(tree), holder) }
+        any tree: Tree { arrives_privately(graph, probe.in_tree(tree), holder) }
       }
     } by {
       private_holder_is_in_place(graph, parent, above.place(false))
       is_reached(graph, parent, above)
-      prove every tree: Int {
+      prove every tree: Tree {
         if arrives_privately(graph, above.in_tree(tree), parent) {
           arrives_privately(graph, probe.in_tree(tree), holder)
         }
@@ -73,7 +73,7 @@ pub proof fn several_references_are_common(graph: Graph, probe: Probe, holder: H
   } by {
     private_holder_is_in_place(graph, other, probe.place(false))
     is_reached(graph, other, probe)
-    prove every tree: Int {
+    prove every tree: Tree {
       if arrives_privately(graph, probe.in_tree(tree), other) {
         tree != probe.tree and sight(graph, probe.in_tree(tree)) == sight(graph, probe)
       }
@@ -86,7 +86,7 @@ pub proof fn several_references_are_common(graph: Graph, probe: Probe, holder: H
 // If every tree is empty, nothing is referred to. There are no cycles, as each link leads down.
 pub proof fn nothing_is_left(graph: Graph, target: Target) {
   require graph.is_valid(), has_no_garbage(graph), target.is_counted()
-  require every tree: Int { graph.link(:root(tree)) == :unmapped }
+  require every tree: Tree { graph.link(:root(tree)) == :unmapped }
   decreases depth(graph, target)
   claim graph.references(target) == 0
 

@@ -12,7 +12,7 @@ pub spec fn Frames.has_directory(self, probe: Probe, directory: Int) -> Bool {
 }
 
 // Whether a tree comes to this entry for all of a span, without passing a cell.
-pub spec fn Frames.is_entry_for(self, tree: Int, span: Span, level: Level, entry: Entry) -> Bool {
+pub spec fn Frames.is_entry_for(self, tree: Tree, span: Span, level: Level, entry: Entry) -> Bool {
   opaque
 
   claim if result { span.start < span.end }
@@ -23,14 +23,14 @@ pub spec fn Frames.is_entry_for(self, tree: Int, span: Span, level: Level, entry
 }
 
 // Whether `found` is the first address of a span that's mapped, or else the first that isn't.
-pub spec fn Frames.is_first(self, tree: Int, span: Span, is_mapped: Bool, found: Int?) -> Bool {
+pub spec fn Frames.is_first(self, tree: Tree, span: Span, is_mapped: Bool, found: Int?) -> Bool {
   maps_all(@graph, tree, span.start, found else span.end, not is_mapped)
     and if found is some(address) {
       span.has(address) and (sight(@graph, sights.leaf(tree, address)) != sights.gap) == is_mapped
     }
 }
 
-pub proof fn Frames.root_is_entry_for(self, tree: Int, span: Span) {
+pub proof fn Frames.root_is_entry_for(self, tree: Tree, span: Span) {
   require @is_valid(), span.start < span.end
   claim @is_entry_for(tree, span, root_level, @entry(:root(tree)))
     and span.is_in_one_entry(root_level)
@@ -40,7 +40,7 @@ pub proof fn Frames.root_is_entry_for(self, tree: Int, span: Span) {
 
 proof fn Frames.child_is_entry_for(
   self,
-  tree: Int,
+  tree: Tree,
   span: Span,
   level: Level,
   entry: Entry,
@@ -63,7 +63,7 @@ proof fn Frames.child_is_entry_for(
   }
 }
 
-proof fn Frames.end_covers_span(self, tree: Int, span: Span, level: Level, entry: Entry) {
+proof fn Frames.end_covers_span(self, tree: Tree, span: Span, level: Level, entry: Entry) {
   require @is_entry_for(tree, span, level, entry), level == 0 or entry.meaning() is not :child(_)
   claim maps_all(@graph, tree, span.start, span.end, entry != unmapped)
 

@@ -2,7 +2,7 @@
 
 part of needs
 
-spec fn is_one_mapped_byte(frames: Frames, tree: Int, span: Span) -> Bool {
+spec fn is_one_mapped_byte(frames: Frames, tree: Tree, span: Span) -> Bool {
   frames.is_valid()
     and span.size() == 1
     and sight(frames.graph, sights.leaf(tree, span.start)).target != :unmapped
@@ -19,7 +19,7 @@ spec fn above(frames: Frames, probe: Probe) -> sights.Sight {
 // Whether this is a tree's entry for one byte, and `is_common` is true of the node above it.
 spec fn knows_way(
   frames: Frames,
-  tree: Int,
+  tree: Tree,
   span: Span,
   level: Level,
   outer: Entry,
@@ -41,7 +41,7 @@ spec fn knows_way(
 // The same, once any cell has been looked into.
 spec fn knows_entry(
   frames: Frames,
-  tree: Int,
+  tree: Tree,
   span: Span,
   level: Level,
   entry: Entry,
@@ -55,7 +55,7 @@ spec fn knows_entry(
     and if target.is_counted() { must_copy == sights.is_common(frames.graph, probe) }
 }
 
-spec fn is_right(frames: Frames, tree: Int, span: Span, level: Level, need: WriteNeed) -> Bool {
+spec fn is_right(frames: Frames, tree: Tree, span: Span, level: Level, need: WriteNeed) -> Bool {
   if span.size() != 1 { return false }
   probe = Probe { tree, address: span.start, level }
   need.frames == sights.frames_to_write(frames.graph, probe)
@@ -66,7 +66,7 @@ spec fn is_right(frames: Frames, tree: Int, span: Span, level: Level, need: Writ
     }
 }
 
-proof fn root_is_known(frames: Frames, tree: Int, span: Span) {
+proof fn root_is_known(frames: Frames, tree: Tree, span: Span) {
   claim if is_one_mapped_byte(frames, tree, span) {
     knows_way(frames, tree, span, root_level, frames.entry(:root(tree)), false)
   }
@@ -81,7 +81,7 @@ proof fn root_is_known(frames: Frames, tree: Int, span: Span) {
 
 proof fn entry_is_known(
   frames: Frames,
-  tree: Int,
+  tree: Tree,
   span: Span,
   level: Level,
   outer: Entry,
@@ -111,7 +111,7 @@ proof fn entry_is_known(
 
 proof fn child_is_known(
   frames: Frames,
-  tree: Int,
+  tree: Tree,
   span: Span,
   level: Level,
   entry: Entry,

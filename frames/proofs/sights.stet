@@ -74,7 +74,7 @@ pub proof fn same_entry_is_as_common(graph: Graph, a: Probe, b: Probe) {
   claim sight(graph, a) == sight(graph, b) and is_common(graph, a) == is_common(graph, b)
 
   same_entry_same_sight(graph, a, b)
-  prove every tree: Int {
+  prove every tree: Tree {
     sight(graph, a.in_tree(tree)) == sight(graph, b.in_tree(tree))
   } by {
     same_entry_same_sight(graph, a.in_tree(tree), b.in_tree(tree))
@@ -98,7 +98,7 @@ pub proof fn carries_down(graph: Graph, probe: Probe, level: Level) {
 }
 
 // Two trees that have met stay together.
-proof fn stay_together(graph: Graph, probe: Probe, tree: Int, level: Level) {
+proof fn stay_together(graph: Graph, probe: Probe, tree: Tree, level: Level) {
   require level <= probe.level, sight(graph, probe.in_tree(tree)) == sight(graph, probe)
   decreases probe.level - level
   claim sight(graph, probe.at(level).in_tree(tree)) == sight(graph, probe.at(level))
@@ -119,7 +119,7 @@ pub proof fn common_carries_down(graph: Graph, probe: Probe, level: Level) {
     is_common(graph, probe.at(level))
   }
 
-  prove every tree: Int {
+  prove every tree: Tree {
     if sight(graph, probe.in_tree(tree)) == sight(graph, probe) {
       sight(graph, probe.at(level).in_tree(tree)) == seen
     }
@@ -137,7 +137,7 @@ pub proof fn sole_child_is_ours(graph: Graph, probe: Probe, holder: Holder) {
   holder_is_in_place(graph, probe, holder)
   if sight(graph, probe).target.is_counted() and not sight(graph, probe).is_shared {
     graph.has_one_holder(holder)
-    prove every tree: Int {
+    prove every tree: Tree {
       if sight(graph, probe.in_tree(tree)) == sight(graph, probe) { tree == probe.tree }
     } by {
       step_down(graph, probe.in_tree(tree))
