@@ -29,8 +29,6 @@ inline fn Memory.walk(self, space: Space, address: Int) -> Walk fails Fault {
 inline fn Memory.spot(self, space: Space, address: Int, size: Size, access: Access) -> Spot? {
   claim if result is some(known) { @is_at(space, address, size, access, known) }
 
-  proof @answer_is_right(Query { space, address, level: 0, access })
-  proof @admitted_has_not_ended(space)
   @tlb.spot(space, address, size, access)
 }
 
@@ -71,7 +69,6 @@ inline fn Memory.spot_by_directory(edit self, space: Space, address: Int, size: 
   claim @has_only_remembered(old self, space)
   claim if result is some(known) { @is_at(space, address, size, :reading, known) }
 
-  proof @admitted_has_not_ended(space)
   @frames.prefetch(@tlb.guess(address))
   if not is_in_one_page(address, size) { return none }
   directory = try @directory(space, address, :reading)

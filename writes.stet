@@ -123,7 +123,6 @@ fn Memory.own_page(edit self, space: Space, address: Int) -> Int fails Fault {
   }
 
   proof sights.lack_is_foreseen(@frames.graph, probe.at(root_level), directory_level - 1)
-  proof sights.lack_is_foreseen(@frames.graph, probe.at(root_level), root_level)
   if @directory(space, address, :writing) is some(owned) {
     return @own_private_page(space, owned, address, walk.end)
   }
@@ -167,7 +166,6 @@ inline fn Memory.own_shared_page(
   proved require @has_room_below(probe.at(level))
   claim @has_readied(old self, space, address, result)
 
-  proof @frames.holder_is_found(probe.at(level), :cell(cell))
   edit state = @spaces.get(space) else panic("a space that's admitted is alive")
   page = @frames.own_shared_page(cell, level, address, leaf, edit state.copied, proof_only(probe))
   proof new_page_keeps_lines(@tlb, old @spaces, old @frames, @frames, space, probe.at(level), page)

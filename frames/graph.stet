@@ -184,7 +184,7 @@ pub proof fn Graph.link_changes_counts(self, holder: Holder, target: Target) {
 
 pub proof fn Graph.has_no_holder(self, target: Target) {
   require target != :unmapped, @references(target) == 0
-  claim every holder: Holder { @link(holder) != target } by { @link_is_counted(holder) }
+  claim every holder: Holder { @link(holder) != target }
 }
 
 pub proof fn Graph.has_one_holder(self, holder: Holder) {
@@ -192,21 +192,11 @@ pub proof fn Graph.has_one_holder(self, holder: Holder) {
   claim every other: Holder {
     if @link(other) == @link(holder) { other == holder }
   }
-
-  @link_changes_counts(holder, :unmapped)
-  @with_link(holder, :unmapped).has_no_holder(@link(holder))
-  prove every other: Holder {
-    other == holder or @with_link(holder, :unmapped).link(other) == @link(other)
-  }
 }
 
 pub proof fn Graph.has_a_holder(self, target: Target) {
   require @references(target) > 0
   claim any holder: Holder { @link(holder) == target }
-
-  if @links.entry_list().first_where(link => link.value == target) is some(link) {
-    prove @link(link.key) == target
-  }
 }
 
 pub proof fn Graph.has_another_holder(self, holder: Holder) {
@@ -224,16 +214,12 @@ pub proof fn Graph.link_keeps_valid(self, holder: Holder, target: Target) {
   claim @with_link(holder, target).is_valid()
   claim if @shares_by_cells() and (not is_below_cell(@places, target) or @references(target) == 0) {
     @with_link(holder, target).shares_by_cells()
-  } by {
-    if is_below_cell(@places, target) { @has_no_holder(target) }
   }
 }
 
 pub proof fn Graph.unplaced_is_detached(self, target: Target) {
   require @is_valid(), target.is_counted(), not @places.has(target)
   claim @is_detached(target) and not (target is :node(node) and @runs.has(node))
-
-  if @references(target) > 0 { @has_a_holder(target) }
 }
 
 pub proof fn Graph.empty_node_is_detached(self, node: Int) {

@@ -90,24 +90,18 @@ pub proof fn share_higher_entries(a: Address, b: Address, low: Level, high: Leve
   decreases high - low
   claim position(a, high) == position(b, high)
 
-  if low < high {
-    positions_nest(a, low)
-    positions_nest(b, low)
-    share_higher_entries(a, b, low + 1, high)
-  }
+  if low < high { share_higher_entries(a, b, low + 1, high) }
 }
 
 pub proof fn same_entry_is_in_range(address: Address, other: Int, level: Level) {
   require position(other, level) == position(address, level)
-  claim 0 <= other < address_limit by { cases level }
+  claim 0 <= other < address_limit
 }
 
 pub proof fn pages_nest(address: Address, level: Level) {
   require level < root_level
   claim page_within(address, level + 1)
-      == index_at(address, level) * pages_under(level) + page_within(address, level) by {
-    cases level
-  }
+    == index_at(address, level) * pages_under(level) + page_within(address, level)
 }
 
 // The position of an address's page among those that its entry covers.
@@ -156,30 +150,22 @@ pub spec fn is_boundary(address: Int, level: Level) -> Bool {
 
 pub proof fn positions_rise(low: Address, high: Address, level: Level) {
   require low <= high
-  claim position(low, level) <= position(high, level) by { cases level }
+  claim position(low, level) <= position(high, level)
 }
 
 pub proof fn Span.touches_its_addresses(self, address: Address, level: Level) {
   require @has(address)
   claim @touches(address, level)
-
-  positions_rise(@start, address, level)
-  positions_rise(address, @end - 1, level)
 }
 
 pub proof fn Span.fills_its_entry(self, level: Level) {
   require @is_in_one_entry(level)
-  claim (@size() == coverage(level))
-      == (is_boundary(@start, level) and is_boundary(@end, level)) by {
-    cases level
-  }
+  claim (@size() == coverage(level)) == (is_boundary(@start, level) and is_boundary(@end, level))
 
   claim every address: Address {
     if @has(address) or @size() == coverage(level) {
       @has(address) == (position(address, level) == position(@start, level))
     }
-  } by {
-    cases level
   }
 }
 
@@ -187,7 +173,7 @@ pub proof fn boundaries_nest(address: Int, level: Level) {
   require level > 0, 0 <= address <= address_limit
 
   about is_boundary(address, level)
-  claim if is_boundary(address, level) { is_boundary(address, level - 1) } by { cases level }
+  claim if is_boundary(address, level) { is_boundary(address, level - 1) }
 }
 
 // Cuts a span wherever it passes from one entry of this level to the next.
@@ -213,8 +199,6 @@ pub Parts is Iterator {
         and part.end == @rest.start
         and part.is_in_one_entry(@level)
         and (part.end == whole.end or is_boundary(part.end, @level))
-    } by {
-      cases @level
     }
 
     Span { start, end } = @rest

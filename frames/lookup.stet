@@ -67,10 +67,7 @@ inline fn Frames.step(
   }
 
   proof {
-    entries.decode(above, level + 1)
-    sights.is_in_place(@graph, probe.at(level + 1))
     if above.target(level + 1) is :node(node) {
-      prove @count(:node(node)) > 0
       @holder_is_found(probe.at(level), :node(node, index_at(probe.address, level)))
     }
   }
@@ -159,8 +156,6 @@ internal inline fn Frames.walk(self, tree: Tree, address: Address) -> Walk {
   proof @holder_is_found(probe.at(root_level), :root(tree))
   var entry = @roots[tree]
   for level in reverse directory_level..root_level {
-    invariant @finds(probe.at(level), entry, is_shared: false)
-
     entry = @step(entry, address, level, probe, proof_only(false))
       else return @walk_from(entry, level + 1, address, probe)
   }
@@ -182,8 +177,6 @@ internal inline fn Frames.walk_from_directory(
     @has_directory(probe, directory)
   claim @is_right(result, probe)
 
-  proof @seen_is_in_use(probe.at(directory_level))
-  proof entries.child_is_plain(directory, directory_level)
   @walk_from(child_entry(directory), directory_level, address, probe)
 }
 
@@ -212,7 +205,6 @@ inline fn Frames.walk_from(
 
     is_shared: ProofOnly<Bool> = proof_only(last_cell is not none)
     if @page_in(entry, address, level, probe, is_shared) is some(page) {
-      proof @seen_is_in_use(probe)
       proof entries.child_is_plain(page, 0)
       return Walk { end: child_entry(page), last_cell }
     }
@@ -267,7 +259,6 @@ internal inline fn Frames.read_leaf(
     layout.is_in_one_page(address, out.size)
   claim @holds(probe.tree, address, out)
 
-  proof entries.decode(leaf, 0)
   match leaf.meaning() {
     :child(page) => out.copy_from(@bytes(layout.spot(page, address), out.size))
     :zeros => out.fill(0)
@@ -283,7 +274,6 @@ internal fn Frames.read(self, tree: Tree, span: Span, edit out: [u8]) {
   claim @holds(tree, span.start, out)
 
   for part in span.parts(0) {
-    invariant _rest.is_inside(span, 0)
     invariant every address in span.start.._rest.rest.start {
       @byte(tree, address) == out[address - span.start]
     }

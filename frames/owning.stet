@@ -45,7 +45,6 @@ inline fn Frames.end_run(edit self, holder: Holder, node: Int, probe: ProofOnly<
 
   proof {
     @holder_is_found(probe, holder)
-    prove @graph.references(:node(node)) == 1
     sights.sole_child_is_ours(@graph, probe, holder)
     @graph.has_one_holder(holder)
     @graph.end_of_run_keeps_valid(node)
@@ -101,10 +100,7 @@ fn Frames.split_cell(
     invariant @frame_count() <= (old self).frame_count() + Int(is_table_top(level))
     invariant every done in 0..index { @entry(:node(node, done)).target(level - 1) is :cell(_) }
 
-    spec before = @graph
     @move_into_cell(node, index, level - 1, probe)
-    proof sights.confined_changes_add_up(old @graph, before, @graph, probe, probe)
-    proof sights.confined_at(before, @graph, probe, probe)
   }
 
   // If the cell has no other owner, it's about to be freed with its node, so this is only a move.
@@ -213,12 +209,9 @@ inline fn Frames.add_node(edit self, children: Node, level: Level, place: ProofO
   claim @graph.shares_by_cells()
 
   node = @start_node(children, level, place)
-  spec started = self
   for index, child in children {
     invariant @is_valid_with(:node(node), :node(node), @nodes.free.size)
       and @has_added(old self, :node(node), place)
-    invariant @graph.shares_by_cells()
-    invariant @has_contents_of(started) and @frame_count() == started.frame_count()
     invariant every i in 0..node_size {
       @graph.link(:node(node, i))
         == if i < index { children[i].target(level - 1) } else { Target.unmapped }

@@ -25,15 +25,15 @@ internal fn Frames.map(
   proof span.fills_its_entry(level)
   if span.size() == coverage(level) {
     @put_zeros(holder, sharing, level, probe)
-    proof @whole_entry_is_set(old self, probe, span, end)
     return
   }
 
   node = @open_for_span(holder, level, edit copied, probe, proof_only(span))
   for part in span.parts(level - 1) {
     invariant _rest.is_inside(span, level - 1) and copied.pages == old copied.pages
+
+    // The parts so far are mapped, and nothing else has changed.
     invariant @is_partway(old self, probe, span, _rest.rest.start, end, node)
-    invariant sights.stays_within(old @graph, @graph, span)
 
     spec before = self
     proof @part_may_be_set(probe, span, part, node)
@@ -59,14 +59,11 @@ inline fn Frames.put_zeros(
 
   proof @holder_is_found(probe, holder)
   proof entries.decode(zeros, level)
-  proof @graph.link_keeps_valid(holder, :zeros)
   if sharing == :private { return @put(holder, zeros, level, probe) }
   cell = @add_cell(zeros, level, probe)
   spec added = @graph
   proof sights.cell_may_replace(old @graph, added, probe, holder, cell)
-  proof @graph.link_keeps_valid(holder, :cell(cell))
   @put(holder, cell_entry(cell), level, probe)
-  proof sights.unseen_is_confined(old @graph, added, probe)
   proof sights.confined_changes_add_up(old @graph, added, @graph, probe, probe)
 }
 
@@ -87,14 +84,12 @@ internal fn Frames.unmap(
   proof span.fills_its_entry(level)
   if span.size() == coverage(level) {
     @put_gap(holder, level, probe)
-    proof @whole_entry_is_set(old self, probe, span, sights.gap)
     return
   }
 
   // Unmapping a gap mustn't copy or make a node. In a node that's already ours, it does no harm.
   entry = @held_by(holder)
   prove @is_entry_for(probe.tree, span, level, entry) by { @holder_is_found(probe, holder) }
-  proof sights.unseen_is_confined(@graph, @graph, probe)
   is_owned = entry.meaning() is :child(slot) and @nodes.owners(slot) == 1
   if not is_owned and @find(entry, span, is_mapped: true, level: level) is none { return }
 
@@ -124,8 +119,6 @@ inline fn Frames.put_gap(edit self, holder: Holder, level: Level, probe: ProofOn
     probe.level == level
   claim @has_ended(old self, probe, sights.gap)
 
-  proof entries.decode(unmapped, level)
-  proof @graph.link_keeps_valid(holder, :unmapped)
   @put(holder, unmapped, level, probe)
 }
 
@@ -173,6 +166,5 @@ inline fn Frames.open_for_span(
 
   if level == 0 { panic("a region is whole pages") }
   node = @own_private_node(holder, level, edit copied, probe)
-  proof sights.one_level_stays_within(old @graph, @graph, probe, span)
   node
 }

@@ -25,13 +25,14 @@ fn Frames.release_below(edit self, first: Size, top_level: Level) {
   var level = top_level, done = first
   while done < @nodes.free.size {
     decreases level
+
+    // Every count is exact all along, if the queued nodes still count as their children's owners.
     invariant @is_valid_with(:unmapped, :unmapped, done) and @has_only_freed(old self)
     invariant @has_queued(done, @nodes.free.size, level)
 
     end = @nodes.free.size
     for next in done..end { @prefetch_counts(@nodes.at(@nodes.free[next]), level - 1) }
     for next in done..end {
-      invariant @is_valid_with(:unmapped, :unmapped, next) and @has_only_freed(old self)
       invariant @has_queued(next, end, level) and @has_queued(end, @nodes.free.size, level - 1)
 
       @release_children(next, level)
@@ -166,6 +167,9 @@ inline fn Frames.free_cell(
     @graph.link_keeps_valid(:cell(cell), :unmapped)
     @graph.link_changes_counts(:cell(cell), :unmapped)
     emptied.removal_keeps_valid(:cell(cell))
+
+    // A cell is no table.
+    prove count_tables(@graph.places.without(:cell(cell))) == count_tables(@graph.places)
   }
 
   @cells.release(cell)

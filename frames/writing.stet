@@ -20,13 +20,9 @@ internal fn Frames.own_directory(
 
   proof sights.sole_page_has_sole_way(@graph, probe, root_level)
   var node = @own_node(:root(tree), root_level, edit copied, proof_only(probe.at(root_level)))
-  proof @way_begins(old self, probe.at(root_level), node)
   for level in reverse directory_level..root_level {
     invariant @has_opened_way(old self, probe.at(root_level), level, node)
     invariant not sight(@graph, probe.at(level)).is_shared and copied.pages == old copied.pages
-    invariant if sights.is_sole(old @graph, probe) {
-      @took_nothing(old self) and copied == old copied
-    }
 
     spec before = self
     proof sights.sole_page_has_sole_way(@graph, probe, level)
@@ -66,10 +62,7 @@ internal fn Frames.own_shared_page(
     sights.carries_down(@graph, probe.at(level), 0)
   }
 
-  if leaf.meaning() is :child(written) {
-    proof @is_already_ready(probe.at(level), written)
-    return written
-  }
+  if leaf.meaning() is :child(written) { return written }
 
   if level > 0 {
     node = @own_node(:cell(cell), level, edit copied, proof_only(probe.at(level)))
@@ -81,9 +74,7 @@ internal fn Frames.own_shared_page(
   }
 
   page = @page_to_write(leaf, false, edit copied, probe)
-  spec made = self
   @put_new_page(:cell(cell), page, probe)
-  proof @new_page_is_ready(old self, made, probe, page)
   page
 }
 
@@ -111,14 +102,9 @@ internal inline fn Frames.own_page_below(
   proof entries.decode(leaf, 0)
   is_way_common = leaf != zeros and @is_way_common(top, top_level, address, probe)
   page = @page_to_write(leaf, is_way_common, edit copied, probe)
-  if child_entry(page) == leaf {
-    proof @is_already_ready(probe.at(top_level - 1), page)
-    return page
-  }
+  if child_entry(page) == leaf { return page }
 
-  spec made = self
   @put_page(top, top_level, address, page, edit copied, probe)
-  proof @new_page_is_ready(old self, made, probe.at(top_level - 1), page)
   page
 }
 
@@ -210,6 +196,7 @@ inline fn Frames.put_page(
   proof sights.unseen_is_confined(@graph, @graph, scope)
   var path = [top; root_level + 1]  // This has the node of each level.
   for level in reverse 1..top_level {
+    // The way is ours down to this level, and every address still leads where it did.
     invariant @has_opened_way(old self, scope, level, path[level])
     invariant every above in level..top_level + 1 {
       sight(@graph, probe.at(above)).target == :node(path[above])

@@ -72,7 +72,6 @@ proof fn Memory.answer_is_right(self, query: Query) {
     @has_line(query, slot)
   }
 
-  @spaces.are_distinct()
   if @tlb.answer(query) is not none { @tlb.answers_only_admitted(query) }
 }
 
@@ -97,7 +96,6 @@ proof fn learning_keeps_lines(before: Tlb, after: Tlb, picture: Graph, asked: Qu
         and query.level == asked.level
         and layout.position(query.address, asked.level)
           == layout.position(asked.address, asked.level) {
-      layout.same_entry_is_in_range(asked.address, query.address, asked.level)
       probe = probe_at(query.space, asked.address).at(asked.level)
       sights.same_entry_is_as_common(picture, probe, Probe { ..probe, address: query.address })
     }
@@ -156,10 +154,7 @@ proof fn map_keeps_lines(
   require lines.has_no_directory(space, span.start), lines.has_no_directory(space, span.end - 1)
   claim remembers_rightly(lines, after.graph)
 
-  all.are_distinct()
   sights.confined_everywhere(before.graph, after.graph, probe_at(space, span.start).at(root_level))
-  prove layout.position(span.end - 1, directory_level)
-    <= layout.position(span.start, directory_level) + 1
 }
 
 proof fn new_directory_keeps_lines(
@@ -178,7 +173,6 @@ proof fn new_directory_keeps_lines(
 
   claim is_right_except(lines, after.graph, space, address, directory_level)
 
-  all.are_distinct()
   sights.confined_everywhere(before.graph, after.graph, scope)
 }
 
@@ -197,7 +191,6 @@ proof fn new_page_keeps_lines(
   claim is_right_except(lines, after.graph, space, scope.address, 0)
   claim after.has_readied(before, scope.at(root_level), page)
 
-  all.are_distinct()
   sights.confined_everywhere(before.graph, after.graph, scope)
   prove every probe: Probe {
     if probe.level == directory_level and not sight(before.graph, probe).is_shared {
@@ -207,24 +200,11 @@ proof fn new_page_keeps_lines(
     sights.carries_down(before.graph, scope, directory_level)
     sights.same_entry_same_sight(before.graph, scope.at(directory_level), probe)
   }
-
-  sights.unseen_is_confined(before.graph, before.graph, scope.at(root_level))
-  sights.confined_changes_add_up(
-    before.graph,
-    before.graph,
-    after.graph,
-    scope.at(root_level),
-    scope,
-  )
 }
 
 proof fn Memory.is_empty_without_spaces(self) {
   require every space: Space { not @spaces.has(space) }
   claim @frames.frame_count() == 0
-
-  prove every tree: Tree { @frames.is_empty(tree) } by {
-    if @spaces.in_slot(tree) is some(space) { prove @spaces.has(space) }
-  }
 
   @frames.empty_trees_take_no_frames()
 }
@@ -247,12 +227,6 @@ spec fn Memory.has_readied(self, before: Memory, space: Space, address: Int, pag
       before.frames.graph,
       probe_at(space, address),
     )
-}
-
-proof fn Memory.admitted_has_not_ended(self, space: Space) {
-  claim if @tlb.admitted.has(space.serial) { not @has_ended(space) }
-
-  if @tlb.admitted.get(space.serial) is some(known) { prove @spaces.has(known) }
 }
 
 // Whether an access may be made at this spot.

@@ -21,8 +21,6 @@ proof fn change_is_unseen_at(graph: Graph, holder: Holder, target: Target, probe
   claim sight(graph, probe).target != container(holder)
 
   graph.has_no_holder(container(holder))
-  step_down(graph, probe)
-  step_down(graph.with_link(holder, target), probe)
   if probe.level < root_level {
     change_is_unseen_at(graph, holder, target, probe.at(probe.level + 1))
   }
@@ -36,10 +34,6 @@ pub proof fn seen_is_referenced(graph: Graph, probe: Probe) {
 
   step_down(graph, probe)
   if probe.level < root_level { seen_is_referenced(graph, probe.at(probe.level + 1)) }
-  if outer_holder(graph, probe) is some(outer) {
-    graph.link_is_counted(outer)
-    if graph.link(outer) is :cell(cell) { graph.link_is_counted(:cell(cell)) }
-  }
 }
 
 // What a probe finds once a holder that it passes refers to another target.
@@ -84,20 +78,6 @@ proof fn ways_through_are_alike(graph: Graph, scope: Probe, holder: Holder, prob
   }
 }
 
-// A step that doesn't pass the holder is as it was.
-proof fn step_is_unchanged(graph: Graph, holder: Holder, target: Target, probe: Probe) {
-  spec after = graph.with_link(holder, target)
-
-  require not passes(graph, probe, holder)
-  require probe.level == root_level
-    or sight(after, probe.at(probe.level + 1)) == sight(graph, probe.at(probe.level + 1))
-
-  claim sight(after, probe) == sight(graph, probe)
-
-  step_down(graph, probe)
-  step_down(after, probe)
-}
-
 proof fn step_is_changed(graph: Graph, holder: Holder, target: Target, probe: Probe) {
   spec after = graph.with_link(holder, target)
 
@@ -106,8 +86,6 @@ proof fn step_is_changed(graph: Graph, holder: Holder, target: Target, probe: Pr
     or sight(after, probe.at(probe.level + 1)) == sight(graph, probe.at(probe.level + 1))
 
   claim sight(after, probe) == new_sight(graph, probe, holder, target)
-
-  step_down(after, probe)
 }
 
 proof fn sight_after_link(
@@ -142,8 +120,6 @@ proof fn sight_after_link(
       ways_through_are_alike(graph, scope, holder, probe.at(scope.level))
       step_down(graph, probe)
       step_down(after, probe)
-    } else {
-      step_is_unchanged(graph, holder, target, probe)
     }
   }
 }
@@ -164,7 +140,6 @@ proof fn link_is_confined_at(
   if sight(after, probe) == sight(graph, probe) { return }
   ways_through_are_alike(graph, scope, holder, probe.at(scope.level))
   if is_shared_holder(graph, scope, holder) {
-    holder_is_in_place(graph, scope, holder)
     carries_down(graph, probe.at(scope.level), probe.level)
     return
   }
@@ -179,8 +154,6 @@ proof fn link_is_confined_at(
       ways_through_are_alike(graph, scope, holder, probe.in_tree(tree).at(scope.level))
     }
   }
-
-  prove not is_common(after, probe)
 }
 
 // Whether the addresses under a probe's entry now lead to `end`. If that entry was in a shared
@@ -263,7 +236,7 @@ pub proof fn link_changes_sights(graph: Graph, scope: Probe, holder: Holder, tar
     }
   }
 
-  claim sight(after, scope) == now by { sight_after_link(graph, scope, holder, target, scope) }
+  claim sight(after, scope) == now
   claim if now.target is :node(_) { changes_only_level(graph, after, scope.level) } by {
     prove every probe: Probe {
       probe.level == scope.level or sight(after, probe) == sight(graph, probe)
@@ -296,22 +269,6 @@ pub proof fn confined_at(before: Graph, after: Graph, scope: Probe, probe: Probe
   require is_confined(before, after, scope)
   claim is_confined_at(before.links, after.links, scope, probe)
   claim if is_common(after, probe) { is_common(before, probe) }
-
-  prove is_confined_at(before.links, after.links, scope, probe)
-
-  if is_common(after, probe) {
-    prove sight(before, probe) == sight(after, probe)
-    prove every tree: Tree {
-      if tree != probe.tree and sight(after, probe.in_tree(tree)) == sight(after, probe) {
-        sight(before, probe.in_tree(tree)) == sight(before, probe)
-      }
-    } by {
-      prove is_confined_at(before.links, after.links, scope, probe.in_tree(tree))
-      prove sight(after, probe.in_tree(tree).in_tree(probe.tree))
-        == sight(after, probe.in_tree(tree))
-      prove is_common(after, probe.in_tree(tree))
-    }
-  }
 }
 
 pub proof fn unseen_is_confined(before: Graph, after: Graph, scope: Probe) {
@@ -327,8 +284,6 @@ pub proof fn confined_changes_add_up(a: Graph, b: Graph, c: Graph, scope: Probe,
   claim is_confined(a, c, scope)
 
   prove every probe: Probe { is_confined_at(a.links, c.links, scope, probe) } by {
-    confined_at(a, b, scope, probe)
-    confined_at(b, c, inner, probe)
     if inner.covers(probe) {
       layout.share_higher_entries(inner.address, probe.address, inner.level, scope.level)
     }
@@ -360,9 +315,6 @@ proof fn addition_allows_change(
   require has_addition(before, after, added, place), may_change(before, probe, holder)
   claim may_change(after, probe, holder)
     and is_shared_holder(after, probe, holder) == is_shared_holder(before, probe, holder)
-
-  unseen_is_confined(before, after, probe)
-  if probe.level < root_level { confined_at(before, after, probe, probe.at(probe.level + 1)) }
 }
 
 // Whether a link from a new node would lead to what's now at this index below a sight.
@@ -438,11 +390,6 @@ pub proof fn one_level_stays_within(before: Graph, after: Graph, scope: Probe, s
   claim stays_within(before, after, span)
 
   span.touches_its_addresses(scope.address, scope.level)
-  prove every probe: Probe {
-    sight(after, probe) == sight(before, probe) or span.touches(probe.address, probe.level)
-  } by {
-    confined_at(before, after, scope, probe)
-  }
 }
 
 pub proof fn changes_stay_within(a: Graph, b: Graph, c: Graph, span: Span, part: Span) {
@@ -453,9 +400,6 @@ pub proof fn changes_stay_within(a: Graph, b: Graph, c: Graph, span: Span, part:
 
   prove every probe: Probe {
     sight(c, probe) == sight(a, probe) or span.touches(probe.address, probe.level)
-  } by {
-    span.touches_its_addresses(part.start, probe.level)
-    span.touches_its_addresses(part.end - 1, probe.level)
   }
 }
 
@@ -476,16 +420,12 @@ pub proof fn confined_everywhere(before: Graph, after: Graph, scope: Probe) {
   require is_confined(before, after, scope)
   claim every probe: Probe {
     if is_common(after, probe) { is_common(before, probe) }
-  } by {
-    confined_at(before, after, scope, probe)
   }
 
   claim every probe: Probe {
     sight(after, probe) == sight(before, probe)
       or (probe.level <= scope.level
         and (probe.tree == scope.tree or sight(before, probe).is_shared))
-  } by {
-    confined_at(before, after, scope, probe)
   }
 }
 
@@ -516,9 +456,6 @@ proof fn sight_after_fork(graph: Graph, original: Tree, tree: Tree, probe: Probe
   claim sight(after, probe)
     == sight(graph, if probe.tree == tree { probe.in_tree(original) } else { probe })
 
-  step_down(after, probe)
-  step_down(graph, probe)
-  step_down(graph, probe.in_tree(original))
   if probe.level < root_level {
     sight_after_fork(graph, original, tree, probe.at(probe.level + 1))
   }

@@ -208,7 +208,6 @@ proof fn Frames.freed_node_is_unreferenced(self, next: Size) {
   claim @graph.references(:node(node)) == 0 and @graph.without_run(node).is_valid()
   claim entries_agree(@graph.without_run(node), @roots, @nodes.items, @cells.items, :node(node))
 
-  prove @count(:node(node)) == 0
   @graph.has_no_holder(:node(node))
   @graph.end_of_run_keeps_valid(node)
 }
@@ -311,15 +310,6 @@ pub proof fn Frames.holder_is_found(self, probe: Probe, holder: Holder) {
 proof fn Frames.has_no_garbage(self) {
   require @is_valid()
   claim sights.has_no_garbage(@graph)
-
-  prove every holder: Holder {
-    holder is :root(_)
-      or @graph.link(holder) == :unmapped
-      or @graph.references(container(holder)) > 0
-  } by {
-    prove @graph.fits(holder, @graph.link(holder))
-    prove @count(container(holder)) > 0
-  }
 }
 
 // Below a node that isn't common, a page or a node is common just if its count is above one.
@@ -333,8 +323,6 @@ pub proof fn Frames.count_tells_if_common(self, probe: Probe, holder: Holder) {
   }
 
   @has_no_garbage()
-  @graph.link_is_counted(holder)
-  prove @count(@graph.link(holder)) == @graph.references(@graph.link(holder))
   if @count(@graph.link(holder)) > 1 {
     @holder_is_found(probe, holder)
     sights.is_in_place(@graph, probe)
@@ -359,19 +347,13 @@ pub proof fn Frames.empty_trees_take_no_frames(self) {
   claim every target: Target { @count(target) == 0 }
 
   @has_no_garbage()
-  prove every tree: Tree { @graph.link(:root(tree)) == :unmapped } by {
-    sights.step_down(@graph, sights.top(tree))
-  }
 
   prove every target: Target { @count(target) == 0 } by { sights.nothing_is_left(@graph, target) }
   prove every page in 0..@pages.counts.size { @pages.counts[page] == 0 } by {
     prove @count(:page(page)) == 0
   }
 
-  prove every node: Int { not @graph.places.has(:node(node)) } by { prove @count(:node(node)) == 0 }
-  prove every item in @graph.places.entry_list() { item.key is not :node(_) } by {
-    prove @graph.places.has(item.key)
-  }
+  prove every item in @graph.places.entry_list() { item.key is not :node(_) }
 }
 
 // A change leaves the nodes above it open.

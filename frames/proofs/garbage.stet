@@ -17,7 +17,6 @@ proof fn is_reached(graph: Graph, holder: Holder, probe: Probe) {
   decreases root_level - probe.level
   claim any tree: Tree { arrives_privately(graph, probe.in_tree(tree), holder) }
 
-  if holder is :root(tree) { prove arrives_privately(graph, probe.in_tree(tree), holder) }
   if holder is :node(node, _) {
     above = probe.at(probe.level + 1)
     layout.positions_nest(probe.address, probe.level)
@@ -29,13 +28,6 @@ proof fn is_reached(graph: Graph, holder: Holder, probe: Probe) {
     } by {
       private_holder_is_in_place(graph, parent, above.place(false))
       is_reached(graph, parent, above)
-      prove every tree: Tree {
-        if arrives_privately(graph, above.in_tree(tree), parent) {
-          arrives_privately(graph, probe.in_tree(tree), holder)
-        }
-      } by {
-        step_down(graph, above.in_tree(tree))
-      }
     }
   }
 }
@@ -52,8 +44,6 @@ proof fn private_holder_is_in_place(graph: Graph, holder: Holder, place: Place) 
     not place.is_shared
   claim graph.is_at(holder, place) and holder is not :cell(_)
 
-  prove graph.fits(holder, graph.link(holder))
-
   if holder is :cell(cell) { graph.has_a_holder(:cell(cell)) }
 }
 
@@ -66,7 +56,6 @@ pub proof fn several_references_are_common(graph: Graph, probe: Probe, holder: H
   claim is_common(graph, probe)
 
   holder_is_in_place(graph, probe, holder)
-  is_in_place(graph, probe)
   graph.has_another_holder(holder)
   prove every other: Holder {
     if other != holder and graph.link(other) == graph.link(holder) { is_common(graph, probe) }
@@ -77,8 +66,6 @@ pub proof fn several_references_are_common(graph: Graph, probe: Probe, holder: H
       if arrives_privately(graph, probe.in_tree(tree), other) {
         tree != probe.tree and sight(graph, probe.in_tree(tree)) == sight(graph, probe)
       }
-    } by {
-      step_down(graph, probe.in_tree(tree))
     }
   }
 }
@@ -91,7 +78,6 @@ pub proof fn nothing_is_left(graph: Graph, target: Target) {
   claim graph.references(target) == 0
 
   prove every holder: Holder { graph.link(holder) != target } by {
-    prove graph.fits(holder, graph.link(holder))
     nothing_is_left(graph, container(holder))
   }
 

@@ -40,8 +40,6 @@ pub proof fn lack_steps_down(graph: Graph, probe: Probe, with_copies: Bool) {
       } else {
         frames_lacking(graph, probe.at(probe.level - 1), with_copies)
       }
-
-  unfold lacking_in(graph.links, probe, with_copies)
 }
 
 pub proof fn lack_is_unchanged(before: Graph, after: Graph, probe: Probe, level: Level) {
@@ -51,7 +49,6 @@ pub proof fn lack_is_unchanged(before: Graph, after: Graph, probe: Probe, level:
 
   lack_steps_down(before, probe, true)
   lack_steps_down(after, probe, true)
-  prove is_common(after, probe) == is_common(before, probe)
   if probe.level > 0 {
     lack_is_unchanged(before, after, probe.at(probe.level - 1), level)
   }
@@ -65,8 +62,6 @@ pub proof fn lack_is_foreseen(graph: Graph, probe: Probe, start: Level) {
   claim frames_lacking(graph, probe.at(min(start, probe.level)), true)
     <= frames_to_write(graph, probe)
 
-  lack_steps_down(graph, probe, true)
-  lack_steps_down(graph, probe, false)
   if probe.level <= start { carries_down(graph, probe.at(start), probe.level) }
   if probe.level > 0 { lack_is_foreseen(graph, probe.at(probe.level - 1), start) }
 }
@@ -76,7 +71,6 @@ pub proof fn writable_page_lacks_nothing(graph: Graph, probe: Probe) {
   decreases probe.level
   claim frames_to_write(graph, probe) == 0
 
-  lack_steps_down(graph, probe, not sight(graph, probe.at(0)).is_shared)
   carries_down(graph, probe, 0)
   common_carries_down(graph, probe, 0)
   if probe.level > 0 {
@@ -92,6 +86,5 @@ pub proof fn write_steps_down(graph: Graph, probe: Probe) {
       + if probe.level == 0 { 0 } else { frames_to_write(graph, probe.at(probe.level - 1)) }
   claim (here.target is :node(_) or end == here) and (end.is_shared or not here.is_shared)
 
-  lack_steps_down(graph, probe, not end.is_shared)
   carries_down(graph, probe, 0)
 }

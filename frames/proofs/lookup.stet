@@ -34,8 +34,6 @@ pub proof fn Frames.root_is_entry_for(self, tree: Tree, span: Span) {
   require @is_valid(), span.start < span.end
   claim @is_entry_for(tree, span, root_level, @entry(:root(tree)))
     and span.is_in_one_entry(root_level)
-
-  @holder_is_found(Probe { tree, address: span.start, level: root_level }, :root(tree))
 }
 
 proof fn Frames.child_is_entry_for(
@@ -56,7 +54,6 @@ proof fn Frames.child_is_entry_for(
 
   probe = Probe { tree, address: span.start, level }
   entries.decode(entry, level)
-  span.fills_its_entry(level)
   sights.same_entry_same_sight(@graph, probe, Probe { ..probe, address: part.start })
   if entry.meaning() is :child(node) {
     @holder_is_found(probe.toward(part.start), :node(node, index_at(part.start, level - 1)))
@@ -67,8 +64,6 @@ proof fn Frames.end_covers_span(self, tree: Tree, span: Span, level: Level, entr
   require @is_entry_for(tree, span, level, entry), level == 0 or entry.meaning() is not :child(_)
   claim maps_all(@graph, tree, span.start, span.end, entry != unmapped)
 
-  entries.decode(entry, level)
-  span.fills_its_entry(level)
   prove every probe: Probe {
     if probe.tree == tree and probe.level == 0 and span.has(probe.address) {
       (sight(@graph, probe) != sights.gap) == (entry != unmapped)
@@ -89,8 +84,6 @@ proof fn Frames.end_is_leaf(self, probe: Probe, entry: Entry) {
     @is_leaf(probe.at(0), entry) and sight(@graph, probe.at(0)) == sight(@graph, probe)
   }
 
-  entries.decode(entry, probe.level)
-  entries.decode(entry, 0)
   sights.carries_down(@graph, probe, 0)
 }
 
@@ -118,8 +111,6 @@ pub proof fn Frames.leaf_holds(self, probe: Probe, bytes: [u8]) {
   prove every address in probe.address..probe.address + bytes.size {
     @byte(probe.tree, address) == bytes[address - probe.address]
   } by {
-    prove address / page_size == probe.address / page_size
-      and address % page_size == offset + address - probe.address
     sights.same_entry_same_sight(@graph, probe, sights.leaf(probe.tree, address))
   }
 }

@@ -101,8 +101,6 @@ proof fn entry_is_known(
   claim sight(frames.graph, probe).is_shared == (is_cell or above(frames, probe).is_shared)
   claim not (is_cell and above(frames, probe).target == :zeros)
 
-  entries.decode(outer, level)
-  entries.decode(entry, level)
   if outer.meaning() is :cell(cell) {
     frames.holder_is_found(probe, :cell(cell))
     if entry.target(level).is_counted() { frames.count_tells_if_common(probe, :cell(cell)) }
@@ -128,10 +126,7 @@ proof fn child_is_known(
   claim knows_way(frames, tree, span, level - 1, inner, must_copy)
 
   probe = Probe { tree, address: span.start, level: level - 1 }
-  entries.decode(entry, level)
-  entries.decode(inner, level - 1)
   sights.is_in_place(frames.graph, probe.at(level))
-  sights.step_down(frames.graph, probe)
   if entry.meaning() is :child(node) {
     frames.holder_is_found(probe, :node(node, index))
     sights.common_carries_down(frames.graph, probe.at(level), level - 1)

@@ -62,20 +62,6 @@ spec fn Frames.is_partway(
     and @frame_count() <= before.frame_count() + most
 }
 
-proof fn Frames.whole_entry_is_set(self, before: Frames, scope: Probe, span: Span, end: Sight) {
-  require @has_ended(before, scope, end), scope.address == span.start
-  require span.is_in_one_entry(scope.level), span.size() == coverage(scope.level)
-  claim @has_set(before, scope, span.end, end) and sights.stays_within(before.graph, @graph, span)
-
-  span.fills_its_entry(scope.level)
-  prove every probe: Probe {
-    sight(@graph, probe) == sight(before.graph, probe) or span.touches(probe.address, probe.level)
-  } by {
-    sights.confined_at(before.graph, @graph, scope, probe)
-    span.touches_its_addresses(probe.address, probe.level)
-  }
-}
-
 proof fn Frames.part_may_be_set(self, probe: Probe, span: Span, part: Span, node: Int) {
   require @is_valid(),
     is_open(@graph, probe, node),
@@ -87,7 +73,6 @@ proof fn Frames.part_may_be_set(self, probe: Probe, span: Span, part: Span, node
     part.is_in_one_entry(probe.level - 1)
   claim @may_set(probe.toward(part.start), :node(node, index_at(part.start, probe.level - 1)), part)
 
-  span.fills_its_entry(probe.level)
   sights.same_entry_is_as_common(@graph, probe, Probe { ..probe, address: part.start })
 }
 
@@ -111,7 +96,6 @@ proof fn Frames.part_is_set(
     @took_only_edges(before, part, probe.level - 1)
   claim @is_partway(first, probe, span, part.end, end, node)
 
-  span.fills_its_entry(probe.level)
   sights.confined_changes_add_up(first.graph, before.graph, @graph, probe, probe.toward(part.start))
   @stays_open(before, probe.toward(part.start), probe, node)
 }
@@ -137,7 +121,6 @@ proof fn Frames.empty_node_may_go(self, scope: Probe, holder: Holder, node: Int)
   sights.is_in_place(@graph, scope)
   prove every index in 0..node_size { @graph.link(:node(node, index)) == :unmapped } by {
     @holder_agrees(:node(node, index), scope.level - 1, :unmapped)
-    entries.decode(unmapped, scope.level - 1)
   }
 
   sights.link_changes_sights(@graph, scope, holder, :unmapped)

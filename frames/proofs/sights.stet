@@ -14,8 +14,6 @@ pub proof fn step_down(graph: Graph, probe: Probe) {
         index_at(probe.address, probe.level),
       )
     }
-
-  unfold walk(graph.links, probe)
 }
 
 // A probe only finds what belongs at its place.
@@ -33,10 +31,6 @@ pub proof fn is_in_place(graph: Graph, probe: Probe) {
   step_down(graph, probe)
   layout.positions_nest(probe.address, probe.level)
   if probe.level < root_level { is_in_place(graph, probe.at(probe.level + 1)) }
-  if outer_holder(graph, probe) is some(outer) {
-    prove graph.fits(outer, graph.link(outer))
-    if graph.link(outer) is :cell(cell) { prove graph.fits(:cell(cell), graph.link(:cell(cell))) }
-  }
 }
 
 pub proof fn holder_is_in_place(graph: Graph, probe: Probe, holder: Holder) {
@@ -47,11 +41,8 @@ pub proof fn holder_is_in_place(graph: Graph, probe: Probe, holder: Holder) {
   claim sight(graph, probe) == through(graph.links, holder, is_shared)
   claim not (holder is :cell(_) and graph.link(holder) is :cell(_))
 
-  step_down(graph, probe)
   layout.positions_nest(probe.address, probe.level)
   if probe.level < root_level { is_in_place(graph, probe.at(probe.level + 1)) }
-  prove graph.fits(holder, graph.link(holder))
-  if outer_holder(graph, probe) is some(outer) { prove graph.fits(outer, graph.link(outer)) }
 }
 
 // All the addresses under one entry have the same sight at its level.
@@ -60,8 +51,6 @@ pub proof fn same_entry_same_sight(graph: Graph, a: Probe, b: Probe) {
   decreases root_level - a.level
   claim sight(graph, a) == sight(graph, b)
 
-  step_down(graph, a)
-  step_down(graph, b)
   layout.positions_nest(a.address, a.level)
   layout.positions_nest(b.address, a.level)
   if a.level < root_level {
@@ -73,7 +62,6 @@ pub proof fn same_entry_is_as_common(graph: Graph, a: Probe, b: Probe) {
   require a.tree == b.tree, a.level == b.level, a.covers(b)
   claim sight(graph, a) == sight(graph, b) and is_common(graph, a) == is_common(graph, b)
 
-  same_entry_same_sight(graph, a, b)
   prove every tree: Tree {
     sight(graph, a.in_tree(tree)) == sight(graph, b.in_tree(tree))
   } by {
@@ -91,10 +79,7 @@ pub proof fn carries_down(graph: Graph, probe: Probe, level: Level) {
 
   claim if sight(graph, probe).is_shared { sight(graph, probe.at(level)).is_shared }
 
-  if level < probe.level {
-    carries_down(graph, probe, level + 1)
-    step_down(graph, probe.at(level))
-  }
+  if level < probe.level { carries_down(graph, probe, level + 1) }
 }
 
 // Two trees that have met stay together.
@@ -103,11 +88,7 @@ proof fn stay_together(graph: Graph, probe: Probe, tree: Tree, level: Level) {
   decreases probe.level - level
   claim sight(graph, probe.at(level).in_tree(tree)) == sight(graph, probe.at(level))
 
-  if level < probe.level {
-    stay_together(graph, probe, tree, level + 1)
-    step_down(graph, probe.at(level))
-    step_down(graph, probe.at(level).in_tree(tree))
-  }
+  if level < probe.level { stay_together(graph, probe, tree, level + 1) }
 }
 
 // What's private below a common node is common too.
@@ -134,7 +115,6 @@ pub proof fn sole_child_is_ours(graph: Graph, probe: Probe, holder: Holder) {
   require holder is not :node(_, _) or not is_common(graph, probe.at(probe.level + 1))
   claim not is_common(graph, probe)
 
-  holder_is_in_place(graph, probe, holder)
   if sight(graph, probe).target.is_counted() and not sight(graph, probe).is_shared {
     graph.has_one_holder(holder)
     prove every tree: Tree {
@@ -142,9 +122,6 @@ pub proof fn sole_child_is_ours(graph: Graph, probe: Probe, holder: Holder) {
     } by {
       step_down(graph, probe.in_tree(tree))
       if probe.level < root_level { is_in_place(graph, probe.at(probe.level + 1).in_tree(tree)) }
-      prove outer_holder(graph, probe.in_tree(tree)) is some(other)
-        and graph.link(other) == graph.link(holder)
-      prove arrives(graph, probe.in_tree(tree), holder)
     }
   }
 }
@@ -176,7 +153,6 @@ pub proof fn run_names_its_pages(graph: Graph, probe: Probe, first: Int) {
     prove graph.is_run(node, first)
     next = probe.at(probe.level - 1)
     index = index_at(probe.address, next.level)
-    step_down(graph, next)
     layout.pages_nest(probe.address, next.level)
     prove graph.first_page(graph.link(:node(node, index))) is some(start)
       and start == first + index * pages_under(next.level)
@@ -198,6 +174,5 @@ pub proof fn empty_tree_is_all_gaps(graph: Graph, probe: Probe) {
   require sight(graph, top(probe.tree)) == gap
   claim sight(graph, probe) == gap
 
-  same_entry_same_sight(graph, top(probe.tree), probe.at(root_level))
   carries_down(graph, probe.at(root_level), probe.level)
 }

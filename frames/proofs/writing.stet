@@ -101,7 +101,6 @@ proof fn Frames.way_begins(self, before: Frames, scope: Probe, node: Int) {
 
   sights.lack_steps_down(before.graph, scope, true)
   sights.lack_is_unchanged(before.graph, @graph, scope.at(scope.level - 1), scope.level)
-  sights.one_level_stays_within(before.graph, @graph, scope, layout.byte_span(scope.address))
 }
 
 proof fn Frames.way_gets_longer(
@@ -122,7 +121,6 @@ proof fn Frames.way_gets_longer(
     <= before.frame_count() + Int(sights.lacks_frame(before.graph.links, scope.at(level), true))
   claim @has_opened_way(first, scope, level, node)
 
-  sights.lack_steps_down(before.graph, scope.at(level), true)
   sights.lack_is_unchanged(before.graph, @graph, scope.at(level - 1), level)
   sights.confined_changes_add_up(first.graph, before.graph, @graph, scope, scope.at(level))
   sights.one_level_stays_within(
@@ -153,22 +151,9 @@ proof fn Frames.page_ends_way(
 
   prove is_common(opened.graph, probe) == is_common(first.graph, probe)
 
-  sights.lack_steps_down(first.graph, probe, true)
-  sights.lack_steps_down(opened.graph, probe, true)
   opened.stays_open(first, probe.at(top_level - 1), probe.at(top_level), top)
   sights.carries_down(opened.graph, probe.at(top_level), 1)
-  sights.carries_down(opened.graph, probe.at(1), 0)
   sights.confined_changes_add_up(first.graph, opened.graph, @graph, probe.at(top_level - 1), probe)
-}
-
-proof fn Frames.new_page_is_ready(self, first: Frames, made: Frames, scope: Probe, page: Int) {
-  require made.has_made_page(first, scope.at(0), page), @has_put_page(made, scope, page)
-  require not sights.is_writable(first.graph, scope.at(0))
-  require first.is_valid()
-  claim @has_readied(first, scope, page) and @took_only_lack(first, scope)
-
-  sights.is_in_place(first.graph, scope.at(0))
-  sights.lack_steps_down(first.graph, scope.at(0), true)
 }
 
 pub proof fn Frames.is_already_ready(self, scope: Probe, page: Int) {
@@ -176,8 +161,6 @@ pub proof fn Frames.is_already_ready(self, scope: Probe, page: Int) {
     sight(@graph, scope.at(0)).target == :page(page),
     not is_common(@graph, scope.at(0))
   claim @has_readied(self, scope, page)
-
-  sights.unseen_is_confined(@graph, @graph, scope)
 }
 
 pub proof fn Frames.way_leads_to_page(
@@ -218,7 +201,6 @@ proof fn Frames.step_to_private_page(self, probe: Probe, level: Level, above: In
   @holder_is_found(probe.at(level), holder)
   entries.decode(@entry(holder), level)
   @count_tells_if_common(probe.at(level), holder)
-  sights.common_carries_down(@graph, probe.at(level + 1), level)
 }
 
 proof fn Frames.page_count_tells_if_common(self, probe: Probe) {
@@ -230,7 +212,6 @@ proof fn Frames.page_count_tells_if_common(self, probe: Probe) {
     == (is_common(@graph, probe.at(1)) or @count(sight(@graph, probe).target) != 1)
 
   @seen_is_in_use(probe)
-  sights.step_down(@graph, probe)
   sights.is_in_place(@graph, probe.at(1))
   if sight(@graph, probe.at(1)).target is :node(above) { @step_to_private_page(probe, 0, above) }
 }
@@ -246,9 +227,6 @@ proof fn Frames.consecutive_is_run(self, probe: Probe, node: Int, first: Int) {
   prove every index in 0..node_size {
     @graph.first_page(@graph.link(:node(node, index)))
       == @nodes.items[node][index].first_page(probe.level - 1)
-  } by {
-    @holder_agrees(:node(node, index), probe.level - 1, :unmapped)
-    entries.decode(@nodes.items[node][index], probe.level - 1)
   }
 
   @graph.run_keeps_valid(node, first)
