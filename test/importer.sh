@@ -1,0 +1,23 @@
+#!/bin/sh
+# Adds the package to a new program, and proves and runs the README's example there.
+set -eu
+package=$(pwd)
+folder=$(mktemp -d)
+trap 'rm -rf "$folder"' EXIT
+stet new "$folder/user" tool empty > /dev/null
+cd "$folder/user"
+stet add "$package" local/cowspace > /dev/null
+rm -f src/main.tests
+sed -n '/^```stet$/,/^```$/p' "$package/README.md" | grep -v '^```' > src/main.stet
+
+# The program has no claims, so it mustn't be made to prove the package's.
+stet prove --thorough > proved
+if grep '^Proved' proved; then exit 1; fi
+
+stet run src/main.stet > seen
+diff - seen <<END
+1
+3
+20480
+0
+END
