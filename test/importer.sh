@@ -11,7 +11,7 @@ rm -f src/main.tests
 sed -n '/^```stet$/,/^```$/p' "$package/README.md" | grep -v '^```' > src/main.stet
 
 # The program has no claims, so it mustn't be made to prove the package's.
-stet prove --thorough > proved
+stet prove --thorough > proved 2>&1 || { cat proved; exit 1; }
 if grep '^Proved' proved; then exit 1; fi
 
 stet run src/main.stet > seen
