@@ -7,7 +7,6 @@ pub module
 
 part reads, writes, rules, proofs/memory
 
-import cost
 import ./frames/entries { Entry, Tree, child_entry }
 import ./frames { Found, Frames, Walk, most_for_a_page, most_for_a_region }
 import ./frames/graph { Graph }
@@ -108,6 +107,7 @@ pub fn Memory.frames_in_use(self) -> Int {
 pub fn Memory.create(edit self) -> Space {
   claim @has_added(old self, result) and @differs_only_in(old self, result, 0, 0)
   claim @frames_in_use() == (old self).frames_in_use()
+  claim @frames.has_only_new_roots(old @frames)
 
   space = @spaces.add(SpaceState {})
   @frames.add_tree(space.slot)
@@ -143,8 +143,13 @@ pub fn Memory.fork(edit self, parent: Space) -> Space fails Fault {
 
   claim if succeeds { @differs_only_in(old self, result, 0, address_limit) }
 
-  // This is the cost of clearing the TLB when its epochs run out. Nothing else takes a step.
-  claim cost.steps() <= 2304
+  // At any size, the only count that changes is the root's.
+  claim every target: entries.Target {
+    target == (old @frames).graph.link(:root(parent.slot))
+      or @frames.count(target) == (old @frames).count(target)
+  }
+
+  claim terminates
 
   state = @spaces.get(parent) else fail :no_such_space
   @tlb.forget_since(state.tlb_epoch)  // The parent may no longer write its pages in place.

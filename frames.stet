@@ -71,7 +71,7 @@ inline fn Frames.held_by(self, holder: Holder) -> edit Entry {
 // Makes sure that there's a tree with this number. Numbers are first used in order.
 internal fn Frames.add_tree(edit self, tree: Tree) {
   proved require @is_at_rest()
-  claim @is_at_rest() and identical(self, Frames { ..old self, roots: @roots })
+  claim @is_at_rest() and @has_only_new_roots(old self)
 
   if tree == @roots.size { @roots.push(unmapped) }
 }
@@ -83,6 +83,7 @@ internal fn Frames.share_tree(edit self, original: Tree, tree: Tree) {
   claim @is_at_rest()
   claim sights.has_forked(old @graph, @graph, original, tree)
   claim identical(@pages.items, old @pages.items) and @in_use() == (old self).in_use()
+  claim every other: Target { other == target or @count(other) == (old self).count(other) }
   claim @roots.get(tree) == (old @roots).get(original)
 
   proof {

@@ -1,11 +1,36 @@
 // The package at its real size: ten thousand live clones of a program that has written a gibibyte,
 // and a line of a hundred thousand generations.
-import cowspace { Copied, Memory, page_size }
+import cowspace { Copied, Memory, Space, page_size }
 
 const pages = 1 << 18
 
 fn insist(holds: Bool, rule: Str) {
   if not holds { panic("broken: {rule}") }
+}
+
+// The best of many short batches, which a busy machine hardly changes. A load comes before each
+// fork, so that the fork has lines in the TLB to drop.
+fn fork_time(edit memory: Memory, parent: Space) -> Duration {
+  var best = 1h
+  for _ in 0..200 {
+    start = Clock.monotonic()
+    for _ in 0..1000 {
+      _ = memory.load8(parent, 0)
+      memory.destroy(memory.fork(parent))
+    }
+
+    best = min(best, Clock.monotonic() - start)
+  }
+
+  best
+}
+
+fn tiny_fork_time() -> Duration {
+  var memory = Memory.new()
+  parent = memory.create()
+  memory.map(parent, 0, page_size)
+  memory.store8(parent, 0, 1)
+  fork_time(edit memory, parent)
 }
 
 fn main() {
@@ -20,6 +45,9 @@ fn main() {
   before = memory.frames_in_use()
   clones = List.filled_by(10_000, _ => memory.fork(program))
   insist(memory.frames_in_use() == before, "a fork takes no frame")
+
+  // This has 262,144 times the pages, and 10,000 times the spaces.
+  insist(fork_time(edit memory, program) <= tiny_fork_time() * 5, "a fork's time doesn't grow")
 
   for page, clone in clones { memory.store64(clone, page * page_size, 1 << 40) }
   insist(memory.frames_in_use() == before + 5 * clones.size, "a write takes one path of frames")

@@ -163,6 +163,10 @@ spec fn Frames.has_contents_of(self, before: Frames) -> Bool {
     and @new_page == before.new_page
 }
 
+pub spec fn Frames.has_only_new_roots(self, before: Frames) -> Bool {
+  identical(self, Frames { ..before, roots: @roots })
+}
+
 spec fn Frames.has_only_freed(self, before: Frames) -> Bool {
   @has_contents_of(before)
     and looks_the_same(before.graph, @graph)
