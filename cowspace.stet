@@ -128,7 +128,7 @@ inline fn Memory.root(self, space: Space) -> Entry fails Fault {
 // nothing, whatever the parent's size. Either space may outlive the other.
 pub fn Memory.fork(edit self, parent: Space) -> Space fails Fault {
   claim if fails { identical(self, old self) }
-  claim fails == ((old @spaces).get(parent) is none)
+  claim if (old @spaces).has(parent) { succeeds } else { fails :no_such_space }
   claim @frames_in_use() == (old self).frames_in_use()
   claim if succeeds {
     @frames.roots.get(result.slot) == (old @frames).roots.get(parent.slot)
@@ -173,7 +173,7 @@ pub fn Memory.copied(self, space: Space) -> Copied fails Fault {
 // Ends a space, and returns each frame that no other space uses.
 pub fn Memory.destroy(edit self, space: Space) fails Fault {
   claim if fails { identical(self, old self) }
-  claim fails == not (old @spaces).has(space)
+  claim if (old @spaces).has(space) { succeeds } else { fails :no_such_space }
   claim if succeeds {
     @has_ended(space) and @spaces.differs_only_in(old @spaces, space)
   }

@@ -155,9 +155,13 @@ spec fn Memory.is_last_owner_of_all(self, space: Space, start: Int, size: Int) -
 // with a single owner never is.
 spec fn Memory.may_refuse_write(self, space: Space, start: Int, size: Size, fault: Fault) -> Bool {
   if fault != :out_of_frames { return @may_refuse(space, start, size, fault) }
-  @frames.frame_count() + 5 * (size / page_size + 2) > @max_frames
-    and 0 <= start < address_limit
-    and not (is_in_one_page(start, size) and @is_last_owner(space, start))
+  spare = @max_frames - @frames.frame_count()
+  0 <= start < address_limit
+    and if is_in_one_page(start, size) {
+      spare < 5 and not @is_last_owner(space, start)
+    } else {
+      spare < 5 * (size / page_size + 2)
+    }
 }
 
 spec fn Memory.may_refuse_region(self, space: Space, start: Int, size: Int, fault: Fault) -> Bool {

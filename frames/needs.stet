@@ -25,6 +25,8 @@ pub fn to_write_page(frames: Frames, tree: Tree, address: Address) -> Int {
     result == sights.frames_to_write(frames.graph, probe.at(root_level))
   }
 
+  claim terminates
+
   byte = Span { start: address, end: address + 1 }
   proof root_is_known(frames, tree, byte)
   to_write(frames, tree, byte)
