@@ -100,6 +100,7 @@ spec fn Memory.has_written(self, before: Memory, space: Space, start: Int, bytes
       @holds(space, start, bytes)
         and @hides_what_is_private(before, space, start, bytes.size)
         and @writes_in_place(before, space, start, bytes.size)
+        and @copies_on_write(before, space, start, bytes.size)
     }
 }
 
@@ -137,6 +138,21 @@ spec fn Memory.writes_in_place(self, before: Memory, space: Space, start: Int, s
       @copies(space) == before.copies(space)
         and @frames.frame_count() == before.frames.frame_count()
     }
+}
+
+// A write within one page reports one copy if that page was private and another space had it too,
+// and otherwise none. Either way, a private page is then the writer's alone.
+spec fn Memory.copies_on_write(self, before: Memory, space: Space, start: Int, size: Size) -> Bool {
+  if size == 0 or not is_in_one_page(start, size) { return true }
+  0 <= start < address_limit
+    and @copies(space).pages == before.copies(space).pages + Int(before.must_copy(space, start))
+    and (@is_shared(space, start) or @is_last_owner(space, start))
+}
+
+spec fn Memory.must_copy(self, space: Space, address: Address) -> Bool {
+  @frame(space, address) is not none
+    and not @is_shared(space, address)
+    and not @is_last_owner(space, address)
 }
 
 // This goes by which spaces really have the page, and not by any count.

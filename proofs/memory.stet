@@ -265,6 +265,17 @@ spec fn Memory.is_writing(
     and if before.may_write_all(space, start, next) {
       @frames.took_nothing(before.frames) and @copies(space) == before.copies(space)
     }
+    and if bytes.size > 0 and is_in_one_page(start, bytes.size) {
+      @has_taken_page(before, space, start)
+    }
+}
+
+// Whether an address's page may now be written in place, and was counted just if it was common.
+spec fn Memory.has_taken_page(self, before: Memory, space: Space, address: Int) -> Bool {
+  if not 0 <= address < address_limit { return false }
+  probe = probe_at(space, address)
+  sights.is_writable(@frames.graph, probe)
+    and frames.is_reported(before.copies(space), @copies(space), before.frames.graph, probe)
 }
 
 spec fn Memory.may_write_all(self, space: Space, start: Int, end: Int) -> Bool {
@@ -327,6 +338,7 @@ proof fn Memory.write_gets_longer(
   part: Span,
 ) {
   require before.is_writing(first, space, start, bytes, part.start), part.end <= start + bytes.size
+  require not is_in_one_page(start, bytes.size)
   require @is_writing(
     before,
     space,
@@ -348,6 +360,31 @@ proof fn Memory.write_is_finished(self, before: Memory, space: Space, start: Int
     }
   } by {
     before.last_owner_may_write(space, address)
+  }
+
+  if bytes.size > 0 and is_in_one_page(start, bytes.size) {
+    before.common_page_has_other_owner(space, start)
+    @common_page_has_other_owner(space, start)
+  }
+}
+
+// A page is common among the trees just if it's private and another live space has it.
+proof fn Memory.common_page_has_other_owner(self, space: Space, address: Address) {
+  require @spaces.has(space)
+
+  spec probe = probe_at(space, address)
+  claim is_common(@frames.graph, probe) == @must_copy(space, address)
+
+  sights.is_in_place(@frames.graph, probe)
+  if @is_last_owner(space, address) { @last_owner_may_write(space, address) }
+  if sights.is_sole(@frames.graph, probe) {
+    prove every other: Space {
+      other == space or @frame(other, address) != @frame(space, address)
+    } by {
+      if @frame(other, address) == @frame(space, address) {
+        sights.is_hidden(@frames.graph, probe, probe_at(other, address))
+      }
+    }
   }
 }
 
