@@ -67,6 +67,7 @@ inline fn Memory.write_across_pages(edit self, space: Space, address: Int, bytes
   most = most_for_a_page * (span.size() / page_size + 2)
   if @lacks(most) and @lacks(needs.to_write(@frames, space.slot, span)) { fail :out_of_frames }
   for part in span.parts(0) {
+    // The pages so far are written, and no other byte has changed.
     invariant _rest.is_inside(span, 0)
       and @is_writing(old self, space, address, bytes, _rest.rest.start)
 

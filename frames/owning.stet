@@ -98,6 +98,8 @@ fn Frames.split_cell(
       and looks_the_same(opened, @graph)
       and is_open(@graph, probe, node)
     invariant @frame_count() <= (old self).frame_count() + Int(is_table_top(level))
+
+    // Each entry so far is a cell of its own.
     invariant every done in 0..index { @entry(:node(node, done)).target(level - 1) is :cell(_) }
 
     @move_into_cell(node, index, level - 1, probe)

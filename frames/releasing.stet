@@ -28,6 +28,8 @@ fn Frames.release_below(edit self, first: Size, top_level: Level) {
 
     // Every count is exact all along, if the queued nodes still count as their children's owners.
     invariant @is_valid_with(:unmapped, :unmapped, done) and @has_only_freed(old self)
+
+    // All that's left in the queue is of this level.
     invariant @has_queued(done, @nodes.free.size, level)
 
     end = @nodes.free.size

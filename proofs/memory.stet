@@ -353,6 +353,7 @@ proof fn Memory.write_is_finished(self, before: Memory, space: Space, start: Int
   require @is_writing(before, space, start, bytes, start + bytes.size)
   claim @has_written(before, space, start, bytes)
 
+  // Each live space has a tree of its own, so what's true of the trees is true of the spaces.
   before.spaces.are_distinct()
   prove every address: Address {
     if before.is_last_owner(space, address) {

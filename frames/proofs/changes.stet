@@ -32,7 +32,6 @@ pub proof fn seen_is_referenced(graph: Graph, probe: Probe) {
     graph.references(sight(graph, probe).target) > 0
   }
 
-  step_down(graph, probe)
   if probe.level < root_level { seen_is_referenced(graph, probe.at(probe.level + 1)) }
 }
 
@@ -78,16 +77,6 @@ proof fn ways_through_are_alike(graph: Graph, scope: Probe, holder: Holder, prob
   }
 }
 
-proof fn step_is_changed(graph: Graph, holder: Holder, target: Target, probe: Probe) {
-  spec after = graph.with_link(holder, target)
-
-  require passes(graph, probe, holder), not (holder is :cell(_) and target is :cell(_))
-  require probe.level == root_level
-    or sight(after, probe.at(probe.level + 1)) == sight(graph, probe.at(probe.level + 1))
-
-  claim sight(after, probe) == new_sight(graph, probe, holder, target)
-}
-
 proof fn sight_after_link(
   graph: Graph,
   scope: Probe,
@@ -114,12 +103,9 @@ proof fn sight_after_link(
 
   if passes(graph, probe, holder) {
     ways_through_are_alike(graph, scope, holder, probe)
-    step_is_changed(graph, holder, target, probe)
   } else {
     if goes_through(graph, scope, holder, probe) {
       ways_through_are_alike(graph, scope, holder, probe.at(scope.level))
-      step_down(graph, probe)
-      step_down(after, probe)
     }
   }
 }

@@ -227,7 +227,6 @@ inline fn Frames.unlink_unseen(edit self, holder: ProofOnly<Holder>, next: Proof
   claim if @graph.level_of(holder) is some(level) { @has_level(target, level) }
 
   proof {
-    prove @graph.fits(holder, @graph.link(holder))
     sights.change_is_unseen(@graph, holder, :unmapped)
     @graph.link_keeps_valid(holder, :unmapped)
     @graph.link_changes_counts(holder, :unmapped)

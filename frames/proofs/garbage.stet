@@ -80,8 +80,6 @@ pub proof fn nothing_is_left(graph: Graph, target: Target) {
   prove every holder: Holder { graph.link(holder) != target } by {
     nothing_is_left(graph, container(holder))
   }
-
-  if graph.references(target) > 0 { graph.has_a_holder(target) }
 }
 
 spec fn depth(graph: Graph, target: Target) -> Int {

@@ -53,7 +53,6 @@ proof fn Frames.child_is_entry_for(
   }
 
   probe = Probe { tree, address: span.start, level }
-  entries.decode(entry, level)
   sights.same_entry_same_sight(@graph, probe, Probe { ..probe, address: part.start })
   if entry.meaning() is :child(node) {
     @holder_is_found(probe.toward(part.start), :node(node, index_at(part.start, level - 1)))

@@ -28,7 +28,6 @@ pub proof fn is_in_place(graph: Graph, probe: Probe) {
       and (seen.target is :page(_)) == (probe.level == 0)
   }
 
-  step_down(graph, probe)
   layout.positions_nest(probe.address, probe.level)
   if probe.level < root_level { is_in_place(graph, probe.at(probe.level + 1)) }
 }
@@ -51,8 +50,6 @@ pub proof fn same_entry_same_sight(graph: Graph, a: Probe, b: Probe) {
   decreases root_level - a.level
   claim sight(graph, a) == sight(graph, b)
 
-  layout.positions_nest(a.address, a.level)
-  layout.positions_nest(b.address, a.level)
   if a.level < root_level {
     same_entry_same_sight(graph, a.at(a.level + 1), b.at(a.level + 1))
   }
@@ -120,7 +117,6 @@ pub proof fn sole_child_is_ours(graph: Graph, probe: Probe, holder: Holder) {
     prove every tree: Tree {
       if sight(graph, probe.in_tree(tree)) == sight(graph, probe) { tree == probe.tree }
     } by {
-      step_down(graph, probe.in_tree(tree))
       if probe.level < root_level { is_in_place(graph, probe.at(probe.level + 1).in_tree(tree)) }
     }
   }
