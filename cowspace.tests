@@ -585,3 +585,82 @@ test "a family that's short of frames agrees with a model that skips the refused
 ) {
   run_trial(busy_steps(seed), max_spare: 4)
 }
+
+// Makes a call in a memory that has no limit, which shows how many frames it takes. Its twin has to
+// refuse the call with one frame too few, and allow it with just enough.
+fn expect_exact_need(edit roomy: Memory, edit tight: Memory, call: fn(edit Memory) fails Fault) {
+  before = roomy.frames_in_use()
+  fault = fault_of(() => call(edit roomy))
+  after = roomy.frames_in_use()
+  if after > before {
+    tight.max_frames = after - 1
+    expect fault_of(() => call(edit tight)) == :out_of_frames
+  }
+
+  tight.max_frames = after
+  expect fault_of(() => call(edit tight)) == fault
+}
+
+// An unmap takes its tables before it returns any, so what it leaves doesn't show what it needs.
+// This finds the least room that it accepts, where too low a count would be a panic.
+fn unmap_in_least_room(edit memory: Memory, space: Space, start: Int, size: Int) {
+  for spare in 0..=enough_frames {
+    memory.max_frames = memory.frames_in_use() + spare
+    memory.unmap(space, start, size) catch :out_of_frames { continue }
+    return
+  }
+
+  panic("an unmap was refused with {enough_frames} frames to spare")
+}
+
+// The landmarks are all at the edges of tables. These places are at the edges of the nodes inside a
+// table too, and a write may cover many pages.
+test "a map or a write is refused just if it wouldn't fit, wherever its edges are" (seed: u64) {
+  var rng = random.new(seed), roomy = Memory.new(), tight = Memory.new()
+  max_bits = 1 + rng.below(34)
+  places = List.filled_by(6, _ => (rng.below(8) << rng.below(max_bits)) + [0, 0, 1][rng.below(3)])
+
+  // The twins make the same calls, so they give the same handles.
+  var live: List<Space> = [roomy.create()]
+  expect tight.create() == live[0]
+  for _ in 0..100 {
+    who = rng.below(live.size)
+    space = live[who]
+    (a, b) = (places[rng.below(6)] * page_size, places[rng.below(6)] * page_size)
+    (start, size) = (min(a, b), (a - b).abs())
+    match rng.below(12) {
+      0 | 1 => {
+        live.push(roomy.fork(space))
+        expect tight.fork(space) == live.last()
+      }
+      2 if live.size > 1 => {
+        roomy.destroy(space)
+        tight.destroy(live.remove(who))
+      }
+      2..=5 => {
+        sharing: Sharing = if rng.below(2) == 0 { :shared } else { :private }
+        expect_exact_need(
+          edit roomy,
+          edit tight,
+          (edit memory) => memory.map(space, start, size, sharing),
+        )
+      }
+      6 | 7 => {
+        cut = if rng.below(2) == 0 { size } else { page_size << rng.below(10) }
+        roomy.unmap(space, start, cut)
+        unmap_in_least_room(edit tight, space, start, cut)
+      }
+      else => {
+        bytes = List.filled(1 + rng.below(page_size << rng.below(6)), u8(1))
+        address = a - rng.below(2) * rng.below(bytes.size)
+        expect_exact_need(
+          edit roomy,
+          edit tight,
+          (edit memory) => memory.write(space, address, bytes),
+        )
+      }
+    }
+
+    expect tight.frames_in_use() == roomy.frames_in_use()
+  }
+}
