@@ -83,6 +83,27 @@ test "a destroyed space isn't mistaken for the one that takes its slot" {
   expect memory.destroy(gone) fails :no_such_space
 }
 
+// The two memories number their spaces alike, but keep them in different slots. Among this many
+// slots, some share a line of the TLB with the slot that `memory` uses.
+test "a handle from another Memory that names no space here can't reach one" {
+  var memory = Memory.new(), other = Memory.new()
+  memory.destroy(memory.create())
+  _ = other.create()
+  is_write = each(true, false)
+  for _ in 0..2000 {
+    (space, stranger) = (memory.filled_space(1), other.create())
+    expect memory.copied(stranger) fails :no_such_space
+    if is_write {
+      expect memory.store8(stranger, heap, 'x') fails :no_such_space
+    } else {
+      expect memory.load8(stranger, heap) fails :no_such_space
+    }
+
+    expect memory.text_at(space, heap, 3) == "old"
+    memory.destroy(space)
+  }
+}
+
 expect "{Fault.unmapped(0x2000)}" == "address 0x2000 isn't mapped"
 expect "{Fault.unmapped(-8)}" == "address 0xfffffffffffffff8 isn't mapped"
 
