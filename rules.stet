@@ -89,19 +89,17 @@ spec fn Memory.has_only_remembered(self, before: Memory, space: Space) -> Bool {
 
 // Whether a load or a read may return these bytes.
 spec fn Memory.may_read(self, space: Space, start: Int, bytes: [u8]) -> Bool {
-  not @has_ended(space) and if @spaces.has(space) { @holds(space, start, bytes) }
+  @spaces.has(space) and @holds(space, start, bytes)
 }
 
 // All that a write or a store promises.
 spec fn Memory.has_written(self, before: Memory, space: Space, start: Int, bytes: [u8]) -> Bool {
-  not before.has_ended(space)
+  before.spaces.has(space)
     and @has_spaces_of(before, space)
-    and if @spaces.has(space) {
-      @holds(space, start, bytes)
-        and @hides_what_is_private(before, space, start, bytes.size)
-        and @writes_in_place(before, space, start, bytes.size)
-        and @copies_on_write(before, space, start, bytes.size)
-    }
+    and @holds(space, start, bytes)
+    and @hides_what_is_private(before, space, start, bytes.size)
+    and @writes_in_place(before, space, start, bytes.size)
+    and @copies_on_write(before, space, start, bytes.size)
 }
 
 // A write to a private region is never visible in another space. A byte changes only where it was
