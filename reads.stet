@@ -38,7 +38,7 @@ inline fn Memory.bytes_at(self, space: Space, address: Int, known: Spot, size: S
   claim result.size == size and @may_read(space, address, result)
 
   bytes = @frames.bytes(known, size)
-  proof if @spaces.has(space) and size > 0 { @frames.leaf_holds(probe_at(space, address), bytes) }
+  proof if size > 0 { @frames.leaf_holds(probe_at(space, address), bytes) }
   bytes
 }
 
@@ -73,7 +73,7 @@ inline fn Memory.spot_by_directory(edit self, space: Space, address: Int, size: 
   if not is_in_one_page(address, size) { return none }
   directory = try @directory(space, address, :reading)
   Found { page, is_in_long_run } =
-    try @frames.private_page(directory, address, proof_only(@probe_for(space, address)))
+    try @frames.private_page(directory, address, proof_only(probe_at(space, address)))
   if is_in_long_run { @tlb.guess_like(address, page) }
   remember_page(edit @tlb, @frames.graph, space, address, page, :reading)
   spot(page, address)
@@ -135,8 +135,7 @@ inline fn remember_directory(
   access: Access,
 ) {
   spec asked = Query { space, address, level: directory_level, access }
-  proved require may_remember(lines, picture, asked, node),
-    lines.admitted.get(space.serial) == space
+  proved require may_remember(lines, picture, asked, node)
   claim has_remembered(old lines, lines, picture)
 
   lines.put_directory(space, address, node, access)

@@ -12,11 +12,12 @@ const directory_line_bits = 7
 const directory_lines = 1 << directory_line_bits
 
 // A key is a space's serial number plus the epoch, so a line that matches also shows that its space
-// is alive. `write_key` only matches if the page or the directory can be changed in place.
-data Line { read_key: Int, write_key: Int, start: Int, slot: Int }
+// is alive. `write_key` only matches if the page or the directory can be changed in place. A handle
+// from another Memory may have the same serial number, so `space_slot` has to match too.
+data Line { read_key: Int, write_key: Int, space_slot: Size, start: Int, slot: Int }
 
 const no_key = -1
-const empty_line = Line { read_key: no_key, write_key: no_key, start: 0, slot: 0 }
+const empty_line = Line { read_key: no_key, write_key: no_key, space_slot: 0, start: 0, slot: 0 }
 
 // The epoch starts again from here, long before a key could overflow.
 const max_epoch = 1 << 62
@@ -43,19 +44,17 @@ pub type Tlb {
   claim every line in @pages {
     line.is_sound(@epoch, @admitted) and line.start % page_size == 0
   }
-  claim every index, line in @directories {
-    line.is_sound(@epoch, @admitted)
-      and line.start % (1 << 30) == 0
-      and if @admitted.get(line.read_key - @epoch) is some(space) {
-        index == home(space, line.start >> 30, directory_line_bits)
-      }
+  claim every line in @directories {
+    line.is_sound(@epoch, @admitted) and line.start % (1 << 30) == 0
   }
 
 // A line's key is either too old to match, or else an admitted space's.
 spec fn Line.is_sound(self, epoch: Int, admitted: SpecMap<Int, Space>) -> Bool {
   (@write_key == @read_key or @write_key == no_key)
-    and (@read_key < epoch or admitted.has(@read_key - epoch))
+    and (@read_key < epoch or admitted.get(@read_key - epoch)?.slot == @space_slot)
 }
+
+pub spec fn Tlb.has_admitted(self, space: Space) -> Bool { @admitted.get(space.serial) == space }
 
 // A question that the TLB may know the answer to. It's about a page or else a directory.
 pub data Query { space: Space, address: Int, level: Level, access: Access }
@@ -78,7 +77,8 @@ pub spec fn Tlb.answer(self, query: Query) -> Int? {
     line.start >> 30 == address >> 30
   }
 
-  if key == @epoch + space.serial and is_inside { line.slot } else { none }
+  is_ours = key == @epoch + space.serial and line.space_slot == space.slot
+  if is_ours and is_inside { line.slot } else { none }
 }
 
 pub spec fn Tlb.knows_no_more_than(self, before: Tlb) -> Bool {
@@ -92,22 +92,21 @@ pub spec fn Tlb.knows_no_more_than(self, before: Tlb) -> Bool {
 pub spec fn Tlb.has_learned(self, before: Tlb, asked: Query, slot: Int) -> Bool {
   @epoch == before.epoch and identical(@admitted, before.admitted) and every query: Query {
     if @answer(query) is some(found) {
-      is_alike = query.space.serial == asked.space.serial
+      is_alike = query.space == asked.space
         and query.level == asked.level
         and position(query.address, asked.level) == position(asked.address, asked.level)
-      (is_alike and found == slot and (query.access == :reading or asked.access == :writing))
-        or (before.answer(query) == found and not (is_alike and query.space == asked.space))
+      if is_alike {
+        found == slot and (query.access == :reading or asked.access == :writing)
+      } else {
+        before.answer(query) == found
+      }
     }
   }
 }
 
-// Only an admitted space gets an answer. A handle from another Memory may have the same serial
-// number as one, and then finds no directory that the real space wouldn't.
 pub proof fn Tlb.answers_only_admitted(self, query: Query) {
   require @answer(query) is not none
-  claim @admitted.get(query.space.serial) is some(space)
-    and space.serial == query.space.serial
-    and (query.level == 0 or @answer(Query { ..query, space }) == @answer(query))
+  claim @has_admitted(query.space)
 }
 
 pub fn Tlb.new() -> Tlb {
@@ -137,8 +136,9 @@ inline fn directory_line(space: Space, address: Int) -> Int {
 
 inline fn Tlb.key(self, space: Space) -> Int { @epoch + space.serial }
 
-inline fn Line.allows(self, key: Int, access: Access) -> Bool {
-  key == if access == :writing { @write_key } else { @read_key }
+inline fn Tlb.allows(self, line: Line, space: Space, access: Access) -> Bool {
+  key = if access == :writing { line.write_key } else { line.read_key }
+  key == @key(space) and line.space_slot == space.slot
 }
 
 // How far an address is past the line's start. It's taken modulo 2^64, so that one comparison tests
@@ -147,7 +147,7 @@ inline fn Line.distance_to(self, address: Int) -> u64 { u64.wrap(address -% @sta
 
 // Returns where an access is, if it's all in one page and that's remembered.
 pub inline fn Tlb.spot(self, space: Space, address: Int, size: Size, access: Access) -> Spot? {
-  claim if result is not none { @admitted.has(space.serial) }
+  claim if result is not none { @has_admitted(space) }
   claim if result is some(found) and size > 0 {
     @answer(Query { space, address, level: 0, access }) == found.page
       and found == layout.spot(found.page, address)
@@ -155,7 +155,7 @@ pub inline fn Tlb.spot(self, space: Space, address: Int, size: Size, access: Acc
   }
 
   line = @pages[page_line(space, address)]
-  if size > page_size or not line.allows(@key(space), access) { return none }
+  if size > page_size or not @allows(line, space, access) { return none }
   offset = line.distance_to(address)
   if offset <= u64(page_size - size) { Spot { page: line.slot, offset: Int(offset) } } else { none }
 }
@@ -164,7 +164,7 @@ pub inline fn Tlb.directory(self, space: Space, address: Int, access: Access) ->
   claim result == @answer(Query { space, address, level: directory_level, access })
 
   line = @directories[directory_line(space, address)]
-  if not line.allows(@key(space), access) { return none }
+  if not @allows(line, space, access) { return none }
   if line.distance_to(address) < u64(coverage(directory_level)) { line.slot } else { none }
 }
 
@@ -184,7 +184,7 @@ pub inline fn Tlb.guess_like(edit self, address: Int, page: Int) {
 // A space has to call this before it puts a line, unless it already has one. It passes the latest
 // result to `forget_since`.
 internal inline fn Tlb.admit(edit self, space: Space) -> Epoch {
-  proved require @admitted.get(space.serial) is none or @admitted.get(space.serial) == space
+  proved require @admitted.get(space.serial) is none or @has_admitted(space)
   claim identical(@admitted, (old @admitted).with_entry(space.serial, space))
   claim result == @epoch and @epoch == old @epoch and @knows_no_more_than(old self)
 
@@ -204,6 +204,7 @@ inline fn Tlb.line(
   Line {
     read_key: @key(space),
     write_key: if access == :writing { @key(space) } else { no_key },
+    space_slot: space.slot,
     start: address & ~(coverage(level) - 1),
     slot,
   }
@@ -211,7 +212,7 @@ inline fn Tlb.line(
 
 // This replaces any line that the space has for the address.
 internal inline fn Tlb.put_page(edit self, space: Space, address: Int, page: Int, access: Access) {
-  proved require @admitted.has(space.serial)
+  proved require @has_admitted(space)
   claim @has_learned(old self, Query { space, address, level: 0, access }, page)
 
   @pages[page_line(space, address)] = @line(space, address, 0, page, access)
@@ -224,7 +225,7 @@ internal inline fn Tlb.put_directory(
   node: Int,
   access: Access,
 ) {
-  proved require @admitted.get(space.serial) == space
+  proved require @has_admitted(space)
   claim @has_learned(old self, Query { space, address, level: directory_level, access }, node)
 
   @directories[directory_line(space, address)] =

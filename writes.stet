@@ -93,9 +93,9 @@ fn Memory.own_page(edit self, space: Space, address: Int) -> Int fails Fault {
 
   if not @lacks(most_for_a_page)
       and @directory(space, address, :writing) is some(directory)
-      and @frames.private_page(directory, address, proof_only(@probe_for(space, address)))
+      and @frames.private_page(directory, address, proof_only(probe_at(space, address)))
         is some(found) {
-    proof @frames.seen_is_in_use(@probe_for(space, address))
+    proof @frames.seen_is_in_use(probe_at(space, address))
     proof entries.child_is_plain(found.page, 0)
     return @own_private_page(space, directory, address, child_entry(found.page))
   }
@@ -143,7 +143,7 @@ fn Memory.own_page(edit self, space: Space, address: Int) -> Int fails Fault {
 }
 
 inline fn Memory.admit(edit self, space: Space) {
-  claim @tlb.admitted.get(space.serial) == space
+  claim @tlb.has_admitted(space)
   claim identical(@frames, old @frames) and @has_spaces_of(old self, space)
   claim @copies(space) == (old self).copies(space)
 
@@ -160,9 +160,7 @@ inline fn Memory.own_shared_page(
   leaf: Entry,
 ) -> Int {
   spec probe = probe_at(space, address)
-  proved require @tlb.admitted.get(space.serial) == space,
-    @frames.is_leaf(probe, leaf),
-    leaf != entries.unmapped
+  proved require @tlb.has_admitted(space), @frames.is_leaf(probe, leaf), leaf != entries.unmapped
   proved require sights.passes(@frames.graph, probe.at(level), :cell(cell))
   proved require @has_room_below(probe.at(level))
   claim @has_readied(old self, space, address, result)
@@ -176,7 +174,7 @@ inline fn Memory.own_shared_page(
 
 inline fn Memory.own_directory(edit self, space: Space, address: Address) -> Int {
   spec probe = probe_at(space, address)
-  proved require @tlb.admitted.get(space.serial) == space, @has_room_below(probe.at(root_level))
+  proved require @tlb.has_admitted(space), @has_room_below(probe.at(root_level))
   claim @has_line(Query { space, address, level: directory_level, access: :writing }, result)
   claim @frames.has_opened_way(old @frames, probe.at(root_level), directory_level, result)
   claim @has_spaces_of(old self, space) and @copies(space).pages == (old self).copies(space).pages
@@ -210,8 +208,8 @@ fn Memory.own_private_page(
     Query { space, address, level: directory_level, access: :writing },
     directory,
   )
-  proved require @frames.is_leaf(@probe_for(space, address), leaf)
-  proved require not sight(@frames.graph, @probe_for(space, address)).is_shared
+  proved require @frames.is_leaf(probe_at(space, address), leaf)
+  proved require not sight(@frames.graph, probe_at(space, address)).is_shared
   proved require @has_room_below(probe_at(space, address).at(directory_level - 1))
   claim @has_readied(old self, space, address, result)
   claim @frames.has_readied(old @frames, probe_at(space, address).at(directory_level - 1), result)

@@ -4,14 +4,6 @@ part of cowspace
 
 spec fn probe_at(space: Space, address: Address) -> Probe { sights.leaf(space.slot, address) }
 
-// The TLB knows a space by its serial number, so it takes a handle from another Memory for the
-// space here that has that number. For any other handle, this is the handle itself.
-spec fn known_as(lines: Tlb, space: Space) -> Space { lines.admitted.get(space.serial) else space }
-
-spec fn Memory.probe_for(self, space: Space, address: Address) -> Probe {
-  probe_at(known_as(@tlb, space), address)
-}
-
 // Each space that may have lines in the TLB is alive, and knows that it may have them.
 spec fn admits_only_the_living(lines: Tlb, all: Spaces<SpaceState>) -> Bool {
   every serial: Int {
@@ -36,7 +28,7 @@ spec fn is_right_answer(picture: Graph, query: Query, slot: Int) -> Bool {
 }
 
 spec fn answers_rightly(lines: Tlb, picture: Graph, query: Query) -> Bool {
-  if lines.answer(query) is some(slot) and lines.admitted.get(query.space.serial) == query.space {
+  if lines.answer(query) is some(slot) and lines.has_admitted(query.space) {
     is_right_answer(picture, query, slot)
   }
 }
@@ -62,23 +54,19 @@ spec fn is_right_except(
 }
 
 spec fn Memory.has_line(self, query: Query, slot: Int) -> Bool {
-  @tlb.admitted.has(query.space.serial)
-    and (if @spaces.has(query.space) { known_as(@tlb, query.space) == query.space })
-    and is_right_answer(@frames.graph, Query { ..query, space: known_as(@tlb, query.space) }, slot)
+  @tlb.has_admitted(query.space) and is_right_answer(@frames.graph, query, slot)
 }
 
 proof fn Memory.answer_is_right(self, query: Query) {
-  claim if @tlb.answer(query) is some(slot) and (query.level > 0 or @spaces.has(query.space)) {
-    @has_line(query, slot)
-  }
+  claim if @tlb.answer(query) is some(slot) { @has_line(query, slot) }
 
   if @tlb.answer(query) is not none { @tlb.answers_only_admitted(query) }
 }
 
 spec fn may_remember(lines: Tlb, picture: Graph, asked: Query, slot: Int) -> Bool {
-  lines.admitted.has(asked.space.serial)
+  lines.has_admitted(asked.space)
     and is_right_except(lines, picture, asked.space, asked.address, asked.level)
-    and is_right_answer(picture, Query { ..asked, space: known_as(lines, asked.space) }, slot)
+    and is_right_answer(picture, asked, slot)
 }
 
 spec fn has_remembered(before: Tlb, after: Tlb, picture: Graph) -> Bool {
@@ -92,7 +80,7 @@ proof fn learning_keeps_lines(before: Tlb, after: Tlb, picture: Graph, asked: Qu
   claim has_remembered(before, after, picture)
 
   prove every query: Query { answers_rightly(after, picture, query) } by {
-    if query.space == known_as(before, asked.space)
+    if query.space == asked.space
         and query.level == asked.level
         and layout.position(query.address, asked.level)
           == layout.position(asked.address, asked.level) {
@@ -238,8 +226,8 @@ spec fn Memory.is_at(
   access: Access,
   known: Spot,
 ) -> Bool {
-  not @has_ended(space)
-    and if @spaces.has(space) and size > 0 {
+  @spaces.has(space)
+    and if size > 0 {
       known == spot(known.page, address)
         and is_in_one_page(address, size)
         and is_right_answer(@frames.graph, Query { space, address, level: 0, access }, known.page)
@@ -302,7 +290,6 @@ proof fn Memory.remembered_page_is_written(
     @has_stored(before, known, bytes)
   claim @has_written(before, space, address, bytes)
 
-  if not @spaces.has(space) { return }
   if bytes.size > 0 {
     @frames.storing_is_writing(before.frames, probe_at(space, address), known.page, bytes)
   }
