@@ -196,7 +196,9 @@ pub fn Memory.map(edit self, space: Space, start: Int, size: Int, sharing: Shari
     fails Fault {
   claim if fails { identical(self, old self) }
   claim if fails fault { @may_refuse_region(space, start, size, fault) }
+  claim if succeeds { @may_accept_region(space, start, size) }
   claim @has_spaces_of(old self, space) and @differs_only_in(old self, space, start, size)
+  claim @copies(space).pages == (old self).copies(space).pages
   claim every address: Address {
     if succeeds and start <= address < start + size {
       (old self).byte(space, address) is none
@@ -247,7 +249,9 @@ pub fn Memory.unmap(edit self, space: Space, start: Int, size: Int) fails Fault 
     @may_refuse_region(space, start, size, fault) and fault is not :already_mapped(_)
   }
 
+  claim if succeeds { @may_accept_region(space, start, size) }
   claim @has_spaces_of(old self, space) and @differs_only_in(old self, space, start, size)
+  claim @copies(space).pages == (old self).copies(space).pages
   claim every address: Address {
     if succeeds and start <= address < start + size { @byte(space, address) is none }
   }
@@ -278,7 +282,10 @@ pub fn Memory.unmap(edit self, space: Space, start: Int, size: Int) fails Fault 
 
 // Fills `out` with the bytes that start at an address.
 pub fn Memory.read(self, space: Space, address: Int, edit out: [u8]) fails Fault {
-  claim if fails fault { @may_refuse(space, address, out.size, fault) }
+  claim if fails fault {
+    @may_refuse(space, address, out.size, fault) and out == old out
+  }
+
   claim if succeeds { @may_read(space, address, out) }
 
   if @spot(space, address, out.size, :reading) is some(known) {

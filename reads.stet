@@ -144,7 +144,7 @@ inline fn remember_directory(
 
 // The addresses of an access, if every one of them is mapped.
 fn Memory.mapped_span(self, space: Space, address: Int, size: Size) -> Span fails Fault {
-  proved require size > 0
+  proved require size > 0, @spaces.has(space)
   claim if fails fault { @may_refuse(space, address, size, fault) }
   claim if succeeds { result.start == address and result.size() == size }
 

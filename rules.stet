@@ -74,11 +74,8 @@ spec fn Memory.has_ended(self, space: Space) -> Bool {
 
 // Whether a fault gives a true reason for refusing an access.
 spec fn Memory.may_refuse(self, space: Space, start: Int, size: Int, fault: Fault) -> Bool {
-  match fault {
-    :no_such_space => not @spaces.has(space)
-    :unmapped(address) => start <= address < start + size and @byte(space, address) is none
-    else => false
-  }
+  if not @spaces.has(space) { return fault == :no_such_space }
+  fault is :unmapped(address) and start <= address < start + size and @byte(space, address) is none
 }
 
 spec fn Memory.has_only_remembered(self, before: Memory, space: Space) -> Bool {
@@ -170,7 +167,8 @@ spec fn Memory.is_last_owner_of_all(self, space: Space, start: Int, size: Int) -
 spec fn Memory.may_refuse_write(self, space: Space, start: Int, size: Size, fault: Fault) -> Bool {
   if fault != :out_of_frames { return @may_refuse(space, start, size, fault) }
   spare = @max_frames - @frames.frame_count()
-  0 <= start < address_limit
+  @spaces.has(space)
+    and 0 <= start < address_limit
     and if is_in_one_page(start, size) {
       spare < 5 and not @is_last_owner(space, start)
     } else {
@@ -178,15 +176,23 @@ spec fn Memory.may_refuse_write(self, space: Space, start: Int, size: Size, faul
     }
 }
 
+// A map or an unmap succeeds only for a live space, and for whole pages that are in range.
+spec fn Memory.may_accept_region(self, space: Space, start: Int, size: Int) -> Bool {
+  @spaces.has(space)
+    and 0 <= start <= start + size <= address_limit
+    and start % page_size == 0
+    and size % page_size == 0
+}
+
 spec fn Memory.may_refuse_region(self, space: Space, start: Int, size: Int, fault: Fault) -> Bool {
+  if not @spaces.has(space) { return fault == :no_such_space }
   match fault {
-    :no_such_space => not @spaces.has(space)
     :out_of_range => not 0 <= start <= start + size <= address_limit
     :unaligned => start % page_size != 0 or size % page_size != 0
     :already_mapped(address) => start <= address < start + size
       and 0 <= address < address_limit
       and sight(@frames.graph, probe_at(space, address)) != sights.gap
     :out_of_frames => @frames.frame_count() + 14 > @max_frames
-    :unmapped(_) => false
+    :no_such_space | :unmapped(_) => false
   }
 }
