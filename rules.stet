@@ -95,6 +95,7 @@ spec fn Memory.has_written(self, before: Memory, space: Space, start: Int, bytes
     and @has_spaces_of(before, space)
     and @holds(space, start, bytes)
     and @hides_what_is_private(before, space, start, bytes.size)
+    and @keeps_shared_pages_common(before, space)
     and @writes_in_place(before, space, start, bytes.size)
     and @copies_on_write(before, space, start, bytes.size)
 }
@@ -115,6 +116,19 @@ spec fn Memory.hides_what_is_private(
       @is_shared(space, address) == before.is_shared(space, address)
         and (@byte(space, address) == before.byte(space, address)
           or (may_see and start <= address < start + size))
+    }
+  }
+}
+
+// A shared page that has a frame stays in it, so every space that has it sees what the writer does.
+spec fn Memory.keeps_shared_pages_common(self, before: Memory, writer: Space) -> Bool {
+  every space: Space {
+    every address: Address {
+      if before.is_shared(writer, address)
+          and before.frame(writer, address) is some(page)
+          and before.frame(space, address) == page {
+        @frame(space, address) == page and @byte(space, address) == @byte(writer, address)
+      }
     }
   }
 }

@@ -350,6 +350,8 @@ proof fn Memory.write_is_finished(self, before: Memory, space: Space, start: Int
     before.last_owner_may_write(space, address)
   }
 
+  prove @keeps_shared_pages_common(before, space) by { before.shared_pages_are_writable(space) }
+
   if bytes.size > 0 and is_in_one_page(start, bytes.size) {
     before.common_page_has_other_owner(space, start)
     @common_page_has_other_owner(space, start)
@@ -393,5 +395,20 @@ proof fn Memory.last_owner_may_write(self, space: Space, address: Address) {
     } else {
       sights.empty_tree_is_all_gaps(@frames.graph, probe.in_tree(tree))
     }
+  }
+}
+
+// A page that's shared in one space is shared in every space that has it, so none has to copy it.
+proof fn Memory.shared_pages_are_writable(self, space: Space) {
+  claim every other: Space {
+    every address: Address {
+      if @is_shared(space, address)
+          and @frame(space, address) is some(page)
+          and @frame(other, address) == page {
+        sights.is_writable(@frames.graph, probe_at(other, address))
+      }
+    }
+  } by {
+    sights.is_hidden(@frames.graph, probe_at(space, address), probe_at(other, address))
   }
 }
