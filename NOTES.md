@@ -4,6 +4,15 @@
 - SPEC.md says that shared regions "stay common to the whole family". Does that reach relatives that
   were forked before the region was mapped? Here it doesn't, as in Unix: a shared region is common
   to the space that mapped it and to all that are forked from it afterwards, at any remove.
+- Should a `Space` from another `Memory` always be refused? Every `Memory` hands out the same handles,
+  so a program that mixes two up may read and write the wrong guest's private bytes. Telling them
+  apart takes a tag in each handle, which `Memory.new` would have to draw from `Random` or be given.
+- Should `unmap` always succeed if it frees more than it takes? Here a guest that has filled the
+  memory can be refused when it gives back a thousand pages, if the cut needs one new table. Allowing
+  it means counting what will be freed too, and passing `max_frames` by a few frames during the call.
+- Should `max_frames` bound the host's memory more closely? With a limit of 64 MiB of frames, a guest
+  that maps shared pages one at a time, unmaps them and then writes private ones takes 354 MiB. The
+  alternative is to charge for the bytes of each table, which changes every count of frames.
 
 ## Rules that must always hold
 1. What I write to a private region is never visible in another space.
@@ -27,9 +36,10 @@
 - An access of no bytes succeeds at any address. A region of no bytes does nothing, but must still be
   aligned and in range.
 - An access below 0, or at 2^48 or above, fails as `:unmapped`. There are no page permissions.
-- Returned frames are kept for reuse, and go back to the host when the `Memory` is dropped.
+- Returned frames are kept for reuse, a page's for pages and a table's for tables, and go back to the
+  host when the `Memory` is dropped.
 - `max_frames` counts pages and tables. It leaves out the few dozen bytes that each space takes, and
-  at most about 16 for each table entry that leads into a shared region. A table counts as a whole
+  at most about 28 for each table entry that leads into a shared region. A table counts as a whole
   frame, there and in `copied`, though it takes from 72 bytes when it's sparse to 5 KiB when it's
   full.
 - A `Memory` can't be copied, and is used by one task at a time.

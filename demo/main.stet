@@ -7,7 +7,7 @@ const heap_size = 16 << 20
 const counter = 0x7000_0000
 
 fn main() {
-  var memory = Memory.new(max_frames: 16_384)  // That's 64 MiB, for all the spaces together.
+  var memory = Memory.new(max_frames: 16_384)  // That's 64 MiB of frames, for all the spaces.
   program = memory.create()
   memory.map(program, heap, heap_size)
   memory.map(program, counter, page_size, :shared)
