@@ -48,7 +48,6 @@ inline fn Memory.directory(self, space: Space, address: Int, access: Access) -> 
     @has_line(Query { space, address, level: directory_level, access }, directory)
   }
 
-  proof @answer_is_right(Query { space, address, level: directory_level, access })
   @tlb.directory(space, address, access)
 }
 

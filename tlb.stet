@@ -104,6 +104,7 @@ pub spec fn Tlb.has_learned(self, before: Tlb, asked: Query, slot: Int) -> Bool 
   }
 }
 
+// Only an admitted space gets an answer, even if another handle has its serial number.
 pub proof fn Tlb.answers_only_admitted(self, query: Query) {
   require @answer(query) is not none
   claim @has_admitted(query.space)

@@ -96,7 +96,6 @@ fn Memory.own_page(edit self, space: Space, address: Int) -> Int fails Fault {
       and @frames.private_page(directory, address, proof_only(probe_at(space, address)))
         is some(found) {
     proof @frames.seen_is_in_use(probe_at(space, address))
-    proof entries.child_is_plain(found.page, 0)
     return @own_private_page(space, directory, address, child_entry(found.page))
   }
 

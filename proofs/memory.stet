@@ -57,12 +57,6 @@ spec fn Memory.has_line(self, query: Query, slot: Int) -> Bool {
   @tlb.has_admitted(query.space) and is_right_answer(@frames.graph, query, slot)
 }
 
-proof fn Memory.answer_is_right(self, query: Query) {
-  claim if @tlb.answer(query) is some(slot) { @has_line(query, slot) }
-
-  if @tlb.answer(query) is not none { @tlb.answers_only_admitted(query) }
-}
-
 spec fn may_remember(lines: Tlb, picture: Graph, asked: Query, slot: Int) -> Bool {
   lines.has_admitted(asked.space)
     and is_right_except(lines, picture, asked.space, asked.address, asked.level)
@@ -117,6 +111,7 @@ proof fn fork_keeps_lines(lines: Tlb, before: Graph, after: Graph, parent: Space
   require sights.has_forked(before, after, parent.slot, child.slot)
   claim remembers_rightly(lines, after)
 
+  // What a third space had to itself is still its own, so it may go on writing there.
   sights.fork_shares_only_its_own(before, after, parent.slot, child.slot)
 }
 
@@ -347,7 +342,7 @@ proof fn Memory.write_is_finished(self, before: Memory, space: Space, start: Int
       sights.is_writable(before.frames.graph, probe_at(space, address))
     }
   } by {
-    before.last_owner_may_write(space, address)
+    before.last_owner_may_write(space, address)  // The other trees are empty.
   }
 
   prove @keeps_shared_pages_common(before, space) by { before.shared_pages_are_writable(space) }
