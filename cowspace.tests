@@ -279,7 +279,6 @@ test "a full memory can still fork, write in place and unmap a region of its own
   parent = memory.filled_space(1)
   child = memory.fork(parent)
   expect memory.map(child, 0, page_size) fails :out_of_frames
-  expect memory.unmap(child, heap, page_size) fails :out_of_frames
   memory.destroy(child)
 
   memory.write(parent, heap, "new")
@@ -595,7 +594,6 @@ fn Trial.act(edit self, step: Step) {
       @compare(
         (edit memory) => memory.unmap(space, start, end - start),
         (edit model) => model.unmap(who, start, end),
-        may_free: true,
       )
     }
     :write(landmark, lead, value) => {
@@ -618,13 +616,8 @@ fn Trial.create(edit self) {
 }
 
 // Makes a call with no frame to spare, and then with one more each time that it's refused. That
-// shows whether it asks for just the frames that it takes. After max_spare, the step is given up.
-fn Trial.compare(
-  edit self,
-  real: fn(edit Memory) fails Fault,
-  plain: fn(edit Model) fails Fault,
-  may_free: Bool = false,
-) {
+// shows whether it asks for just the frames that it adds. After max_spare, the step is given up.
+fn Trial.compare(edit self, real: fn(edit Memory) fails Fault, plain: fn(edit Model) fails Fault) {
   before = @memory.frames_in_use()
   for limit in before..=before + @max_spare {
     @memory.max_frames = limit
@@ -633,8 +626,7 @@ fn Trial.compare(
     if fault == :out_of_frames { continue }
 
     expect fault == fault_of(() => plain(edit @model))
-    after = @memory.frames_in_use()
-    expect if may_free { after <= limit } else { after == limit }
+    expect limit == max(before, @memory.frames_in_use())
     return
   }
 
@@ -713,8 +705,8 @@ test "a family that's short of frames agrees with a model that skips the refused
   run_trial(busy_steps(seed), max_spare: 4)
 }
 
-// Makes a call in a memory that has no limit, which shows how many frames it takes. Its twin has to
-// refuse the call with one frame too few, and allow it with just enough.
+// Makes a call in a memory that has no limit, which shows how many frames it leaves in use. Its
+// twin has to refuse the call with one frame too few, and allow it with just enough.
 fn expect_exact_need(edit roomy: Memory, edit tight: Memory, call: fn(edit Memory) fails Fault) {
   before = roomy.frames_in_use()
   fault = fault_of(() => call(edit roomy))
@@ -724,25 +716,13 @@ fn expect_exact_need(edit roomy: Memory, edit tight: Memory, call: fn(edit Memor
     expect fault_of(() => call(edit tight)) == :out_of_frames
   }
 
-  tight.max_frames = after
+  tight.max_frames = max(before, after)
   expect fault_of(() => call(edit tight)) == fault
-}
-
-// An unmap takes its tables before it returns any, so what it leaves doesn't show what it needs.
-// This finds the least room that it accepts, where too low a count would be a panic.
-fn unmap_in_least_room(edit memory: Memory, space: Space, start: Int, size: Int) {
-  for spare in 0..=enough_frames {
-    memory.max_frames = memory.frames_in_use() + spare
-    memory.unmap(space, start, size) catch :out_of_frames { continue }
-    return
-  }
-
-  panic("an unmap was refused with {enough_frames} frames to spare")
 }
 
 // The landmarks are all at the edges of tables. These places are at the edges of the nodes inside a
 // table too, and a write may cover many pages.
-test "a map or a write is refused just if it wouldn't fit, wherever its edges are" (seed: u64) {
+test "a call is refused just if it wouldn't fit, wherever its edges are" (seed: u64) {
   var rng = random.new(seed), roomy = Memory.new(), tight = Memory.new()
   max_bits = 1 + rng.below(34)
   places = List.filled_by(6, _ => (rng.below(8) << rng.below(max_bits)) + [0, 0, 1][rng.below(3)])
@@ -774,8 +754,7 @@ test "a map or a write is refused just if it wouldn't fit, wherever its edges ar
       }
       6 | 7 => {
         cut = if rng.below(2) == 0 { size } else { page_size << rng.below(10) }
-        roomy.unmap(space, start, cut)
-        unmap_in_least_room(edit tight, space, start, cut)
+        expect_exact_need(edit roomy, edit tight, (edit memory) => memory.unmap(space, start, cut))
       }
       else => {
         bytes = List.filled(1 + rng.below(page_size << rng.below(6)), u8(1))
@@ -789,5 +768,6 @@ test "a map or a write is refused just if it wouldn't fit, wherever its edges ar
     }
 
     expect tight.frames_in_use() == roomy.frames_in_use()
+    if live.has(space) { expect tight.copied(space) == roomy.copied(space) }
   }
 }

@@ -46,8 +46,13 @@ pub fn PlainMemory.unmap(edit self, space: Int, start: Int, size: Int) fails Fau
   edit state = @spaces[space] else fail :no_such_space
   span = region(start, size)
   if size == 0 { return }
-  check_room(@frames, @max_frames, needs.to_unmap(@frames, state.root, span))
-  state.root = @frames.unmap(state.root, span, edit state.copied)
+
+  // It's done to a copy, which is kept if it's within the limit once it has finished.
+  var frames = copy @frames, copied = state.copied
+  root = frames.unmap(state.root, span, edit copied)
+  if frames.in_use() > @max_frames { fail :out_of_frames }
+  state = State { root, copied }
+  @frames = frames
 }
 
 pub fn PlainMemory.read(self, space: Int, address: Int, edit out: [u8]) fails Fault {

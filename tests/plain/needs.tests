@@ -13,12 +13,7 @@ pub fn to_write(frames: Frames, root: Entry, span: Span) -> Int {
 }
 
 pub fn to_map(frames: Frames, root: Entry, span: Span) -> Int {
-  edge_tables(frames, root, span, root_level, Descent { skips_gaps: false })
-}
-
-// This doesn't subtract the frames that unmapping will return, since it takes its tables first.
-pub fn to_unmap(frames: Frames, root: Entry, span: Span) -> Int {
-  edge_tables(frames, root, span, root_level, Descent { skips_gaps: true })
+  edge_tables(frames, root, span, root_level, is_common: false)
 }
 
 // A write that only passes through cells leaves the tables above them alone.
@@ -51,31 +46,15 @@ fn write_need(
   need
 }
 
-data Descent { skips_gaps: Bool, is_common: Bool = false, is_in_cell: Bool = false }
+// Mapping has to own a table for each entry that the span covers only in part.
+fn edge_tables(frames: Frames, entry: Entry, span: Span, level: Level, is_common: Bool) -> Int {
+  decreases level
 
-// Mapping or unmapping has to own a table for each entry that the span covers only in part.
-// allow(may-not-terminate): each call goes down a level or into a cell, which never holds a cell.
-fn edge_tables(frames: Frames, entry: Entry, span: Span, level: Level, above: Descent) -> Int {
   if span.size() == coverage(level) { return 0 }
-  if above.skips_gaps and frames.find(entry, span, is_mapped: true, level: level) is none {
-    return 0
-  }
-
-  here = Descent { ..above, is_common: above.is_common or has_other_owner(frames, entry) }
-  if entry is :cell(cell) {
-    inside = Descent { ..here, is_in_cell: true }
-    return edge_tables(frames, frames.cells.at(cell), span, level, inside)
-  }
-
-  // Splitting a cell of zeros makes a table, which is then copied if the cell has other owners.
-  var total = if entry is :table(_) {
-    Int(here.is_common)
-  } else {
-    1 + Int(here.is_in_cell and here.is_common)
-  }
-
+  must_copy = is_common or has_other_owner(frames, entry)
+  var total = Int(must_copy or entry is :unmapped)
   for part in span.parts(level - 1) {
-    total += edge_tables(frames, child(frames, entry, part, level), part, level - 1, here)
+    total += edge_tables(frames, child(frames, entry, part, level), part, level - 1, must_copy)
   }
 
   total
