@@ -7,9 +7,6 @@
 - Should a `Space` from another `Memory` always be refused? Every `Memory` hands out the same handles,
   so a program that mixes two up may read and write the wrong guest's private bytes. Telling them
   apart takes a tag in each handle, which `Memory.new` would have to draw from `Random` or be given.
-- Should `unmap` always succeed if it frees more than it takes? Here a guest that has filled the
-  memory can be refused when it gives back a thousand pages, if the cut needs one new table. Allowing
-  it means counting what will be freed too, and passing `max_frames` by a few frames during the call.
 - Should `max_frames` bound the host's memory more closely? With a limit of 64 MiB of frames, a guest
   that maps shared pages one at a time, unmaps them and then writes private ones takes 354 MiB. The
   alternative is to charge for the bytes of each table, which changes every count of frames.
@@ -22,6 +19,8 @@
 5. A page with only one remaining owner is written in place, without a copy.
 6. Destroying every space returns every frame of memory.
 7. A call that's refused changes nothing.
+8. An unmap that fits once it's finished is never refused for frames.
+9. No call ever leaves more than `max_frames` frames in use.
 
 ## Other rules
 - A fork's count of copies starts at zero. Giving an untouched page its first frame isn't a copy,
@@ -30,8 +29,8 @@
   they change, and those count as copies.
 - A write copies a common page even if it stores the bytes that were already there.
 - `map` refuses to overlap a region. `unmap` passes over gaps.
-- `unmap` takes up to 14 frames for tables before it returns any, so it can fail in a full memory.
-  `fork` and `destroy` never need a frame.
+- A table that an `unmap` copies counts in `copied` even if the same call empties and returns it.
+- `fork` and `destroy` never need a frame.
 - A shared page is returned as soon as no space maps it, even if the rest of its region lives on.
 - An access of no bytes succeeds at any address. A region of no bytes does nothing, but must still be
   aligned and in range.

@@ -88,7 +88,7 @@ pub unique type Memory {
     }
   }
 
-// Frames are taken from the host as they're needed. A call that would put more than max_frames in
+// Frames are taken from the host as they're needed. A call that would leave more than max_frames in
 // use fails with :out_of_frames.
 pub fn Memory.new(max_frames: FrameCount = 1 << 32) -> Memory {
   claim result.frames_in_use() == 0 and result.max_frames == max_frames
@@ -242,7 +242,8 @@ pub fn Memory.map(edit self, space: Space, start: Int, size: Int, sharing: Shari
 
 // Unmaps a range of whole pages from this space alone, and returns each frame that no other space
 // uses. The range may have gaps, several regions or part of one. Cutting a region or a table that a
-// relative has takes a few frames first, so this too can fail with :out_of_frames.
+// relative has takes a few frames, so this fails with :out_of_frames if it would end with more than
+// max_frames in use. It may hold up to 14 more while it runs.
 pub fn Memory.unmap(edit self, space: Space, start: Int, size: Int) fails Fault {
   claim if fails { identical(self, old self) }
   claim if fails fault {
@@ -259,7 +260,7 @@ pub fn Memory.unmap(edit self, space: Space, start: Int, size: Int) fails Fault 
   root = @root(space)
   span = region(start, size)
   if size == 0 { return }
-  if @lacks(most_for_a_region) and @lacks(needs.to_unmap(@frames, root, span)) {
+  if @lacks(most_for_a_region) and not needs.unmap_fits(@frames, root, span, @spare_frames()) {
     fail :out_of_frames
   }
 
@@ -396,11 +397,13 @@ pub inline fn Memory.store64(edit self, space: Space, address: Int, value: u64) 
   @store(space, address, 8, value)
 }
 
+inline fn Memory.spare_frames(self) -> Int { @max_frames - @frames.in_use() }
+
 // Counting the frames that a change needs takes a walk, so each caller first asks about the most
 // that it could need.
-inline fn Memory.lacks(self, needed: Int) -> Bool { needed > @max_frames - @frames.in_use() }
+inline fn Memory.lacks(self, needed: Int) -> Bool { needed > @spare_frames() }
 
-// That `to_map` and `to_unmap` never count too few frames is only tested, so this backs them up.
+// That `to_map` and `unmap_fits` never allow too much is only tested, so this backs them up.
 fn check_limit(frames: Frames, max_frames: FrameCount) {
   if frames.in_use() > max_frames { panic("a region took more frames than were counted for it") }
 }

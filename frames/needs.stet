@@ -38,11 +38,12 @@ pub fn to_map(frames: Frames, root: Entry, span: Span) -> Int {
   edge_tables(frames, root, span, root_level, Descent { skips_gaps: false })
 }
 
-// This doesn't subtract the frames that unmapping will return, since it takes its tables first.
-pub fn to_unmap(frames: Frames, root: Entry, span: Span) -> Int {
+// Whether unmapping a span will have added at most `spare` frames, once it has finished.
+pub fn unmap_fits(frames: Frames, root: Entry, span: Span, spare: Int) -> Bool {
   claim terminates
 
-  edge_tables(frames, root, span, root_level, Descent { skips_gaps: true })
+  shortfall = edge_tables(frames, root, span, root_level, Descent { skips_gaps: true }) - spare
+  shortfall <= 0 or returned_frames(frames, root, span, root_level, false, shortfall) >= shortfall
 }
 
 // A write that only passes through cells leaves the tables above them alone.
@@ -129,6 +130,50 @@ fn edge_tables(frames: Frames, outer: Entry, span: Span, level: Level, above: De
   }
 
   total
+}
+
+// Unmapping returns each frame inside the span that no other space has. It also returns each table
+// that it empties, even if that's a copy that it has just taken.
+//
+// This stops once it has counted `enough`, and never looks below what stays with a relative. So it
+// goes through a few tables at most, whatever the span's size.
+fn returned_frames(
+  frames: Frames,
+  outer: Entry,
+  span: Span,
+  level: Level,
+  is_common_above: Bool,
+  enough: Int,
+) -> Int {
+  decreases level
+
+  (entry, _) = look_into_cell(frames, outer)
+  if entry.meaning() is not :child(_) { return 0 }
+  is_common = is_common_above or has_other_owner(frames, outer, level)
+  if is_common and span.size() == coverage(level) { return 0 }
+  if level == 0 { return 1 }
+
+  var total = Int(is_table_top(level) and maps_nothing_outside(frames, outer, span, level))
+  for part in span.parts(level - 1) {
+    if total >= enough { break }
+    inner = child(frames, entry, part, level)
+    total += returned_frames(frames, inner, part, level - 1, is_common, enough - total)
+  }
+
+  total
+}
+
+// Whether an entry has only gaps on both sides of a span that's inside it.
+fn maps_nothing_outside(frames: Frames, entry: Entry, span: Span, level: Level) -> Bool {
+  first = span.start - span.start % coverage(level)
+  sides = [
+    Span { start: first, end: span.start },
+    Span { start: span.end, end: first + coverage(level) },
+  ]
+
+  sides.all(side => {
+    side.size() == 0 or frames.find(entry, side, is_mapped: true, level: level) is none
+  })
 }
 
 // What an entry holds if it's a cell, or else the entry itself, and which of those it was.
