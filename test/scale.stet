@@ -1,6 +1,6 @@
 // The package at its real size: ten thousand live clones of a program that has written a gibibyte,
-// and a line of a hundred thousand generations.
-import cowspace { Copied, Memory, Space, page_size }
+// a line of a hundred thousand generations, and a gibibyte that's unmapped in a full memory.
+import cowspace { Copied, Fault, Memory, Sharing, Space, page_size }
 
 const pages = 1 << 18
 
@@ -8,21 +8,24 @@ fn insist(holds: Bool, rule: Str) {
   if not holds { panic("broken: {rule}") }
 }
 
-// The best of many short batches, which a busy machine hardly changes. A load comes before each
-// fork, so that the fork has lines in the TLB to drop.
-fn fork_time(edit memory: Memory, parent: Space) -> Duration {
+// The best of many short batches, which a busy machine hardly changes.
+fn best_time(call: fn() fails Fault) -> Duration {
   var best = 1h
   for _ in 0..200 {
     start = Clock.monotonic()
-    for _ in 0..1000 {
-      _ = memory.load8(parent, 0)
-      memory.destroy(memory.fork(parent))
-    }
-
+    for _ in 0..1000 { call() }
     best = min(best, Clock.monotonic() - start)
   }
 
   best
+}
+
+// A load comes before each fork, so that the fork has lines in the TLB to drop.
+fn fork_time(edit memory: Memory, parent: Space) -> Duration {
+  best_time(() => {
+    _ = memory.load8(parent, 0)
+    memory.destroy(memory.fork(parent))
+  })
 }
 
 fn tiny_fork_time() -> Duration {
@@ -33,7 +36,32 @@ fn tiny_fork_time() -> Duration {
   fork_time(edit memory, parent)
 }
 
+// Fills a memory with one program, and times forks that give it up. Keeping its first page would
+// take four tables, so that's refused, but only once the whole range has been found to return none.
+fn full_unmap_time(page_count: Int, sharing: Sharing) -> Duration {
+  size = page_count * page_size
+  var memory = Memory.new(max_frames: page_count + page_count.ceil_div(512) + 3)
+  program = memory.create()
+  memory.map(program, 0, size, sharing)
+  for address in 0..size by page_size { memory.store8(program, address, 1) }
+  best_time(() => {
+    child = memory.fork(program)
+    var is_refused = false
+    memory.unmap(child, page_size, size - page_size) catch :out_of_frames { is_refused = true }
+    insist(is_refused, "a relative's frames don't pay for an unmap")
+    memory.unmap(child, 0, size)
+    memory.destroy(child)
+  })
+}
+
 fn main() {
+  for sharing in Sharing.all {
+    insist(
+      full_unmap_time(pages, sharing) <= full_unmap_time(2, sharing) * 5,
+      "an unmap's time doesn't grow with what stays with a relative",
+    )
+  }
+
   var memory = Memory.new()
   program = memory.create()
   for page in 0..pages {
