@@ -1,15 +1,7 @@
 # Notes
 
 ## Open questions
-- SPEC.md says that shared regions "stay common to the whole family". Does that reach relatives that
-  were forked before the region was mapped? Here it doesn't, as in Unix: a shared region is common
-  to the space that mapped it and to all that are forked from it afterwards, at any remove.
-- Should a `Space` from another `Memory` always be refused? Every `Memory` hands out the same handles,
-  so a program that mixes two up may read and write the wrong guest's private bytes. Telling them
-  apart takes a tag in each handle, which `Memory.new` would have to draw from `Random` or be given.
-- Should `max_frames` bound the host's memory more closely? With a limit of 64 MiB of frames, a guest
-  that maps shared pages one at a time, unmaps them and then writes private ones takes 354 MiB. The
-  alternative is to charge for the bytes of each table, which changes every count of frames.
+None.
 
 ## Rules that must always hold
 1. What I write to a private region is never visible in another space.
