@@ -6,13 +6,20 @@ None.
 ## Rules that must always hold
 1. What I write to a private region is never visible in another space.
 2. What I write to a shared region is visible in every space that inherited the region.
-3. A fork starts with its parent's bytes, and costs the same however large the parent is.
+3. A fork starts with its parent's bytes and rights, and costs the same however large or varied the
+   parent is.
 4. A write copies only its page and the tables on the way to it, and my space reports each copy.
 5. A page with only one remaining owner is written in place, without a copy.
 6. Destroying every space returns every frame of memory.
 7. A call that's refused changes nothing.
 8. An unmap that fits once it's finished is never refused for frames.
 9. No call ever leaves more than `max_frames` frames in use.
+10. No access ever succeeds unless its space has the right that it needs, at that moment, on every
+    page that it touches.
+11. A change of rights changes no byte in any space, and no right in another.
+12. An access is never forbidden where its space has the right.
+13. A map or a change of rights is refused for frames just if it would end above the limit.
+14. One change of rights adds at most 32 frames.
 
 ## Other rules
 - A fork's count of copies starts at zero. Giving an untouched page its first frame isn't a copy,
@@ -21,12 +28,15 @@ None.
   they change, and those count as copies.
 - A write copies a common page even if it stores the bytes that were already there.
 - `map` refuses to overlap a region. `unmap` passes over gaps.
-- A table that an `unmap` copies counts in `copied` even if the same call empties and returns it.
+- A table that a call copies counts in `copied` even if the same call returns it.
+- Rights have tables of their own. A `map`, an `unmap` or a `protect` after a fork copies those in
+  which it changes a right, and they count as copies. Giving pages the rights that they already have
+  takes no frame and copies nothing.
 - `fork` and `destroy` never need a frame.
 - A shared page is returned as soon as no space maps it, even if the rest of its region lives on.
 - An access of no bytes succeeds at any address. A region of no bytes does nothing, but must still be
   aligned and in range.
-- An access below 0, or at 2^48 or above, fails as `:unmapped`. There are no page permissions.
+- An access or a query below 0, or at 2^48 or above, fails as `:unmapped`.
 - Returned frames are kept for reuse, a page's for pages and a table's for tables, and go back to the
   host when the `Memory` is dropped.
 - `max_frames` counts pages and tables. It leaves out the few dozen bytes that each space takes, and
