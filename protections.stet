@@ -5,7 +5,7 @@
 // and rights never are. An address that isn't mapped has the default rights, so a space that names
 // no others has no table here.
 
-part protections/tables
+part protections/needs, protections/tables
 
 import ./frames { Copied }
 import ./frames/entries { Tree }

@@ -135,6 +135,12 @@ pub fn span_at(start: Int, size: Int) -> Span? {
 
 pub fn Span.size(self) -> Int { @end - @start }
 
+// What's left of an entry of this level, before and after a span that's inside it.
+pub fn Span.sides(self, level: Level) -> [Span; 2] {
+  first = @start - @start % coverage(level)
+  [Span { start: first, end: @start }, Span { start: @end, end: first + coverage(level) }]
+}
+
 pub spec fn Span.has(self, address: Int) -> Bool { @start <= address < @end }
 
 pub spec fn Span.is_in_one_entry(self, level: Level) -> Bool {

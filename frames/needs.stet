@@ -165,13 +165,7 @@ fn returned_frames(
 
 // Whether an entry has only gaps on both sides of a span that's inside it.
 fn maps_nothing_outside(frames: Frames, entry: Entry, span: Span, level: Level) -> Bool {
-  first = span.start - span.start % coverage(level)
-  sides = [
-    Span { start: first, end: span.start },
-    Span { start: span.end, end: first + coverage(level) },
-  ]
-
-  sides.all(side => {
+  span.sides(level).all(side => {
     side.size() == 0 or frames.find(entry, side, is_mapped: true, level: level) is none
   })
 }
