@@ -75,7 +75,7 @@ proof fn learning_keeps_lines(
   picture: Graph,
   asked: Query,
   slot: Int,
-  allowed: rights.Rights,
+  allowed: Rights,
 ) {
   require may_remember(before, picture, asked, slot),
     after.has_learned(before, asked, slot, allowed)

@@ -1,0 +1,104 @@
+// The rights of pages, as a user of the package sees them.
+
+import cowspace { Copied, Fault, Memory, Rights, Space, address_limit, page_size }
+
+const no_rights = Rights {}
+const read_only = Rights { read: true }
+const write_only = Rights { write: true }
+const read_write = Rights { read: true, write: true }
+
+// Makes a space that maps its first pages, and has 7 at address 0.
+fn guest(edit memory: Memory, pages: Size = 1) -> Space {
+  space = memory.create()
+  memory.map(space, 0, pages * page_size)
+  memory.store8(space, 0, 7)
+  space
+}
+
+test "a change of rights takes effect at the next access, and an unmap leaves none behind" {
+  var memory = Memory.new()
+  space = guest(edit memory)
+  expect memory.load8(space, 0) == 7
+  memory.protect(space, 0, page_size, no_rights)
+  expect memory.load8(space, 0) fails :forbidden(0)
+  expect memory.store8(space, 0, 8) fails :forbidden(0)
+  expect memory.map(space, 0, page_size) fails :already_mapped(0)
+
+  memory.protect(space, 0, page_size, write_only)
+  memory.store8(space, 0, 8)
+  expect memory.load8(space, 0) fails :forbidden(0)
+  memory.protect(space, 0, page_size, read_only)
+  expect memory.load8(space, 0) == 8 and memory.copied(space) == Copied {}
+
+  memory.unmap(space, 0, page_size)
+  expect memory.frames_in_use() == 0
+  memory.map(space, 0, page_size)
+  expect memory.load8(space, 0) == 0
+  memory.store8(space, 0, 9)
+}
+
+test "a fork starts with its parent's rights, and then each has its own" {
+  var memory = Memory.new()
+  parent = guest(edit memory)
+  memory.protect(parent, 0, page_size, read_only)
+  child = memory.fork(parent)
+  expect memory.store8(child, 0, 8) fails :forbidden(0)
+  expect memory.copied(child) == Copied {} and memory.frames_in_use() == 9
+
+  memory.protect(child, 0, page_size, read_write)
+  expect memory.copied(child) == Copied { tables: 4 }
+  memory.store8(child, 0, 8)
+  expect memory.copied(child).pages == 1 and memory.load8(parent, 0) == 7
+  expect memory.store8(parent, 0, 9) fails :forbidden(0)
+
+  memory.protect(parent, 0, page_size, read_write)
+  memory.store8(parent, 0, 9)
+  expect memory.copied(parent) == Copied {} and memory.load8(child, 0) == 8
+}
+
+test "a space that takes a destroyed one's slot doesn't get its rights" {
+  var memory = Memory.new()
+  (parent, gone) = (guest(edit memory), guest(edit memory))
+  memory.protect(gone, 0, page_size, no_rights)
+  memory.destroy(gone)
+  expect memory.frames_in_use() == 5
+  next = if each(true, false) { memory.fork(parent) } else { guest(edit memory) }
+  expect memory.protect(gone, 1, address_limit, no_rights) fails :no_such_space
+  expect memory.load8(next, 0) == 7
+}
+
+test "a range must be whole pages that are in range and mapped" {
+  var memory = Memory.new()
+  space = guest(edit memory)
+  memory.map(space, 3 * page_size, page_size)
+  memory.map(space, page_size, page_size, :shared)
+  expect memory.protect(space, 0, 4 * page_size, read_only) fails :unmapped(8192)
+  for address in [0, 4096] { memory.store8(space, address, 1) }
+  expect memory.protect(space, 1, page_size, read_only) fails :unaligned
+  expect memory.protect(space, address_limit - 4096, 8192, read_only) fails :out_of_range
+  memory.protect(space, 8192, 0, read_only)
+
+  memory.protect(space, 0, 2 * page_size, read_only)
+  expect memory.store8(space, 4096, 2) fails :forbidden(4096)
+}
+
+test "a guest can't go past the limit by varying its rights" {
+  var memory = Memory.new(max_frames: 100)
+  space = memory.create()
+  memory.map(space, 0, address_limit)
+  for gibibyte in 0..49 {
+    memory.protect(space, (gibibyte << 30) + 4096, page_size, read_only)
+  }
+
+  refused = (49 << 30) + 4096
+  expect memory.protect(space, refused, page_size, read_only) fails :out_of_frames
+  expect memory.frames_in_use() == 100
+  expect memory.store8(space, refused, 1) fails :out_of_frames
+  expect memory.store8(space, 4096, 1) fails :forbidden(4096)
+  expect memory.store64(space, 4092, 1) fails :forbidden(4096)
+
+  memory.unmap(space, 0, address_limit)
+  expect memory.frames_in_use() == 0
+}
+
+expect "{Fault.forbidden(0x2000)}" == "that access to address 0x2000 is forbidden"
