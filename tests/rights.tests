@@ -1,6 +1,6 @@
 // The rights of pages, as a user of the package sees them.
 
-import cowspace { Copied, Fault, Memory, Rights, Space, address_limit, page_size }
+import cowspace { Copied, Fault, Memory, PageInfo, Rights, Space, address_limit, page_size }
 
 const no_rights = Rights {}
 const read_only = Rights { read: true }
@@ -33,7 +33,7 @@ test "a change of rights takes effect at the next access, and an unmap leaves no
   memory.unmap(space, 0, page_size)
   expect memory.frames_in_use() == 0
   memory.map(space, 0, page_size)
-  expect memory.load8(space, 0) == 0
+  expect memory.query(space, 0).rights == read_write and memory.load8(space, 0) == 0
   memory.store8(space, 0, 9)
 }
 
@@ -64,6 +64,7 @@ test "a space that takes a destroyed one's slot doesn't get its rights" {
   expect memory.frames_in_use() == 5
   next = if each(true, false) { memory.fork(parent) } else { guest(edit memory) }
   expect memory.protect(gone, 1, address_limit, no_rights) fails :no_such_space
+  expect memory.query(gone, 0) fails :no_such_space
   expect memory.load8(next, 0) == 7
 }
 
@@ -74,12 +75,16 @@ test "a range must be whole pages that are in range and mapped" {
   memory.map(space, page_size, page_size, :shared)
   expect memory.protect(space, 0, 4 * page_size, read_only) fails :unmapped(8192)
   for address in [0, 4096] { memory.store8(space, address, 1) }
+  expect memory.query(space, 8200) fails :unmapped(8200)
+  expect memory.query(space, each(-1, address_limit, Int.min_value())) fails :unmapped(_)
   expect memory.protect(space, 1, page_size, read_only) fails :unaligned
   expect memory.protect(space, address_limit - 4096, 8192, read_only) fails :out_of_range
   memory.protect(space, 8192, 0, read_only)
 
   memory.protect(space, 0, 2 * page_size, read_only)
   expect memory.store8(space, 4096, 2) fails :forbidden(4096)
+  expect memory.query(space, 0) == PageInfo { rights: read_only, sharing: :private }
+  expect memory.query(space, 4096) == PageInfo { rights: read_only, sharing: :shared }
 }
 
 test "a guest can't go past the limit by varying its rights" {
@@ -92,13 +97,79 @@ test "a guest can't go past the limit by varying its rights" {
 
   refused = (49 << 30) + 4096
   expect memory.protect(space, refused, page_size, read_only) fails :out_of_frames
-  expect memory.frames_in_use() == 100
+  expect memory.query(space, refused).rights == read_write and memory.frames_in_use() == 100
   expect memory.store8(space, refused, 1) fails :out_of_frames
   expect memory.store8(space, 4096, 1) fails :forbidden(4096)
   expect memory.store64(space, 4092, 1) fails :forbidden(4096)
 
   memory.unmap(space, 0, address_limit)
   expect memory.frames_in_use() == 0
+}
+
+test "the lowest address that's unmapped or forbidden decides the fault" {
+  var memory = Memory.new()
+  space = memory.create()
+  for page in [0, 2] { memory.map(space, page * page_size, page_size) }
+  memory.map(space, page_size, page_size, rights: read_only)
+  before = memory.frames_in_use()
+  expect memory.store64(space, 4092, u64.max_value()) fails :forbidden(4096)
+  expect memory.frames_in_use() == before and memory.load64(space, 4092) == 0
+  expect memory.store64(space, 12_284, 1) fails :unmapped(12_288)
+
+  bytes = "x".repeat(16_384)
+  expect memory.write(space, 0, bytes) fails :forbidden(4096)
+  memory.unmap(space, 0, page_size)
+  expect memory.write(space, 0, bytes) fails :unmapped(0)
+  memory.write(space, 4096, "")
+}
+
+test "a forbidden byte comes before the end of the addresses" {
+  var memory = Memory.new(), out = [u8(9); 2]
+  space = memory.create()
+  memory.map(space, 0, address_limit, rights: no_rights)
+  expect memory.read(space, address_limit - 1, edit out) fails :forbidden(0xffff_ffff_ffff)
+  expect memory.read(space, -1, edit out) fails :unmapped(-1)
+  expect out == [9, 9] and memory.frames_in_use() == 0
+}
+
+test "each space has its own rights in a shared region, which stays common" {
+  var memory = Memory.new()
+  parent = memory.create()
+  memory.map(parent, 0, 1024 * page_size, :shared)
+  child = memory.fork(parent)
+  address = 5 * page_size
+  memory.protect(child, address, page_size, read_only)
+  memory.store8(parent, address, 9)
+  expect memory.load8(child, address) == 9
+  expect memory.store8(child, address, 1) fails :forbidden(20_480)
+  memory.store8(child, 6 * page_size, 3)
+  expect memory.load8(parent, 6 * page_size) == 3
+
+  (writers, readers) = ([parent, memory.fork(parent)], [child, memory.fork(child)])
+  memory.store8(writers[1], address, 10)
+  for (spaces, rights) in [(writers, read_write), (readers, read_only)] {
+    for space in spaces {
+      expect memory.query(space, address) == PageInfo { rights, sharing: :shared }
+      expect memory.load8(space, address) == 10
+    }
+  }
+}
+
+test "a map or an unmap needs room for the tables of its rights too" {
+  max_frames = each(7, 8)
+  var memory = Memory.new(max_frames)
+  (empty, whole) = (memory.create(), memory.create())
+  memory.map(whole, 0, address_limit, rights: read_only)
+  if max_frames == 7 {
+    expect memory.map(empty, 0, page_size, rights: read_only) fails :out_of_frames
+    expect memory.unmap(whole, 0, page_size) fails :out_of_frames
+    expect memory.query(whole, 0).rights == read_only and memory.frames_in_use() == 0
+  } else {
+    memory.map(empty, 0, page_size, rights: read_only)
+    memory.unmap(empty, 0, page_size)
+    memory.unmap(whole, 0, page_size)
+    expect memory.frames_in_use() == 8
+  }
 }
 
 expect "{Fault.forbidden(0x2000)}" == "that access to address 0x2000 is forbidden"
