@@ -8,7 +8,7 @@ pub const default_rights = Rights { read: true, write: true }
 
 pub type Access = reading | writing | fetching
 
-pub inline fn Rights.allows(self, access: Access) -> Bool {
+internal inline fn Rights.allows(self, access: Access) -> Bool {
   match access {
     :reading => @read
     :writing => @write
