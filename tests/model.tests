@@ -1,12 +1,12 @@
 // A plain version of the package, with no tables or counts. A space lists its regions and its
 // private bytes, and a fork copies all of them.
 
-import cowspace { Fault }
+import cowspace { Fault, PageInfo, Rights }
 
 const page = 4096
 
 // The spaces that inherit a shared region have the same number for it.
-data Region { start: Int, end: Int, shared_number: Int? }
+data Region { start: Int, end: Int, shared_number: Int?, rights: Rights }
 
 // Each private page that's been written has a number, and spaces with the same number own the page
 // together. Those only predict the copies and the frames, and play no part in what's read.
@@ -20,6 +20,16 @@ data ModelSpace {
 fn ModelSpace.region_at(self, address: Int) -> Region {
   @regions.first_where(region => region.start <= address < region.end)
     else fail Fault.unmapped(address)
+}
+
+// What's left of some regions on both sides of a range.
+fn outside(regions: [Region], start: Int, end: Int) -> List<Region> {
+  pieces = regions.flat_map(region => [
+    Region { ..region, end: min(region.end, start) },
+    Region { ..region, start: max(region.start, end) },
+  ])
+
+  pieces.filter(region => region.start < region.end)
 }
 
 // A space is known by its position in the list.
@@ -39,7 +49,7 @@ pub fn Model.fork(edit self, who: Int) {
 
 pub fn Model.destroy(edit self, who: Int) { @spaces.remove(who) }
 
-pub fn Model.map(edit self, who: Int, start: Int, end: Int, is_shared: Bool) {
+pub fn Model.map(edit self, who: Int, start: Int, end: Int, is_shared: Bool, rights: Rights) {
   overlaps = @spaces[who].regions.filter(other => max(start, other.start) < min(end, other.end))
   if overlaps.map(other => max(start, other.start)).min() is some(taken) {
     fail Fault.already_mapped(taken)
@@ -47,25 +57,39 @@ pub fn Model.map(edit self, who: Int, start: Int, end: Int, is_shared: Bool) {
 
   @numbers_used += 1
   shared_number = if is_shared { some(@numbers_used) } else { none }
-  @spaces[who].regions.push(Region { start, end, shared_number })
+  @spaces[who].regions.push(Region { start, end, shared_number, rights })
 }
 
 pub fn Model.unmap(edit self, who: Int, start: Int, end: Int) {
   edit space = @spaces[who]
-  space.regions = space.regions.flat_map(region => [
-    Region { ..region, end: min(region.end, start) },
-    Region { ..region, start: max(region.start, end) },
-  ])
-
-  space.regions.retain(region => region.start < region.end)
+  space.regions = outside(space.regions, start, end)
   space.bytes.retain((address, _) => not start <= address < end)
   space.page_numbers.retain((position, _) => not start <= position * page < end)
 }
 
-pub fn Model.read(self, who: Int, start: Int, size: Size) -> List<u8> {
+pub fn Model.protect(edit self, who: Int, start: Int, end: Int, rights: Rights) {
+  var regions = outside(@spaces[who].regions, start, end), next = start
+  while next < end {
+    region = @spaces[who].region_at(next)
+    regions.push(Region { ..region, start: next, end: min(region.end, end), rights })
+    next = region.end
+  }
+
+  @spaces[who].regions = regions
+}
+
+pub fn Model.query(self, who: Int, address: Int) -> PageInfo {
+  Region { rights, shared_number, .. } = @spaces[who].region_at(address)
+  PageInfo { rights, sharing: if shared_number is none { :private } else { :shared } }
+}
+
+pub fn Model.read(self, who: Int, start: Int, size: Size, is_fetch: Bool = false) -> List<u8> {
   List.filled_by(size, offset => {
     address = start + offset
-    match @spaces[who].region_at(address).shared_number {
+    region = @spaces[who].region_at(address)
+    is_allowed = if is_fetch { region.rights.execute } else { region.rights.read }
+    if not is_allowed { fail Fault.forbidden(address) }
+    match region.shared_number {
       some(number) => @shared_bytes.get((number, address)) else 0
       none => @spaces[who].bytes.get(address) else 0
     }
@@ -73,7 +97,12 @@ pub fn Model.read(self, who: Int, start: Int, size: Size) -> List<u8> {
 }
 
 pub fn Model.write(edit self, who: Int, start: Int, bytes: [u8]) {
-  regions = List.filled_by(bytes.size, offset => @spaces[who].region_at(start + offset))
+  regions = List.filled_by(bytes.size, offset => {
+    region = @spaces[who].region_at(start + offset)
+    if not region.rights.write { fail Fault.forbidden(start + offset) }
+    region
+  })
+
   for offset, byte in bytes {
     address = start + offset
     if regions[offset].shared_number is some(number) {
