@@ -1,6 +1,7 @@
 // The package at its real size: ten thousand live clones of a program that has written a gibibyte,
-// a line of a hundred thousand generations, and a gibibyte that's unmapped in a full memory.
-import cowspace { Copied, Fault, Memory, Sharing, Space, page_size }
+// a line of a hundred thousand generations, a gibibyte that's unmapped in a full memory, and one
+// whose rights are changed.
+import cowspace { Copied, Fault, Memory, Rights, Sharing, Space, page_size }
 
 const pages = 1 << 18
 
@@ -54,8 +55,44 @@ fn full_unmap_time(page_count: Int, sharing: Sharing) -> Duration {
   })
 }
 
+fn can_store(edit memory: Memory, space: Space, page: Int) -> Bool {
+  memory.store8(space, page * page_size, 2) catch :forbidden(_) { return false }
+  true
+}
+
+fn protect_a_gibibyte(sharing: Sharing) {
+  var memory = Memory.new()
+  parent = memory.create()
+  memory.map(parent, 0, pages * page_size, sharing)
+  for page in 0..pages { memory.store8(parent, page * page_size, 1) }
+  child = memory.fork(parent)
+  before = memory.frames_in_use()
+  memory.protect(child, page_size, (pages - 2) * page_size, Rights { read: true })
+  insist(memory.frames_in_use() == before + 5, "a change of rights takes only its edges' tables")
+  insist(memory.copied(child) == Copied {}, "a change of rights copies no page")
+  for page in [0, 1, pages - 2, pages - 1] {
+    is_outside = page == 0 or page == pages - 1
+    insist(can_store(edit memory, child, page) == is_outside, "just the range is read-only")
+    insist(can_store(edit memory, parent, page), "the parent keeps its rights")
+  }
+
+  for page in 0..pages by 2 {
+    memory.protect(parent, page * page_size, page_size, Rights { read: true, execute: true })
+  }
+
+  insist(fork_time(edit memory, parent) <= tiny_fork_time() * 5, "varied rights don't slow a fork")
+
+  memory.protect(parent, 0, pages * page_size, Rights { execute: true })
+  var code = List.filled(pages * page_size, u8(0))
+  memory.fetch(parent, 0, edit code)
+  insist(code.count(byte => byte != 0) == pages, "a fetch gives any number of bytes")
+  for space in [parent, child] { memory.destroy(space) }
+  insist(memory.frames_in_use() == 0, "the tables of rights are returned")
+}
+
 fn main() {
   for sharing in Sharing.all {
+    protect_a_gibibyte(sharing)
     insist(
       full_unmap_time(pages, sharing) <= full_unmap_time(2, sharing) * 5,
       "an unmap's time doesn't grow with what stays with a relative",
