@@ -1,8 +1,9 @@
 // Makes the same calls of the package and of its plain version, and compares every answer.
 
-import cowspace { Fault, Memory, Sharing, Space, address_limit, page_size }
+import cowspace { Fault, Memory, PageInfo, Rights, Sharing, Space, address_limit, page_size }
 import random
 import ./plain/memory { PlainMemory }
+import ./plain/protections { read_write }
 
 // `spaces` has every space that was ever made, in the plain version's order.
 type Pair { fast: Memory, plain: PlainMemory, spaces: List<Space> = [], live: List<Int> = [] }
@@ -49,12 +50,41 @@ fn Pair.destroy(edit self, who: Int) {
   @compare(who, (edit fast, space) => fast.destroy(space), (edit plain) => plain.destroy(who))
 }
 
-fn Pair.map(edit self, who: Int, start: Int, size: Int, sharing: Sharing = :private) {
+fn Pair.map(
+  edit self,
+  who: Int,
+  start: Int,
+  size: Int,
+  sharing: Sharing = :private,
+  rights: Rights? = none,
+) {
   @compare(
     who,
-    (edit fast, space) => fast.map(space, start, size, sharing),
-    (edit plain) => plain.map(who, start, size, sharing),
+    (edit fast, space) => match rights {
+      some(named) => fast.map(space, start, size, sharing, named)
+      none => fast.map(space, start, size, sharing)
+    },
+    (edit plain) => plain.map(who, start, size, sharing, rights else read_write),
   )
+}
+
+fn Pair.protect(edit self, who: Int, start: Int, size: Int, rights: Rights) {
+  @compare(
+    who,
+    (edit fast, space) => fast.protect(space, start, size, rights),
+    (edit plain) => plain.protect(who, start, size, rights),
+  )
+}
+
+fn Pair.query(edit self, who: Int, address: Int) {
+  var seen: PageInfo? = none, wanted: PageInfo? = none
+  @compare(
+    who,
+    (edit fast, space) => { seen = fast.query(space, address) },
+    (edit plain) => { wanted = plain.query(who, address) },
+  )
+
+  expect seen == wanted
 }
 
 fn Pair.unmap(edit self, who: Int, start: Int, size: Int) {
@@ -80,18 +110,19 @@ fn Pair.write(edit self, who: Int, address: Int, bytes: [u8]) {
   )
 }
 
-fn Pair.read(edit self, who: Int, address: Int, size: Size) {
+fn Pair.read(edit self, who: Int, address: Int, size: Size, is_fetch: Bool = false) {
   var seen = List.filled(size, u8(0xff)), wanted = List.filled(size, u8(0xff))
   @compare(
     who,
     (edit fast, space) => match size {
+      _ if is_fetch => fast.fetch(space, address, edit seen)
       1 => seen[0] = fast.load8(space, address)
       2 => seen.store_le16(0, fast.load16(space, address))
       4 => seen.store_le32(0, fast.load32(space, address))
       8 => seen.store_le64(0, fast.load64(space, address))
       else => fast.read(space, address, edit seen)
     },
-    (edit plain) => plain.read(who, address, edit wanted),
+    (edit plain) => plain.read(who, address, edit wanted, is_fetch),
   )
 
   expect seen == wanted
@@ -115,10 +146,14 @@ fn place_near(edit rng: random.Rng, base: Int, max_bits: Int) -> Int {
   page * page_size
 }
 
+fn any_rights(edit rng: random.Rng) -> Rights {
+  Rights { read: rng.below(4) > 0, write: rng.below(4) > 0, execute: rng.below(2) > 0 }
+}
+
 const access_sizes = [1, 2, 4, 8, 8, 8, 8, 0, 3, page_size, 3 * page_size + 5]
 
 // The calls stay among six places, so that they often meet. A few go to spaces that have ended.
-fn run_history(seed: u64, max_frames: Int) {
+fn run_history(seed: u64, max_frames: Int, names_rights: Bool = false) {
   var rng = random.new(seed), pair = Pair.new(max_frames)
   base = [0, 0, (address_limit / page_size) - 1, rng.below(1 << 20) << 16][rng.below(4)]
   max_bits = 4 + rng.below(32)
@@ -129,16 +164,21 @@ fn run_history(seed: u64, max_frames: Int) {
     (a, b) = (places[rng.below(6)], places[rng.below(6)])
     address = a - [0, 0, 0, -8, 1, 3, 7, 8][rng.below(8)]
     size = access_sizes[rng.below(access_sizes.size)]
-    match rng.below(32) {
+    rights = if names_rights { some(any_rights(edit rng)) } else { none }
+    match rng.below(if names_rights { 46 } else { 32 }) {
       0 | 1 => _ = pair.fork(living)
       2 | 3 if pair.live.size > 2 => pair.destroy(who)
-      2..=5 => pair.map(who, min(a, b), (a - b).abs())
-      6..=8 => pair.map(who, min(a, b), (a - b).abs(), :shared)
+      2..=5 => pair.map(who, min(a, b), (a - b).abs(), :private, rights)
+      6..=8 => pair.map(who, min(a, b), (a - b).abs(), :shared, rights)
       9 => pair.unmap(who, min(a, b), (a - b).abs())
       10 => pair.unmap(who, a, page_size << rng.below(10))
       11 => pair.write(who, a, noise(edit rng, [8, 17, 70][rng.below(3)] * page_size))
       12..=20 => pair.write(who, address, noise(edit rng, size))
-      else => pair.read(who, address, size)
+      21..=31 => pair.read(who, address, size)
+      32..=34 => pair.protect(who, min(a, b), (a - b).abs(), any_rights(edit rng))
+      35..=37 => pair.protect(who, a, page_size << rng.below(10), any_rights(edit rng))
+      38 | 39 => pair.query(who, address)
+      else => pair.read(who, address, size, is_fetch: true)
     }
   }
 
@@ -155,6 +195,10 @@ test "a generated history has the plain version's answers" (seed: u64) {
 
 test "a history that's short of frames has the plain version's answers" (seed: u64, limit: u8) {
   run_history(seed, max_frames: Int(limit) % 48)
+}
+
+test "a history that names rights has the plain version's answers" (seed: u64, limit: u8?) {
+  run_history(seed, limit.map(frames => Int(frames) % 64) else (1 << 32), names_rights: true)
 }
 
 test "a region that was filled in order has the plain version's answers as it's broken up" (
@@ -201,6 +245,16 @@ test "the unmap that takes the most frames is refused just when the plain versio
   pair.map(parent, 0, address_limit, :shared)
   pair.unmap(pair.fork(parent), (1 << 39) - page_size, 2 * page_size)
   expect pair.fast.frames_in_use() == if max_frames < 14 { 0 } else { 14 }
+  pair.finish()
+}
+
+test "the unmap that takes the most frames takes seven more if it cuts rights too" {
+  max_frames = each(13..=22)
+  var pair = Pair.new(max_frames)
+  parent = pair.create()
+  pair.map(parent, 0, address_limit, :shared, Rights { read: true })
+  pair.unmap(pair.fork(parent), (1 << 39) - page_size, 2 * page_size)
+  expect pair.fast.frames_in_use() == if max_frames < 21 { 0 } else { 21 }
   pair.finish()
 }
 

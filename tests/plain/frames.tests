@@ -160,6 +160,10 @@ fn Frames.walk(self, root: Entry, address: Int) -> Walk {
   Walk { end: entry, last_cell }
 }
 
+pub fn Frames.sharing(self, root: Entry, address: Int) -> Sharing {
+  if @walk(root, address).last_cell is none { :private } else { :shared }
+}
+
 // The bytes of an access that's all in this page.
 pub fn Frames.bytes(self, page: u32, address: Int, size: Size) -> edit [u8] {
   @pages.at(page)[page_offset(address)..page_offset(address) + size]

@@ -2,26 +2,35 @@
 // entries, and every access walks from the root. The package has to give the same answers, down to
 // the count of tables and the call that runs out of frames.
 
-import cowspace { Copied, Fault, Sharing }
+import cowspace { Copied, Fault, PageInfo, Rights, Sharing }
 import ./frames { Entry, Frames }
 import ./layout { Span, address_limit, page_size, span_at }
 import ./needs
+import ./protections { Protections, read_write }
 
-data State { root: Entry, copied: Copied = Copied {} }
+data State { root: Entry, rights: protections.Entry, copied: Copied = Copied {} }
 
 // A space is known by its position in the list, which is never reused.
-pub type PlainMemory { frames: Frames = Frames.new(), spaces: List<State?> = [], max_frames: Int }
+pub type PlainMemory {
+  frames: Frames = Frames.new(),
+  protections: Protections = Protections.new(),
+  spaces: List<State?> = [],
+  max_frames: Int,
+}
 
 pub fn PlainMemory.new(max_frames: Int) -> PlainMemory { PlainMemory { max_frames } }
 
-pub fn PlainMemory.frames_in_use(self) -> Int { @frames.in_use() }
+pub fn PlainMemory.frames_in_use(self) -> Int { @frames.in_use() + @protections.in_use() }
 
-pub fn PlainMemory.create(edit self) { @spaces.push(State { root: :unmapped }) }
+pub fn PlainMemory.create(edit self) {
+  @spaces.push(State { root: :unmapped, rights: :same(read_write) })
+}
 
 pub fn PlainMemory.fork(edit self, parent: Int) fails Fault {
-  root = @spaces[parent]?.root else fail :no_such_space
+  State { root, rights, .. } = @spaces[parent] else fail :no_such_space
   @frames.retain(root)
-  @spaces.push(State { root })
+  @protections.retain(rights)
+  @spaces.push(State { root, rights })
 }
 
 pub fn PlainMemory.copied(self, space: Int) -> Copied fails Fault {
@@ -31,59 +40,122 @@ pub fn PlainMemory.copied(self, space: Int) -> Copied fails Fault {
 pub fn PlainMemory.destroy(edit self, space: Int) fails Fault {
   state = @spaces[space].take() else fail :no_such_space
   @frames.release(state.root)
+  @protections.release(state.rights)
 }
 
-pub fn PlainMemory.map(edit self, space: Int, start: Int, size: Int, sharing: Sharing) fails Fault {
-  edit state = @spaces[space] else fail :no_such_space
+pub fn PlainMemory.map(
+  edit self,
+  space: Int,
+  start: Int,
+  size: Int,
+  sharing: Sharing,
+  rights: Rights,
+) fails Fault {
+  root = @spaces[space]?.root else fail :no_such_space
   span = region(start, size)
   if size == 0 { return }
-  if @frames.find(state.root, span, is_mapped: true) is some(taken) { fail :already_mapped(taken) }
-  check_room(@frames, @max_frames, needs.to_map(@frames, state.root, span))
-  state.root = @frames.map(state.root, span, sharing, edit state.copied)
+  if @frames.find(root, span, is_mapped: true) is some(taken) { fail :already_mapped(taken) }
+  @change(
+    space,
+    span,
+    rights,
+    (edit frames, edit copied) => frames.map(root, span, sharing, edit copied),
+  )
 }
 
 pub fn PlainMemory.unmap(edit self, space: Int, start: Int, size: Int) fails Fault {
-  edit state = @spaces[space] else fail :no_such_space
+  root = @spaces[space]?.root else fail :no_such_space
   span = region(start, size)
   if size == 0 { return }
-
-  // It's done to a copy, which is kept if it's within the limit once it has finished.
-  var frames = copy @frames, copied = state.copied
-  root = frames.unmap(state.root, span, edit copied)
-  if frames.in_use() > @max_frames { fail :out_of_frames }
-  state = State { root, copied }
-  @frames = frames
+  @change(
+    space,
+    span,
+    read_write,
+    (edit frames, edit copied) => frames.unmap(root, span, edit copied),
+  )
 }
 
-pub fn PlainMemory.read(self, space: Int, address: Int, edit out: [u8]) fails Fault {
+pub fn PlainMemory.protect(edit self, space: Int, start: Int, size: Int, rights: Rights)
+    fails Fault {
   root = @spaces[space]?.root else fail :no_such_space
+  span = region(start, size)
+  if size == 0 { return }
+  if @frames.find(root, span, is_mapped: false) is some(hole) { fail :unmapped(hole) }
+  @change(space, span, rights, (edit _frames, edit _copied) => root)
+}
+
+// Gives a span these rights, and the space the root that `new_root` makes. It's done to a copy,
+// which is kept if it's within the limit once it has finished.
+fn PlainMemory.change(
+  edit self,
+  space: Int,
+  span: Span,
+  rights: Rights,
+  new_root: fn(edit Frames, edit Copied) -> Entry,
+) fails Fault {
+  var after = copy self
+  edit state = after.spaces[space] else fail :no_such_space
+  state.root = new_root(edit after.frames, edit state.copied)
+  state.rights = after.protections.set(state.rights, span, rights, edit state.copied)
+  if after.frames_in_use() > @max_frames { fail :out_of_frames }
+  self = after
+}
+
+pub fn PlainMemory.query(self, space: Int, address: Int) -> PageInfo fails Fault {
+  state = @spaces[space] else fail :no_such_space
+  _ = @allowed_span(state, address, 1, _ => true)
+  PageInfo {
+    rights: @protections.at(state.rights, address),
+    sharing: @frames.sharing(state.root, address),
+  }
+}
+
+pub fn PlainMemory.read(self, space: Int, address: Int, edit out: [u8], is_fetch: Bool)
+    fails Fault {
+  state = @spaces[space] else fail :no_such_space
   if out.is_empty() { return }
-  @frames.read(root, mapped_span(@frames, root, address, out.size), edit out)
+  span = @allowed_span(state, address, out.size, rights => if is_fetch {
+    rights.execute
+  } else {
+    rights.read
+  })
+
+  @frames.read(state.root, span, edit out)
 }
 
 pub fn PlainMemory.write(edit self, space: Int, address: Int, bytes: [u8]) fails Fault {
-  edit state = @spaces[space] else fail :no_such_space
+  var state = @spaces[space] else fail :no_such_space
   if bytes.is_empty() { return }
-  span = mapped_span(@frames, state.root, address, bytes.size)
-  check_room(@frames, @max_frames, needs.to_write(@frames, state.root, span))
+  span = @allowed_span(state, address, bytes.size, rights => rights.write)
+  if @frames_in_use() + needs.to_write(@frames, state.root, span) > @max_frames {
+    fail :out_of_frames
+  }
+
   @frames.write(edit state.root, span, bytes, edit state.copied)
+  @spaces[space] = state
 }
 
-fn check_room(frames: Frames, max_frames: Int, needed: Int) fails Fault {
-  if frames.in_use() + needed > max_frames { fail :out_of_frames }
+// The addresses of an access, if each of its pages in turn is mapped and allows it.
+fn PlainMemory.allowed_span(
+  self,
+  state: State,
+  address: Int,
+  size: Size,
+  allows: fn(Rights) -> Bool,
+) -> Span fails Fault {
+  if not 0 <= address < address_limit { fail :unmapped(address) }
+  inside = Span { start: address, end: min(address + size, address_limit) }
+  for part in inside.parts(0) {
+    if @frames.find(state.root, part, is_mapped: false) is some(hole) { fail :unmapped(hole) }
+    if not allows(@protections.at(state.rights, part.start)) { fail :forbidden(part.start) }
+  }
+
+  if inside.size() < size { fail :unmapped(address_limit) }
+  inside
 }
 
 fn region(start: Int, size: Int) -> Span fails Fault {
   span = span_at(start, size) else fail :out_of_range
   if start % page_size != 0 or size % page_size != 0 { fail :unaligned }
   span
-}
-
-// The addresses of an access, if every one of them is mapped.
-fn mapped_span(frames: Frames, root: Entry, address: Int, size: Size) -> Span fails Fault {
-  if not 0 <= address < address_limit { fail :unmapped(address) }
-  inside = Span { start: address, end: min(address + size, address_limit) }
-  if frames.find(root, inside, is_mapped: false) is some(hole) { fail :unmapped(hole) }
-  if inside.size() < size { fail :unmapped(address_limit) }
-  inside
 }
