@@ -37,8 +37,8 @@ None.
 - An access of no bytes succeeds at any address. A region of no bytes does nothing, but must still be
   aligned and in range.
 - An access or a query below 0, or at 2^48 or above, fails as `:unmapped`.
-- Returned frames are kept for reuse, a page's for pages and a table's for tables, and go back to the
-  host when the `Memory` is dropped.
+- Returned frames are kept for reuse, each for its own kind (a page, a page table or a table of
+  rights), and go back to the host when the `Memory` is dropped.
 - `max_frames` counts pages and tables. It leaves out the few dozen bytes that each space takes, and
   at most about 28 for each table entry that leads into a shared region. A table counts as a whole
   frame, there and in `copied`, though it takes from 72 bytes when it's sparse to 5 KiB when it's

@@ -19,5 +19,7 @@ diff - seen <<END
 1
 3
 20480
+c3
+that access to address 0x2000 is forbidden
 0
 END
