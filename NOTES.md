@@ -1,7 +1,12 @@
 # Notes
 
 ## Open questions
-None.
+- What should a discard do to a shared page that has been written, and that another space still maps?
+  The ticket says that discarded pages read as zeros, and doesn't mention shared regions. Zeroing the
+  page for the family would break rule 15, and giving the caller zeros of its own would break rule 2.
+  So for now the whole call is refused, as `:forbidden` at the first such page. Passing over the page
+  would keep both rules too, but would hand an allocator old bytes where it expects zeros. The refusal
+  has no fault of its own, since a new one would break each program that matches every `Fault`.
 
 ## Rules that must always hold
 1. What I write to a private region is never visible in another space.
@@ -18,8 +23,11 @@ None.
     page that it touches.
 11. A change of rights changes no byte in any space, and no right in another.
 12. An access is never forbidden where its space has the right.
-13. A map or a change of rights is refused for frames just if it would end above the limit.
+13. A map, a change of rights or a discard is refused for frames just if it would end above the limit.
 14. One change of rights adds at most 32 frames.
+15. A discard changes no byte outside its range or in another space, and no right anywhere.
+16. A discard never copies a page.
+17. Pages that I've discarded are still mapped, and read as zeros from the very next access.
 
 ## Other rules
 - A fork's count of copies starts at zero. Giving an untouched page its first frame isn't a copy,
@@ -32,6 +40,8 @@ None.
 - Rights have tables of their own. A `map`, an `unmap` or a `protect` after a fork copies those in
   which it changes a right, and they count as copies. Giving pages the rights that they already have
   takes no frame and copies nothing.
+- A discard copies a table that a relative has too only if the range has a written page below it, and
+  that counts as a copy. The first write to a discarded page isn't a copy of a page.
 - `fork` and `destroy` never need a frame.
 - A shared page is returned as soon as no space maps it, even if the rest of its region lives on.
 - An access of no bytes succeeds at any address. A region of no bytes does nothing, but must still be
