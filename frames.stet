@@ -4,6 +4,7 @@
 // Each stored entry owns one count on what it refers to, and a tree changes by one entry
 // at a time. So the counts are right after each step of a change, and not only at its end.
 
+part frames/discarding
 part frames/lookup
 part frames/owning
 part frames/regions
