@@ -22,6 +22,15 @@ fn ModelSpace.region_at(self, address: Int) -> Region {
     else fail Fault.unmapped(address)
 }
 
+fn ModelSpace.shares(self, number: Int, address: Int) -> Bool {
+  @regions.any(region => region.shared_number == number and region.start <= address < region.end)
+}
+
+fn ModelSpace.forget_private(edit self, start: Int, end: Int) {
+  @bytes.retain((address, _) => not start <= address < end)
+  @page_numbers.retain((position, _) => not start <= position * page < end)
+}
+
 // What's left of some regions on both sides of a range.
 fn outside(regions: [Region], start: Int, end: Int) -> List<Region> {
   pieces = regions.flat_map(region => [
@@ -63,8 +72,7 @@ pub fn Model.map(edit self, who: Int, start: Int, end: Int, is_shared: Bool, rig
 pub fn Model.unmap(edit self, who: Int, start: Int, end: Int) {
   edit space = @spaces[who]
   space.regions = outside(space.regions, start, end)
-  space.bytes.retain((address, _) => not start <= address < end)
-  space.page_numbers.retain((position, _) => not start <= position * page < end)
+  space.forget_private(start, end)
 }
 
 pub fn Model.protect(edit self, who: Int, start: Int, end: Int, rights: Rights) {
@@ -76,6 +84,26 @@ pub fn Model.protect(edit self, who: Int, start: Int, end: Int, rights: Rights) 
   }
 
   @spaces[who].regions = regions
+}
+
+pub fn Model.discard(edit self, who: Int, start: Int, end: Int) {
+  var next = start
+  while next < end { next = @spaces[who].region_at(next).end }
+
+  wiped = @shared_bytes.keys().filter(((number, address)) => {
+    start <= address < end and @spaces[who].shares(number, address)
+  })
+
+  kept = wiped.filter(((number, address)) => {
+    @spaces.count(space => space.shares(number, address)) > 1
+  })
+
+  if kept.map(((_, address)) => address).min() is some(first) {
+    fail Fault.forbidden(first - first % page)
+  }
+
+  @shared_bytes.retain((key, _) => not wiped.has(key))
+  @spaces[who].forget_private(start, end)
 }
 
 pub fn Model.query(self, who: Int, address: Int) -> PageInfo {
