@@ -84,19 +84,39 @@ pub fn PlainMemory.protect(edit self, space: Int, start: Int, size: Int, rights:
   @change(space, span, rights, (edit _frames, edit _copied) => root)
 }
 
-// Gives a span these rights, and the space the root that `new_root` makes. It's done to a copy,
+pub fn PlainMemory.discard(edit self, space: Int, start: Int, size: Int) fails Fault {
+  root = @spaces[space]?.root else fail :no_such_space
+  span = region(start, size)
+  if size == 0 { return }
+  if @frames.find(root, span, is_mapped: false) is some(hole) { fail :unmapped(hole) }
+  for piece in @frames.pieces(root, span) {
+    if not piece.is_shared or piece.end is :zeros { continue }
+    owners = @spaces.count(other => {
+      other is some(state) and @frames.leaf(state.root, piece.start) == piece.end
+    })
+
+    if owners > 1 { fail :forbidden(piece.start) }
+  }
+
+  @change(space, span, none, (edit frames, edit copied) => frames.discard(root, span, edit copied))
+}
+
+// Gives a span any new rights, and the space the root that `new_root` makes. It's done to a copy,
 // which is kept if it's within the limit once it has finished.
 fn PlainMemory.change(
   edit self,
   space: Int,
   span: Span,
-  rights: Rights,
+  new_rights: Rights?,
   new_root: fn(edit Frames, edit Copied) -> Entry,
 ) fails Fault {
   var after = copy self
   edit state = after.spaces[space] else fail :no_such_space
   state.root = new_root(edit after.frames, edit state.copied)
-  state.rights = after.protections.set(state.rights, span, rights, edit state.copied)
+  if new_rights is some(rights) {
+    state.rights = after.protections.set(state.rights, span, rights, edit state.copied)
+  }
+
   if after.frames_in_use() > @max_frames { fail :out_of_frames }
   self = after
 }
