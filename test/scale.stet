@@ -1,7 +1,7 @@
 // The package at its real size: ten thousand live clones of a program that has written a gibibyte,
-// a line of a hundred thousand generations, a gibibyte that's unmapped in a full memory, and one
-// whose rights are changed.
-import cowspace { Copied, Fault, Memory, Rights, Sharing, Space, page_size }
+// a line of a hundred thousand generations, a gibibyte that's unmapped in a full memory, one whose
+// rights are changed, and some that are discarded.
+import cowspace { Copied, Fault, Memory, Rights, Sharing, Space, address_limit, page_size }
 
 const pages = 1 << 18
 
@@ -90,8 +90,61 @@ fn protect_a_gibibyte(sharing: Sharing) {
   insist(memory.frames_in_use() == 0, "the tables of rights are returned")
 }
 
+fn discard_a_gibibyte(sharing: Sharing) {
+  var memory = Memory.new(max_frames: pages + 512 + 3)
+  space = memory.create()
+  memory.map(space, 0, pages * page_size, sharing)
+  for page in 0..pages { memory.store64(space, page * page_size, 1) }
+  memory.discard(space, page_size, (pages - 2) * page_size)
+  insist(memory.frames_in_use() == 7, "a discard keeps only what's at its edges")
+  for page in 0..pages {
+    is_outside = page == 0 or page == pages - 1
+    insist(memory.load64(space, page * page_size) == u64(is_outside), "just the range is zeros")
+  }
+}
+
+fn discard_all_addresses(sharing: Sharing) {
+  var memory = Memory.new()
+  space = memory.create()
+  memory.map(space, 0, address_limit, sharing)
+  for address in [5 * page_size, address_limit - page_size] { memory.store64(space, address, 1) }
+  start = Clock.monotonic()
+  memory.discard(space, 0, address_limit)
+  insist(Clock.monotonic() - start < 1s, "a discard doesn't visit each address")
+  insist(memory.frames_in_use() == 0, "a discard of everything returns every frame")
+}
+
+// This is the worst case, since the fork has to keep a copy of every table for its shared pages.
+fn discard_between_shared_pages() {
+  var memory = Memory.new()
+  parent = memory.create()
+  for page in 0..pages {
+    memory.map(
+      parent,
+      page * page_size,
+      page_size,
+      if page % 512 == 511 { :shared } else { :private },
+    )
+    if page % 512 == 510 { memory.store64(parent, page * page_size, 1) }
+  }
+
+  child = memory.fork(parent)
+  memory.discard(child, 0, pages * page_size)
+  insist(memory.copied(child) == Copied { tables: 512 + 3 }, "a discard copies each table once")
+  for page in 510..pages by 512 {
+    (private, common) = (page * page_size, (page + 1) * page_size)
+    memory.store64(child, common, 2)
+    insist(memory.load64(child, private) == 0, "the fork has zeros")
+    insist(memory.load64(parent, private) == 1, "the parent keeps its bytes")
+    insist(memory.load64(parent, common) == 2, "the shared pages stay common")
+  }
+}
+
 fn main() {
+  discard_between_shared_pages()
   for sharing in Sharing.all {
+    discard_a_gibibyte(sharing)
+    discard_all_addresses(sharing)
     protect_a_gibibyte(sharing)
     insist(
       full_unmap_time(pages, sharing) <= full_unmap_time(2, sharing) * 5,
