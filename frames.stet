@@ -11,6 +11,7 @@ part frames/regions
 part frames/releasing
 part frames/writing
 part frames/proofs/bytes, frames/proofs/frames
+part frames/proofs/discarding
 part frames/proofs/lookup
 part frames/proofs/regions
 part frames/proofs/writing
