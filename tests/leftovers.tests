@@ -1,6 +1,7 @@
 // What clones leave in use once they've been destroyed.
 
-import cowspace { Memory, Space, page_size }
+import cowspace { Memory, Rights, Sharing, Space, address_limit, page_size }
+import random
 
 const shared_size = 4 << 30
 const table_span = 1 << 21
@@ -90,4 +91,74 @@ test "a parent that discards a page in a clone's hole doesn't inherit the hole's
   // The page that the clone wrote has two tables of its own.
   memory.destroy(child)
   expect memory.frames_in_use() == 5 + 3
+}
+
+// A range that a space has unmapped, and perhaps mapped afresh.
+data Change { start: Int, size: Int, sharing: Sharing? }
+
+fn Change.apply(self, edit memory: Memory, space: Space) {
+  memory.unmap(space, @start, @size)
+  if @sharing is some(sharing) { memory.map(space, @start, @size, sharing) }
+}
+
+fn any_change(edit rng: random.Rng, places: [Int]) -> Change {
+  (a, b) = (places[rng.below(places.size)], places[rng.below(places.size)])
+  block = page_size << rng.below(37)
+  (start, size) = match rng.below(4) {
+    0 => (min(a, b), (a - b).abs())
+    1 => (a - a % block, block)
+    else => (a, page_size)
+  }
+
+  Change { start, size, sharing: Sharing.all.get(rng.below(5)) }
+}
+
+// The frames of a space that has never had a relative, with these regions and written pages.
+fn frames_alone(changes: [Change], written: [Int]) -> Int {
+  var memory = Memory.new()
+  space = memory.create()
+  for change in changes { change.apply(edit memory, space) }
+  for address in written { memory.store8(space, address, 1) }
+  memory.frames_in_use()
+}
+
+test "whatever its clones did, a space that outlives them needs no more than if it had had none" (
+  seed: u64,
+) {
+  var rng = random.new(seed), memory = Memory.new(), clones = List<Space>()
+  max_bits = 1 + rng.below(33)
+  places = List.filled_by(8, _ => (rng.below(8) << rng.below(max_bits)) * page_size)
+  var changes: List<Change> = [Change { start: 0, size: address_limit, sharing: :shared }]
+  for _ in 0..rng.below(4) { changes.push(any_change(edit rng, places)) }
+  parent = memory.create()
+  for change in changes { change.apply(edit memory, parent) }
+
+  for _ in 0..rng.below(80) {
+    who = rng.below(clones.size + 1)
+    space = clones.get(who) else parent
+    change = any_change(edit rng, places)
+    address = places[rng.below(places.size)]
+    {
+      match rng.below(12) {
+        0 | 1 => clones.push(memory.fork(space))
+        2 if space != parent => memory.destroy(clones.remove(who))
+        3..=6 if space != parent => change.apply(edit memory, space)
+        7 if space != parent => memory.protect(space, change.start, change.size, Rights {})
+        3 => {
+          changes.push(Change { start: address, size: page_size, sharing: none })
+          memory.unmap(parent, address, page_size)
+        }
+        8 | 9 if space != parent or memory.query(space, address).sharing == :shared =>
+          memory.store8(space, address, 1)
+        else => memory.discard(space, change.start, change.size)
+      }
+    } catch fault {
+      expect fault is :unmapped(_) | :forbidden(_)
+    }
+  }
+
+  rng.shuffle(edit clones)
+  for clone in clones { memory.destroy(clone) }
+  written = places.filter(address => (memory.load8(parent, address) catch :unmapped(_) { 0 }) == 1)
+  expect memory.frames_in_use() <= frames_alone(changes, written)
 }
