@@ -161,10 +161,16 @@ pub fn span_at(start: Int, size: Int) -> Span? {
 
 pub fn Span.size(self) -> Int { @end - @start }
 
+// All the addresses of the entry of this level that a span is inside.
+pub fn Span.whole_entry(self, level: Level) -> Span {
+  first = @start - @start % coverage(level)
+  Span { start: first, end: first + coverage(level) }
+}
+
 // What's left of an entry of this level, before and after a span that's inside it.
 pub fn Span.sides(self, level: Level) -> [Span; 2] {
-  first = @start - @start % coverage(level)
-  [Span { start: first, end: @start }, Span { start: @end, end: first + coverage(level) }]
+  whole = @whole_entry(level)
+  [Span { start: whole.start, end: @start }, Span { start: @end, end: whole.end }]
 }
 
 pub spec fn Span.has(self, address: Int) -> Bool { @start <= address < @end }
