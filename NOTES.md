@@ -28,6 +28,8 @@
 15. A discard changes no byte outside its range or in another space, and no right anywhere.
 16. A discard never copies a page.
 17. Pages that I've discarded are still mapped, and read as zeros from the very next access.
+18. Once all my clones are destroyed, they've left nothing in use but the shared pages that they
+    wrote, and the tables that lead to those.
 
 ## Other rules
 - A fork's count of copies starts at zero. Giving an untouched page its first frame isn't a copy,
@@ -42,6 +44,8 @@
   takes no frame and copies nothing.
 - A discard copies a table that a relative has too only if the range has a written page below it, and
   that counts as a copy. The first write to a discarded page isn't a copy of a page.
+- If a space unmaps what's left around its hole in a shared region, the tables that the hole made for
+  its relatives stay in use until the next `destroy`, of any space.
 - `fork` and `destroy` never need a frame.
 - A shared page is returned as soon as no space maps it, even if the rest of its region lives on.
 - An access of no bytes succeeds at any address. A region of no bytes does nothing, but must still be

@@ -222,6 +222,17 @@ fn Frames.discard_shared(edit self, entry: Entry, span: Span, level: Level) -> E
   entry
 }
 
+// Returns every table below a cell that no space needs.
+pub fn Frames.sweep(edit self) {
+  for cell in @cells.slots() {
+    contents = @cells.at(cell)
+    if @cells.owners(cell) > 0 and contents is :table(_) and @is_needless(contents) {
+      @cells.at(cell) = :zeros
+      @release(contents)
+    }
+  }
+}
+
 // Whether a shared entry leads to no written page, and to no cell that anything else refers to.
 // allow(may-not-terminate): a path has at most four tables and five cells, and no cycle.
 fn Frames.is_needless(self, entry: Entry) -> Bool {

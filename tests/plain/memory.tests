@@ -40,6 +40,7 @@ pub fn PlainMemory.copied(self, space: Int) -> Copied fails Fault {
 pub fn PlainMemory.destroy(edit self, space: Int) fails Fault {
   state = @spaces[space].take() else fail :no_such_space
   @frames.release(state.root)
+  @frames.sweep()
   @protections.release(state.rights)
 }
 

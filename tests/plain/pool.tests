@@ -6,6 +6,8 @@ pub fn Pool.new() -> Pool<T> { Pool { items: [], counts: [] } }
 
 pub fn Pool.in_use(self) -> Int { @counts.count(count => count > 0) }
 
+pub fn Pool.slots(self) -> List<u32> { List.filled_by(@items.size, slot => u32(slot)) }
+
 pub fn Pool.owners(self, slot: u32) -> Size { @counts[slot] }
 
 pub fn Pool.at(self, slot: u32) -> edit T { @items[slot] }
