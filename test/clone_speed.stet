@@ -44,4 +44,74 @@ fn run_jobs_on_a_large_heap() {
   }
 }
 
-fn main() { run_jobs_on_a_large_heap() }
+type Writing = in_order | shuffled | last_page_only
+
+data Layout { writing: Writing, is_mapped_by_page: Bool, has_shared_page: Bool }
+
+fn Layout.build(self, edit memory: Memory, pages: Size) -> Space {
+  space = memory.create()
+  step = if @is_mapped_by_page { 1 } else { pages }
+  for page in 0..pages by step { memory.map(space, page * page_size, step * page_size) }
+  match @writing {
+    :in_order => for page in 0..pages { memory.store64(space, page * page_size, 1) }
+    :shuffled => write_shuffled(edit memory, space, pages)
+    :last_page_only => memory.store64(space, (pages - 1) * page_size, 1)
+  }
+
+  if @has_shared_page {
+    memory.unmap(space, pages / 2 * page_size, page_size)
+    memory.map(space, pages / 2 * page_size, page_size, :shared)
+  }
+
+  space
+}
+
+// The best of many short batches, which a busy machine hardly changes.
+fn best_time(job: fn() fails Fault) -> Duration {
+  var best = 1h
+  for _ in 0..30 {
+    start = Clock.monotonic()
+    for _ in 0..20 { job() }
+    best = min(best, Clock.monotonic() - start)
+  }
+
+  best
+}
+
+// Times each call in a clone: on all of the heap, on all but its ends, and on just its first page.
+// The memory is short of frames, so a discard has to count those that it needs.
+fn Layout.times(self, pages: Size) -> List<Duration> {
+  written = if @writing == :last_page_only { 1 } else { pages }
+  var memory = Memory.new(max_frames: written + pages / 512 + 20), times = List<Duration>()
+  parent = @build(edit memory, pages)
+  for (first, end) in [(0, pages), (1, pages - 1), (0, 1)] {
+    for call in Call.all {
+      times.push(best_time(() => {
+        child = memory.fork(parent)
+        call.make(edit memory, child, first * page_size, (end - first) * page_size)
+        memory.destroy(child)
+      }))
+    }
+  }
+
+  times
+}
+
+fn main() {
+  for writing in Writing.all {
+    for is_mapped_by_page in [false, true] {
+      for has_shared_page in [false, true] {
+        layout = Layout { writing, is_mapped_by_page, has_shared_page }
+        (small, large) = (layout.times(1 << 10), layout.times(1 << 18))
+        for case, time in large {
+          if time > small[case] * 5 {
+            Log.line("case {case} of {layout} took {time}, against {small[case]}")
+            panic("broken: a clone's call takes no longer on 256 times the pages")
+          }
+        }
+      }
+    }
+  }
+
+  run_jobs_on_a_large_heap()
+}
