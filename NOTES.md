@@ -30,6 +30,7 @@
 17. Pages that I've discarded are still mapped, and read as zeros from the very next access.
 18. Once all my clones are destroyed, they've left nothing in use but the shared pages that they
     wrote, and the tables that lead to those.
+19. A discard or a change of rights takes no time for the private pages that stay with a relative.
 
 ## Other rules
 - A fork's count of copies starts at zero. Giving an untouched page its first frame isn't a copy,

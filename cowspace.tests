@@ -684,6 +684,7 @@ fn Trial.check_contents(edit self) {
 
   roots = @live.map(space => @memory.root(space))
   expect audit.counts_are_exact(@memory.frames, roots)
+  expect roots.all(root => audit.summaries_are_exact(@memory.frames, root))
 }
 
 fn run_trial(steps: [Step], max_spare: Size = enough_frames) {

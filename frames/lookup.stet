@@ -17,6 +17,7 @@ pub fn Frames.find(
   }
 
   if level > 0 and entry.meaning() is :child(node) {
+    if not is_mapped and not @summaries[node].includes(with_gaps) { return none }
     for part in span.parts(level - 1) {
       invariant _rest.is_inside(span, level - 1)
       invariant every tree: Tree {

@@ -36,5 +36,5 @@ fn Frames.merge_cells(edit self) {
 
 fn Frames.merge_cell(edit self, cell: Int) {
   level = Int(@cell_levels[cell])
-  @release(@swap(:cell(cell), zeros, proof_only(level)), level)
+  @release(@swap(:cell(cell), zeros, level), level)
 }
