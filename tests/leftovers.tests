@@ -1,4 +1,4 @@
-// What clones leave in use once they've been destroyed.
+// What's left in use once clones have been destroyed, or pages have been discarded.
 
 import cowspace { Memory, Rights, Sharing, Space, address_limit, page_size }
 import random
@@ -113,6 +113,18 @@ fn any_change(edit rng: random.Rng, places: [Int]) -> Change {
   Change { start, size, sharing: Sharing.all.get(rng.below(5)) }
 }
 
+fn any_places(edit rng: random.Rng) -> List<Int> {
+  max_bits = 1 + rng.below(33)
+  List.filled_by(8, _ => (rng.below(8) << rng.below(max_bits)) * page_size)
+}
+
+// Maps every address, and then changes a few ranges.
+fn any_layout(edit rng: random.Rng, places: [Int], sharing: Sharing) -> List<Change> {
+  var changes: List<Change> = [Change { start: 0, size: address_limit, sharing }]
+  for _ in 0..rng.below(4) { changes.push(any_change(edit rng, places)) }
+  changes
+}
+
 // The frames of a space that has never had a relative, with these regions and written pages.
 fn frames_alone(changes: [Change], written: [Int]) -> Int {
   var memory = Memory.new()
@@ -126,10 +138,8 @@ test "whatever its clones did, a space that outlives them needs no more than if 
   seed: u64,
 ) {
   var rng = random.new(seed), memory = Memory.new(), clones = List<Space>()
-  max_bits = 1 + rng.below(33)
-  places = List.filled_by(8, _ => (rng.below(8) << rng.below(max_bits)) * page_size)
-  var changes: List<Change> = [Change { start: 0, size: address_limit, sharing: :shared }]
-  for _ in 0..rng.below(4) { changes.push(any_change(edit rng, places)) }
+  places = any_places(edit rng)
+  var changes = any_layout(edit rng, places, each(:shared, :private))
   parent = memory.create()
   for change in changes { change.apply(edit memory, parent) }
 
@@ -148,8 +158,7 @@ test "whatever its clones did, a space that outlives them needs no more than if 
           changes.push(Change { start: address, size: page_size, sharing: none })
           memory.unmap(parent, address, page_size)
         }
-        8 | 9 if space != parent or memory.query(space, address).sharing == :shared =>
-          memory.store8(space, address, 1)
+        8 | 9 => memory.store8(space, address, 1)
         else => memory.discard(space, change.start, change.size)
       }
     } catch fault {
@@ -161,4 +170,33 @@ test "whatever its clones did, a space that outlives them needs no more than if 
   for clone in clones { memory.destroy(clone) }
   written = places.filter(address => (memory.load8(parent, address) catch :unmapped(_) { 0 }) == 1)
   expect memory.frames_in_use() <= frames_alone(changes, written)
+}
+
+test "a lone space that discards what it wrote, in any pieces, has no more frames than before" (
+  seed: u64,
+) {
+  var rng = random.new(seed), memory = Memory.new(), written = List<Int>()
+  places = any_places(edit rng)
+  space = memory.create()
+  for change in any_layout(edit rng, places, :private) { change.apply(edit memory, space) }
+
+  // It may already have a page, which it keeps unless a piece happens to cover it.
+  memory.store8(space, places[0] + 100 * page_size, 1) catch :unmapped(_) {}
+  before = memory.frames_in_use()
+  for place in places {
+    for page in 0..[1, 2, 9, 70][rng.below(4)] {
+      memory.store8(space, place + page * page_size, 1) catch :unmapped(_) { continue }
+      written.push(place + page * page_size)
+    }
+  }
+
+  rng.shuffle(edit written)
+  for address in written {
+    start = max(address - rng.below(3) * page_size, 0)
+    memory.discard(space, start, address - start + (page_size << rng.below(4))) catch :unmapped(_) {
+      memory.discard(space, address, page_size)
+    }
+  }
+
+  expect memory.frames_in_use() <= before
 }
