@@ -31,6 +31,8 @@
 18. Once all my clones are destroyed, they've left nothing in use but the shared pages that they
     wrote, and the tables that lead to those.
 19. A discard or a change of rights takes no time for the private pages that stay with a relative.
+20. In a space with no relatives, writing private pages and then discarding them, in any order and
+    any pieces, leaves no more frames in use than before.
 
 ## Other rules
 - A fork's count of copies starts at zero. Giving an untouched page its first frame isn't a copy,
@@ -44,7 +46,8 @@
   which it changes a right, and they count as copies. Giving pages the rights that they already have
   takes no frame and copies nothing.
 - A discard copies a table that a relative has too only if the range has a written page below it, and
-  that counts as a copy. The first write to a discarded page isn't a copy of a page.
+  that counts as a copy. It doesn't copy one that would be left with only private zeros. The first
+  write to a discarded page isn't a copy of a page.
 - If a space unmaps what's left around its hole in a shared region, the tables that the hole made for
   its relatives stay in use until the next `destroy`, of any space.
 - `fork` and `destroy` never need a frame.
