@@ -5,15 +5,19 @@
 
 part of frames
 
-// Whether a cell holds a node of smaller cells, which nothing else refers to and which are all
-// zeros.
+// Whether each child of a shared node is zeros, or a cell of zeros that nothing else refers to.
+fn Frames.has_only_own_zeros(self, node: Int) -> Bool {
+  @nodes.at(node).all(child => match child.meaning() {
+    :cell(part) => @cells.owners(part) == 1 and @cells.at(part) == zeros
+    else => child == zeros
+  })
+}
+
 fn Frames.is_needlessly_split(self, cell: Int) -> Bool {
   @cells.owners(cell) > 0
     and @cell_levels[cell] > 0
     and @cells.at(cell).meaning() is :child(node)
-    and @nodes.at(node).all(child => {
-      child.meaning() is :cell(part) and @cells.owners(part) == 1 and @cells.at(part) == zeros
-    })
+    and @has_only_own_zeros(node)
 }
 
 // The cell that this one was split from, if that can now be merged.
