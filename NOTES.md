@@ -1,12 +1,7 @@
 # Notes
 
 ## Open questions
-- What should a discard do to a shared page that has been written, and that another space still maps?
-  The ticket says that discarded pages read as zeros, and doesn't mention shared regions. Zeroing the
-  page for the family would break rule 15, and giving the caller zeros of its own would break rule 2.
-  So for now the whole call is refused, as `:forbidden` at the first such page. Passing over the page
-  would keep both rules too, but would hand an allocator old bytes where it expects zeros. The refusal
-  has no fault of its own, since a new one would break each program that matches every `Fault`.
+None.
 
 ## Rules that must always hold
 1. What I write to a private region is never visible in another space.
@@ -33,6 +28,8 @@
 19. A discard or a change of rights takes no time for the private pages that stay with a relative.
 20. In a space with no relatives, writing private pages and then discarding them, in any order and
     any pieces, leaves no more frames in use than before.
+21. A discard that meets a written shared page which another space maps is refused whole, as
+    `:forbidden`.
 
 ## Other rules
 - A fork's count of copies starts at zero. Giving an untouched page its first frame isn't a copy,
@@ -58,7 +55,7 @@
 - Returned frames are kept for reuse, each for its own kind (a page, a page table or a table of
   rights), and go back to the host when the `Memory` is dropped.
 - `max_frames` counts pages and tables. It leaves out the few dozen bytes that each space takes, and
-  at most about 28 for each table entry that leads into a shared region. A table counts as a whole
+  at most about 38 for each table entry that leads into a shared region. A table counts as a whole
   frame, there and in `copied`, though it takes from 72 bytes when it's sparse to 5 KiB when it's
   full.
 - A `Memory` can't be copied, and is used by one task at a time.
