@@ -40,13 +40,9 @@ fn Frames.merge_cells(edit self) {
   claim @has_only_merged(old self)
 
   for cell in replace(edit @unmerged, Set()) {
-    invariant @has_only_merged(old self)
-
     // It may have been written to or split again since.
     var next = if @is_needlessly_split(cell) { some(cell) } else { none }
     while next is some(whole) {
-      invariant @has_only_merged(old self) and if next is some(split) { @may_merge(split) }
-
       @merge_cell(whole)
       next = @needless_whole(whole)
     }

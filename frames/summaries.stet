@@ -47,6 +47,8 @@ fn Frames.narrow_summary(edit self, node: Int, level: Level) {
   var summary = only_zeros
   for index, child in @nodes.at(node) {
     invariant kinds_in(@summaries, :node(node)).includes(summary.kinds())
+
+    // It has all that the children so far have.
     invariant every done in 0..index { @has_in_summary(summary, @graph.link(:node(node, done))) }
 
     proof @child_is_summarized(node, index, level)

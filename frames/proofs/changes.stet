@@ -434,7 +434,6 @@ pub proof fn zeros_carry_down(graph: Graph, probe: Probe, node: Int) {
     if probe.has_page(leaf) { sight(graph, leaf) == shared_zeros }
   } by {
     same_entry_same_sight(graph, probe, leaf.at(probe.level))
-    step_down(graph, leaf.at(probe.level - 1))
     carries_down(graph, leaf.at(probe.level - 1), 0)
   }
 }
