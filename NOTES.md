@@ -1,8 +1,5 @@
 # Notes
 
-## Open questions
-None.
-
 ## Rules that must always hold
 1. What I write to a private region is never visible in another space.
 2. What I write to a shared region is visible in every space that inherited the region.
@@ -12,24 +9,20 @@ None.
 5. A page with only one remaining owner is written in place, without a copy.
 6. Destroying every space returns every frame of memory.
 7. A call that's refused changes nothing.
-8. An unmap that fits once it's finished is never refused for frames.
-9. No call ever leaves more than `max_frames` frames in use.
-10. No access ever succeeds unless its space has the right that it needs, at that moment, on every
-    page that it touches.
-11. A change of rights changes no byte in any space, and no right in another.
-12. An access is never forbidden where its space has the right.
-13. A map, a change of rights or a discard is refused for frames just if it would end above the limit.
-14. One change of rights adds at most 32 frames.
-15. A discard changes no byte outside its range or in another space, and no right anywhere.
-16. A discard never copies a page.
-17. Pages that I've discarded are still mapped, and read as zeros from the very next access.
-18. Once all my clones are destroyed, they've left nothing in use but the shared pages that they
-    wrote, and the tables that lead to those.
-19. A discard or a change of rights takes no time for the private pages that stay with a relative.
-20. In a space with no relatives, writing private pages and then discarding them, in any order and
-    any pieces, leaves no more frames in use than before.
-21. A discard that meets a written shared page which another space maps is refused whole, as
+8. No call ever leaves more than `max_frames` frames in use. A map, an unmap, a change of rights or a
+   discard is refused for frames just if it would end above that limit.
+9. No access succeeds unless its space has the right that it needs, at that moment, on every page that
+   it touches, and none is forbidden where its space has the right.
+10. A change of rights changes no byte in any space, and no right in another. It adds at most 7 frames.
+11. Pages that I've discarded are still mapped, and read as zeros from the very next access. A discard
+    copies no page, and changes no byte outside its range or in another space, and no right anywhere.
+12. A discard that meets a written shared page which another space maps is refused whole, as
     `:forbidden`.
+13. In a space with no relatives, writing private pages and then discarding them, in any order and
+    any pieces, leaves no more frames in use than before.
+14. Once all my clones are destroyed, they've left nothing in use but the shared pages that they
+    wrote, and the tables that lead to those.
+15. A discard or a change of rights takes no time for the private pages that stay with a relative.
 
 ## Other rules
 - A fork's count of copies starts at zero. Giving an untouched page its first frame isn't a copy,
