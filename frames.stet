@@ -10,12 +10,14 @@ part frames/merging
 part frames/owning
 part frames/regions
 part frames/releasing
+part frames/searching
 part frames/summaries
 part frames/writing
 part frames/proofs/bytes, frames/proofs/frames
 part frames/proofs/discarding
 part frames/proofs/lookup
 part frames/proofs/regions
+part frames/proofs/searching
 part frames/proofs/summaries
 part frames/proofs/writing
 
