@@ -10,6 +10,7 @@ part frames/merging
 part frames/owning
 part frames/regions
 part frames/releasing
+part frames/replacing
 part frames/searching
 part frames/summaries
 part frames/writing

@@ -173,7 +173,7 @@ fn discard_growth(frames: Frames, entry: Entry, span: Span, level: Level, above:
     return -discarded_shared_frames(frames, entry, span, level, above)
   }
 
-  if frames.sharing_as_one(entry, span, level) is not none {
+  if frames.replacement_sharing(entry, span, level) is not none {
     return -all_returned_frames(frames, entry, span, level, above)
   }
 
