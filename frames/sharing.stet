@@ -34,11 +34,7 @@ fn Frames.add_cell(
 
   proof sights.is_in_place(@graph, probe)
   proof sights.seen_is_referenced(@graph, probe)
-  cell = @cells.add(entry)
-  @cell_levels.grow_to(cell + 1, 0)
-  @cell_levels[cell] = u8(level)
-  @wholes.grow_to(cell + 1, none)
-  @wholes[cell] = whole
+  cell = @cells.add(entry, level, whole)
   proof @graph.unplaced_is_detached(:cell(cell))
   proof @graph.place_keeps_valid(:cell(cell), place)
   @graph = proof_only(@graph.with_place(:cell(cell), place))
@@ -189,7 +185,7 @@ fn Frames.merge_cell(edit self, cell: Int) {
   proved require @is_valid(), @may_merge(cell)
   claim @has_only_merged(old self)
 
-  level = Int(@cell_levels[cell])
+  level = @cells.level(cell)
   proof {
     entries.decode(zeros, level)
     @graph.link_keeps_valid(:cell(cell), :zeros)
@@ -203,7 +199,7 @@ fn Frames.merge_cell(edit self, cell: Int) {
 fn Frames.needless_whole(self, part: Int) -> Size? {
   claim if result is some(cell) and @is_valid() { @may_merge(cell) }
 
-  whole = try @wholes[part]
+  whole = try @cells.likely_whole(part)
   if @is_needlessly_split(whole) { whole } else { none }
 }
 
@@ -212,7 +208,7 @@ fn Frames.is_needlessly_split(self, cell: Int) -> Bool {
   claim if result and @is_valid() { @may_merge(cell) }
 
   @cells.owners(cell) > 0
-    and @cell_levels[cell] > 0
+    and @cells.level(cell) > 0
     and @cells.at(cell).meaning() is :child(node)
     and @has_only_own_zeros(node)
 }

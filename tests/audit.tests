@@ -30,7 +30,7 @@ pub fn counts_are_exact(frames: Frames, roots: [Entry]) -> Bool {
 
   agrees(frames.pages, pages)
     and agrees(frames.nodes, nodes)
-    and agrees(frames.cells, cells)
+    and agrees(frames.cells.pool, cells)
     and frames.in_use() == pages.size + tables
 }
 
