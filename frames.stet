@@ -12,14 +12,14 @@ part frames/releasing
 part frames/replacing
 part frames/searching
 part frames/sharing
-part frames/summaries
+part frames/summarizing
 part frames/writing
 part frames/proofs/bytes, frames/proofs/frames
 part frames/proofs/discarding
 part frames/proofs/lookup
 part frames/proofs/regions
 part frames/proofs/searching
-part frames/proofs/summaries
+part frames/proofs/summarizing
 part frames/proofs/writing
 
 import ./words { WordSize }
