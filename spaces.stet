@@ -69,6 +69,11 @@ pub fn Spaces.get(self, space: Space) -> edit T? {
   if slot.serial == space.serial { slot.state } else { none }
 }
 
+// The state of a space that the caller has already found to be alive.
+pub inline fn Spaces.at(self, space: Space) -> edit T {
+  @get(space) else panic("a space is checked before it's used")
+}
+
 pub fn Spaces.remove(edit self, space: Space) -> T? {
   claim identical(result, (old self).get(space)) and @next_serial == old @next_serial
   claim not @has(space) and @differs_only_in(old self, space)
