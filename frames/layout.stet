@@ -125,11 +125,6 @@ pub proof fn share_higher_entries(a: Address, b: Address, low: Level, high: Leve
   if low < high { share_higher_entries(a, b, low + 1, high) }
 }
 
-pub proof fn same_entry_is_in_range(address: Address, other: Int, level: Level) {
-  require position(other, level) == position(address, level)
-  claim 0 <= other < address_limit
-}
-
 pub proof fn pages_nest(address: Address, level: Level) {
   require level < root_level
   claim page_within(address, level + 1)
@@ -190,11 +185,6 @@ pub spec fn byte_span(address: Address) -> Span { Span { start: address, end: ad
 pub spec fn is_boundary(address: Int, level: Level) -> Bool {
   opaque
   (address & (coverage(level) - 1)) == 0
-}
-
-pub proof fn positions_rise(low: Address, high: Address, level: Level) {
-  require low <= high
-  claim position(low, level) <= position(high, level)
 }
 
 pub proof fn Span.touches_its_addresses(self, address: Address, level: Level) {

@@ -156,13 +156,6 @@ proof fn Frames.page_ends_way(
   sights.confined_changes_add_up(first.graph, opened.graph, @graph, probe.at(top_level - 1), probe)
 }
 
-pub proof fn Frames.is_already_ready(self, scope: Probe, page: Int) {
-  require @is_at_rest(),
-    sight(@graph, scope.at(0)).target == :page(page),
-    not is_common(@graph, scope.at(0))
-  claim @has_readied(self, scope, page)
-}
-
 pub proof fn Frames.way_leads_to_page(
   self,
   first: Frames,
