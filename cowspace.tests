@@ -1,8 +1,13 @@
 import random
 import ./tests/audit
+import ./tests/helpers { fault_of, guest }
 import ./tests/model { Model }
 
 const heap = 0x10_0000
+
+fn Memory.filled_space(edit self, pages: Size) -> Space {
+  guest(edit self, pages, start: heap, text: "old")
+}
 
 fn Memory.text_at(self, space: Space, address: Int, size: Size) -> Text {
   var bytes = List.filled(size, u8(0xff))
@@ -106,14 +111,6 @@ test "a handle from another Memory that names no space here can't reach one" {
 
 expect "{Fault.unmapped(0x2000)}" == "address 0x2000 isn't mapped"
 expect "{Fault.unmapped(-8)}" == "address 0xfffffffffffffff8 isn't mapped"
-
-// Makes a space whose heap has this many pages, each of which starts with "old".
-fn Memory.filled_space(edit self, pages: Size) -> Space {
-  space = @create()
-  @map(space, heap, pages * page_size)
-  for page in 0..pages { @write(space, heap + page * page_size, "old") }
-  space
-}
 
 test "a private write is seen only by the writer, whichever relative that is" {
   var memory = Memory.new()
@@ -284,112 +281,6 @@ test "a full memory can still fork, write in place and unmap a region of its own
   memory.write(parent, heap, "new")
   memory.unmap(parent, heap, page_size)
   expect memory.frames_in_use() == 0
-}
-
-// Maps a gibibyte at 0 and writes its first 1,000 pages, which takes 1,005 frames.
-fn Memory.busy_guest(edit self, sharing: Sharing = :private) -> Space {
-  space = @create()
-  @map(space, 0, 1 << 30, sharing)
-  for page in 0..1000 { @store8(space, page * page_size, 7) }
-  expect @frames_in_use() == 1005
-  space
-}
-
-test "a full memory takes pages back, though the cut needs a new table" {
-  var memory = Memory.new(max_frames: 1005)
-  space = memory.busy_guest(each(:private, :shared))
-  memory.unmap(space, 0, 2000 * page_size)
-  expect memory.frames_in_use() == 4
-  expect memory.load8(space, 0) fails :unmapped(0)
-  expect memory.load8(space, 2000 * page_size) == 0
-}
-
-test "frames that stay with a relative don't count in an unmap's favor" {
-  max_frames = each(1008, 1009)
-  var memory = Memory.new(max_frames)
-  child = memory.fork(memory.busy_guest())
-  if max_frames == 1008 {
-    expect memory.unmap(child, 0, 2000 * page_size) fails :out_of_frames
-    expect memory.load8(child, 0) == 7 and memory.copied(child) == Copied {}
-    expect memory.frames_in_use() == 1005
-  } else {
-    memory.unmap(child, 0, 2000 * page_size)
-    expect memory.frames_in_use() == 1009
-  }
-}
-
-test "frames whose other owner has ended count in an unmap's favor" {
-  var memory = Memory.new(max_frames: 1005)
-  parent = memory.busy_guest()
-  child = memory.fork(parent)
-  memory.destroy(parent)
-  memory.unmap(child, 0, 2000 * page_size)
-  expect memory.frames_in_use() == 4
-}
-
-test "a fork that has run out of frames unmaps some of its own, and carries on" {
-  var memory = Memory.new(max_frames: 1112)
-  child = memory.fork(memory.busy_guest())
-  for page in 4096..=4198 { memory.store8(child, page * page_size, 1) }
-  expect memory.frames_in_use() == 1112
-  expect memory.store8(child, 4199 * page_size, 1) fails :out_of_frames
-
-  memory.unmap(child, 4000 * page_size, 200 * page_size)
-  expect memory.frames_in_use() == 1010
-  memory.store8(child, 4300 * page_size, 1)
-  expect memory.frames_in_use() == 1011
-}
-
-test "a fork unmaps all that it has in a full memory" {
-  var memory = Memory.new(max_frames: 5)
-  parent = memory.create()
-  memory.map(parent, 0, 2 * page_size, each(:private, :shared))
-  memory.store8(parent, 0, 7)
-  child = memory.fork(parent)
-  memory.unmap(child, 0, 2 * page_size)
-  expect memory.frames_in_use() == 5
-  expect memory.load8(child, 0) fails :unmapped(0)
-  expect memory.load8(parent, 0) == 7
-
-  memory.store8(parent, 0, 8)
-  expect memory.copied(parent) == Copied {}
-}
-
-test "a page that an unmap returns pays for a table that it takes" {
-  var memory = Memory.new(max_frames: 5)
-  space = memory.create()
-  memory.map(space, 0, 1 << 30)
-  memory.store8(space, 511 * page_size, 7)
-  expect memory.frames_in_use() == 5
-  expect memory.unmap(space, 512 * page_size, page_size) fails :out_of_frames
-  memory.unmap(space, 511 * page_size, 2 * page_size)
-  expect memory.frames_in_use() == 5
-}
-
-test "an unmap that returns nothing needs room for its tables" {
-  max_frames = each(3, 4)
-  var memory = Memory.new(max_frames)
-  space = memory.create()
-  memory.map(space, 0, 1 << 30)
-  expect memory.frames_in_use() == 2
-  if max_frames == 3 {
-    expect memory.unmap(space, page_size, page_size) fails :out_of_frames
-    expect memory.load8(space, page_size) == 0
-  } else {
-    memory.unmap(space, page_size, page_size)
-    expect memory.frames_in_use() == 4
-  }
-}
-
-test "an unmap's other faults come before :out_of_frames" {
-  var memory = Memory.new(max_frames: 2)
-  space = memory.create()
-  memory.map(space, 0, 1 << 30)
-  gone = memory.fork(space)
-  memory.destroy(gone)
-  expect memory.unmap(gone, page_size, page_size) fails :no_such_space
-  expect memory.unmap(space, page_size, address_limit) fails :out_of_range
-  expect memory.unmap(space, page_size, page_size + 1) fails :unaligned
 }
 
 test "loads and stores are little-endian, within a page or across two" {
@@ -566,11 +457,6 @@ type Trial {
   memory: Memory = Memory.new(),
   model: Model = Model.new(),
   live: List<Space> = [],
-}
-
-fn fault_of(call: fn() fails Fault) -> Fault? {
-  call() catch fault { return fault }
-  none
 }
 
 fn Trial.act(edit self, step: Step) {

@@ -1,14 +1,7 @@
 // Discarding pages, as a user of the package sees it.
 
-import cowspace { Copied, Memory, Rights, Sharing, Space, address_limit, page_size }
-
-// Makes a space that maps its first pages, and has 1 in the first, 2 in the next, and so on.
-fn guest(edit memory: Memory, pages: Size, sharing: Sharing = :private) -> Space {
-  space = memory.create()
-  memory.map(space, 0, pages * page_size, sharing)
-  for page in 0..pages { memory.store64(space, page * page_size, u64(page + 1)) }
-  space
-}
+import cowspace { Copied, Memory, Rights, Space, address_limit, page_size }
+import ./helpers { guest }
 
 fn loads(edit memory: Memory, space: Space, pages: [Int]) -> List<u64> {
   pages.map(page => memory.load64(space, page * page_size))
@@ -114,7 +107,7 @@ test "untouched pages are discarded for nothing, though their tables have writte
   expect memory.frames_in_use() == 5 and memory.copied(child) == Copied {}
 }
 
-test "a discard returns the tables inside its range, even those that earlier ones emptied" {
+test "a discard of a whole region leaves none of its tables, whatever was discarded before" {
   var memory = Memory.new()
   space = memory.create()
   memory.map(space, 0, 1 << 30, each(:private, :shared))

@@ -1,6 +1,7 @@
 // The rights of pages, as a user of the package sees them.
 
 import cowspace { Copied, Fault, Memory, PageInfo, Rights, Space, address_limit, page_size }
+import ./helpers { guest }
 
 const no_rights = Rights {}
 const read_only = Rights { read: true }
@@ -8,18 +9,10 @@ const write_only = Rights { write: true }
 const execute_only = Rights { execute: true }
 const read_write = Rights { read: true, write: true }
 
-// Makes a space that maps its first pages, and has 7 at address 0.
-fn guest(edit memory: Memory, pages: Size = 1) -> Space {
-  space = memory.create()
-  memory.map(space, 0, pages * page_size)
-  memory.store8(space, 0, 7)
-  space
-}
-
 test "a change of rights takes effect at the next access, and an unmap leaves none behind" {
   var memory = Memory.new()
-  space = guest(edit memory)
-  expect memory.load8(space, 0) == 7
+  space = guest(edit memory, 1)
+  expect memory.load8(space, 0) == 1
   memory.protect(space, 0, page_size, no_rights)
   expect memory.load8(space, 0) fails :forbidden(0)
   expect memory.store8(space, 0, 8) fails :forbidden(0)
@@ -40,7 +33,7 @@ test "a change of rights takes effect at the next access, and an unmap leaves no
 
 test "a fork starts with its parent's rights, and then each has its own" {
   var memory = Memory.new()
-  parent = guest(edit memory)
+  parent = guest(edit memory, 1)
   memory.protect(parent, 0, page_size, read_only)
   child = memory.fork(parent)
   expect memory.store8(child, 0, 8) fails :forbidden(0)
@@ -49,7 +42,7 @@ test "a fork starts with its parent's rights, and then each has its own" {
   memory.protect(child, 0, page_size, read_write)
   expect memory.copied(child) == Copied { tables: 4 }
   memory.store8(child, 0, 8)
-  expect memory.copied(child).pages == 1 and memory.load8(parent, 0) == 7
+  expect memory.copied(child).pages == 1 and memory.load8(parent, 0) == 1
   expect memory.store8(parent, 0, 9) fails :forbidden(0)
 
   memory.protect(parent, 0, page_size, read_write)
@@ -59,19 +52,19 @@ test "a fork starts with its parent's rights, and then each has its own" {
 
 test "a space that takes a destroyed one's slot doesn't get its rights" {
   var memory = Memory.new()
-  (parent, gone) = (guest(edit memory), guest(edit memory))
+  (parent, gone) = (guest(edit memory, 1), guest(edit memory, 1))
   memory.protect(gone, 0, page_size, no_rights)
   memory.destroy(gone)
   expect memory.frames_in_use() == 5
-  next = if each(true, false) { memory.fork(parent) } else { guest(edit memory) }
+  next = if each(true, false) { memory.fork(parent) } else { guest(edit memory, 1) }
   expect memory.protect(gone, 1, address_limit, no_rights) fails :no_such_space
   expect memory.query(gone, 0) fails :no_such_space
-  expect memory.load8(next, 0) == 7
+  expect memory.load8(next, 0) == 1
 }
 
 test "a range must be whole pages that are in range and mapped" {
   var memory = Memory.new()
-  space = guest(edit memory)
+  space = guest(edit memory, 1)
   memory.map(space, 3 * page_size, page_size)
   memory.map(space, page_size, page_size, :shared)
   expect memory.protect(space, 0, 4 * page_size, read_only) fails :unmapped(8192)
@@ -220,12 +213,12 @@ test "no right implies another, even once a page is remembered" {
 
 test "a fetch sees the store that has just copied its page" {
   var memory = Memory.new()
-  parent = guest(edit memory)
+  parent = guest(edit memory, 1)
   memory.protect(parent, 0, page_size, Rights { write: true, execute: true })
   child = memory.fork(parent)
-  expect fetched(edit memory, child, 0, 1) == [7]
+  expect fetched(edit memory, child, 0, 1) == [1]
   memory.store8(child, 0, 8)
-  expect fetched(edit memory, child, 0, 1) == [8] and fetched(edit memory, parent, 0, 1) == [7]
+  expect fetched(edit memory, child, 0, 1) == [8] and fetched(edit memory, parent, 0, 1) == [1]
 
   memory.destroy(child)
   expect fetched(edit memory, child, 0, each(0, 1)) fails :no_such_space

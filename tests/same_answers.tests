@@ -2,6 +2,7 @@
 
 import cowspace { Fault, Memory, PageInfo, Rights, Sharing, Space, address_limit, page_size }
 import random
+import ./helpers { fault_of }
 import ./plain/memory { PlainMemory }
 import ./plain/protections { read_write }
 
@@ -10,11 +11,6 @@ type Pair { fast: Memory, plain: PlainMemory, spaces: List<Space> = [], live: Li
 
 fn Pair.new(max_frames: Int) -> Pair {
   Pair { fast: Memory.new(max_frames), plain: PlainMemory.new(max_frames) }
-}
-
-fn fault_of(call: fn() fails Fault) -> Fault? {
-  call() catch fault { return fault }
-  none
 }
 
 fn Pair.compare(

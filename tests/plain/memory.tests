@@ -1,6 +1,6 @@
-// The package as it was before it was tuned, less its shortcuts. A table is an array of 512
-// entries, and every access walks from the root. The package has to give the same answers, down to
-// the count of tables and the call that runs out of frames.
+// A plain version of the package, with no shortcuts. A table is an array of 512 entries, and every
+// access walks from the root. The package has to give the same answers, down to the count of tables
+// and the call that runs out of frames.
 
 import cowspace { Copied, Fault, PageInfo, Rights, Sharing }
 import ./frames { Entry, Frames }
