@@ -1,6 +1,8 @@
 // What several files of tests need.
 
-import cowspace { Fault, Memory, Sharing, Space, page_size }
+import cowspace { Fault, Memory, Rights, Sharing, Space, page_size }
+
+pub const read_write = Rights { read: true, write: true }
 
 pub fn fault_of(call: fn() fails Fault) -> Fault? {
   call() catch fault { return fault }

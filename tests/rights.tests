@@ -1,13 +1,12 @@
 // The rights of pages, as a user of the package sees them.
 
 import cowspace { Copied, Fault, Memory, PageInfo, Rights, Space, address_limit, page_size }
-import ./helpers { guest }
+import ./helpers { guest, read_write }
 
 const no_rights = Rights {}
 const read_only = Rights { read: true }
 const write_only = Rights { write: true }
 const execute_only = Rights { execute: true }
-const read_write = Rights { read: true, write: true }
 
 test "a change of rights takes effect at the next access, and an unmap leaves none behind" {
   var memory = Memory.new()
