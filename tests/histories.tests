@@ -2,7 +2,7 @@
 
 import cowspace { Fault, Memory, PageInfo, Rights, Sharing, Space }
 import random
-import ./choices { any_rights }
+import ./choices { any_of, any_rights, any_sharing, total_weight, weighted }
 import ./helpers { fault_of, read_write }
 import ./model { Model }
 
@@ -193,25 +193,51 @@ test "it agrees with a model that copies everything" (steps: List<Step>) {
   run_trial(steps, enough_with_rights)
 }
 
-// Generated lists are short, and seldom write to a page that a relative has. These stay among five
-// landmarks, and are mostly writes.
-fn busy_steps(seed: u64) -> List<Step> {
-  var rng = random.new(seed)
+type Call = fork | destroy | map | unmap | unmap_to_next_landmark | write | protect | discard
+
+// Generated lists are short, and seldom write to a page that a relative has. These are long, stay
+// among five landmarks, and have more writes than anything else.
+fn busy_steps(seed: u64, names_rights: Bool = false, discards: Bool = false) -> List<Step> {
+  calls: List<(Call, Int)> = [
+    (:fork, 2),
+    (:destroy, 1),
+    (:map, 4),
+    (:unmap, 1),
+    (:unmap_to_next_landmark, 1),
+    (:write, 7),
+    (:protect, if names_rights { 6 } else { 0 }),
+    (:discard, if discards { 6 } else { 0 }),
+  ]
+
+  var rng = random.new(seed), edges = List<Landmark>(), steps = List<Step>()
   places = List.filled_by(5, _ => rng.below(landmarks.size))
-  List.filled_by(80, _ => {
-    (a, b) = (places[rng.below(5)], places[rng.below(5)])
-    action: Action = match rng.below(16) {
-      0 | 1 => :fork
-      2 => :destroy
-      3 | 4 => :map(a, b, :private, read_write)
-      5 | 6 => :map(a, b, :shared, read_write)
-      7 => :unmap(a, b)
-      8 => :unmap(a, (a + 1) % landmarks.size)
-      else => :write(a, rng.below(9), u64(rng.below(1 << 62)))
+  for _ in 0..5 * total_weight(calls) {
+    (a, b) = (any_of(edit rng, places), any_of(edit rng, places))
+
+    // A change of rights or a discard is refused at any gap, so it goes by earlier steps' edges.
+    (first, second) = (rng.choice(edges) else a, rng.choice(edges) else b)
+    rights = if names_rights { any_rights(edit rng) } else { read_write }
+    action: Action = match weighted(edit rng, calls) {
+      :fork => :fork
+      :destroy => :destroy
+      :map => :map(a, b, any_sharing(edit rng), rights)
+      :unmap => :unmap(a, b)
+      :unmap_to_next_landmark => :unmap(a, (a + 1) % landmarks.size)
+      :write => :write(a, rng.below(9), u64(rng.below(1 << 62)))
+      :protect => :protect(first, second, rights)
+      :discard => :discard(first, second)
     }
 
-    Step { pick: u8(rng.below(256)), action }
-  })
+    // Those are at the ends and the middle of each map, and just past some writes.
+    if action is :map(_, _, _, _) { edges.extend([a, b, (a + b) / 2]) }
+    if action is :write(_, _, _) and rng.below(4) == 0 {
+      edges.push(min(a + 1, landmarks.size - 1))
+    }
+
+    steps.push(Step { pick: u8(rng.below(256)), action })
+  }
+
+  steps
 }
 
 test "a busy family agrees with the model" (seed: u64) { run_trial(busy_steps(seed)) }
@@ -222,42 +248,8 @@ test "a family that's short of frames agrees with a model that skips the refused
   run_trial(busy_steps(seed), max_spare: 4)
 }
 
-// Gives each map some rights, and now and then changes those of a range that has been mapped.
-fn with_rights(steps: [Step], seed: u64) -> List<Step> {
-  var rng = random.new(seed), edges = List<Landmark>(), varied = List<Step>()
-  for step in steps {
-    if step.action is :map(a, b, sharing, _) {
-      edges.extend([a, b, (a + b) / 2])
-      varied.push(Step { ..step, action: :map(a, b, sharing, any_rights(edit rng)) })
-    } else {
-      varied.push(step)
-    }
-
-    if rng.below(3) == 0 and rng.choice(edges) is some(a) and rng.choice(edges) is some(b) {
-      varied.push(Step { ..step, action: :protect(a, b, any_rights(edit rng)) })
-    }
-  }
-
-  varied
-}
-
 test "a family that varies its rights agrees with the model" (seed: u64, is_short: Bool) {
-  run_trial(with_rights(busy_steps(seed), seed), if is_short { 6 } else { enough_with_rights })
-}
-
-// Now and then discards a range whose edges are those of a map, or are beside a write.
-fn with_discards(steps: [Step], seed: u64) -> List<Step> {
-  var rng = random.new(seed), edges = List<Landmark>(), varied = List<Step>()
-  for step in steps {
-    varied.push(step)
-    if step.action is :map(a, b, _, _) { edges.extend([a, b]) }
-    if step.action is :write(a, _, _) and rng.below(4) == 0 { edges.push(min(a + 1, 15)) }
-    if rng.below(3) == 0 and rng.choice(edges) is some(a) and rng.choice(edges) is some(b) {
-      varied.push(Step { pick: u8(rng.below(256)), action: :discard(a, b) })
-    }
-  }
-
-  varied
+  run_trial(busy_steps(seed, names_rights: true), if is_short { 6 } else { enough_with_rights })
 }
 
 test "a family that discards pages agrees with the model" (
@@ -265,6 +257,6 @@ test "a family that discards pages agrees with the model" (
   names_rights: Bool,
   is_short: Bool,
 ) {
-  steps = if names_rights { with_rights(busy_steps(seed), seed) } else { busy_steps(seed) }
-  run_trial(with_discards(steps, seed), if is_short { 3 } else { enough_with_rights })
+  steps = busy_steps(seed, names_rights, discards: true)
+  run_trial(steps, if is_short { 3 } else { enough_with_rights })
 }
