@@ -2,7 +2,7 @@
 
 import cowspace { Fault, Memory, PageInfo, Rights, Sharing, Space, address_limit, page_size }
 import random
-import ./choices { any_rights }
+import ./choices { Shape, any_of, any_range, any_rights, any_sharing, weighted }
 import ./helpers { fault_of }
 import ./plain/memory { PlainMemory }
 import ./plain/protections { read_write }
@@ -147,40 +147,124 @@ fn noise(edit rng: random.Rng, size: Size) -> List<u8> {
 
 // The start of a page that's at or beside a multiple of some power of two, not far from `base`.
 fn place_near(edit rng: random.Rng, base: Int, max_bits: Int) -> Int {
-  page = (base ^ (rng.below(8) << rng.below(max_bits))) + [0, 0, 1, -1][rng.below(4)]
+  page = (base ^ (rng.below(8) << rng.below(max_bits))) + any_of(edit rng, [0, 0, 1, -1])
   page * page_size
 }
 
 const access_sizes = [1, 2, 4, 8, 8, 8, 8, 0, 3, page_size, 3 * page_size + 5]
+const long_write_pages = [8, 9, 17, 70]
 
-// The calls stay among six places, so that they often meet. A few go to spaces that have ended.
-fn run_history(seed: u64, max_frames: Int, names_rights: Bool = false) {
-  var rng = random.new(seed), pair = Pair.new(max_frames)
-  base = [0, 0, (address_limit / page_size) - 1, rng.below(1 << 20) << 16][rng.below(4)]
+// A `remap` unmaps a range, and then maps it afresh.
+type Call =
+  | fork
+  | destroy
+  | map
+  | unmap
+  | remap
+  | protect
+  | discard
+  | write
+  | long_write
+  | read
+  | fetch
+  | query
+
+// What a history is made of. Each call, and each shape of a call's range, comes with its weight.
+data Recipe {
+  calls: List<(Call, Int)>,
+  shapes: List<(Shape, Int)> = [(:between_places, 3), (:some_pages, 1)],
+  steps: Size = 240,
+  names_rights: Bool = false,
+  starts_all_mapped: Bool = false,
+  checks_family_each_step: Bool = false,  // This fills the TLB, so other histories leave it out.
+}
+
+const plain_recipe = Recipe {
+  calls: [
+    (:fork, 3),
+    (:destroy, 2),
+    (:map, 6),
+    (:unmap, 2),
+    (:write, 10),
+    (:long_write, 1),
+    (:read, 11),
+  ],
+}
+
+const rights_recipe = Recipe {
+  calls: plain_recipe.calls + [(:protect, 8), (:fetch, 6), (:query, 2)],
+  names_rights: true,
+}
+
+// A discard is refused at any gap, so these spaces have none.
+const discard_recipe = Recipe {
+  calls: [
+    (:fork, 2),
+    (:destroy, 3),
+    (:remap, 2),
+    (:protect, 1),
+    (:discard, 4),
+    (:write, 4),
+    (:long_write, 1),
+  ],
+  shapes: [(:between_places, 2), (:some_pages, 1), (:block, 1)],
+  steps: 120,
+  starts_all_mapped: true,
+  checks_family_each_step: true,
+}
+
+// Makes one call at the places `a` and `b`. A few calls go to spaces that have ended.
+fn Pair.take_step(edit self, edit rng: random.Rng, recipe: Recipe, a: Int, b: Int) {
+  living = any_of(edit rng, @live)
+  who = if rng.below(16) == 0 { rng.below(@spaces.size) } else { living }
+  shape = weighted(edit rng, recipe.shapes)
+  (start, size) = any_range(edit rng, shape, a, b)
+  address = a - any_of(edit rng, [0, 0, 0, -8, 1, 3, 7, 8])
+  access_size = any_of(edit rng, access_sizes)
+  rights = if recipe.names_rights { some(any_rights(edit rng)) } else { none }
+  match weighted(edit rng, recipe.calls) {
+    :fork => _ = @fork(living)
+    :destroy => if @live.size > 1 { @destroy(who) }
+    :map => @map(who, start, size, any_sharing(edit rng), rights)
+    :unmap => @unmap(who, start, size)
+    :remap => {
+      @unmap(who, start, size)
+      @map(who, start, size, any_sharing(edit rng), rights)
+    }
+    :protect => @protect(who, start, size, any_rights(edit rng))
+    :discard => @discard(who, start, size)
+    :write => @write(who, address, noise(edit rng, access_size))
+    :long_write => {
+      pages = any_of(edit rng, long_write_pages)
+      @write(who, a, noise(edit rng, pages * page_size))
+    }
+    :read => @read(who, address, access_size)
+    :fetch => @read(who, address, access_size, is_fetch: true)
+    :query => @query(who, address)
+  }
+}
+
+fn Pair.check_family(edit self, a: Int, b: Int) {
+  for who in copy @live {
+    @read(who, a, 8)
+    @read(who, b, 8)
+    @query(who, a)
+  }
+}
+
+// The calls stay among six places, so that they often meet.
+fn run_history(seed: u64, recipe: Recipe, max_frames: Int?) {
+  var rng = random.new(seed), pair = Pair.new(max_frames else (1 << 32))
+  elsewhere = rng.below(1 << 20) << 16
+  base = any_of(edit rng, [0, 0, (address_limit / page_size) - 1, elsewhere])
   max_bits = 4 + rng.below(32)
   places = List.filled_by(6, _ => place_near(edit rng, base, max_bits))
-  for _ in 0..200 {
-    living = if pair.live.is_empty() { pair.create() } else { pair.live[rng.below(pair.live.size)] }
-    who = if rng.below(16) == 0 { rng.below(pair.spaces.size) } else { living }
-    (a, b) = (places[rng.below(6)], places[rng.below(6)])
-    address = a - [0, 0, 0, -8, 1, 3, 7, 8][rng.below(8)]
-    size = access_sizes[rng.below(access_sizes.size)]
-    rights = if names_rights { some(any_rights(edit rng)) } else { none }
-    match rng.below(if names_rights { 46 } else { 32 }) {
-      0 | 1 => _ = pair.fork(living)
-      2 | 3 if pair.live.size > 2 => pair.destroy(who)
-      2..=5 => pair.map(who, min(a, b), (a - b).abs(), :private, rights)
-      6..=8 => pair.map(who, min(a, b), (a - b).abs(), :shared, rights)
-      9 => pair.unmap(who, min(a, b), (a - b).abs())
-      10 => pair.unmap(who, a, page_size << rng.below(10))
-      11 => pair.write(who, a, noise(edit rng, [8, 17, 70][rng.below(3)] * page_size))
-      12..=20 => pair.write(who, address, noise(edit rng, size))
-      21..=31 => pair.read(who, address, size)
-      32..=34 => pair.protect(who, min(a, b), (a - b).abs(), any_rights(edit rng))
-      35..=37 => pair.protect(who, a, page_size << rng.below(10), any_rights(edit rng))
-      38 | 39 => pair.query(who, address)
-      else => pair.read(who, address, size, is_fetch: true)
-    }
+  first = pair.create()
+  if recipe.starts_all_mapped { pair.map(first, 0, address_limit, any_sharing(edit rng)) }
+  for _ in 0..recipe.steps {
+    (a, b) = (any_of(edit rng, places), any_of(edit rng, places))
+    pair.take_step(edit rng, recipe, a, b)
+    if recipe.checks_family_each_step { pair.check_family(a, b) }
   }
 
   for who in 0..pair.spaces.size {
@@ -191,55 +275,31 @@ fn run_history(seed: u64, max_frames: Int, names_rights: Bool = false) {
 }
 
 test "a generated history has the plain version's answers" (seed: u64) {
-  run_history(seed, max_frames: 1 << 32)
+  run_history(seed, plain_recipe, max_frames: none)
 }
 
 test "a history that's short of frames has the plain version's answers" (seed: u64, limit: u8) {
-  run_history(seed, max_frames: Int(limit) % 48)
+  run_history(seed, plain_recipe, max_frames: Int(limit) % 48)
 }
 
 test "a history that names rights has the plain version's answers" (seed: u64, limit: u8?) {
-  run_history(seed, limit.map(frames => Int(frames) % 64) else (1 << 32), names_rights: true)
+  run_history(seed, rights_recipe, max_frames: limit.map(frames => Int(frames) % 64))
 }
 
-// A discard is refused at any gap, so these spaces have none. They map all of their addresses, and
-// then map parts afresh, as private or as shared.
 test "a history of discards has the plain version's answers" (seed: u64, limit: u8?) {
-  var rng = random.new(seed), pair = Pair.new(limit.map(n => 8 + Int(n) % 40) else (1 << 32))
-  max_bits = 4 + rng.below(30)
-  places = List.filled_by(6, _ => max(place_near(edit rng, 0, max_bits), 0))
-  pair.map(pair.create(), 0, address_limit, Sharing.all[rng.below(2)])
-  for _ in 0..80 {
-    who = pair.live[rng.below(pair.live.size)]
-    (a, b) = (places[rng.below(6)], places[rng.below(6)])
-    block = page_size << rng.below(37)
-    (start, size) = match rng.below(4) {
-      0 => (a, page_size << rng.below(10))
-      1 => (a - a % block, block)
-      else => (min(a, b), (a - b).abs())
-    }
-
-    match rng.below(16) {
-      0 | 1 => _ = pair.fork(who)
-      2..=4 if pair.live.size > 1 => pair.destroy(who)
-      5 | 6 => {
-        pair.unmap(who, start, size)
-        pair.map(who, start, size, Sharing.all[rng.below(2)])
-      }
-      7 => pair.protect(who, start, size, any_rights(edit rng))
-      8..=11 => pair.discard(who, start, size)
-      else => pair.write(who, a, noise(edit rng, [8, 8, 9 * page_size][rng.below(3)]))
-    }
-
-    for other in copy pair.live {
-      pair.read(other, a, 8)
-      pair.read(other, b, 8)
-      pair.query(other, a)
-    }
-  }
-
-  pair.finish()
+  run_history(seed, discard_recipe, max_frames: limit.map(frames => 8 + Int(frames) % 40))
 }
+
+type Breaking = fork | destroy | unmap | remap | discard | write
+
+const breakings: List<(Breaking, Int)> = [
+  (:fork, 1),
+  (:destroy, 1),
+  (:unmap, 1),
+  (:remap, 1),
+  (:discard, 1),
+  (:write, 4),
+]
 
 test "a region that was filled in order has the plain version's answers as it's broken up" (
   seed: u64,
@@ -255,19 +315,19 @@ test "a region that was filled in order has the plain version's answers as it's 
   pair.write(program, start, bytes)
 
   for _ in 0..40 {
-    who = pair.live[rng.below(pair.live.size)]
+    who = any_of(edit rng, pair.live)
     address = start + rng.below(pages) * page_size
     pair.read(who, address, 8)
-    match rng.below(9) {
-      0 => _ = pair.fork(who)
-      1 if pair.live.size > 1 => pair.destroy(who)
-      2 => pair.unmap(who, address, page_size << rng.below(4))
-      3 => {
+    match weighted(edit rng, breakings) {
+      :fork => _ = pair.fork(who)
+      :destroy => if pair.live.size > 1 { pair.destroy(who) }
+      :unmap => pair.unmap(who, address, page_size << rng.below(4))
+      :remap => {
         pair.unmap(who, address, page_size)
         pair.map(who, address, page_size)
       }
-      4 => pair.discard(who, address, page_size << rng.below(8))
-      else => pair.write(who, address, noise(edit rng, 8))
+      :discard => pair.discard(who, address, page_size << rng.below(8))
+      :write => pair.write(who, address, noise(edit rng, 8))
     }
 
     for other in copy pair.live {
