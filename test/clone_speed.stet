@@ -1,12 +1,9 @@
 // A clone's discard or change of rights takes no time for the pages that stay with its parent.
 import cowspace { Fault, Memory, Rights, Space, page_size }
 import random
+import ./checks { best_time, insist }
 
 const heap_pages = 1 << 17
-
-fn insist(holds: Bool, rule: Str) {
-  if not holds { panic("broken: {rule}") }
-}
 
 type Call = discard | take_right | keep_rights
 
@@ -66,18 +63,6 @@ fn Layout.build(self, edit memory: Memory, pages: Size) -> Space {
   space
 }
 
-// The best of many short batches, which a busy machine hardly changes.
-fn best_time(job: fn() fails Fault) -> Duration {
-  var best = 1h
-  for _ in 0..30 {
-    start = Clock.monotonic()
-    for _ in 0..20 { job() }
-    best = min(best, Clock.monotonic() - start)
-  }
-
-  best
-}
-
 // Times each call in a clone: on all of the heap, on all but its ends, and on just its first page.
 // The memory is short of frames, so a discard has to count those that it needs.
 fn Layout.times(self, pages: Size) -> List<Duration> {
@@ -86,7 +71,7 @@ fn Layout.times(self, pages: Size) -> List<Duration> {
   parent = @build(edit memory, pages)
   for (first, end) in [(0, pages), (1, pages - 1), (0, 1)] {
     for call in Call.all {
-      times.push(best_time(() => {
+      times.push(best_time(batches: 30, calls_per_batch: 20, call: () => {
         child = memory.fork(parent)
         call.make(edit memory, child, first * page_size, (end - first) * page_size)
         memory.destroy(child)

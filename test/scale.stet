@@ -1,29 +1,14 @@
 // The package at its real size: ten thousand live clones of a program that has written a gibibyte,
 // a line of a hundred thousand generations, a gibibyte that's unmapped in a full memory, one whose
 // rights are changed, and some that are discarded.
-import cowspace { Copied, Fault, Memory, Rights, Sharing, Space, address_limit, page_size }
+import cowspace { Copied, Memory, Rights, Sharing, Space, address_limit, page_size }
+import ./checks { best_time, insist }
 
 const pages = 1 << 18
 
-fn insist(holds: Bool, rule: Str) {
-  if not holds { panic("broken: {rule}") }
-}
-
-// The best of many short batches, which a busy machine hardly changes.
-fn best_time(call: fn() fails Fault) -> Duration {
-  var best = 1h
-  for _ in 0..200 {
-    start = Clock.monotonic()
-    for _ in 0..1000 { call() }
-    best = min(best, Clock.monotonic() - start)
-  }
-
-  best
-}
-
 // A load comes before each fork, so that the fork has lines in the TLB to drop.
 fn fork_time(edit memory: Memory, parent: Space) -> Duration {
-  best_time(() => {
+  best_time(batches: 200, calls_per_batch: 1000, call: () => {
     _ = memory.load8(parent, 0)
     memory.destroy(memory.fork(parent))
   })
@@ -45,7 +30,7 @@ fn full_unmap_time(page_count: Int, sharing: Sharing) -> Duration {
   program = memory.create()
   memory.map(program, 0, size, sharing)
   for address in 0..size by page_size { memory.store8(program, address, 1) }
-  best_time(() => {
+  best_time(batches: 200, calls_per_batch: 1000, call: () => {
     child = memory.fork(program)
     var is_refused = false
     memory.unmap(child, page_size, size - page_size) catch :out_of_frames { is_refused = true }
@@ -140,26 +125,26 @@ fn discard_between_shared_pages() {
   }
 }
 
-fn main() {
-  discard_between_shared_pages()
-  for sharing in Sharing.all {
-    discard_a_gibibyte(sharing)
-    discard_all_addresses(sharing)
-    protect_a_gibibyte(sharing)
-    insist(
-      full_unmap_time(pages, sharing) <= full_unmap_time(2, sharing) * 5,
-      "an unmap's time doesn't grow with what stays with a relative",
-    )
-  }
+fn unmap_in_a_full_memory(sharing: Sharing) {
+  insist(
+    full_unmap_time(pages, sharing) <= full_unmap_time(2, sharing) * 5,
+    "an unmap's time doesn't grow with what stays with a relative",
+  )
+}
 
-  var memory = Memory.new()
+// Each page has its own number. A region for each shows that forks don't slow down with the number
+// of regions.
+fn large_program(edit memory: Memory) -> Space {
   program = memory.create()
   for page in 0..pages {
-    // A region for each page shows that forks don't slow down with the number of regions.
     memory.map(program, page * page_size, page_size)
     memory.store64(program, page * page_size, u64(page))
   }
 
+  program
+}
+
+fn run_ten_thousand_clones(edit memory: Memory, program: Space) {
   before = memory.frames_in_use()
   clones = List.filled_by(10_000, _ => memory.fork(program))
   insist(memory.frames_in_use() == before, "a fork takes no frame")
@@ -176,7 +161,10 @@ fn main() {
     insist(memory.copied(clone) == Copied { pages: 1, tables: 4 }, "a clone reports its copies")
     memory.destroy(clone)
   }
+}
 
+// This destroys the program, whose pages pass from each generation to the next.
+fn run_a_line_of_heirs(edit memory: Memory, program: Space) {
   var heir = copy program
   for generation in 0..100_000 {
     memory.destroy(replace(edit heir, memory.fork(heir)))
@@ -186,4 +174,20 @@ fn main() {
 
   memory.destroy(heir)
   insist(memory.frames_in_use() == 0, "every frame is returned")
+}
+
+fn main() {
+  discard_between_shared_pages()
+  for sharing in Sharing.all {
+    discard_a_gibibyte(sharing)
+    discard_all_addresses(sharing)
+    protect_a_gibibyte(sharing)
+    unmap_in_a_full_memory(sharing)
+  }
+
+  // These two share a program, so that the heirs would also show any count that a clone had left.
+  var memory = Memory.new()
+  program = large_program(edit memory)
+  run_ten_thousand_clones(edit memory, program)
+  run_a_line_of_heirs(edit memory, program)
 }
