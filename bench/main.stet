@@ -1,15 +1,6 @@
 // Times each kind of call, on spaces of several sizes in which every page has been written.
-import cowspace { Fault, Memory, Space, page_size }
-
-fn time(name: Str, calls: Int, call: fn(Int) fails Fault) {
-  start = Clock.monotonic()
-  for number in 0..calls { call(number) }
-  nanoseconds = (Clock.monotonic() - start).float_seconds() * 1e9 / F64(calls)
-  Console.print("  {name.pad_end(28)}{nanoseconds.to_fixed(1).pad_start(9)} ns")
-}
-
-// An aligned address that's far from the last one. The size must be a power of two.
-fn scattered(number: Int, size: Int) -> Int { (number *% 0x9e37_79b1 *% 8) & (size - 1) }
+import cowspace { Memory, Space, page_size }
+import ./timing { scattered, time }
 
 fn time_accesses(edit memory: Memory, space: Space, kind: Str, start: Int, size: Int) {
   var sum: u64 = 0

@@ -1,20 +1,12 @@
 // Times a program that has read-only code, and a guard page beside its heap.
-import cowspace { Fault, Memory, Rights, page_size }
+import cowspace { Memory, Rights, page_size }
+import ./timing { scattered, time }
 
 const code = 0x40_0000
 const code_size = 1 << 16
 const heap = 0x1000_0000
 const heap_size = 1 << 24
 const guard = heap + heap_size
-
-fn time(name: Str, calls: Int, call: fn(Int) fails Fault) {
-  start = Clock.monotonic()
-  for number in 0..calls { call(number) }
-  nanoseconds = (Clock.monotonic() - start).float_seconds() * 1e9 / F64(calls)
-  Console.print("{name.pad_end(36)}{nanoseconds.to_fixed(1).pad_start(9)} ns")
-}
-
-fn scattered(number: Int, size: Int) -> Int { (number *% 0x9e37_79b1 *% 8) & (size - 1) }
 
 fn main() {
   var memory = Memory.new(), sum: u64 = 0, bytes = [u8(0); 16]

@@ -1,17 +1,9 @@
 // Times a tiny use of the package, and loads that miss its shortcuts.
-import cowspace { Fault, Memory, page_size }
+import cowspace { Memory, page_size }
 import random
+import ./timing { scattered, time }
 
 const pages = 1 << 14
-
-fn time(name: Str, calls: Int, call: fn(Int) fails Fault) {
-  start = Clock.monotonic()
-  for number in 0..calls { call(number) }
-  nanoseconds = (Clock.monotonic() - start).float_seconds() * 1e9 / F64(calls)
-  Console.print("{name.pad_end(44)}{nanoseconds.to_fixed(1).pad_start(9)} ns")
-}
-
-fn scattered(number: Int) -> Int { (number *% 0x9e37_79b1 *% 8) & (pages * page_size - 1) }
 
 fn main() {
   var sum: u64 = 0
@@ -29,7 +21,7 @@ fn main() {
   rng.shuffle(edit order)
   for page in order { memory.store8(program, page * page_size, 1) }
   time("load64, in 64 MiB filled out of order", 5_000_000, n => {
-    sum += memory.load64(program, scattered(n))
+    sum += memory.load64(program, scattered(n, pages * page_size))
   })
 
   var bytes = [u8(0); 24]
