@@ -80,7 +80,7 @@ pub inline fn Frames.enter(self, outer: Entry, level: Level, above: Way) -> (Ent
     (outer, false)
   }
 
-  is_common = above.is_common or @has_other_owner(outer, level)
+  is_common = above.is_common | @has_other_owner(outer, level)  // This is quicker than `or`.
   (entry, Way { is_shared: above.is_shared or is_cell, is_common })
 }
 
