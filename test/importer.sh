@@ -1,5 +1,6 @@
 #!/bin/sh
-# Adds the package to a new program, and proves and runs the README's example there.
+# Adds the package to a new program, and proves and runs the README's example there. It has to print
+# what the README shows.
 set -eu
 package=$(pwd)
 folder=$(mktemp -d)
@@ -15,11 +16,5 @@ stet prove --thorough > proved 2>&1 || { cat proved; exit 1; }
 if grep '^Proved' proved; then exit 1; fi
 
 stet run src/main.stet > seen
-diff - seen <<END
-1
-3
-20480
-c3
-that access to address 0x2000 is forbidden
-0
-END
+sed -n '/^```text$/,/^```$/p' "$package/README.md" | grep -v '^```' > shown
+diff shown seen
