@@ -25,30 +25,20 @@
 15. A discard or a change of rights takes no time for the private pages that stay with a relative.
 
 ## Other rules
-- A fork's count of copies starts at zero. Giving an untouched page its first frame isn't a copy,
-  and a write to a shared region never copies.
-- Regions are recorded in the page tables, so `map` and `unmap` after a fork copy the tables that
-  they change, and those count as copies.
-- A write copies a common page even if it stores the bytes that were already there.
-- `map` refuses to overlap a region. `unmap` passes over gaps.
-- A table that a call copies counts in `copied` even if the same call returns it.
-- Rights have tables of their own. A `map`, an `unmap` or a `protect` after a fork copies those in
-  which it changes a right, and they count as copies. Giving pages the rights that they already have
-  takes no frame and copies nothing.
-- A discard copies a table that a relative has too only if the range has a written page below it, and
-  that counts as a copy. It doesn't copy one that would be left with only private zeros. The first
-  write to a discarded page isn't a copy of a page.
+- Giving an untouched or a discarded page its first frame isn't a copy, and a write to a shared region
+  never copies. A write copies a common page even if it stores the bytes that were already there.
+- After a fork, a `map` or an `unmap` copies the page tables that it changes. Those two and `protect`
+  copy the tables of rights in which they change a right. Giving pages the rights that they already
+  have takes no frame and copies nothing.
+- Each table that any call copies counts in `copied`, even if the same call returns it.
+- A shared page is returned as soon as no space maps it, even if the rest of its region lives on.
 - If a space unmaps what's left around its hole in a shared region, the tables that the hole made for
   its relatives stay in use until the next `destroy`, of any space.
-- `fork` and `destroy` never need a frame.
-- A shared page is returned as soon as no space maps it, even if the rest of its region lives on.
-- An access of no bytes succeeds at any address. A region of no bytes does nothing, but must still be
-  aligned and in range.
-- An access or a query below 0, or at 2^48 or above, fails as `:unmapped`.
-- Returned frames are kept for reuse, each for its own kind (a page, a page table or a table of
-  rights), and go back to the host when the `Memory` is dropped.
-- `max_frames` counts pages and tables. It leaves out the few dozen bytes that each space takes, and
-  at most about 38 for each table entry that leads into a shared region. A table counts as a whole
-  frame, there and in `copied`, though it takes from 72 bytes when it's sparse to 5 KiB when it's
-  full.
-- A `Memory` can't be copied, and is used by one task at a time.
+- A range that's both out of range and unaligned fails as `:out_of_range`. A range of no bytes does
+  nothing, but must still be aligned and in range.
+- An access of no bytes succeeds at any address. Any other access, or a query, fails as `:unmapped`
+  below 0, or at 2^48 or above.
+- A returned frame is only reused for its own kind, which is a page, a page table or a table of rights.
+- A table counts as a whole frame, though it takes from 72 bytes when it's sparse to 5 KiB when it's
+  full. `max_frames` leaves out at most about 38 bytes for each table entry that leads into a shared
+  region.
